@@ -1,0 +1,81 @@
+// Triangle meshes, and the ways in which a file of one can be wrong.
+import vectors
+
+pub type Point = vectors.Vec3<F64>
+
+// Three positions in a list of points, counterclockwise as seen from outside.
+pub type Triangle = [u32; 3]
+
+pub data Mesh { points: List<Point> = [], triangles: List<Triangle> = [] }
+
+pub table Flaw | message: Str {
+  bad_number   | "a number is missing, malformed or not finite"
+  bad_corner   | "a face names a vertex that doesn't exist"
+  short_face   | "a face has fewer than three corners"
+}
+
+// `line` is none if the flaw isn't in a line of text.
+pub data Malformed { flaw: Flaw, line: Int? = none }
+
+Malformed is Shown {
+  fn text(self) -> Text {
+    if @line is some(number) { "line {number}: {@flaw.message}" } else { "{@flaw.message}" }
+  }
+}
+
+pub fn point(x: F64, y: F64, z: F64) -> Point { vectors.vec3(x, y, z) }
+
+pub inline fn Mesh.corners(self, triangle: Int) -> [Point; 3] {
+  [a, b, c] = @triangles[triangle]
+  [@points[a], @points[b], @points[c]]
+}
+
+// Returns a vector that points out of the triangle, whose length is twice its area.
+pub inline fn normal(corners: [Point; 3]) -> Point {
+  (corners[1] - corners[0]).cross(corners[2] - corners[0])
+}
+
+pub inline fn center(corners: [Point; 3]) -> Point { (corners[0] + corners[1] + corners[2]) / 3.0 }
+
+// Adds a polygon, as a fan of triangles around its first corner.
+pub fn Mesh.add_polygon(edit self, corners: [u32]) {
+  for at in 2..corners.size { @triangles.push([corners[0], corners[at - 1], corners[at]]) }
+}
+
+// Returns the mesh without the points that no triangle uses. The rest stay in order.
+pub fn Mesh.without_loose_points(take self) -> Mesh {
+  var is_used = List.filled(@points.size, false)
+  for triangle in @triangles {
+    for corner in triangle { is_used[corner] = true }
+  }
+
+  if not is_used.has(false) { return self }
+
+  var points = List<Point>(), moved_to = List<u32>()
+  for at, position in @points {
+    moved_to.push(u32(points.size))
+    if is_used[at] { points.push(position) }
+  }
+
+  Mesh { points, triangles: renumbered(@triangles, moved_to) }
+}
+
+// Returns the mesh with one point for each distinct position.
+pub fn Mesh.welded(self) -> Mesh {
+  var points = List<Point>(), moved_to = List<u32>(), seen = Map<(u64, u64, u64), u32>()
+  for position in @points {
+    // Adding zero turns -0 into 0, which has other bits.
+    key = ((position.x + 0.0).bits(), (position.y + 0.0).bits(), (position.z + 0.0).bits())
+    number = seen.get_or_insert(key, u32(points.size))
+    if number == points.size { points.push(position) }
+    moved_to.push(number)
+  }
+
+  Mesh { points, triangles: renumbered(@triangles, moved_to) }
+}
+
+fn renumbered(triangles: [Triangle], moved_to: [u32]) -> List<Triangle> {
+  triangles.map(old_corners => {
+    [moved_to[old_corners[0]], moved_to[old_corners[1]], moved_to[old_corners[2]]]
+  })
+}
