@@ -1,0 +1,136 @@
+// How one face of the cage is divided into small triangles.
+//
+// At level n, each side is cut into 2^n parts, and the face into 4^n cells. A side may have a
+// higher level than its face, when the neighbor there is finer. The cells along it are then split
+// further, so that both faces use every vertex on the side.
+
+pub const max_level = 10
+
+pub type Level = Int where 0 <= it <= max_level
+
+// The length of a side in steps. That's fine enough to look between the vertices of any level.
+pub const span = 2 << max_level
+
+// A position in a face. The corners 0, 1 and 2 are at (0, 0), (span, 0) and (0, span).
+pub data Spot { u: Int, v: Int }
+
+pub const corner_spots = [Spot { u: 0, v: 0 }, Spot { u: span, v: 0 }, Spot { u: 0, v: span }]
+
+// Side k runs from corner k to the next one.
+pub type Side = Int where 0 <= it <= 2
+
+pub data Pattern { level: Level, sides: [Level; 3] }
+  where level <= sides[0] and level <= sides[1] and level <= sides[2]
+
+// Returns the distance between neighboring vertices at a level.
+pub inline fn stride(level: Int) -> Int { span >> level }
+
+// Returns the spot that's `along` steps from the start of a side.
+pub inline fn spot_on(side: Side, along: Int) -> Spot {
+  match side {
+    0 => Spot { u: along, v: 0 }
+    1 => Spot { u: span - along, v: along }
+    2 => Spot { u: 0, v: span - along }
+  }
+}
+
+// Returns the side that a spot is on, and how far along. A corner is at the start of its side.
+pub inline fn Spot.on_side(self) -> (Side, Int)? {
+  if @v == 0 and @u < span { return (0, @u) }
+  if @u + @v == span and @v < span { return (1, @v) }
+  if @u == 0 { (2, span - @v) } else { none }
+}
+
+pub inline fn Spot.is_in_face(self) -> Bool { @u >= 0 and @v >= 0 and @u + @v <= span }
+
+// Returns how many points there are in a triangular grid with this many in its longest row.
+pub inline fn grid_size(width: Int) -> Int { width * (width + 1) / 2 }
+
+// Returns the position of a point in such a grid, when it's stored a row at a time.
+pub inline fn grid_index(width: Int, column: Int, row: Int) -> Int {
+  row * width - row * (row - 1) / 2 + column
+}
+
+// Visits each vertex of a level, a row at a time.
+pub inline fn each_spot<E>(level: Int, visit: fn(Spot) fails E) {
+  step = stride(level)
+  for v in 0..=span by step {
+    for u in 0..=span - v by step { visit(Spot { u, v }) }
+  }
+}
+
+// Visits each small triangle. They all turn the same way as the face.
+pub fn Pattern.each_triangle(self, visit: fn([Spot; 3])) {
+  step = stride(@level)
+  var waiting = List<[Spot; 3]>()
+  for v in 0..span by step {
+    for u in 0..span - v by step {
+      waiting.push(upright_cell(u, v, step))
+      while waiting.pop() is some(piece) {
+        if @halves(piece) is some(both) { waiting.extend(both) } else { visit(piece) }
+      }
+
+      if u + v + step < span { visit(inverted_cell(u, v, step)) }
+    }
+  }
+}
+
+// Returns the small triangle that contains a position in the face, which is given in steps. If
+// rounding has put it just outside the face, this returns a triangle beside it.
+pub fn Pattern.triangle_at(self, u: F64, v: F64) -> [Spot; 3] {
+  step = stride(@level)
+  row = v.to_int_clamped(0, span - 1) & -step
+  column = u.to_int_clamped(0, span - 1 - row) & -step
+  if column + row + step < span and u + v > F64(column + row + step) {
+    return inverted_cell(column, row, step)
+  }
+
+  var piece = upright_cell(column, row, step)
+  while @halves(piece) is some([first, second]) {
+    [_, middle, apex] = first
+    turn =
+      F64(apex.u - middle.u) * (v - F64(middle.v)) - F64(apex.v - middle.v) * (u - F64(middle.u))
+    piece = if turn >= 0.0 { first } else { second }
+  }
+
+  piece
+}
+
+fn upright_cell(u: Int, v: Int, step: Int) -> [Spot; 3] {
+  [Spot { u, v }, Spot { u: u + step, v }, Spot { u, v: v + step }]
+}
+
+// These touch the face's sides only at their corners, so they're never split.
+fn inverted_cell(u: Int, v: Int, step: Int) -> [Spot; 3] {
+  [Spot { u: u + step, v }, Spot { u: u + step, v: v + step }, Spot { u, v: v + step }]
+}
+
+// If an edge of the triangle skips a vertex on the face's side, this cuts the longest such edge in
+// the middle. The first half is (the edge's start, its middle, the opposite corner).
+fn Pattern.halves(self, piece: [Spot; 3]) -> [[Spot; 3]; 2]? {
+  var longest = 0, longest_at = 0
+  for at in 0..3 {
+    length = @length_to_cut(piece[at], piece[(at + 1) % 3])
+    if length > longest { (longest, longest_at) = (length, at) }
+  }
+
+  if longest == 0 { return none }
+  (from, to, apex) = (piece[longest_at], piece[(longest_at + 1) % 3], piece[(longest_at + 2) % 3])
+  middle = Spot { u: (from.u + to.u) / 2, v: (from.v + to.v) / 2 }
+  [[from, middle, apex], [middle, to, apex]]
+}
+
+// Returns an edge's length if it runs along a side and skips a vertex there, and otherwise 0.
+inline fn Pattern.length_to_cut(self, from: Spot, to: Spot) -> Int {
+  (length, level) = if from.v == 0 and to.v == 0 {
+    (to.u - from.u, @sides[0])
+  } else if from.u + from.v == span and to.u + to.v == span {
+    (to.v - from.v, @sides[1])
+  } else if from.u == 0 and to.u == 0 {
+    (from.v - to.v, @sides[2])
+  } else {
+    return 0
+  }
+
+  if length > stride(level) { length } else { 0 }
+}
