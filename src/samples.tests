@@ -1,0 +1,70 @@
+// Meshes that several modules' tests use.
+import ./mesh { Mesh, Point }
+
+// Returns a grid of squares, two triangles each. `place` is given two fractions from 0 to 1.
+pub fn sheet(cells: Int, place: fn(F64, F64) -> Point) -> Mesh {
+  var grid = Mesh {}
+  for row in 0..=cells {
+    for column in 0..=cells {
+      grid.points.push(place(F64(column) / F64(cells), F64(row) / F64(cells)))
+    }
+  }
+
+  for row in 0..cells {
+    for column in 0..cells {
+      at = u32(row * (cells + 1) + column)
+      above = at + u32(cells + 1)
+      grid.add_polygon([at, at + 1, above + 1, above])
+    }
+  }
+
+  grid
+}
+
+// Returns a square of ground that faces up, with x and y from `low` to `high`.
+pub fn ground(cells: Int, low: F64, high: F64, height: fn(F64, F64) -> F64) -> Mesh {
+  sheet(cells, (across, up) => {
+    (x, y) = (low + (high - low) * across, low + (high - low) * up)
+    mesh.point(x, y, height(x, y))
+  })
+}
+
+pub fn joined(first: Mesh, second: Mesh) -> Mesh {
+  offset = u32(first.points.size)
+  var both = Mesh { ..first, points: first.points + second.points }
+  for [a, b, c] in second.triangles { both.triangles.push([a + offset, b + offset, c + offset]) }
+  both
+}
+
+pub fn inside_out(shape: Mesh) -> Mesh {
+  Mesh { ..shape, triangles: shape.triangles.map(corners => [corners[0], corners[2], corners[1]]) }
+}
+
+// Returns a closed mesh around the origin. `radius` is given a unit vector. `cells` has to be a
+// power of two, so that the six sheets meet exactly.
+pub fn ball(cells: Int, radius: fn(Point) -> F64) -> Mesh {
+  var cube = Mesh {}
+  for axis in 0..3 {
+    for sign in [1.0, -1.0] {
+      cube = joined(cube, sheet(cells, (across, up) => {
+        parts = [(2.0 * across - 1.0) * sign, 2.0 * up - 1.0, sign]
+        mesh.point(parts[axis], parts[(axis + 1) % 3], parts[(axis + 2) % 3])
+      }))
+    }
+  }
+
+  var round = cube.welded()
+  for edit position in round.points {
+    direction = position.normalize_or_zero()
+    position = direction * radius(direction)
+  }
+
+  round
+}
+
+// Whether each edge is used once in each direction.
+pub fn is_watertight(shape: Mesh) -> Bool {
+  var edges = Set<(u32, u32)>()
+  for [a, b, c] in shape.triangles { edges.extend([(a, b), (b, c), (c, a)]) }
+  edges.size == 3 * shape.triangles.size and edges.all(((from, to)) => edges.has((to, from)))
+}
