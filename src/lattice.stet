@@ -25,6 +25,9 @@ pub data Pattern { level: Level, sides: [Level; 3] }
 // Returns the distance between neighboring vertices at a level.
 pub inline fn stride(level: Int) -> Int { span >> level }
 
+// Divides a distance by a level's stride.
+pub inline fn in_strides(steps: Int, level: Int) -> Int { steps >> (max_level + 1 - level) }
+
 // Returns the spot that's `along` steps from the start of a side.
 pub inline fn spot_on(side: Side, along: Int) -> Spot {
   match side {
@@ -57,6 +60,33 @@ pub inline fn each_spot<E>(level: Int, visit: fn(Spot) fails E) {
   for v in 0..=span by step {
     for u in 0..=span - v by step { visit(Spot { u, v }) }
   }
+}
+
+// Returns how many of a level's vertices aren't on a side.
+pub fn inner_count(level: Level) -> Int { grid_size((1 << level) - 2) }
+
+// Returns the position of such a vertex among them.
+pub inline fn inner_index(level: Level, spot: Spot) -> Int {
+  grid_index((1 << level) - 2, in_strides(spot.u, level) - 1, in_strides(spot.v, level) - 1)
+}
+
+// Visits each vertex once: first around the sides, and then the inner ones.
+pub inline fn Pattern.each_vertex<E>(self, visit: fn(Spot) fails E) {
+  for side in 0..3 {
+    for along in 0..span by stride(@sides[side]) { visit(spot_on(side, along)) }
+  }
+
+  step = stride(@level)
+  for v in step..span by step {
+    for u in step..span - v by step { visit(Spot { u, v }) }
+  }
+}
+
+// Returns how many vertices `each_vertex` visits before this one.
+pub inline fn Pattern.slot(self, spot: Spot) -> Int {
+  starts = [0, 1 << @sides[0], (1 << @sides[0]) + (1 << @sides[1])]
+  if spot.on_side() is some((side, along)) { return starts[side] + in_strides(along, @sides[side]) }
+  starts[2] + (1 << @sides[2]) + inner_index(@level, spot)
 }
 
 // Visits each small triangle. They all turn the same way as the face.

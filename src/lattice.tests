@@ -67,3 +67,14 @@ test "spots are visited in the order of their grid's indexes" {
 
   expect count == grid_size(5)
 }
+
+test "each corner of a triangle is a vertex, with a slot of its own" (
+  level: Small,
+  finer_by: [Small; 3],
+) {
+  pattern = pattern_of(level, finer_by)
+  var vertices = List<Spot>()
+  pattern.each_vertex(spot => vertices.push(spot))
+  expect vertices.map(spot => pattern.slot(spot)) == List.filled_by(vertices.size, at => at)
+  expect Set.of(vertices) == Set.of(triangles_of(pattern).flat_map(piece => piece.list()))
+}
