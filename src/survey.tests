@@ -1,0 +1,72 @@
+import ./mesh { Mesh }
+import ./samples
+
+// A flat face with sides of 256, so that 8 steps make a length of 1.
+fn flat_face() -> Prism {
+  Prism {
+    corners: [Point.zero(), mesh.point(256.0, 0.0, 0.0), mesh.point(0.0, 256.0, 0.0)],
+    directions: [mesh.point(0.0, 0.0, 1.0); 3],
+  }
+}
+
+// The scan has a vertex at each multiple of 10.
+fn scan_of(height: fn(F64, F64) -> F64) -> Mesh { samples.ground(28, -10.0, 270.0, height) }
+
+fn surveyed(scan: Mesh, sides: [Level; 3] = [0, 0, 0]) -> Survey {
+  inside = scan.points.filter(at => at.x >= 0.0 and at.y >= 0.0 and at.x + at.y <= 256.0)
+  var found =
+    Survey(flat_face(), inside.map(at => Pin { position: at, u: at.x * 8.0, v: at.y * 8.0 }))
+  found.settle(sides, Surface(scan), 100.0)
+  found
+}
+
+fn bump(x: F64, y: F64, height: F64) -> F64 {
+  if x.is_near(90.0, 1.0) and y.is_near(40.0, 1.0) { height } else { 0.0 }
+}
+
+expect rounded(2.49) == 2 and rounded(2.51) == 3 and rounded(-2.51) == -3
+
+test "a plane needs only its corners" {
+  found = surveyed(scan_of((x, y) => 5.2 + x / 16.0 - y / 8.0))
+  expect found.pattern.level == 0 and found.heights == [5, 21, -27]
+}
+
+test "a finer neighbor adds heights along the shared side alone" {
+  found = surveyed(scan_of((x, _) => x / 16.0), [2, 0, 0])
+  expect found.pattern == Pattern { level: 0, sides: [2, 0, 0] }
+  expect found.heights == [0, 4, 8, 12, 16, 0]
+}
+
+test "each level allows four times the curvature" {
+  // The middle of a side sags by 0.6 * 4^level.
+  level = each(0..4)
+  sag = 0.6 * F64(1 << (2 * level))
+  expect surveyed(scan_of((x, _) => sag * x * (256.0 - x) / 16384.0)).pattern.level == level
+}
+
+test "a bump between the first rays is found, unless it's within the tolerance" {
+  expect surveyed(scan_of((x, y) => bump(x, y, 0.9))).pattern.level == 0
+  expect surveyed(scan_of((x, y) => bump(x, y, 3.0))).pattern.level >= 4
+}
+
+test "a crease is found though the scan has no vertex in the face" {
+  roof = samples.ground(2, -172.0, 428.0, (x, _) => -(x - 128.0).abs() / 8.0)
+  moved = Mesh { ..roof, points: roof.points.map(at => mesh.point(at.x, at.y + 100.0, at.z)) }
+  expect surveyed(moved).pattern.level == 1
+}
+
+test "a hole in flat ground isn't paved over" {
+  var holed = scan_of((_, _) => 0.0)
+  hole = mesh.point(90.0, 40.0, 0.0)
+  holed.triangles.retain(corners => corners.all(at => holed.points[at] != hole))
+  expect surveyed(holed.without_loose_points()) fails :missed
+}
+
+test "an overhang is ambiguous" {
+  ledge = samples.ground(2, 70.0, 90.0, (_, _) => 8.0)
+  expect surveyed(samples.joined(scan_of((_, _) => 0.0), ledge)) fails :ambiguous
+}
+
+test "a needle that no level can follow is too rough" {
+  expect surveyed(scan_of((x, y) => bump(x, y, 95.0))) fails :too_rough
+}
