@@ -1,0 +1,51 @@
+import ./samples
+import ./surface
+
+fn flat(cells: Int, low: F64, high: F64, height: F64) -> Mesh {
+  samples.ground(cells, low, high, (_, _) => height)
+}
+
+test "an enclosing cage answers for every vertex, on the ray that passes through it" {
+  frame = Cage(samples.ball(each(1, 4), _ => 200.0))
+  scan = samples.ball(8, direction => 100.0 + 9.0 * direction.x * direction.y)
+  found = Coverage(frame, scan, 150.0)
+  expect found.stray_count() == 0
+  expect found.uncovered(scan, List.filled(frame.face_count(), true)) == Mesh {}
+  expect found.pins(scan).sum(pins => pins.size) == scan.points.size
+  for face, pins in found.pins(scan) {
+    for pin in pins {
+      spot = lattice.Spot { u: pin.u.to_int_clamped(), v: pin.v.to_int_clamped() }
+      ray = frame.prism(face).ray(spot)
+      expect (pin.position - ray.origin).cross(ray.direction).length() < 0.5
+    }
+  }
+}
+
+test "each side of a thin bone goes to the face that sees it, even if the other is nearer" {
+  frame =
+    Cage(samples.joined(flat(1, 0.0, 10.0, 2.0), samples.inside_out(flat(1, 0.0, 10.0, -9.0))))
+  scan = samples.joined(flat(2, 1.0, 9.0, 1.0), samples.inside_out(flat(2, 1.0, 9.0, 0.0)))
+  for face, pins in Coverage(frame, scan, 20.0).pins(scan) {
+    expect pins.all(pin => (pin.position.z == 1.0) == (face < 2))
+  }
+}
+
+test "what no face reaches is kept" {
+  island = each(flat(1, 20.0, 30.0, 0.0), flat(1, 1.0, 9.0, 6.0))
+  scan = samples.joined(flat(2, 1.0, 9.0, 0.0), island)
+  found = Coverage(Cage(flat(1, 0.0, 10.0, 0.0)), scan, 5.0)
+  expect found.stray_count() == 4 and found.uncovered(scan, [true, true]) == island
+}
+
+test "what's kept fills a fallback face, even if the scan has no vertex in it" {
+  frame = Cage(flat(4, 0.0, 40.0, 1.0))
+  scan = flat(each(1, 3, 20), 0.5, 39.5, 0.0)
+  face = each(10, 13, 19)
+  kept = Coverage(frame, scan, 5.0).uncovered(scan, List.filled_by(32, other => other != face))
+  target = surface.Surface(kept)
+  lattice.each_spot(4, spot => {
+    expect target.sample(frame.prism(face).ray(spot), 5.0) is :hit(_)
+  })
+
+  expect kept.triangles.size <= 8 + scan.triangles.size / 12
+}
