@@ -36,6 +36,10 @@ pub type Survey {
 
 pub fn Survey.new(rays: Prism, take pins: List<Pin>) -> Survey { Survey { rays, pins } }
 
+pub fn Survey.is_settled_with(self, sides: [Level; 3]) -> Bool {
+  not @heights.is_empty() and @pattern.sides == sides
+}
+
 // Raises the level until the face fits the scan, with each side at least as fine as `sides` says.
 pub fn Survey.settle(edit self, sides: [Level; 3], scan: Surface, reach: F64) fails Reason {
   for level in @pattern.level..=@highest_level() {

@@ -1,0 +1,107 @@
+// Fits every face of the cage to the scan.
+import arrays
+import ./cage { Cage }
+import ./coverage { Coverage }
+import ./lattice { Level }
+import ./layout { Layout }
+import ./mesh { Mesh }
+import ./relief { Relief }
+import ./surface { Surface }
+import ./survey { Reason, Survey }
+
+pub data Fallback { face: Int, reason: Reason }
+
+pub data Fit {
+  relief: Relief,
+  fallbacks: List<Fallback>,
+  // The scan's own triangles, for the fallback faces and for what no face reaches.
+  kept: Mesh,
+  // How many of the scan's vertices no face reaches.
+  stray_count: Int,
+}
+
+type Face = coded(Survey) | fallback(Reason)
+
+pub fn fit(frame: Cage, scan: Surface, reach: F64) -> Fit {
+  shares = Coverage(frame, scan.mesh, reach)
+  var faces = List<Face>()
+  for face, pins in take shares.pins(scan.mesh) {
+    faces.push(:coded(Survey(frame.prism(face), pins)))
+  }
+
+  settle(edit faces, frame, scan, reach)
+
+  (levels, fallbacks) = outcomes(faces)
+  Fit {
+    kept: shares.uncovered(scan.mesh, levels.map(level => level is not none)),
+    relief: Relief { heights: gather_heights(faces, Layout(frame, levels)), levels },
+    fallbacks,
+    stray_count: shares.stray_count(),
+  }
+}
+
+// A face's triangles change when a neighbor changes the level of their edge, so it's then checked
+// again. This ends, because a face's level only rises and the fallback is final.
+fn settle(edit faces: [Face], frame: Cage, scan: Surface, reach: F64) {
+  var levels = levels_of(faces)
+  loop {
+    edge_levels = layout.edge_levels(frame, levels)
+    faces.parallel_each((number, edit face) => {
+      sides: [Level; 3] = arrays.map(frame.face_edges[number], edge => edge_levels[edge] else 0)
+      if edit face is :coded(found) and not found.is_settled_with(sides) {
+        reason = failure_to_settle(edit found, sides, scan, reach) else return
+        face = :fallback(reason)
+      }
+    })
+
+    before = replace(edit levels, levels_of(faces))
+    if levels == before { break }
+  }
+}
+
+fn failure_to_settle(edit found: Survey, sides: [Level; 3], scan: Surface, reach: F64) -> Reason? {
+  found.settle(sides, scan, reach) catch reason { return reason }
+  none
+}
+
+fn levels_of(faces: [Face]) -> List<Level?> {
+  faces.map(face => if face is :coded(found) { found.pattern.level } else { none })
+}
+
+// Returns the levels that go in the model, and the fallback faces that go in the report.
+fn outcomes(faces: [Face]) -> (List<Level?>, List<Fallback>) {
+  claim result.0.size == faces.size
+  claim every face in 0..faces.size { (result.0[face] is none) == (faces[face] is :fallback(_)) }
+
+  // Each fallback face is listed with its reason, and no other face is.
+  claim every face in 0..faces.size {
+    if faces[face] is :fallback(reason) { result.1.has(Fallback { face, reason }) }
+  }
+
+  claim every listed in result.1 {
+    0 <= listed.face < faces.size and result.0[listed.face] is none
+  }
+
+  var fallbacks = List<Fallback>()
+  for face, outcome in faces {
+    if outcome is :fallback(reason) { fallbacks.push(Fallback { face, reason }) }
+  }
+
+  (levels_of(faces), fallbacks)
+}
+
+// Each face cast its own rays along a shared edge. They're the same rays, so the heights agree.
+fn gather_heights(faces: [Face], numbering: Layout) -> List<Int> {
+  var heights = List<Int?>.filled(numbering.vertex_count, none)
+  for patch in numbering.patches {
+    :coded(found) = faces[patch.face] else panic("only a coded face has a patch")
+    if found.pattern != patch.pattern() { panic("a face was checked with the wrong sides") }
+    found.pattern.each_vertex(spot => {
+      height = found.heights[found.pattern.slot(spot)]
+      earlier = replace(edit heights[patch.vertex(spot)], height)
+      if earlier is some(other) and other != height { panic("neighbors disagree on a height") }
+    })
+  }
+
+  heights.map(height => height else panic("each vertex is in some patch"))
+}
