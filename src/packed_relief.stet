@@ -1,0 +1,125 @@
+// Compresses the levels and heights. Heights go from coarse to fine, and each is stored as its
+// difference from a prediction that's made from coarser ones.
+import ./cage { Cage }
+import ./lattice { Level, Spot, span }
+import ./layout { Edge, Layout, Patch }
+import ./range_coder { Damaged, Odds, Reader, Writer }
+import ./relief { Relief }
+
+// No ray between the furthest coordinates is this long.
+const max_height = 1 << 43
+
+const context_count = 12
+
+// `roughness` says how unevenly the coarser heights run, and so how far off the guess may be.
+data Prediction { height: Int, roughness: Int }
+
+// Sorts heights by how well they're likely to be predicted, and learns the odds of each sort.
+type Contexts { odds: [Odds; context_count] = [Odds(); context_count], recent_misses: Int = 0 }
+
+inline fn Contexts.choose(self, guess: Prediction) -> Int {
+  min(u64(@recent_misses / 8 + guess.roughness).bit_width(), context_count - 1)
+}
+
+inline fn Contexts.note(edit self, miss: Int) {
+  @recent_misses += 8 * miss.abs() - (@recent_misses + 3) / 4
+}
+
+pub fn pack(coded: Relief, frame: Cage) -> List<u8> {
+  var writer = Writer(), level_odds = Odds(), contexts = Contexts {}
+  for level in coded.levels {
+    writer.put(edit level_odds, if level is some(n) { n + 1 } else { 0 })
+  }
+
+  _ = fill_heights(Layout(frame, coded.levels), (vertex, guess) => {
+    miss = coded.heights[vertex] - guess.height
+    writer.put(edit contexts.odds[contexts.choose(guess)], miss)
+    contexts.note(miss)
+    coded.heights[vertex]
+  })
+
+  writer.finish()
+}
+
+pub fn unpack(bytes: [u8], frame: Cage) -> Relief {
+  var reader = Reader(bytes), level_odds = Odds(), contexts = Contexts {}, levels = List<Level?>()
+  for _ in 0..frame.face_count() {
+    code = reader.get(edit level_odds)
+    levels.push(if code == 0 { none } else { Level.of(code - 1) else fail Damaged {} })
+  }
+
+  numbering = Layout(frame, levels)
+  if numbering.vertex_count > range_coder.max_numbers_per_byte * bytes.size { fail Damaged {} }
+  heights = fill_heights(numbering, (_, guess) => {
+    miss = reader.get(edit contexts.odds[contexts.choose(guess)])
+    if (guess.height + miss).abs() > max_height { fail Damaged {} }
+    contexts.note(miss)
+    guess.height + miss
+  })
+
+  reader.finish()
+  Relief { levels, heights }
+}
+
+// Asks for each vertex's height once, giving a prediction that uses only the earlier answers.
+fn fill_heights<E>(numbering: Layout, height_of: fn(Int, Prediction) -> Int fails E) -> List<Int> {
+  var heights = List.filled(numbering.vertex_count, 0)
+  for vertex in 0..numbering.corner_count {
+    // Corners are numbered as the cage is walked, so the one before is usually nearby.
+    before = if vertex == 0 { 0 } else { heights[vertex - 1] }
+    heights[vertex] = height_of(vertex, Prediction { height: before, roughness: max_height })
+  }
+
+  for edge in numbering.edges { fill_edge(edge, edit heights, height_of) }
+  for patch in numbering.patches { fill_patch(patch, edit heights, height_of) }
+  heights
+}
+
+fn fill_edge<E>(edge: Edge, edit heights: [Int], height_of: fn(Int, Prediction) -> Int fails E) {
+  for level in 1..=edge.level {
+    step = lattice.stride(level)
+    for along in step..span by 2 * step {
+      guess = predict(offset => {
+        at = along + offset * step
+        if 0 <= at <= span { heights[edge.vertex(at)] } else { none }
+      })
+
+      heights[edge.vertex(along)] = height_of(edge.vertex(along), guess)
+    }
+  }
+}
+
+fn fill_patch<E>(patch: Patch, edit heights: [Int], height_of: fn(Int, Prediction) -> Int fails E) {
+  for level in 2..=patch.level {
+    step = lattice.stride(level)
+    for v in step..span by step {
+      for u in step..span - v by step {
+        // A new vertex is in the middle of an edge of the level before, which runs this way.
+        (du, dv) = (u & step, v & step)
+        if du == 0 and dv == 0 { continue }
+        guess = predict(offset => {
+          spot = Spot { u: u + offset * du, v: v - offset * dv }
+          if spot.is_in_face() { heights[patch.vertex(spot)] } else { none }
+        })
+
+        vertex = patch.vertex(Spot { u, v })
+        heights[vertex] = height_of(vertex, guess)
+      }
+    }
+  }
+}
+
+// Fits a curve through the coarser heights that are in line with a vertex, 1 and 3 strides away on
+// each side. It's a cubic, unless the face's border cuts off one or both of the outer two.
+inline fn predict(height_at: fn(Int) -> Int?) -> Prediction {
+  left = height_at(-1) else panic("a new vertex is between two older ones")
+  right = height_at(1) else panic("a new vertex is between two older ones")
+  left_bend = height_at(-3).map(outer => outer - 2 * left + right)
+  right_bend = height_at(3).map(outer => outer - 2 * right + left)
+  first = left_bend else right_bend else 0
+  second = right_bend else first
+  Prediction {
+    height: (8 * (left + right) - first - second + 8) >> 4,
+    roughness: (first.abs() + second.abs()) / 2,
+  }
+}
