@@ -42,6 +42,12 @@ pub fn Mesh.add_polygon(edit self, corners: [u32]) {
   for at in 2..corners.size { @triangles.push([corners[0], corners[at - 1], corners[at]]) }
 }
 
+pub fn Mesh.append(edit self, other: Mesh) {
+  offset = u32(@points.size)
+  @points.extend(other.points)
+  for [a, b, c] in other.triangles { @triangles.push([a + offset, b + offset, c + offset]) }
+}
+
 // Returns the mesh without the points that no triangle uses. The rest stay in order.
 pub fn Mesh.without_loose_points(take self) -> Mesh {
   var is_used = List.filled(@points.size, false)

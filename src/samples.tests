@@ -29,11 +29,9 @@ pub fn ground(cells: Int, low: F64, high: F64, height: fn(F64, F64) -> F64) -> M
   })
 }
 
-pub fn joined(first: Mesh, second: Mesh) -> Mesh {
-  offset = u32(first.points.size)
-  var both = Mesh { ..first, points: first.points + second.points }
-  for [a, b, c] in second.triangles { both.triangles.push([a + offset, b + offset, c + offset]) }
-  both
+pub fn joined(take first: Mesh, second: Mesh) -> Mesh {
+  first.append(second)
+  first
 }
 
 pub fn inside_out(shape: Mesh) -> Mesh {
