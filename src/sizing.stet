@@ -1,0 +1,54 @@
+// Compares a cage with its scan, to settle what the user needn't say.
+import parallel
+import ./mesh { Mesh, Point }
+import ./surface { Nearest, Surface }
+
+// Each estimate looks at about this many points, at most.
+const sample_size = 4096
+
+// Rounding the cage moves it, so even one that lies on the scan needs some reach.
+const min_reach = 4.0
+
+// Whether most of the cage faces the opposite way to the scan that's nearest to it.
+pub fn is_inside_out(frame: Mesh, scan: Surface) -> Bool {
+  is_opposed = parallel.map(spread(frame.triangles.size), face => {
+    corners = frame.corners(face)
+    across = nearest(scan, mesh.center(corners)).triangle
+    mesh.normal(corners).dot(mesh.normal(scan.mesh.corners(across))) < 0.0
+  })
+
+  2 * is_opposed.count(opposed => opposed) > is_opposed.size
+}
+
+// Returns how far rays should look on each side of the cage. That's twice the usual widest gap,
+// since rays slant. The very widest are left out, or one speck of dust, or the base of a closed
+// cage around an open scan, would have every ray look so far that it met other layers.
+pub fn default_reach(frame: Surface, scan: Surface) -> F64 {
+  widest_gap = max(gap(scan.mesh.points, frame, 99), gap(frame.mesh.points, scan, 90))
+
+  // A pit may be too small to show in those gaps, and still be deep for its face.
+  sides = spread(frame.mesh.triangles.size).map(face => {
+    corners = frame.mesh.corners(face)
+    (corners[1] - corners[0]).length()
+  })
+
+  max(max(2.0 * widest_gap, percentile(sides, 50) / 2.0), min_reach)
+}
+
+fn gap(points: [Point], to: Surface, percent: Int) -> F64 {
+  percentile(parallel.map(spread(points.size), at => nearest(to, points[at]).distance), percent)
+}
+
+fn percentile(lengths: [F64], percent: Int) -> F64 {
+  lengths.sorted_by(length => length)[lengths.size * percent / 100]
+}
+
+// Returns positions that are spread evenly through a list of this size.
+fn spread(size: Size) -> List<Int> {
+  count = min(size, sample_size)
+  List.filled_by(count, at => at * size / count)
+}
+
+fn nearest(target: Surface, to: Point) -> Nearest {
+  target.nearest(to) else panic("the scan and the cage have triangles")
+}
