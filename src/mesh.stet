@@ -48,6 +48,10 @@ pub fn Mesh.append(edit self, other: Mesh) {
   for [a, b, c] in other.triangles { @triangles.push([a + offset, b + offset, c + offset]) }
 }
 
+pub fn Mesh.turn_inside_out(edit self) {
+  for edit triangle in @triangles { triangle.swap(1, 2) }
+}
+
 // Returns the mesh without the points that no triangle uses. The rest stay in order.
 pub fn Mesh.without_loose_points(take self) -> Mesh {
   var is_used = List.filled(@points.size, false)

@@ -34,8 +34,9 @@ pub fn joined(take first: Mesh, second: Mesh) -> Mesh {
   first
 }
 
-pub fn inside_out(shape: Mesh) -> Mesh {
-  Mesh { ..shape, triangles: shape.triangles.map(corners => [corners[0], corners[2], corners[1]]) }
+pub fn inside_out(take shape: Mesh) -> Mesh {
+  shape.turn_inside_out()
+  shape
 }
 
 // Returns a closed mesh around the origin. `radius` is given a unit vector. `cells` has to be a

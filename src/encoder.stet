@@ -1,0 +1,101 @@
+// Turns a scan and its cage into a model, and measures the model as the decoder will read it.
+import parallel
+import extra/space
+import ./cage { Cage }
+import ./fit { Fit }
+import ./mesh { Mesh, Point }
+import ./model { Sections, Tolerance }
+import ./packed_mesh
+import ./packed_relief
+import ./sizing
+import ./surface { Surface }
+
+// A coordinate is more than `packed_mesh.max_coordinate` times the tolerance.
+pub data ToleranceTooFine {}
+
+// How far a vertex of the scan is from the model, in tolerances, and whether the part of the model
+// that's nearest is a kept triangle.
+pub data Deviation { distance: F64, is_kept: Bool }
+
+pub data Encoded {
+  bytes: List<u8>,
+  tolerance: Tolerance,
+  // In the scan's units.
+  reach: F64,
+  // The cage as the model has it, and the position that each of its faces had in the given cage.
+  frame: Cage,
+  sources: List<Int>,
+  fit: Fit,
+  // There's one for each vertex of the scan.
+  deviations: List<Deviation>,
+}
+
+// The scan and the cage both need a triangle, and no loose points. `reach` is in their units.
+pub fn encode(scan: Mesh, rough: Mesh, tolerance: Tolerance, reach: F64? = none) -> Encoded {
+  target = Surface(in_tolerances(scan, tolerance))
+  var outline = in_tolerances(rough.welded(), tolerance)
+  if sizing.is_inside_out(outline, target) { outline.turn_inside_out() }
+
+  // Heights are measured from the cage as the decoder will see it, after rounding.
+  packed_cage = packed_mesh.pack(outline)
+  frame = Cage(packed_mesh.unpack(packed_cage.bytes) catch _ { panic("the cage reads back") })
+  wanted =
+    reach.map(length => length / tolerance) else sizing.default_reach(Surface(frame.mesh), target)
+  ray_reach = min(wanted, longest_useful_reach(frame.mesh, target.mesh))
+
+  found = fit.fit(frame, target, ray_reach)
+  bytes = model.write(tolerance, Sections {
+    cage: packed_cage.bytes,
+    relief: packed_relief.pack(found.relief, frame),
+    kept: packed_mesh.pack(found.kept).bytes,
+  })
+
+  Encoded {
+    deviations: verify(bytes, found, target.mesh.points),
+    bytes,
+    tolerance,
+    reach: ray_reach * tolerance,
+    frame,
+    sources: packed_cage.sources,
+    fit: found,
+  }
+}
+
+fn in_tolerances(shape: Mesh, tolerance: Tolerance) -> Mesh {
+  points = shape.points.map(position => position / tolerance)
+  if points.any(position => position.max_abs_component() > F64(packed_mesh.max_coordinate)) {
+    fail ToleranceTooFine {}
+  }
+
+  Mesh { points, triangles: shape.triangles }
+}
+
+// A longer ray would hit nothing more, and would lose precision.
+fn longest_useful_reach(frame: Mesh, scan: Mesh) -> F64 {
+  both = space.Bounds.from_points(frame.points).union(space.Bounds.from_points(scan.points))
+  both.size().length() + 1.0
+}
+
+// Decodes the model, and measures each vertex of the scan against all of it. This shares nothing
+// with the way that levels were chosen, so a mistake there stops the run before anything is saved.
+fn verify(bytes: [u8], found: Fit, points: [Point]) -> List<Deviation> {
+  claim every deviation in result { deviation.distance <= 1.0 }
+
+  decoded = model.read(bytes) catch _ { panic("the model reads back") }
+  if decoded.relief != found.relief { panic("the heights didn't read back") }
+
+  var shape = decoded.to_mesh()
+  for edit position in shape.points { position /= decoded.tolerance }
+  first_kept = shape.triangles.size - decoded.kept.triangles.size
+  result_surface = Surface(shape)
+  deviations = parallel.map(points, position => {
+    nearest = result_surface.nearest(position) else panic("a model has triangles")
+    Deviation { distance: nearest.distance, is_kept: nearest.triangle >= first_kept }
+  })
+
+  if not deviations.all(deviation => deviation.distance <= 1.0) {
+    panic("a vertex of the scan is beyond the tolerance")
+  }
+
+  deviations
+}

@@ -1,0 +1,90 @@
+import random
+import ./samples
+import ./surface
+
+type Corner = u32 where it < 8
+
+fn ridged_ball() -> Mesh {
+  samples.ball(8, at => 10.0 + 0.4 * (6.0 * at.x).sin() * at.z)
+}
+
+fn ball_cage() -> Mesh { samples.ball(2, _ => 13.0) }
+
+fn decoded(found: Encoded) -> Mesh { model.read(found.bytes).to_mesh() }
+
+// Tries every triangle.
+fn plain_distance(from: Point, to: Mesh) -> F64 {
+  var least = F64.infinity()
+  for at in 0..to.triangles.size {
+    least = min(least, (surface.closest_point(to.corners(at), from) - from).length())
+  }
+
+  least
+}
+
+test "a ridged ball decodes to a watertight mesh, with the errors that were measured" {
+  scan = ridged_ball()
+  found = encode(scan, ball_cage(), 0.2)
+  shape = decoded(found)
+  expect found.fit.fallbacks == [] and samples.is_watertight(shape)
+  for at in 0..scan.points.size by 7 {
+    distance = plain_distance(scan.points[at], shape)
+    expect distance <= 0.2 and distance.is_near(0.2 * found.deviations[at].distance, 1e-9)
+  }
+
+  // Nor does the model have a surface where the scan has none.
+  for at in 0..shape.points.size by 7 { expect plain_distance(shape.points[at], scan) <= 0.2 }
+}
+
+test "a looser tolerance gives a smaller model" {
+  sizes = [0.05, 0.2, 0.8].map(tolerance => {
+    encode(ridged_ball(), ball_cage(), Tolerance(tolerance)).bytes.size
+  })
+
+  expect sizes[0] > sizes[1] > sizes[2]
+}
+
+test "a cage that's inside out, or in separate triangles, does as well" {
+  var loose = Mesh {}
+  for at in 0..48 {
+    loose.append(Mesh { points: ball_cage().corners(at).list(), triangles: [[0, 1, 2]] })
+  }
+
+  found = encode(ridged_ball(), each(loose, samples.inside_out(ball_cage())), 0.2)
+  expect found.fit.fallbacks == [] and samples.is_watertight(decoded(found))
+}
+
+test "the scan's units and place don't matter" {
+  (scale, shift) = each((1e-200, 0.0), (1e200, 0.0), (1.0, 2e11))
+  [scan, rough] = [ridged_ball(), ball_cage()].map(shape => {
+    Mesh { ..shape, points: shape.points.map(at => (at + mesh.point(shift, 0.0, 0.0)) * scale) }
+  }) else panic("there are two")
+
+  expect encode(scan, rough, Tolerance(0.2 * scale)).fit.fallbacks == []
+}
+
+test "an endless reach is as good as one that spans the scene" {
+  expect encode(ridged_ball(), ball_cage(), 0.2, 1e308).fit.fallbacks == []
+}
+
+expect encode(ridged_ball(), ball_cage(), 1e-12) fails ToleranceTooFine {}
+
+fn soup(edit rng: random.Rng, corners: [[Corner; 3]]) -> Mesh {
+  points =
+    List.filled_by(8, _ => mesh.point(F64(rng.below(4)), F64(rng.below(4)), F64(rng.below(3))))
+  triangles = corners.map(([a, b, c]) => [u32(a), u32(b), u32(c)])
+  Mesh { points, triangles: triangles + [[0, 1, 2]] }.without_loose_points()
+}
+
+// These are full of flattened, repeated and crossing triangles.
+test "no vertex is lost, whatever the scan and the cage" (
+  seed: u16,
+  scan_corners: List<[Corner; 3]>,
+  cage_corners: List<[Corner; 3]>,
+) {
+  var rng = random.new(seed)
+  scan = soup(edit rng, scan_corners.first_items(12))
+  tolerance = Tolerance([0.05, 0.5, 50.0][rng.below(3)])
+  shape = decoded(encode(scan, soup(edit rng, cage_corners.first_items(6)), tolerance))
+  expect scan.points.all(position => plain_distance(position, shape) <= tolerance)
+}
