@@ -12,6 +12,8 @@ pub table Flaw | message: Str {
   bad_number   | "a number is missing, malformed or not finite"
   bad_corner   | "a face names a vertex that doesn't exist"
   short_face   | "a face has fewer than three corners"
+  bad_header   | "the PLY header is malformed, or lacks x, y, z or vertex_indices"
+  truncated    | "the file ends too soon"
 }
 
 // `line` is none if the flaw isn't in a line of text.
