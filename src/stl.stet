@@ -1,0 +1,64 @@
+// STL files, in binary or text. Each triangle in one has its own three points.
+import ./mesh { Malformed, Mesh }
+import ./obj
+
+const header_size = 84
+const record_size = 50
+
+// A binary file has no signature, and may even begin with "solid", so it's known by its size.
+pub fn is_binary(bytes: [u8]) -> Bool {
+  bytes.le32(header_size - 4) is some(count)
+    and bytes.size == header_size + record_size * Int(count)
+}
+
+pub fn is_text(bytes: [u8]) -> Bool { bytes.trim_start().starts_with("solid") }
+
+pub fn read_binary(bytes: [u8]) -> Mesh {
+  require is_binary(bytes)
+
+  claim never panics
+
+  var found = Mesh {}
+  for start in header_size..=bytes.size - record_size by record_size {
+    // The record begins with a normal, which the order of the corners makes needless.
+    for at in start + 12..start + 48 by 12 {
+      position = mesh.point(float_at(bytes, at), float_at(bytes, at + 4), float_at(bytes, at + 8))
+      if not position.is_finite() { fail Malformed { flaw: :bad_number } }
+      found.points.push(position)
+    }
+
+    close_triangle(edit found) catch flaw { fail Malformed { flaw } }
+  }
+
+  found
+}
+
+inline fn float_at(bytes: [u8], at: Int) -> F64 { F32.from_bits(bytes.load_le32(at)) }
+
+pub fn read_text(bytes: [u8]) -> Mesh {
+  claim never panics
+
+  var found = Mesh {}, is_open = true
+  for index, line in bytes.lines() {
+    var words = line.words()
+    keyword = words.next() else continue
+    is_open = not keyword.starts_with("endsolid")
+    {
+      if keyword == "vertex" { found.points.push(obj.read_point(edit words)) }
+      if keyword == "endloop" { close_triangle(edit found) }
+    } catch flaw {
+      fail Malformed { flaw, line: index + 1 }
+    }
+  }
+
+  if is_open { fail Malformed { flaw: :truncated } }
+  found
+}
+
+// Makes a triangle of the three points that were added since the last one.
+fn close_triangle(edit found: Mesh) fails mesh.Flaw {
+  first = 3 * found.triangles.size
+  if found.points.size != first + 3 { fail :bad_facet }
+  last = u32.of(first + 2) else fail :bad_corner
+  found.triangles.push([last - 2, last - 1, last])
+}
