@@ -1,0 +1,30 @@
+import ./samples
+
+// Flat ground that stops short of the cage's far side, with a ledge above it.
+fn scan() -> Mesh {
+  floor = samples.sheet(20, (across, up) => mesh.point(40.0 * across, 35.0 * up, 0.0))
+  ledge = samples.sheet(1, (across, up) => mesh.point(32.0 + 6.0 * across, 2.0 + 6.0 * up, 1.0))
+  samples.joined(floor, ledge)
+}
+
+test "the report lists each fallback face by its number in the cage's file" {
+  rough = samples.ground(2, 0.0, 40.0, (_, _) => 3.0)
+  lines = text(scan(), encoder.encode(scan(), rough, 0.5, 5.0)).lines().map(line => copy line)
+  expect lines[..3] == [
+    "scan       445 vertices, 802 triangles",
+    "cage       8 faces: 3 height-coded, 5 fallback",
+    "levels     3 at 0",
+  ]
+
+  expect lines[5..] == [
+    "tolerance  0.5",
+    "error      largest 0.000, mean 0.000",
+    "reach      5.000",
+    "unreached  0 vertices of the scan",
+    "fallback   face 3 at (33.333, 6.667, 3.000): a ray hit more than one layer",
+    "fallback   face 5 at (13.333, 26.667, 3.000): a ray missed the scan",
+    "fallback   face 6 at (6.667, 33.333, 3.000): a ray missed the scan",
+    "fallback   face 7 at (33.333, 26.667, 3.000): a ray missed the scan",
+    "fallback   face 8 at (26.667, 33.333, 3.000): a ray missed the scan",
+  ]
+}
