@@ -20,9 +20,10 @@ pub fn is_inside_out(frame: Mesh, scan: Surface) -> Bool {
   2 * is_opposed.count(opposed => opposed) > is_opposed.size
 }
 
-// Returns how far rays should look on each side of the cage. That's twice the usual widest gap,
-// since rays slant. The very widest are left out, or one speck of dust, or the base of a closed
-// cage around an open scan, would have every ray look so far that it met other layers.
+// Returns how far rays should look on each side of the cage. That's three times the usual widest
+// gap, since rays slant and pits go deeper. The very widest gaps are left out, or a speck of dust,
+// or the base of a closed cage around an open scan, would have rays look so far that they met other
+// layers.
 pub fn default_reach(frame: Surface, scan: Surface) -> F64 {
   widest_gap = max(gap(scan.mesh.points, frame, 99), gap(frame.mesh.points, scan, 90))
 
@@ -32,7 +33,7 @@ pub fn default_reach(frame: Surface, scan: Surface) -> F64 {
     (corners[1] - corners[0]).length()
   })
 
-  max(max(2.0 * widest_gap, percentile(sides, 50) / 2.0), min_reach)
+  max(max(3.0 * widest_gap, percentile(sides, 50) / 2.0), min_reach)
 }
 
 fn gap(points: [Point], to: Surface, percent: Int) -> F64 {

@@ -8,10 +8,10 @@ test "a cage is inside out if it turns the other way to the scan" {
   expect is_inside_out(ball(2, 120.0), Surface(samples.inside_out(ball(4, 100.0))))
 }
 
-test "the reach is twice the gap, and a speck of dust doesn't stretch it" {
+test "the reach is three times the gap, and a speck of dust doesn't stretch it" {
   dust = samples.ground(1, 0.0, 1.0, (_, _) => 9000.0)
   scan = Surface(samples.joined(ball(16, 100.0), dust))
-  expect default_reach(Surface(ball(8, 130.0)), scan).is_near(60.0, 0.1)
+  expect default_reach(Surface(ball(8, 130.0)), scan).is_near(90.0, 0.1)
 }
 
 test "a cage that lies on the scan still reaches half a side" {
