@@ -12,7 +12,7 @@ fn pit(x: F64, y: F64) -> F64 {
 
 test "only the face with the pit is divided" {
   found = fit(roof(), Surface(ground(pit)), 60.0)
-  expect found.relief.levels == [6, 0, 0, 0, 0, 0, 0, 0] and found.fallbacks == []
+  expect found.relief.levels == [5, 0, 0, 0, 0, 0, 0, 0] and found.fallbacks == []
 }
 
 test "only the face under a ledge uses the fallback, and the ledge is kept" {
@@ -43,9 +43,9 @@ test "a ridged ball is watertight, and each stored height is within rounding of 
   expect samples.is_watertight(found.relief.to_mesh(frame))
   for patch in Layout(frame, found.relief.levels).patches {
     patch.pattern().each_vertex(spot => {
-      stored = F64(found.relief.heights[patch.vertex(spot)])
+      stored = F64(found.relief.heights[patch.vertex(spot)]) / 2.0
       sample = scan.sample(frame.prism(patch.face).ray(spot), 40.0)
-      expect sample is :hit(height) and height.is_near(stored, 0.5)
+      expect sample is :hit(height) and height.is_near(stored, 0.25)
     })
   }
 }

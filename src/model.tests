@@ -6,7 +6,10 @@ fn sample() -> List<u8> {
   frame = Cage(packed_mesh.unpack(packed_cage))
   write(0.5, Sections {
     cage: packed_cage,
-    relief: packed_relief.pack(Relief { levels: [1, none], heights: [9, 19, 29, 1, 3, 5] }, frame),
+    relief: packed_relief.pack(
+      Relief { levels: [1, none], heights: [18, 38, 58, 2, 6, 10] },
+      frame,
+    ),
     kept: packed_mesh.pack(samples.ground(1, 2.0, 4.0, (_, _) => -6.0)).bytes,
   })
 }

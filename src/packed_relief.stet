@@ -6,7 +6,7 @@ import ./layout { Edge, Layout, Patch }
 import ./range_coder { Damaged, Odds, Reader, Writer }
 import ./relief { Relief }
 
-// No ray between the furthest coordinates is this long.
+// No ray between the furthest coordinates has a rounded height this large.
 const max_height = 1 << 43
 
 const context_count = 12

@@ -7,9 +7,20 @@ import ./mesh { Mesh, Point }
 pub data Relief {
   // The level of each face of the cage, or none if it uses the fallback.
   levels: List<Level?>,
-  // The height of each vertex, in the layout's order.
+  // The rounded height of each vertex, in the layout's order.
   heights: List<Int>,
 }
+
+// Heights are stored in halves of the tolerance. Whole ones would save a bit each, but their
+// rounding would leave so little of the tolerance that faces would need more of them.
+pub fn rounded(height: F64) -> Int {
+  // This covers every height that the coordinates' limit allows.
+  claim if height.abs() <= 1e13 { (unrounded(result) - height).abs() <= 0.3 }
+
+  (2.0 * height).round().to_int() else panic("a height is within reach")
+}
+
+pub inline fn unrounded(stored: Int) -> F64 { F64(stored) / 2.0 }
 
 // Returns the triangles that the heights stand for.
 pub fn Relief.to_mesh(self, frame: Cage) -> Mesh {
@@ -19,7 +30,7 @@ pub fn Relief.to_mesh(self, frame: Cage) -> Mesh {
     (rays, pattern) = (frame.prism(patch.face), patch.pattern())
     pattern.each_vertex(spot => {
       vertex = patch.vertex(spot)
-      shape.points[vertex] = rays.ray(spot).at(F64(@heights[vertex]))
+      shape.points[vertex] = rays.ray(spot).at(unrounded(@heights[vertex]))
     })
 
     pattern.each_triangle(([a, b, c]) => {

@@ -8,6 +8,8 @@ fn bumpy(frame: Cage, take levels: List<Level?>) -> Relief {
   Relief { heights: List.filled_by(Layout(frame, levels).vertex_count, at => at * 7 % 5), levels }
 }
 
+expect rounded(2.24) == 4 and rounded(2.26) == 5 and rounded(-2.26) == -5
+
 test "a closed cage gives a watertight mesh, whatever its faces' levels" (levels: [Small; 12]) {
   shape = bumpy(cube(), List<Level?>.filled_by(12, face => levels[face])).to_mesh(cube())
   expect samples.is_watertight(shape)
@@ -21,7 +23,7 @@ test "no height is stored for a face that uses the fallback" (levels: [Small?; 1
 
 test "a height moves its vertex along the cage's direction" {
   frame = Cage(samples.ground(1, 0.0, 8.0, (_, _) => 1.0))
-  shape = Relief { levels: [1, none], heights: [10, 20, 30, -1, -2, -3] }.to_mesh(frame)
+  shape = Relief { levels: [1, none], heights: [20, 40, 60, -2, -4, -6] }.to_mesh(frame)
   expect shape.triangles.size == 4
   expect shape.points.map(at => (at.x, at.y, at.z)) == [
     (0.0, 0.0, 11.0),

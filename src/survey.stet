@@ -2,6 +2,7 @@
 import ./lattice { Level, Pattern, Spot, max_level }
 import ./mesh { Point }
 import ./prism { Prism }
+import ./relief
 import ./surface { Sample, Surface }
 
 // A little under the tolerance, to allow for rounding in the floats.
@@ -11,7 +12,7 @@ const allowed_error = 0.99
 const max_heights_per_pin = 64
 
 // A face is treated as having this many more pins, so that one over a sparse scan can still divide.
-const spare_pins = 32
+const spare_pins = 128
 
 // Why a face uses the fallback.
 pub table Reason | description: Str {
@@ -80,12 +81,6 @@ fn height_of(sample: Sample) -> F64 fails Reason {
   }
 }
 
-fn rounded(height: F64) -> Int {
-  claim if height.abs() <= 1e14 { (F64(result) - height).abs() <= 0.6 }
-
-  height.round().to_int() else panic("a height is within reach")
-}
-
 // Casts the rays of a level that haven't been cast yet.
 fn Survey.cast_to(edit self, level: Int, scan: Surface, reach: F64) fails Reason {
   if level <= @hit_level { return }
@@ -107,9 +102,9 @@ inline fn Survey.hit_at(self, spot: Spot, scan: Surface, reach: F64) -> F64 fail
 fn Survey.place_vertices(edit self, scan: Surface, reach: F64) -> List<Point> fails Reason {
   var heights = List<Int>(), points = List<Point>()
   @pattern.each_vertex(spot => {
-    height = rounded(@hit_at(spot, scan, reach))
+    height = relief.rounded(@hit_at(spot, scan, reach))
     heights.push(height)
-    points.push(@rays.ray(spot).at(F64(height)))
+    points.push(@rays.ray(spot).at(relief.unrounded(height)))
   })
 
   @heights = heights

@@ -24,17 +24,15 @@ fn bump(x: F64, y: F64, height: F64) -> F64 {
   if x.is_near(90.0, 1.0) and y.is_near(40.0, 1.0) { height } else { 0.0 }
 }
 
-expect rounded(2.49) == 2 and rounded(2.51) == 3 and rounded(-2.51) == -3
-
 test "a plane needs only its corners" {
   found = surveyed(scan_of((x, y) => 5.2 + x / 16.0 - y / 8.0))
-  expect found.pattern.level == 0 and found.heights == [5, 21, -27]
+  expect found.pattern.level == 0 and found.heights == [10, 42, -54]
 }
 
 test "a finer neighbor adds heights along the shared side alone" {
   found = surveyed(scan_of((x, _) => x / 16.0), [2, 0, 0])
   expect found.pattern == Pattern { level: 0, sides: [2, 0, 0] }
-  expect found.heights == [0, 4, 8, 12, 16, 0]
+  expect found.heights == [0, 8, 16, 24, 32, 0]
 }
 
 test "each level allows four times the curvature" {
