@@ -1,0 +1,10 @@
+#!/bin/sh
+# Encodes and decodes a scan of over four million triangles.
+set -e
+
+python3 "$(dirname "$0")/../demo/make_tooth.py" --cells 600
+"$PROGRAM" encode tooth.ply cage.obj -t 0.002 -o model -m map.ply > report
+"$PROGRAM" decode model -o back.ply
+grep -q '4317464 triangles' report
+test "$(wc -c < model)" -lt 300000
+rm tooth.ply map.ply back.ply
