@@ -88,14 +88,8 @@ fn verify(bytes: [u8], found: Fit, points: [Point]) -> List<Deviation> {
   for edit position in shape.points { position /= decoded.tolerance }
   first_kept = shape.triangles.size - decoded.kept.triangles.size
   result_surface = Surface(shape)
-  deviations = parallel.map(points, position => {
-    nearest = result_surface.nearest(position) else panic("a model has triangles")
+  parallel.map(points, position => {
+    nearest = result_surface.nearest(position, 1.0) else panic("a vertex is beyond the tolerance")
     Deviation { distance: nearest.distance, is_kept: nearest.triangle >= first_kept }
   })
-
-  if not deviations.all(deviation => deviation.distance <= 1.0) {
-    panic("a vertex of the scan is beyond the tolerance")
-  }
-
-  deviations
 }

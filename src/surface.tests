@@ -92,3 +92,9 @@ test "the nearest triangle is the one that trying them all finds" (seed: u32, co
     expect nearest.distance.is_near(distances[nearest.triangle], 1e-9)
   }
 }
+
+test "nothing is nearest beyond the radius" {
+  floor = Surface(level_ground(0.0))
+  expect floor.nearest(mesh.point(1.0, 3.0, 1.0), 1.0)?.distance == 1.0
+  expect floor.nearest(mesh.point(1.0, 3.0, 1.0000001), 1.0) is none
+}
