@@ -3,13 +3,17 @@
 // extra/space/bvh does the same job, but was most of the encoder's time and memory. This one is
 // built by a sort, on all cores, and tests eight boxes at once. Its boxes are F32s, so each search
 // pads itself by more than their rounding, and may visit a few triangles that it needn't.
+import arrays
 import parallel
-import extra/space
 import ./mesh { Mesh, Point }
+import ./statistics
 
 const width = 8
 const leaf_size = 4
 const key_bits = 21
+
+// The keys cover a cube that's this many times as wide as the bulk of the mesh.
+const key_margin = 16.0
 
 // This times the size of a search's coordinates is several times what F32 can lose in it.
 const padding = 1e-6
@@ -29,7 +33,7 @@ data Node {
   child_count: u8 = 0,
 }
 
-// Boxes are relative to `origin`, which is inside the mesh, so that a far-off mesh loses no digits.
+// Boxes are relative to `origin`, which is amid the mesh, so that a far-off mesh loses no digits.
 pub type BoxTree { nodes: List<Node>, order: List<u32>, origin: Point }
 
 // A triangle, and its center's place along a Z-order curve.
@@ -38,24 +42,35 @@ data Entry { key: Int, triangle: u32 }
 data Run { start: Int, end: Int }
 
 pub fn BoxTree.new(shape: Mesh) -> BoxTree {
-  entries = sorted_entries(shape)
-  var tree = BoxTree {
-    nodes: [],
-    order: entries.map(entry => entry.triangle),
-    origin: shape.points.get(shape.points.size / 2) else Point.zero(),
-  }
-
+  (origin, radius) = bulk(shape.points)
+  entries = sorted_entries(shape, origin, key_margin * radius)
+  var tree = BoxTree { nodes: [], order: entries.map(entry => entry.triangle), origin }
   _ = add_node(edit tree.nodes, entries, Run { start: 0, end: entries.size })
   tree.fill_boxes(shape)
   tree
 }
 
-fn sorted_entries(shape: Mesh) -> List<Entry> {
-  bounds = space.Bounds.from_points(shape.points)
+// Returns the center and half the side of a cube that holds nearly all the points. If it had to
+// hold them all, one stray triangle could leave the keys and the boxes too coarse to tell the rest
+// apart.
+fn bulk(points: [Point]) -> (Point, F64) {
+  if points.is_empty() { return (Point.zero(), 0.0) }
+  chosen = statistics.spread(points.size).map(at => points[at])
+  [x, y, z] = arrays.map([0, 1, 2], axis => {
+    statistics.percentile(chosen.map(at => at.component(axis)), 50)
+  })
+
+  center = mesh.point(x, y, z)
+  (center, statistics.percentile(chosen.map(at => (at - center).max_abs_component()), 99))
+}
+
+// A triangle that's more than `extent` from the origin gets the key of the nearest place that
+// isn't.
+fn sorted_entries(shape: Mesh, origin: Point, extent: F64) -> List<Entry> {
   last_cell = (1 << key_bits) - 1
-  scale = F64(last_cell) / bounds.size().max_abs_component()
   var entries = parallel.filled_by(shape.triangles.size, triangle => {
-    cell = (mesh.center(shape.corners(triangle)) - bounds.low) * scale
+    cell =
+      ((mesh.center(shape.corners(triangle)) - origin) / extent + 1.0) * F64(1 << (key_bits - 1))
     var key = 0
     for axis in 0..3 {
       key |= spread_bits(cell.component(axis).to_int_clamped(0, last_cell)) << axis

@@ -50,3 +50,10 @@ test "triangles that are all at one point are each visited once" {
   tree = BoxTree(Mesh { points: [Point.zero()], triangles: List.filled(count, [0, 0, 0]) })
   expect near(tree, Point.zero(), 1.0).sorted() == List.filled_by(count, at => u32(at))
 }
+
+test "a far-off vertex doesn't slow the search, wherever it is in the file" {
+  var shape = samples.ground(40, 0.0, 40.0, (_, _) => 0.0), rng = random.new(1)
+  rng.shuffle(edit shape.triangles)
+  shape.points[each(0, shape.points.size / 2)].z = 1e11
+  expect 1 <= near(BoxTree(shape), mesh.point(7.3, 9.6, 0.1), 0.2).size <= 12
+}

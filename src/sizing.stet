@@ -1,10 +1,8 @@
 // Compares a cage with its scan, to settle what the user needn't say.
 import parallel
 import ./mesh { Mesh, Point }
+import ./statistics { percentile, spread }
 import ./surface { Nearest, Surface }
-
-// Each estimate looks at about this many points, at most.
-const sample_size = 4096
 
 // Rounding the cage moves it, so even one that lies on the scan needs some reach.
 const min_reach = 4.0
@@ -38,16 +36,6 @@ pub fn default_reach(frame: Surface, scan: Surface) -> F64 {
 
 fn gap(points: [Point], to: Surface, percent: Int) -> F64 {
   percentile(parallel.map(spread(points.size), at => nearest(to, points[at]).distance), percent)
-}
-
-fn percentile(lengths: [F64], percent: Int) -> F64 {
-  lengths.sorted_by(length => length)[lengths.size * percent / 100]
-}
-
-// Returns positions that are spread evenly through a list of this size.
-fn spread(size: Size) -> List<Int> {
-  count = min(size, sample_size)
-  List.filled_by(count, at => at * size / count)
 }
 
 fn nearest(target: Surface, to: Point) -> Nearest {
