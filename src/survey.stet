@@ -8,11 +8,11 @@ import ./surface { Sample, Surface }
 // A little under the tolerance, to allow for rounding in the floats.
 const allowed_error = 0.99
 
-// Past this many heights for each vertex of the scan, its own triangles are smaller.
-const max_heights_per_pin = 64
+// Past this many heights for each vertex of the scan, its own triangles are much smaller.
+const max_heights_per_pin = 32
 
-// A face is treated as having this many more pins, so that one over a sparse scan can still divide.
-const spare_pins = 128
+// Any face may go this far, so that a sharp groove in a sparse scan doesn't need the fallback.
+const always_allowed_level = 7
 
 // Why a face uses the fallback.
 pub table Reason | description: Str {
@@ -65,8 +65,8 @@ pub fn Survey.settle(edit self, sides: [Level; 3], scan: Surface, reach: F64) fa
 fn Survey.scan_level(self) -> Int { min((u64(@pins.size).bit_width() + 1) / 2, max_level + 1) }
 
 fn Survey.highest_level(self) -> Level {
-  max_triangles = 2 * max_heights_per_pin * (@pins.size + spare_pins)
-  min((u64(max_triangles).bit_width() - 1) / 2, max_level)
+  max_triangles = 2 * max_heights_per_pin * @pins.size
+  ((u64(max_triangles).bit_width() - 1) / 2).clamp(always_allowed_level, max_level)
 }
 
 // Returns the height of a ray that hit exactly one layer. Any other ray sends its face to the

@@ -68,3 +68,10 @@ test "an overhang is ambiguous" {
 test "a needle that no level can follow is too rough" {
   expect surveyed(scan_of((x, y) => bump(x, y, 95.0))) fails :too_rough
 }
+
+fn highest_level_with(pin_count: Size) -> Level {
+  Survey(flat_face(), List.filled(pin_count, Pin { position: Point.zero(), u: 0.0, v: 0.0 }))
+    .highest_level()
+}
+
+expect [0, 1023, 1024, 16_384, 70_000].map(count => highest_level_with(count)) == [7, 7, 8, 10, 10]
