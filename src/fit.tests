@@ -49,3 +49,18 @@ test "a ridged ball is watertight, and each stored height is within rounding of 
     })
   }
 }
+
+test "the rays between the stored heights hit within the tolerance of the model too" {
+  scan = Surface(samples.ball(8, at => 60.0 + 5.0 * (6.0 * at.x).sin() * at.z))
+  frame = Cage(samples.ball(1, _ => 110.0))
+  found = fit(frame, scan, 70.0)
+  rebuilt = Surface(found.relief.to_mesh(frame))
+  for face, coded in found.relief.levels {
+    level = coded else panic("a ball has no overhangs")
+    lattice.each_spot(level + 1, spot => {
+      ray = frame.prism(face).ray(spot)
+      expect scan.sample(ray, 70.0) is :hit(height)
+        and rebuilt.nearest(ray.at(height), 1.0) is not none
+    })
+  }
+}

@@ -1,3 +1,5 @@
+import codec
+import ./ply
 import ./samples
 
 // One face with six heights, one that uses the fallback, and two kept triangles.
@@ -42,4 +44,18 @@ test "damage with a matching checksum can't crash the decoder" (changes: List<(u
   bytes.store_le32(end, crc.crc32(0, bytes[..end]))
   found = read(bytes) catch _ { return }
   expect found.to_mesh().points.all(at => at.is_finite())
+}
+
+// A round trip would still pass if the writer and the reader changed together, and models that
+// people already have would be misread. This one has a bent cage, mixed levels and a fallback face.
+test "a model from version 1 decodes to the very same mesh as it did" {
+  saved = "46524d017b14ae47e17ab43f1fe0418dc5e40b57e32786d7898b5f5dad5e83b0b4b64618eddd35d898243200"
+    + "37e1bde5284ca6280b0d0aeb78433e665508d8b9edbf226b3f6613ea475fa795779d5168c1fe9e486d13403a"
+    + "bf51744fc62ae95708142980a401fe56f6c9fd05bb408db1f7113d6e6f85bb37e41ecb27ef9fe97d321256fa"
+    + "1e83949a8d355b14162cf1ea789144cbf05b7779f0bd66ce288c830053654ad9d9402e8df4c428e9bc2bf610"
+    + "df2f9d3d06b1b5c04c8f9cb9389e49bc4aa88c98e97fe8abfc36582409e3551421bdb4d30fc925120c3b9d82"
+    + "2539044d95069d688dd12e6c4d69877f9591eacf2ab8de35f7fd3b04abf5248c43b9285f75b94935bd6f343b"
+    + "0d00659cac02"
+  shape = read(codec.from_hex(saved) else panic("it's hex")).to_mesh()
+  expect crc.crc32(0, ply.write(shape)) == 0xcf645349
 }
