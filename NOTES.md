@@ -14,3 +14,22 @@
 4. A face with a missed or ambiguous ray keeps the scan's own triangles, and the report lists it.
 5. A model decodes to just what was encoded, and a damaged one is refused.
 6. My scan and my cage are never overwritten.
+
+## Other rules
+- A ray only counts triangles that face the same way as the cage, so the far side of a thin bone is
+  ignored. It's ambiguous if two such hits are over half the tolerance apart.
+- The cage needn't quite enclose the scan, since rays look both ways.
+- If most of the cage is wound the opposite way to the scan, it's turned inside out. Triangles that
+  are wound against their own neighbors aren't mended, and tend to cause the fallback.
+- A face's rays are at least as dense as the scan's triangles would be if they were spread evenly. A
+  hole or an overhang that's smaller than their spacing, and within the tolerance, may be closed.
+- A face also uses the fallback if no level meets the tolerance. It may always reach level 7, and
+  goes on to at most level 10 while it has no more than about 32 heights for each scan vertex.
+- The report numbers the cage's triangles from 1, in the file's order. A polygon counts as the fan of
+  triangles around its first corner, so it has to be convex.
+- Vertices that no triangle uses are dropped, and aren't in the error map. Vertices at the same
+  position are joined in a cage and in an STL file.
+- The cage and the kept triangles are rounded to a quarter of the tolerance, and heights to a half.
+- A tolerance is refused if a coordinate is over 2^40 times as large.
+- The same inputs give the same model, on any number of cores.
+- The error map is saved first and then the model, each whole or not at all.
