@@ -49,8 +49,6 @@ pub simd fn Surface.nearest(self, to: Point, radius: F64 = F64.infinity()) -> Ne
 
   var best = Nearest { triangle: @mesh.triangles.size, distance: radius }
   @tree.each_near(to, radius, triangle => {
-    invariant best.distance <= radius
-
     distance = (closest_point(@mesh.corners(triangle), to) - to).length()
     if distance < best.distance or (distance == best.distance and triangle < best.triangle) {
       best = Nearest { triangle, distance }
