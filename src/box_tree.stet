@@ -3,7 +3,6 @@
 // extra/space/bvh does the same job, but was most of the encoder's time and memory. This one is
 // built by a sort, on all cores, and tests eight boxes at once. Its boxes are F32s, so each search
 // pads itself by more than their rounding, and may visit a few triangles that it needn't.
-import arrays
 import parallel
 import ./mesh { Mesh, Point }
 import ./statistics
@@ -56,11 +55,8 @@ pub fn BoxTree.new(shape: Mesh) -> BoxTree {
 fn bulk(points: [Point]) -> (Point, F64) {
   if points.is_empty() { return (Point.zero(), 0.0) }
   chosen = statistics.spread(points.size).map(at => points[at])
-  [x, y, z] = arrays.map([0, 1, 2], axis => {
-    statistics.percentile(chosen.map(at => at.component(axis)), 50)
-  })
-
-  center = mesh.point(x, y, z)
+  medians = [0, 1, 2].map(axis => statistics.percentile(chosen.map(at => at.component(axis)), 50))
+  center = mesh.point(medians[0], medians[1], medians[2])
   (center, statistics.percentile(chosen.map(at => (at - center).max_abs_component()), 99))
 }
 

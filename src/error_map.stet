@@ -1,5 +1,4 @@
 // The error map: the scan as a PLY file, with each vertex's distance from the model.
-import arrays
 import ./encoder { Deviation, Encoded }
 import ./mesh { Mesh }
 import ./ply
@@ -25,8 +24,11 @@ fn color(deviation: Deviation) -> [u8; 3] {
   if deviation.is_kept { return kept_color }
   half = Int(deviation.distance > 0.5)
   part = 2.0 * deviation.distance - F64(half)
-  arrays.map([0, 1, 2], channel => {
+  var mixed = [u8(0); 3]
+  for channel in 0..3 {
     (low, high) = (ramp[half][channel], ramp[half + 1][channel])
-    u8((low + (high - low) * part).round().to_int_clamped(0, 255))
-  })
+    mixed[channel] = u8((low + (high - low) * part).round().to_int_clamped(0, 255))
+  }
+
+  mixed
 }

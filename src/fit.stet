@@ -1,5 +1,4 @@
 // Fits every face of the cage to the scan.
-import arrays
 import ./cage { Cage }
 import ./coverage { Coverage }
 import ./lattice { Level }
@@ -47,7 +46,8 @@ fn settle(edit faces: [Face], frame: Cage, scan: Surface, reach: F64) {
   loop {
     edge_levels = layout.edge_levels(frame, levels)
     faces.parallel_each((number, edit face) => {
-      sides: [Level; 3] = arrays.map(frame.face_edges[number], edge => edge_levels[edge] else 0)
+      var sides: [Level; 3] = [0; 3]
+      for side, edge in frame.face_edges[number] { sides[side] = edge_levels[edge] else 0 }
       if edit face is :coded(found) and not found.is_settled_with(sides) {
         reason = failure_to_settle(edit found, sides, scan, reach) else return
         face = :fallback(reason)

@@ -1,7 +1,6 @@
 // Numbers the vertices of the height-coded faces: the cage's corners, then each edge's vertices,
 // then each face's inner ones. A vertex on an edge has one number, and so one height and one
 // position, whichever face asks for it.
-import arrays
 import ./cage { Cage }
 import ./lattice { Level, Pattern, Side, Spot, span }
 
@@ -86,14 +85,16 @@ pub fn Layout.new(frame: Cage, levels: [Level?]) -> Layout {
   for face, coded in levels {
     level = coded else continue
     [a, b, c] = frame.mesh.triangles[face]
-    sides = arrays.map(frame.face_edges[face], number => {
-      edges.get(number) else panic("a coded face has coded edges")
-    })
-
+    [first, second, third] = frame.face_edges[face]
+    sides = [coded_edge(edges, first), coded_edge(edges, second), coded_edge(edges, third)]
     is_reversed = [a > b, b > c, c > a]
     patches.push(Patch { face, level, edges: sides, is_reversed, first: vertex_count })
     vertex_count += lattice.inner_count(level)
   }
 
   Layout { corner_count: corners.size, edges: edges.values(), patches, vertex_count }
+}
+
+fn coded_edge(edges: Map<u32, Edge>, number: u32) -> Edge {
+  edges.get(number) else panic("a coded face has coded edges")
 }

@@ -4,7 +4,6 @@
 // through a gate, which is an edge of an earlier one, so only its third corner has to be named. If
 // no gate is left, the walk starts again with three corners. That lets it take any triangles at
 // all, however they're joined.
-import arrays
 import ./mesh { Mesh, Point, Triangle }
 import ./range_coder { Damaged, Odds, Reader, Writer }
 
@@ -155,9 +154,11 @@ fn Packer.put_corner(edit self, shape: Mesh, original: u32, through: Gate?) -> u
 }
 
 fn to_grid(position: Point) -> GridPoint {
-  arrays.map([position.x, position.y, position.z], part => {
-    (part * grid_steps).round().to_int() else panic("coordinates were checked when they were read")
-  })
+  [to_steps(position.x), to_steps(position.y), to_steps(position.z)]
+}
+
+fn to_steps(coordinate: F64) -> Int {
+  (coordinate * grid_steps).round().to_int() else panic("the encoder checks each coordinate")
 }
 
 pub fn unpack(bytes: [u8]) -> Mesh {
