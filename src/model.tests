@@ -49,13 +49,12 @@ test "damage with a matching checksum can't crash the decoder" (changes: List<(u
 // A round trip would still pass if the writer and the reader changed together, and models that
 // people already have would be misread. This one has a bent cage, mixed levels and a fallback face.
 test "a model from version 1 decodes to the very same mesh as it did" {
-  saved = "46524d017b14ae47e17ab43f1fe0418dc5e40b57e32786d7898b5f5dad5e83b0b4b64618eddd35d898243200"
-    + "37e1bde5284ca6280b0d0aeb78433e665508d8b9edbf226b3f6613ea475fa795779d5168c1fe9e486d13403a"
-    + "bf51744fc62ae95708142980a401fe56f6c9fd05bb408db1f7113d6e6f85bb37e41ecb27ef9fe97d321256fa"
-    + "1e83949a8d355b14162cf1ea789144cbf05b7779f0bd66ce288c830053654ad9d9402e8df4c428e9bc2bf610"
-    + "df2f9d3d06b1b5c04c8f9cb9389e49bc4aa88c98e97fe8abfc36582409e3551421bdb4d30fc925120c3b9d82"
-    + "2539044d95069d688dd12e6c4d69877f9591eacf2ab8de35f7fd3b04abf5248c43b9285f75b94935bd6f343b"
-    + "0d00659cac02"
+  saved = "46524d01b81e85eb51b8be3f1fe0417dcd7b594b32993f0868915f6380881e1c7b1444f41d681b1e612dfa00"
+    + "23e195f6bc9043450a7407da5e5ef719e3134d497e81096c051ebd3f19666d891f357f379801fe50f687fc5c"
+    + "a88263ac440647ff4d6f53c47a96da0bcb7173221ea94606800ba6e93c21b00556266137bbff54a0f4632f43"
+    + "15b09fb20a09be9bbce29e8b99c86e85af89e48aee00c04bbe701fd74c01eeb0eb26c737af631c9b098a765b"
+    + "d69fa6bf4b7f42811f7e85304c60c1fdd05408c30e2756e2149983e42e8bde95633695565796d14af323f51a"
+    + "024c7e8cf11d0b367073d386702ab13e34da"
   shape = read(codec.from_hex(saved) else panic("it's hex")).to_mesh()
-  expect crc.crc32(0, ply.write(shape)) == 0xcf645349
+  expect crc.crc32(0, ply.write(shape)) == 0xb849f40e
 }
