@@ -21,8 +21,8 @@
 - The cage needn't quite enclose the scan, since rays look both ways.
 - If most of the cage is wound the opposite way to the scan, it's turned inside out. Triangles that
   are wound against their own neighbors aren't mended, and tend to cause the fallback.
-- A face's rays are at least as dense as the scan's triangles would be if they were spread evenly. A
-  hole or an overhang that's smaller than their spacing, and within the tolerance, may be closed.
+- A face's rays number at least half as many as the scan's vertices in it. A hole or an overhang
+  that falls between them, and is within the tolerance, may be closed.
 - A face also uses the fallback if no level meets the tolerance. It may always reach level 7, and
   goes on to at most level 10 while it has no more than about 32 heights for each scan vertex.
 - The report numbers the cage's triangles from 1, in the file's order. A polygon counts as the fan of

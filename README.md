@@ -1,8 +1,8 @@
 # relief
 
 Stores a detailed scan of a fossil as heights above a coarse mesh, the *cage*. Each face of the cage
-is subdivided only as far as its ridges and pits need. Where an overhang or a hole defeats that, the
-face keeps the scan's own triangles.
+is subdivided only as far as its ridges and pits need. Where an overhang, a hole or a very sharp
+groove defeats that, the face keeps the scan's own triangles.
 
 ## Try it
 
@@ -23,6 +23,8 @@ That makes up a 9 MB scan of a molar, stores it in 50 KB to within 0.01 mm, and 
     error      largest 0.0099, mean 0.0023
     reach      1.7813
     unreached  0 vertices of the scan
+    fallback   face 288 at (-2.5192, -0.5083, 9.3150): no level met the tolerance
+    fallback   face 292 at (0.4825, -0.4817, 9.1183): no level met the tolerance
     fallback   face 509 at (0.4725, -8.9675, 0.4725): a ray missed the scan
     ...
 
@@ -50,8 +52,8 @@ be written. On four cores, a scan of 4.3 million triangles takes 1.5 s and 600 M
 - Two faces that are given the same edge, in opposite directions, use the same vertex at each place
   along it. That they're given the same edge is only tested.
 - A missed or ambiguous ray never gives a height. The list of fallback faces has every face that's
-  stored without heights, and no other, and the report has as many fallback lines as that list.
-  Classifying a ray, passing its failure on to its face, and the lines' wording are only tested.
+  stored without heights, and no other, and one line is made for each. Classifying a ray, passing
+  its failure on to its face, and wording and printing the lines are only tested.
 - No file can make the PLY, OBJ or STL parser panic, short of running out of memory.
 - A model whose checksum is wrong is refused.
 

@@ -61,7 +61,7 @@ pub fn Survey.settle(edit self, sides: [Level; 3], scan: Surface, reach: F64) fa
   fail Reason.too_rough
 }
 
-// Returns the level that has about as many triangles as the scan has here.
+// Returns the level that has about as many vertices as the scan has here.
 fn Survey.scan_level(self) -> Int { min((u64(@pins.size).bit_width() + 1) / 2, max_level + 1) }
 
 fn Survey.highest_level(self) -> Level {
