@@ -1,10 +1,11 @@
 // Turns a scan and its cage into a model, and measures the model as the decoder will read it.
 import parallel
 import extra/space
+import ./audit
 import ./cage { Cage }
 import ./fit { Fit }
 import ./mesh { Mesh, Point }
-import ./model { Sections, Tolerance }
+import ./model { Model, Sections, Tolerance }
 import ./packed_mesh
 import ./packed_relief
 import ./sizing
@@ -44,14 +45,26 @@ pub fn encode(scan: Mesh, rough: Mesh, tolerance: Tolerance, reach: F64? = none)
   ray_reach = min(wanted, longest_useful_reach(frame.mesh, target.mesh))
 
   found = fit.fit(frame, target, ray_reach)
+  packed_kept = packed_mesh.pack(found.kept)
   bytes = model.write(tolerance, Sections {
     cage: packed_cage.bytes,
     relief: packed_relief.pack(found.relief, frame),
-    kept: packed_mesh.pack(found.kept).bytes,
+    kept: packed_kept.bytes,
   })
 
+  decoded = model.read(bytes) catch _ { panic("the model reads back") }
+  if decoded.tolerance != tolerance { panic("the tolerance didn't read back") }
+  if decoded.relief != found.relief { panic("the heights didn't read back") }
+  if not audit.has_same_triangles(decoded.frame.mesh, outline, packed_cage.sources) {
+    panic("the cage didn't read back")
+  }
+
+  if not audit.has_same_triangles(decoded.kept, found.kept, packed_kept.sources) {
+    panic("the kept triangles didn't read back")
+  }
+
   Encoded {
-    deviations: verify(bytes, found, target.mesh.points),
+    deviations: measure(decoded, target.mesh.points),
     bytes,
     tolerance,
     reach: ray_reach * tolerance,
@@ -76,13 +89,10 @@ fn longest_useful_reach(frame: Mesh, scan: Mesh) -> F64 {
   both.size().length() + 1.0
 }
 
-// Decodes the model, and measures each vertex of the scan against all of it. This shares nothing
-// with the way that levels were chosen, so a mistake there stops the run before anything is saved.
-fn verify(bytes: [u8], found: Fit, points: [Point]) -> List<Deviation> {
+// Measures each vertex of the scan against all of the decoded model. This shares nothing with the
+// way that levels were chosen, so a mistake there stops the run before anything is saved.
+fn measure(decoded: Model, points: [Point]) -> List<Deviation> {
   claim every deviation in result { deviation.distance <= 1.0 }
-
-  decoded = model.read(bytes) catch _ { panic("the model reads back") }
-  if decoded.relief != found.relief { panic("the heights didn't read back") }
 
   var shape = decoded.to_mesh()
   for edit position in shape.points { position /= decoded.tolerance }

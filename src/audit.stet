@@ -1,0 +1,45 @@
+// Checks a decoded model against what it was made from, before anything is saved. These checks
+// share nothing with the way that the model was chosen or packed, so a mistake there stops the run.
+import ./mesh { Mesh, Point }
+
+// Coordinates are rounded to quarters of the tolerance.
+const max_rounding = 0.125
+
+// Whether `decoded` has each triangle of `original` once, and no other. `sources` says which one
+// each of its triangles should be.
+pub fn has_same_triangles(decoded: Mesh, original: Mesh, sources: [Int]) -> Bool {
+  claim if result {
+    decoded.triangles.size == original.triangles.size and sources.size == original.triangles.size
+  }
+
+  claim if result {
+    every source in 0..original.triangles.size { sources.has(source) }
+  }
+
+  claim if result {
+    every at, source in sources {
+      is_same_triangle(decoded.corners(at), original.corners(source))
+    }
+  }
+
+  count = original.triangles.size
+  if decoded.triangles.size != count or sources.size != count { return false }
+
+  var is_seen = List.filled(count, false)
+  for at, source in sources {
+    if not 0 <= source < count { return false }
+    if not is_same_triangle(decoded.corners(at), original.corners(source)) { return false }
+    is_seen[source] = true
+  }
+
+  not is_seen.has(false)
+}
+
+// It may start at any corner, but has to turn the same way.
+fn is_same_triangle(decoded: [Point; 3], original: [Point; 3]) -> Bool {
+  [0, 1, 2].any(turn => {
+    [0, 1, 2].all(at => {
+      (decoded[at] - original[(at + turn) % 3]).max_abs_component() <= max_rounding
+    })
+  })
+}
