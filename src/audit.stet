@@ -1,6 +1,11 @@
 // Checks a decoded model against what it was made from, before anything is saved. These checks
 // share nothing with the way that the model was chosen or packed, so a mistake there stops the run.
+import parallel
+import ./cage { Cage }
+import ./lattice { Level }
+import ./layout { Layout, Patch }
 import ./mesh { Mesh, Point }
+import ./surface { Ray, Surface }
 
 // Coordinates are rounded to quarters of the tolerance.
 const max_rounding = 0.125
@@ -42,4 +47,31 @@ fn is_same_triangle(decoded: [Point; 3], original: [Point; 3]) -> Bool {
       (decoded[at] - original[(at + turn) % 3]).max_abs_component() <= max_rounding
     })
   })
+}
+
+// Casts the ray of each height again, from each face that uses it. Returns whether they all hit one
+// layer of the scan, within the tolerance of the decoded vertex.
+pub fn are_on_their_rays(
+  points: [Point],
+  frame: Cage,
+  levels: [Level?],
+  scan: Surface,
+  reach: F64,
+) -> Bool {
+  patches = Layout(frame, levels).patches
+  parallel.find_where(patches, patch => has_stray_vertex(patch, points, frame, scan, reach)) is none
+}
+
+fn has_stray_vertex(patch: Patch, points: [Point], frame: Cage, scan: Surface, reach: F64) -> Bool {
+  rays = frame.prism(patch.face)
+  var is_found = false
+  patch.pattern().each_vertex(spot => {
+    if not is_at_hit(points[patch.vertex(spot)], rays.ray(spot), scan, reach) { is_found = true }
+  })
+
+  is_found
+}
+
+inline fn is_at_hit(position: Point, ray: Ray, scan: Surface, reach: F64) -> Bool {
+  scan.sample(ray, reach) is :hit(height) and (position - ray.at(height)).length() <= 1.0
 }

@@ -63,8 +63,13 @@ pub fn encode(scan: Mesh, rough: Mesh, tolerance: Tolerance, reach: F64? = none)
     panic("the kept triangles didn't read back")
   }
 
+  shape = decoded_surface(decoded)
+  if not audit.are_on_their_rays(shape.mesh.points, frame, found.relief.levels, target, ray_reach) {
+    panic("a decoded vertex isn't where its ray met the scan")
+  }
+
   Encoded {
-    deviations: measure(decoded, target.mesh.points),
+    deviations: measure(target.mesh.points, shape, decoded.kept.triangles.size),
     bytes,
     tolerance,
     reach: ray_reach * tolerance,
@@ -89,17 +94,21 @@ fn longest_useful_reach(frame: Mesh, scan: Mesh) -> F64 {
   both.size().length() + 1.0
 }
 
-// Measures each vertex of the scan against all of the decoded model. This shares nothing with the
-// way that levels were chosen, so a mistake there stops the run before anything is saved.
-fn measure(decoded: Model, points: [Point]) -> List<Deviation> {
-  claim every deviation in result { deviation.distance <= 1.0 }
-
+// Returns the mesh that `decode` would write, in tolerances.
+fn decoded_surface(decoded: Model) -> Surface {
   var shape = decoded.to_mesh()
   for edit position in shape.points { position /= decoded.tolerance }
-  first_kept = shape.triangles.size - decoded.kept.triangles.size
-  result_surface = Surface(shape)
+  Surface(shape)
+}
+
+// Measures each vertex of the scan against all of the decoded model. This shares nothing with the
+// way that levels were chosen, so a mistake there stops the run before anything is saved.
+fn measure(points: [Point], shape: Surface, kept_count: Size) -> List<Deviation> {
+  claim every deviation in result { deviation.distance <= 1.0 }
+
+  first_kept = shape.mesh.triangles.size - kept_count
   parallel.map(points, position => {
-    nearest = result_surface.nearest(position, 1.0) else panic("a vertex is beyond the tolerance")
+    nearest = shape.nearest(position, 1.0) else panic("a vertex is beyond the tolerance")
     Deviation { distance: nearest.distance, is_kept: nearest.triangle >= first_kept }
   })
 }
