@@ -1,5 +1,5 @@
-// Works out which face of the cage answers for each vertex of the scan, and so which of the scan's
-// triangles have to be kept when faces use the fallback.
+// Works out which face of the cage answers for each vertex and edge of the scan, and so which of
+// the scan's triangles have to be kept when faces use the fallback.
 import parallel
 import extra/space
 import extra/space/bvh
@@ -7,13 +7,21 @@ import ./cage { Cage }
 import ./lattice { span }
 import ./mesh { Mesh, Point }
 import ./prism { Location, Prism }
-import ./survey { Pin }
+import ./survey { Pin, Share }
 
 // Fixed, so that the result doesn't depend on the number of cores.
 const batch_size = 4096
 
+// An edge is cut within this distance of where it leaves a face.
+const cut_precision = 0.004
+
 // A face whose rays reach a vertex, and where in the face that is, in steps.
 data Owner { face: u32, u: F32, v: F32 }
+
+fn Owner.pin(self, position: Point) -> Pin { Pin { position, u: @u, v: @v } }
+
+// The part of an edge that's in one face.
+data CutEdge { face: u32, from: Pin, to: Pin }
 
 pub type Coverage { prisms: List<Prism>, tree: bvh.Tree, reach: F64, owners: List<Owner?> = [] }
 
@@ -77,15 +85,100 @@ fn owner_at(face: Int, place: Location) -> Owner {
   }
 }
 
-// Returns the vertices that each face answers for.
-pub fn Coverage.pins(self, scan: Mesh) -> List<List<Pin>> {
-  var found = List.filled(@prisms.size, List<Pin>())
+// Returns what each face answers for. That leaves out an edge to a vertex that no face reaches,
+// since its triangles are kept.
+pub fn Coverage.shares(self, scan: Mesh) -> List<Share> {
+  var shares = List.filled(@prisms.size, Share { pins: [] }), pin_numbers = List<u32>()
   for at, owned in @owners {
-    owner = owned else continue
-    found[owner.face].push(Pin { position: scan.points[at], u: owner.u, v: owner.v })
+    pin_numbers.push(if owned is some(owner) { u32(shares[owner.face].pins.size) } else { 0 })
+    if owned is some(owner) { shares[owner.face].pins.push(owner.pin(scan.points[at])) }
+  }
+
+  touching = @touching_triangles(scan)
+  var cut_edges = List.filled(@prisms.size, List<CutEdge>())
+  parallel.each_index(@prisms.size, face => {
+    edit share = shares[face]
+    for (from, to) in @edges_from(face, scan, touching[face]) {
+      end = @owners[to] else continue
+      if end.face == face {
+        share.edges.push((pin_numbers[from], pin_numbers[to]))
+      } else {
+        @cut(
+          u32(face),
+          share.pins[pin_numbers[from]],
+          scan.points[to],
+          end.face,
+          edit cut_edges[face],
+        )
+      }
+    }
+  })
+
+  for parts in take cut_edges {
+    for part in parts { shares[part.face].cut_edges.push((part.from, part.to)) }
+  }
+
+  shares
+}
+
+// Returns the triangles that have a corner in each face.
+fn Coverage.touching_triangles(self, scan: Mesh) -> List<List<u32>> {
+  var found = List.filled(@prisms.size, List<u32>())
+  for at, triangle in scan.triangles {
+    for corner in triangle {
+      owner = @owners[corner] else continue
+      if found[owner.face].last() != u32(at) { found[owner.face].push(u32(at)) }
+    }
   }
 
   found
+}
+
+// Returns each edge of these triangles once, if its lower-numbered end is in the face.
+fn Coverage.edges_from(self, face: Int, scan: Mesh, triangles: [u32]) -> List<(u32, u32)> {
+  var edges = Set<(u32, u32)>()
+  for at in triangles {
+    [a, b, c] = scan.triangles[at]
+    for (one, other) in [(a, b), (b, c), (c, a)] {
+      if @owners[min(one, other)] is some(owner) and owner.face == face {
+        edges.add((min(one, other), max(one, other)))
+      }
+    }
+  }
+
+  edges.keys()
+}
+
+// Follows an edge from face to face, until it ends or no face reaches it.
+fn Coverage.cut(
+  self,
+  first_face: u32,
+  start: Pin,
+  end: Point,
+  last_face: u32,
+  edit parts: List<CutEdge>,
+) {
+  var face = first_face, from = start
+  for _ in @prisms {
+    if @locate(face, end) is some(place) {
+      parts.push(CutEdge { face, from, to: Pin(end, place) })
+      return
+    }
+
+    var inside = from, outside = end
+    while (outside - inside.position).length() > cut_precision {
+      middle = inside.position.mix(outside, 0.5)
+      if @locate(face, middle) is some(place) {
+        inside = Pin(middle, place)
+      } else {
+        outside = middle
+      }
+    }
+
+    parts.push(CutEdge { face, from, to: inside })
+    next = @find_owner(outside, mesh.center(@prisms[face].directions), last_face) else return
+    (face, from) = (next.face, next.pin(outside))
+  }
 }
 
 // Returns how many of the scan's vertices no face reaches.

@@ -11,9 +11,9 @@ test "an enclosing cage answers for every vertex, on the ray that passes through
   found = Coverage(frame, scan, 150.0)
   expect found.stray_count() == 0
   expect found.uncovered(scan, List.filled(frame.face_count(), true)) == Mesh {}
-  expect found.pins(scan).sum(pins => pins.size) == scan.points.size
-  for face, pins in found.pins(scan) {
-    for pin in pins {
+  expect found.shares(scan).sum(share => share.pins.size) == scan.points.size
+  for face, share in found.shares(scan) {
+    for pin in share.pins {
       spot = lattice.Spot { u: pin.u.to_int_clamped(), v: pin.v.to_int_clamped() }
       ray = frame.prism(face).ray(spot)
       expect (pin.position - ray.origin).cross(ray.direction).length() < 0.5
@@ -21,12 +21,36 @@ test "an enclosing cage answers for every vertex, on the ray that passes through
   }
 }
 
+fn length_of(from: Pin, to: Pin) -> F64 { (to.position - from.position).length() }
+
+test "each edge is shared out once, among the faces that it runs through" {
+  frame = Cage(samples.ball(4, _ => 200.0))
+  scan = samples.ball(each(1, 2, 16), direction => 150.0 + 9.0 * direction.x * direction.y)
+  var shared_length = 0.0
+  for face, share in Coverage(frame, scan, 150.0).shares(scan) {
+    for (from, to) in share.edges { shared_length += length_of(share.pins[from], share.pins[to]) }
+    for (from, to) in share.cut_edges {
+      shared_length += length_of(from, to)
+      middle = frame.prism(face).locate(from.position.mix(to.position, 0.5))
+      expect middle is some(place) and place.weights.all(weight => weight > -0.02)
+    }
+  }
+
+  var outlines = 0.0
+  for at in 0..scan.triangles.size {
+    [a, b, c] = scan.corners(at)
+    outlines += (b - a).length() + (c - b).length() + (a - c).length()
+  }
+
+  expect 0.999 * outlines / 2.0 <= shared_length <= outlines / 2.0 + 1e-6
+}
+
 test "each side of a thin bone goes to the face that sees it, even if the other is nearer" {
   frame =
     Cage(samples.joined(flat(1, 0.0, 10.0, 2.0), samples.inside_out(flat(1, 0.0, 10.0, -9.0))))
   scan = samples.joined(flat(2, 1.0, 9.0, 1.0), samples.inside_out(flat(2, 1.0, 9.0, 0.0)))
-  for face, pins in Coverage(frame, scan, 20.0).pins(scan) {
-    expect pins.all(pin => (pin.position.z == 1.0) == (face < 2))
+  for face, share in Coverage(frame, scan, 20.0).shares(scan) {
+    expect share.pins.all(pin => (pin.position.z == 1.0) == (face < 2))
   }
 }
 

@@ -36,6 +36,18 @@ test "a ridged ball decodes to a watertight mesh, with the errors that were meas
   for at in 0..shape.points.size by 7 { expect plain_distance(shape.points[at], scan) <= 0.2 }
 }
 
+// The ridge runs between the first rays, and its only vertices are at the sheet's two ends.
+test "a thin ridge is followed all the way, though most of its faces have no vertex of it" {
+  scan = samples.extruded([(0.0, 0.0), (3.2, 0.0), (3.3, 0.2), (3.4, 0.0), (10.0, 0.0)], 0.0, 10.0)
+  shape = decoded(encode(scan, samples.ground(5, 0.0, 10.0, (_, _) => 0.5), 0.01))
+  model_surface = Surface(shape)
+  for step in 0..=200 {
+    for (x, z) in [(3.2, 0.0), (3.25, 0.1), (3.3, 0.2), (3.4, 0.0)] {
+      expect model_surface.nearest(mesh.point(x, F64(step) / 20.0, z), 0.01) is not none
+    }
+  }
+}
+
 test "a looser tolerance gives a smaller model" {
   sizes = [0.05, 0.2, 0.8].map(tolerance => {
     encode(ridged_ball(), ball_cage(), Tolerance(tolerance)).bytes.size

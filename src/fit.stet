@@ -22,20 +22,20 @@ pub data Fit {
 type Face = coded(Survey) | fallback(Reason)
 
 pub fn fit(frame: Cage, scan: Surface, reach: F64) -> Fit {
-  shares = Coverage(frame, scan.mesh, reach)
+  reached = Coverage(frame, scan.mesh, reach)
   var faces = List<Face>()
-  for face, pins in take shares.pins(scan.mesh) {
-    faces.push(:coded(Survey(frame.prism(face), pins)))
+  for face, share in take reached.shares(scan.mesh) {
+    faces.push(:coded(Survey(frame.prism(face), share)))
   }
 
   settle(edit faces, frame, scan, reach)
 
   (levels, fallbacks) = outcomes(faces)
   Fit {
-    kept: shares.uncovered(scan.mesh, levels.map(level => level is not none)),
+    kept: reached.uncovered(scan.mesh, levels.map(level => level is not none)),
     relief: Relief { heights: gather_heights(faces, Layout(frame, levels)), levels },
     fallbacks,
-    stray_count: shares.stray_count(),
+    stray_count: reached.stray_count(),
   }
 }
 

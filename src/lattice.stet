@@ -126,6 +126,45 @@ pub fn Pattern.triangle_at(self, u: F64, v: F64) -> [Spot; 3] {
   piece
 }
 
+// The part of a line that's in one small triangle. `start` and `end` are fractions of the line.
+pub data Stretch { piece: [Spot; 3], start: F64, end: F64 }
+
+// A stretch runs this many steps past its triangle, so that rounding can't stall a line that's on
+// an edge.
+const overshoot = 1e-3
+
+// Cuts a line between two positions in the face where it crosses from one small triangle to the
+// next, and returns whether all the stretches pass a test.
+pub inline fn Pattern.all_along(
+  self,
+  from: (F64, F64),
+  to: (F64, F64),
+  test: fn(Stretch) -> Bool,
+) -> Bool {
+  (du, dv) = (to.0 - from.0, to.1 - from.1)
+  least = overshoot / (4.0 * max(du.abs(), dv.abs()))
+  var start = 0.0
+  while start < 1.0 {
+    piece = @triangle_at(from.0 + start * du, from.1 + start * dv)
+    var end = 1.0
+    for at in 0..3 {
+      (corner, next) = (piece[at], piece[(at + 1) % 3])
+      (inward_u, inward_v) = (F64(corner.v - next.v), F64(next.u - corner.u))
+      speed = -(inward_u * du + inward_v * dv)
+      room = inward_u * (from.0 - F64(corner.u))
+        + inward_v * (from.1 - F64(corner.v))
+        + overshoot * max(inward_u.abs(), inward_v.abs())
+      if speed > 0.0 and room < end * speed { end = room / speed }
+    }
+
+    end = min(max(end, start + least), 1.0)
+    if not test(Stretch { piece, start, end }) { return false }
+    start = end
+  }
+
+  true
+}
+
 fn upright_cell(u: Int, v: Int, step: Int) -> [Spot; 3] {
   [Spot { u, v }, Spot { u: u + step, v }, Spot { u, v: v + step }]
 }

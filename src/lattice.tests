@@ -78,3 +78,35 @@ test "each corner of a triangle is a vertex, with a slot of its own" (
   expect vertices.map(spot => pattern.slot(spot)) == List.filled_by(vertices.size, at => at)
   expect Set.of(vertices) == Set.of(triangles_of(pattern).flat_map(piece => piece.list()))
 }
+
+// Many of these lines run along an edge or through a vertex, and some have no length.
+test "a line is cut into stretches that join up, each in its own triangle" (
+  level: Small,
+  finer_by: [Small; 3],
+  ends: [(u8, u8); 2],
+) {
+  pattern = pattern_of(level, finer_by)
+  pieces = Set.of(triangles_of(pattern))
+  [from, to] = ends.map(((across, up)) => {
+    v = Int(up) % 33
+    (F64(64 * (Int(across) % (33 - v))), F64(64 * v))
+  }) else panic("there are two")
+
+  var reached = 0.0, count = 0
+  expect pattern.all_along(from, to, stretch => {
+    expect stretch.start == reached and pieces.has(stretch.piece)
+    for part in [stretch.start, stretch.end] {
+      (u, v) = (from.0 + part * (to.0 - from.0), from.1 + part * (to.1 - from.1))
+      for at in 0..3 {
+        (a, b) = (stretch.piece[at], stretch.piece[(at + 1) % 3])
+        (du, dv) = (F64(b.u - a.u), F64(b.v - a.v))
+        expect (du * (v - F64(a.v)) - dv * (u - F64(a.u))) / du.hypot(dv) >= -0.002
+      }
+    }
+
+    (reached, count) = (stretch.end, count + 1)
+    true
+  })
+
+  expect reached == 1.0 and count <= pieces.size
+}

@@ -29,6 +29,18 @@ pub fn ground(cells: Int, low: F64, high: F64, height: fn(F64, F64) -> F64) -> M
   })
 }
 
+// Returns a sheet that faces up, with this section of (x, z), and vertices only at its two ends.
+pub fn extruded(section: [(F64, F64)], low_y: F64, high_y: F64) -> Mesh {
+  var strip = Mesh {}
+  for at, (x, z) in section {
+    strip.points.extend([mesh.point(x, low_y, z), mesh.point(x, high_y, z)])
+    last = u32(2 * at)
+    if at > 0 { strip.add_polygon([last - 2, last, last + 1, last - 1]) }
+  }
+
+  strip
+}
+
 pub fn joined(take first: Mesh, second: Mesh) -> Mesh {
   first.append(second)
   first

@@ -1,7 +1,7 @@
 // Finds the lowest level at which one face's heights describe the scan.
-import ./lattice { Level, Pattern, Spot, max_level }
+import ./lattice { Level, Pattern, Spot, max_level, span }
 import ./mesh { Point }
-import ./prism { Prism }
+import ./prism { Location, Prism }
 import ./relief
 import ./surface { Sample, Surface }
 
@@ -14,6 +14,11 @@ const max_heights_per_pin = 32
 // Any face may go this far, so that a sharp groove in a sparse scan doesn't need the fallback.
 const always_allowed_level = 7
 
+// An edge's path across the face counts as straight if its middle is off by only this many steps.
+// Each halving leaves about a quarter of the bend.
+const min_bend = 0.002
+const max_halvings = 12
+
 // Why a face uses the fallback.
 pub table Reason | description: Str {
   missed         | "a ray missed the scan"
@@ -21,12 +26,30 @@ pub table Reason | description: Str {
   too_rough      | "no level met the tolerance"
 }
 
-// A vertex of the scan, and its position in the face, in steps.
+// A point of the scan, and its position in the face, in steps.
 pub data Pin { position: Point, u: F64, v: F64 }
+
+// A point that's beyond a side is pinned on that side.
+pub fn Pin.new(position: Point, place: Location) -> Pin {
+  (first, u, v) =
+    (max(place.weights[0], 0.0), max(place.weights[1], 0.0), max(place.weights[2], 0.0))
+  scale = F64(span) / (first + u + v)
+  Pin { position, u: u * scale, v: v * scale }
+}
+
+// The part of the scan that one face answers for.
+pub data Share {
+  // The scan's vertices.
+  pins: List<Pin>,
+  // The scan's edges between them, as positions in `pins`.
+  edges: List<(u32, u32)> = [],
+  // The parts that are in this face of edges that run through several.
+  cut_edges: List<(Pin, Pin)> = [],
+}
 
 pub type Survey {
   rays: Prism,
-  pins: List<Pin>,
+  share: Share,
   pub readonly pattern: Pattern = Pattern { level: 0, sides: [0, 0, 0] },
   // The rounded height in each of the pattern's slots.
   pub readonly heights: List<Int> = [],
@@ -35,7 +58,7 @@ pub type Survey {
   hit_level: Int = -1,
 }
 
-pub fn Survey.new(rays: Prism, take pins: List<Pin>) -> Survey { Survey { rays, pins } }
+pub fn Survey.new(rays: Prism, take share: Share) -> Survey { Survey { rays, share } }
 
 pub fn Survey.is_settled_with(self, sides: [Level; 3]) -> Bool {
   not @heights.is_empty() and @pattern.sides == sides
@@ -51,21 +74,23 @@ pub fn Survey.settle(edit self, sides: [Level; 3], scan: Surface, reach: F64) fa
 
     @cast_to(level, scan, reach)
     points = @place_vertices(scan, reach)
-    if not @pins.all(pin => is_close(@pattern, points, pin)) { continue }
+    if not @share.pins.all(pin => is_close(@pattern, points, pin)) { continue }
 
     // More rays find the holes, overhangs and creases that have no vertex of the scan to show them.
     @cast_to(max(level + 1, @scan_level()), scan, reach)
-    if @hits_are_close(points) { return }
+    if @hits_are_close(points) and @edges_are_close(points) { return }
   }
 
   fail Reason.too_rough
 }
 
 // Returns the level that has about as many vertices as the scan has here.
-fn Survey.scan_level(self) -> Int { min((u64(@pins.size).bit_width() + 1) / 2, max_level + 1) }
+fn Survey.scan_level(self) -> Int {
+  min((u64(@share.pins.size).bit_width() + 1) / 2, max_level + 1)
+}
 
 fn Survey.highest_level(self) -> Level {
-  max_triangles = 2 * max_heights_per_pin * @pins.size
+  max_triangles = 2 * max_heights_per_pin * @share.pins.size
   ((u64(max_triangles).bit_width() - 1) / 2).clamp(always_allowed_level, max_level)
 }
 
@@ -124,10 +149,48 @@ fn Survey.hits_are_close(self, points: [Point]) -> Bool {
   all_close
 }
 
+// A thin ridge can run between all the rays, and have no vertex in the face. Its crest is still an
+// edge of the scan.
+fn Survey.edges_are_close(self, points: [Point]) -> Bool {
+  Share { pins, edges, cut_edges } = @share
+  edges.all(((from, to)) => @is_edge_close(points, pins[from], pins[to]))
+    and cut_edges.all(((from, to)) => @is_edge_close(points, from, to))
+}
+
+// Where rays spread, a straight edge takes a curved path across the face. So one that fails is
+// tried again in halves, until its path is as good as straight.
+fn Survey.is_edge_close(self, points: [Point], from: Pin, to: Pin, halvings: Int = 0) -> Bool {
+  if is_path_close(@pattern, points, from, to) { return true }
+
+  center = from.position.mix(to.position, 0.5)
+  middle = Pin(center, @rays.locate(center) else return false)
+  bend = (middle.u - (from.u + to.u) / 2.0).abs() + (middle.v - (from.v + to.v) / 2.0).abs()
+  bend > min_bend
+    and halvings < max_halvings
+    and @is_edge_close(points, from, middle, halvings + 1)
+    and @is_edge_close(points, middle, to, halvings + 1)
+}
+
+// If both ends of a stretch are close to the same triangle, so is all of it.
+fn is_path_close(pattern: Pattern, points: [Point], from: Pin, to: Pin) -> Bool {
+  pattern.all_along((from.u, from.v), (to.u, to.v), stretch => {
+    corners = corners_of(stretch.piece, pattern, points)
+    is_near(corners, from.position.mix(to.position, stretch.start))
+      and is_near(corners, from.position.mix(to.position, stretch.end))
+  })
+}
+
 // Whether a pin is within the tolerance of the small triangle that lies over or under it.
 fn is_close(pattern: Pattern, points: [Point], pin: Pin) -> Bool {
-  [a, b, c] = pattern.triangle_at(pin.u, pin.v)
-  corners = [points[pattern.slot(a)], points[pattern.slot(b)], points[pattern.slot(c)]]
-  gap = surface.closest_point(corners, pin.position) - pin.position
+  is_near(corners_of(pattern.triangle_at(pin.u, pin.v), pattern, points), pin.position)
+}
+
+inline fn corners_of(piece: [Spot; 3], pattern: Pattern, points: [Point]) -> [Point; 3] {
+  [a, b, c] = piece
+  [points[pattern.slot(a)], points[pattern.slot(b)], points[pattern.slot(c)]]
+}
+
+inline fn is_near(corners: [Point; 3], position: Point) -> Bool {
+  gap = surface.closest_point(corners, position) - position
   gap.length_squared() <= allowed_error * allowed_error
 }

@@ -12,10 +12,11 @@ fn flat_face() -> Prism {
 // The scan has a vertex at each multiple of 10.
 fn scan_of(height: fn(F64, F64) -> F64) -> Mesh { samples.ground(28, -10.0, 270.0, height) }
 
+fn pin_at(position: Point) -> Pin { Pin { position, u: position.x * 8.0, v: position.y * 8.0 } }
+
 fn surveyed(scan: Mesh, sides: [Level; 3] = [0, 0, 0]) -> Survey {
   inside = scan.points.filter(at => at.x >= 0.0 and at.y >= 0.0 and at.x + at.y <= 256.0)
-  var found =
-    Survey(flat_face(), inside.map(at => Pin { position: at, u: at.x * 8.0, v: at.y * 8.0 }))
+  var found = Survey(flat_face(), Share { pins: inside.map(at => pin_at(at)) })
   found.settle(sides, Surface(scan), 100.0)
   found
 }
@@ -53,6 +54,32 @@ test "a crease is found though the scan has no vertex in the face" {
   expect surveyed(moved).pattern.level == 1
 }
 
+test "a ridge between the first rays is found by the edge along its crest" {
+  section = [(-10.0, 0.0), (82.0, 0.0), (90.0, 3.0), (98.0, 0.0), (270.0, 0.0)]
+  scan = Surface(samples.extruded(section, -10.0, 270.0))
+  (start, end) = (pin_at(mesh.point(90.0, 0.0, 3.0)), pin_at(mesh.point(90.0, 166.0, 3.0)))
+  var found = Survey(flat_face(), Share { pins: [], cut_edges: [(start, end)] })
+  found.settle([0, 0, 0], scan, 100.0)
+  expect found.pattern.level == 5
+}
+
+test "an edge on a plane passes, though the rays bend its path across the face" {
+  leaning = [mesh.point(-0.6, 0.0, 0.8), mesh.point(0.6, 0.0, 0.8), mesh.point(0.0, 0.6, 0.8)]
+  rays = Prism { ..flat_face(), directions: leaning }
+  ends = [mesh.point(20.0, 30.0, 8.0), mesh.point(200.0, 60.0, 98.0)].map(position => {
+    Pin(position, rays.locate(position) else panic("it's over the face"))
+  })
+
+  slope = Surface(samples.ground(1, -500.0, 900.0, (x, _) => x / 2.0 - 2.0))
+  var found = Survey(rays, Share { pins: ends, edges: [(0, 1)] })
+  found.settle([4, 4, 4], slope, 400.0)
+
+  // The small triangles' own edges take bent paths too, until they're this short.
+  expect found.pattern.level == 2
+  points = found.place_vertices(slope, 400.0)
+  expect not is_path_close(found.pattern, points, ends[0], ends[1])
+}
+
 test "a hole in flat ground isn't paved over" {
   var holed = scan_of((_, _) => 0.0)
   hole = mesh.point(90.0, 40.0, 0.0)
@@ -70,8 +97,7 @@ test "a needle that no level can follow is too rough" {
 }
 
 fn highest_level_with(pin_count: Size) -> Level {
-  Survey(flat_face(), List.filled(pin_count, Pin { position: Point.zero(), u: 0.0, v: 0.0 }))
-    .highest_level()
+  Survey(flat_face(), Share { pins: List.filled(pin_count, pin_at(Point.zero())) }).highest_level()
 }
 
 expect [0, 1023, 1024, 16_384, 70_000].map(count => highest_level_with(count)) == [7, 7, 8, 10, 10]
