@@ -79,3 +79,16 @@ pub fn is_watertight(shape: Mesh) -> Bool {
   for [a, b, c] in shape.triangles { edges.extend([(a, b), (b, c), (c, a)]) }
   edges.size == 3 * shape.triangles.size and edges.all(((from, to)) => edges.has((to, from)))
 }
+
+// Returns a grid of points in a triangle, which cuts each side into `cells` parts.
+pub fn points_in(corners: [Point; 3], cells: Int) -> List<Point> {
+  (across, up) = ((corners[1] - corners[0]) / F64(cells), (corners[2] - corners[0]) / F64(cells))
+  var points = List<Point>()
+  for row in 0..=cells {
+    for column in 0..=cells - row {
+      points.push(corners[0] + across * F64(column) + up * F64(row))
+    }
+  }
+
+  points
+}

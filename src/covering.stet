@@ -1,0 +1,71 @@
+// Finds out whether a whole triangle is within the tolerance of a surface, and not just its
+// corners.
+//
+// The points that are within the tolerance of one triangle make a convex region. So a convex piece
+// is covered if all its corners are close to the same triangle of the surface, and the job is to
+// cut the triangle into such pieces. A poor cut only costs time.
+import ./mesh { Point }
+import ./surface { Surface }
+
+// The cutting would never end around a point that's exactly at the tolerance.
+const max_center_distance = 0.995
+
+// A convex polygon.
+type Piece = List<Point>
+
+// It may also say no to a triangle that only just passes.
+pub fn is_covered(triangle: [Point; 3], by: Surface) -> Bool {
+  var waiting: List<Piece> = [triangle.list()]
+
+  // Far more cuts than it has been seen to need, so that rounding can't keep it going.
+  for _ in 0..4096 + 64 * by.mesh.triangles.size {
+    piece = waiting.pop() else return true
+    center = center_of(piece)
+    nearest = by.nearest(center, max_center_distance) else return false
+    (corner, foot) = corner_beyond(piece, by.mesh.corners(nearest.triangle)) else continue
+
+    // Cut where the nearest triangle ends, but leave the center on its side.
+    outward = corner - foot
+    waiting.append(
+      cut(piece, if (center - foot).dot(outward) > 0.0 { center } else { foot }, outward)
+    )
+  }
+
+  false
+}
+
+fn center_of(piece: Piece) -> Point {
+  var offset = Point.zero()
+  for corner in piece { offset += corner - piece[0] }
+  piece[0] + offset / F64(piece.size)
+}
+
+// Returns the corner that's furthest from a triangle, and the triangle's nearest point to it.
+// Returns none if every corner is within the tolerance.
+fn corner_beyond(piece: Piece, triangle: [Point; 3]) -> (Point, Point)? {
+  var found: (Point, Point)? = none, furthest = 1.0
+  for corner in piece {
+    foot = surface.closest_point(triangle, corner)
+    square = (corner - foot).length_squared()
+    if square > furthest { (found, furthest) = ((corner, foot), square) }
+  }
+
+  found
+}
+
+// Returns the parts of a piece that are on each side of a plane.
+fn cut(piece: Piece, through: Point, normal: Point) -> List<Piece> {
+  var parts: List<Piece> = [[], []]
+  for at, from in piece {
+    to = piece[(at + 1) % piece.size]
+    (start, end) = ((from - through).dot(normal), (to - through).dot(normal))
+    parts[Int(start > 0.0)].push(from)
+    if (start > 0.0) != (end > 0.0) {
+      crossing = from + (to - from) * (start / (start - end))
+      for edit part in parts { part.push(crossing) }
+    }
+  }
+
+  parts.retain(part => not part.is_empty())
+  parts
+}
