@@ -184,33 +184,55 @@ fn Coverage.cut(
 // Returns how many of the scan's vertices no face reaches.
 pub fn Coverage.stray_count(self) -> Int { @owners.count(owner => owner is none) }
 
-// Returns the part of the scan that height-coded faces don't wholly cover. `is_coded` has an item
-// for each face.
-pub fn Coverage.uncovered(self, scan: Mesh, is_coded: [Bool]) -> Mesh {
-  is_kept = parallel.filled_by(scan.triangles.size, at => @is_uncovered(scan, at, is_coded))
-  var triangles = List<mesh.Triangle>()
-  for at, triangle in scan.triangles {
-    if is_kept[at] { triangles.push(triangle) }
-  }
-
-  Mesh { points: scan.points, triangles }.without_loose_points()
+// The scan's triangles that need more than one face's survey.
+pub data Remainder {
+  // The part of the scan that height-coded faces don't wholly cover.
+  uncovered: Mesh,
+  // The positions of the others that span several faces, or that rays may not hit from the front.
+  unsurveyed: List<u32>,
 }
 
-fn Coverage.is_uncovered(self, scan: Mesh, triangle: Int, is_coded: [Bool]) -> Bool {
+type Standing = surveyed | unsurveyed | uncovered
+
+// `is_coded` has an item for each face.
+pub fn Coverage.remainder(self, scan: Mesh, is_coded: [Bool]) -> Remainder {
+  standings = parallel.filled_by(scan.triangles.size, at => @standing(scan, at, is_coded))
+  var uncovered = List<u32>(), unsurveyed = List<u32>()
+  for at, standing in standings {
+    match standing {
+      :surveyed => {}
+      :unsurveyed => unsurveyed.push(u32(at))
+      :uncovered => uncovered.push(u32(at))
+    }
+  }
+
+  Remainder { uncovered: scan.part(uncovered), unsurveyed }
+}
+
+fn Coverage.standing(self, scan: Mesh, triangle: Int, is_coded: [Bool]) -> Standing {
   var faces = [u32(0); 3]
   for at, corner in scan.triangles[triangle] {
-    owner = @owners[corner] else return true
-    if not is_coded[owner.face] { return true }
+    owner = @owners[corner] else return :uncovered
+    if not is_coded[owner.face] { return :uncovered }
     faces[at] = owner.face
   }
 
-  if faces[0] == faces[1] and faces[1] == faces[2] { return false }
+  // The face's small triangles cut this one into flat pieces, and a piece is furthest from the
+  // model at a corner. Each corner is on one of this triangle's edges, or is where a height's ray
+  // hit it, and the survey has checked both.
+  corners = scan.corners(triangle)
+  if faces[0] == faces[1] and faces[1] == faces[2] {
+    out = mesh.normal(corners)
+    is_in_front = @prisms[faces[0]].directions.all(direction => direction.dot(out) > 0.0)
+    return if is_in_front { :surveyed } else { :unsurveyed }
+  }
 
   // A triangle that spans several faces may cross one that has none of its corners.
-  corners = scan.corners(triangle)
   var candidates = List<Int>()
   @tree.query_box(space.Bounds.from_points(corners), edit candidates)
-  candidates.any(face => not is_coded[face] and may_be_hit(corners, @prisms[face], @reach))
+  is_uncovered =
+    candidates.any(face => not is_coded[face] and may_be_hit(corners, @prisms[face], @reach))
+  if is_uncovered { :uncovered } else { :unsurveyed }
 }
 
 // Whether a face's rays may hit the front of a triangle. In doubt, the answer is yes.

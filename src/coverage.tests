@@ -10,7 +10,7 @@ test "an enclosing cage answers for every vertex, on the ray that passes through
   scan = samples.ball(8, direction => 100.0 + 9.0 * direction.x * direction.y)
   found = Coverage(frame, scan, 150.0)
   expect found.stray_count() == 0
-  expect found.uncovered(scan, List.filled(frame.face_count(), true)) == Mesh {}
+  expect found.remainder(scan, List.filled(frame.face_count(), true)).uncovered == Mesh {}
   expect found.shares(scan).sum(share => share.pins.size) == scan.points.size
   for face, share in found.shares(scan) {
     for pin in share.pins {
@@ -58,18 +58,26 @@ test "what no face reaches is kept" {
   island = each(flat(1, 20.0, 30.0, 0.0), flat(1, 1.0, 9.0, 6.0))
   scan = samples.joined(flat(2, 1.0, 9.0, 0.0), island)
   found = Coverage(Cage(flat(1, 0.0, 10.0, 0.0)), scan, 5.0)
-  expect found.stray_count() == 4 and found.uncovered(scan, [true, true]) == island
+  expect found.stray_count() == 4 and found.remainder(scan, [true, true]).uncovered == island
 }
 
 test "what's kept fills a fallback face, even if the scan has no vertex in it" {
   frame = Cage(flat(4, 0.0, 40.0, 1.0))
   scan = flat(each(1, 3, 20), 0.5, 39.5, 0.0)
   face = each(10, 13, 19)
-  kept = Coverage(frame, scan, 5.0).uncovered(scan, List.filled_by(32, other => other != face))
+  is_coded = List.filled_by(32, other => other != face)
+  kept = Coverage(frame, scan, 5.0).remainder(scan, is_coded).uncovered
   target = surface.Surface(kept)
   lattice.each_spot(4, spot => {
     expect target.sample(frame.prism(face).ray(spot), 5.0) is :hit(_)
   })
 
   expect kept.triangles.size <= 8 + scan.triangles.size / 12
+}
+
+test "a triangle is left to be measured if it spans two faces, or faces away from the rays" {
+  points = [(6.0, 1.0), (9.0, 1.0), (9.0, 4.0), (1.0, 8.0)].map(((x, y)) => mesh.point(x, y, 0.0))
+  scan = Mesh { points, triangles: [[0, 1, 2], [0, 2, 3], [0, 2, 1]] }
+  found = Coverage(Cage(flat(1, 0.0, 10.0, 1.0)), scan, 5.0).remainder(scan, [true, true])
+  expect found == Remainder { uncovered: Mesh {}, unsurveyed: [1, 2] }
 }

@@ -3,10 +3,11 @@ import parallel
 import extra/space
 import ./audit
 import ./cage { Cage }
+import ./covering
 import ./fit { Fit }
 import ./mesh { Mesh, Point }
-import ./model { Model, Sections, Tolerance }
-import ./packed_mesh
+import ./model { Sections, Tolerance }
+import ./packed_mesh { Packed }
 import ./packed_relief
 import ./sizing
 import ./surface { Surface }
@@ -44,7 +45,47 @@ pub fn encode(scan: Mesh, rough: Mesh, tolerance: Tolerance, reach: F64? = none)
     reach.map(length => length / tolerance) else sizing.default_reach(Surface(frame.mesh), target)
   ray_reach = min(wanted, longest_useful_reach(frame.mesh, target.mesh))
 
-  found = fit.fit(frame, target, ray_reach)
+  var found = fit.fit(frame, target, ray_reach)
+  var written = write(tolerance, outline, packed_cage, frame, found)
+
+  // Whatever the heights turn out not to cover is kept. That only adds to the model, so the rest
+  // needn't be measured again.
+  lost = parallel.filter(found.unsurveyed, triangle => {
+    not covering.is_covered(target.mesh.corners(triangle), written.shape)
+  })
+
+  if not lost.is_empty() {
+    found.kept.append(target.mesh.part(lost))
+    written = write(tolerance, outline, packed_cage, frame, found)
+  }
+
+  Written { bytes, shape } = take written
+  if not audit.are_on_their_rays(shape.mesh.points, frame, found.relief.levels, target, ray_reach) {
+    panic("a decoded vertex isn't where its ray met the scan")
+  }
+
+  Encoded {
+    deviations: measure(target.mesh.points, shape, found.kept.triangles.size),
+    bytes,
+    tolerance,
+    reach: ray_reach * tolerance,
+    frame,
+    sources: packed_cage.sources,
+    fit: found,
+  }
+}
+
+// A model's bytes, and the mesh that `decode` would make of them, in tolerances.
+data Written { bytes: List<u8>, shape: Surface }
+
+// Writes a model, and makes sure that each part of it reads back.
+fn write(
+  tolerance: Tolerance,
+  outline: Mesh,
+  packed_cage: Packed,
+  frame: Cage,
+  found: Fit,
+) -> Written {
   packed_kept = packed_mesh.pack(found.kept)
   bytes = model.write(tolerance, Sections {
     cage: packed_cage.bytes,
@@ -63,20 +104,9 @@ pub fn encode(scan: Mesh, rough: Mesh, tolerance: Tolerance, reach: F64? = none)
     panic("the kept triangles didn't read back")
   }
 
-  shape = decoded_surface(decoded)
-  if not audit.are_on_their_rays(shape.mesh.points, frame, found.relief.levels, target, ray_reach) {
-    panic("a decoded vertex isn't where its ray met the scan")
-  }
-
-  Encoded {
-    deviations: measure(target.mesh.points, shape, decoded.kept.triangles.size),
-    bytes,
-    tolerance,
-    reach: ray_reach * tolerance,
-    frame,
-    sources: packed_cage.sources,
-    fit: found,
-  }
+  var shape = decoded.to_mesh()
+  for edit position in shape.points { position /= tolerance }
+  Written { bytes, shape: Surface(shape) }
 }
 
 fn in_tolerances(shape: Mesh, tolerance: Tolerance) -> Mesh {
@@ -92,13 +122,6 @@ fn in_tolerances(shape: Mesh, tolerance: Tolerance) -> Mesh {
 fn longest_useful_reach(frame: Mesh, scan: Mesh) -> F64 {
   both = space.Bounds.from_points(frame.points).union(space.Bounds.from_points(scan.points))
   both.size().length() + 1.0
-}
-
-// Returns the mesh that `decode` would write, in tolerances.
-fn decoded_surface(decoded: Model) -> Surface {
-  var shape = decoded.to_mesh()
-  for edit position in shape.points { position /= decoded.tolerance }
-  Surface(shape)
 }
 
 // Measures each vertex of the scan against all of the decoded model. This shares nothing with the

@@ -22,6 +22,14 @@ fn plain_distance(from: Point, to: Mesh) -> F64 {
   least
 }
 
+// Tries a grid of points in each triangle of the scan.
+fn has_every_point(shape: Mesh, scan: Mesh, tolerance: F64) -> Bool {
+  model_surface = Surface(shape)
+  List.filled_by(scan.triangles.size, at => scan.corners(at)).all(corners => {
+    samples.points_in(corners, 12).all(at => model_surface.nearest(at, tolerance) is not none)
+  })
+}
+
 test "a ridged ball decodes to a watertight mesh, with the errors that were measured" {
   scan = ridged_ball()
   found = encode(scan, ball_cage(), 0.2)
@@ -46,6 +54,16 @@ test "a thin ridge is followed all the way, though most of its faces have no ver
       expect model_surface.nearest(mesh.point(x, F64(step) / 20.0, z), 0.01) is not none
     }
   }
+}
+
+// Rays ignore a triangle that faces away, and all this one's edges lie on flat ground.
+test "the underside of a blister is kept, though only its middle is far from the top" {
+  ground = samples.ground(8, 0.0, 8.0, (x, y) => if x == 6.0 and y == 2.0 { 0.4 } else { 0.0 })
+  points = [mesh.point(2.0, 0.5, 0.0), mesh.point(7.5, 7.0, 0.0), mesh.point(7.5, 0.5, 0.0)]
+  scan = samples.joined(ground, Mesh { points: points.list(), triangles: [[0, 1, 2]] })
+  found = encode(scan, samples.ground(each(1, 2), 0.0, 8.0, (_, _) => 1.0), 0.1)
+  expect has_every_point(decoded(found), scan, 0.1)
+  expect found.fit.fallbacks == [] and found.fit.kept.triangles.size == 1
 }
 
 test "a looser tolerance gives a smaller model" {
@@ -89,7 +107,7 @@ fn soup(edit rng: random.Rng, corners: [[Corner; 3]]) -> Mesh {
 }
 
 // These are full of flattened, repeated and crossing triangles.
-test "no vertex is lost, whatever the scan and the cage" (
+test "no point of the scan is lost, whatever the scan and the cage" (
   seed: u16,
   scan_corners: List<[Corner; 3]>,
   cage_corners: List<[Corner; 3]>,
@@ -99,4 +117,5 @@ test "no vertex is lost, whatever the scan and the cage" (
   tolerance = Tolerance([0.05, 0.5, 50.0][rng.below(3)])
   shape = decoded(encode(scan, soup(edit rng, cage_corners.first_items(6)), tolerance))
   expect scan.points.all(position => plain_distance(position, shape) <= tolerance)
+  expect has_every_point(shape, scan, tolerance)
 }

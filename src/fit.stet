@@ -15,6 +15,8 @@ pub data Fit {
   fallbacks: List<Fallback>,
   // The scan's own triangles, for the fallback faces and for what no face reaches.
   kept: Mesh,
+  // The positions of the scan's other triangles that no one face has checked all of.
+  unsurveyed: List<u32>,
   // How many of the scan's vertices no face reaches.
   stray_count: Int,
 }
@@ -31,8 +33,10 @@ pub fn fit(frame: Cage, scan: Surface, reach: F64) -> Fit {
   settle(edit faces, frame, scan, reach)
 
   (levels, fallbacks) = outcomes(faces)
+  remainder = reached.remainder(scan.mesh, levels.map(level => level is not none))
   Fit {
-    kept: reached.uncovered(scan.mesh, levels.map(level => level is not none)),
+    kept: remainder.uncovered,
+    unsurveyed: remainder.unsurveyed,
     relief: Relief { heights: gather_heights(faces, Layout(frame, levels)), levels },
     fallbacks,
     stray_count: reached.stray_count(),

@@ -74,6 +74,11 @@ pub fn Mesh.without_loose_points(take self) -> Mesh {
   Mesh { points, triangles: renumbered(@triangles, moved_to) }
 }
 
+// Returns the triangles at these positions, with just their own points.
+pub fn Mesh.part(self, chosen: [u32]) -> Mesh {
+  Mesh { points: @points, triangles: chosen.map(at => @triangles[at]) }.without_loose_points()
+}
+
 // Returns the mesh with one point for each distinct position.
 pub fn Mesh.welded(self) -> Mesh {
   var points = List<Point>(), moved_to = List<u32>(), seen = Map<(u64, u64, u64), u32>()
