@@ -98,7 +98,9 @@ pub fn Coverage.shares(self, scan: Mesh) -> List<Share> {
   var cut_edges = List.filled(@prisms.size, List<CutEdge>())
   parallel.each_index(@prisms.size, face => {
     edit share = shares[face]
-    for (from, to) in @edges_from(face, scan, touching[face]) {
+    edges = @edges_from(face, scan, touching[face])
+    share.edges.reserve(edges.size)
+    for (from, to) in edges {
       end = @owners[to] else continue
       if end.face == face {
         share.edges.push((pin_numbers[from], pin_numbers[to]))

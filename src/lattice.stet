@@ -126,6 +126,17 @@ pub fn Pattern.triangle_at(self, u: F64, v: F64) -> [Spot; 3] {
   piece
 }
 
+// Returns how much of a small triangle's second and third corners a position has. One that's
+// outside the triangle is moved into it.
+pub inline fn weights_in(piece: [Spot; 3], u: F64, v: F64) -> (F64, F64) {
+  [a, b, c] = piece
+  (du, dv) = (u - F64(a.u), v - F64(a.v))
+  (b_u, b_v, c_u, c_v) = (F64(b.u - a.u), F64(b.v - a.v), F64(c.u - a.u), F64(c.v - a.v))
+  scale = 1.0 / (b_u * c_v - b_v * c_u)
+  second = ((du * c_v - dv * c_u) * scale).clamp(0.0, 1.0)
+  (second, ((b_u * dv - b_v * du) * scale).clamp(0.0, 1.0 - second))
+}
+
 // The part of a line that's in one small triangle. `start` and `end` are fractions of the line.
 pub data Stretch { piece: [Spot; 3], start: F64, end: F64 }
 

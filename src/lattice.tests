@@ -51,6 +51,13 @@ test "a position is found in a triangle that contains it" (level: Small, finer_b
   }
 }
 
+const slanted = [Spot { u: 8, v: 0 }, Spot { u: 12, v: 0 }, Spot { u: 0, v: 16 }]
+
+expect weights_in(slanted, 8.0, 4.0) == (0.5, 0.25)
+
+expect weights_in(slanted, 99.0, 99.0) == (1.0, 0.0)
+  and weights_in(slanted, 0.0, -1.0) == (0.0, 0.0)
+
 test "a spot on a side knows where it is" {
   side = each(0..3)
   along = each(0, 1, span - 1)

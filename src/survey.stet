@@ -153,8 +153,12 @@ fn Survey.hits_are_close(self, points: [Point]) -> Bool {
 // edge of the scan.
 fn Survey.edges_are_close(self, points: [Point]) -> Bool {
   Share { pins, edges, cut_edges } = @share
-  edges.all(((from, to)) => @is_edge_close(points, pins[from], pins[to]))
-    and cut_edges.all(((from, to)) => @is_edge_close(points, from, to))
+
+  // The pins have passed, and so has an edge between two that are in the same small triangle.
+  homes = pins.map(pin => @pattern.triangle_at(pin.u, pin.v))
+  edges.all(
+    ((from, to)) => homes[from] == homes[to] or @is_edge_close(points, pins[from], pins[to])
+  ) and cut_edges.all(((from, to)) => @is_edge_close(points, from, to))
 }
 
 // Where rays spread, a straight edge takes a curved path across the face. So one that fails is
@@ -162,9 +166,9 @@ fn Survey.edges_are_close(self, points: [Point]) -> Bool {
 fn Survey.is_edge_close(self, points: [Point], from: Pin, to: Pin, halvings: Int = 0) -> Bool {
   if is_path_close(@pattern, points, from, to) { return true }
 
-  center = from.position.mix(to.position, 0.5)
-  middle = Pin(center, @rays.locate(center) else return false)
-  bend = (middle.u - (from.u + to.u) / 2.0).abs() + (middle.v - (from.v + to.v) / 2.0).abs()
+  straight = between(from, to, 0.5)
+  middle = Pin(straight.position, @rays.locate(straight.position) else return false)
+  bend = (middle.u - straight.u).abs() + (middle.v - straight.v).abs()
   bend > min_bend
     and halvings < max_halvings
     and @is_edge_close(points, from, middle, halvings + 1)
@@ -175,14 +179,23 @@ fn Survey.is_edge_close(self, points: [Point], from: Pin, to: Pin, halvings: Int
 fn is_path_close(pattern: Pattern, points: [Point], from: Pin, to: Pin) -> Bool {
   pattern.all_along((from.u, from.v), (to.u, to.v), stretch => {
     corners = corners_of(stretch.piece, pattern, points)
-    is_near(corners, from.position.mix(to.position, stretch.start))
-      and is_near(corners, from.position.mix(to.position, stretch.end))
+    is_near(stretch.piece, corners, between(from, to, stretch.start))
+      and is_near(stretch.piece, corners, between(from, to, stretch.end))
   })
+}
+
+inline fn between(from: Pin, to: Pin, part: F64) -> Pin {
+  Pin {
+    position: from.position + (to.position - from.position) * part,
+    u: from.u + (to.u - from.u) * part,
+    v: from.v + (to.v - from.v) * part,
+  }
 }
 
 // Whether a pin is within the tolerance of the small triangle that lies over or under it.
 fn is_close(pattern: Pattern, points: [Point], pin: Pin) -> Bool {
-  is_near(corners_of(pattern.triangle_at(pin.u, pin.v), pattern, points), pin.position)
+  piece = pattern.triangle_at(pin.u, pin.v)
+  is_near(piece, corners_of(piece, pattern, points), pin)
 }
 
 inline fn corners_of(piece: [Spot; 3], pattern: Pattern, points: [Point]) -> [Point; 3] {
@@ -190,7 +203,16 @@ inline fn corners_of(piece: [Spot; 3], pattern: Pattern, points: [Point]) -> [Po
   [points[pattern.slot(a)], points[pattern.slot(b)], points[pattern.slot(c)]]
 }
 
-inline fn is_near(corners: [Point; 3], position: Point) -> Bool {
-  gap = surface.closest_point(corners, position) - position
-  gap.length_squared() <= allowed_error * allowed_error
+// The triangle's point at the pin's own place is quicker to find than its closest, and usually
+// does.
+inline fn is_near(piece: [Spot; 3], corners: [Point; 3], pin: Pin) -> Bool {
+  (second, third) = lattice.weights_in(piece, pin.u, pin.v)
+  same_place = corners[0] + (corners[1] - corners[0]) * second + (corners[2] - corners[0]) * third
+  is_allowed(same_place - pin.position) or is_near_any_point(corners, pin.position)
 }
+
+fn is_near_any_point(corners: [Point; 3], position: Point) -> Bool {
+  is_allowed(surface.closest_point(corners, position) - position)
+}
+
+inline fn is_allowed(gap: Point) -> Bool { gap.length_squared() <= allowed_error * allowed_error }
