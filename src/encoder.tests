@@ -66,6 +66,20 @@ test "the underside of a blister is kept, though only its middle is far from the
   expect found.fit.fallbacks == [] and found.fit.kept.triangles.size == 1
 }
 
+// A run only measures the triangles that a survey can't answer for. This measures them all.
+test "every triangle of a lumpy scan is covered, whether it's larger or smaller than a face" (
+  seed: u16,
+) {
+  set_time_limit(120s)
+  var rng = random.new(seed)
+  (lumps, drift) = (8.0 * rng.float(), 4.0 * rng.float())
+  var scan = samples.ball(1 << rng.below(4), _ => 40.0 + lumps * rng.float().powi(4))
+  for edit position in scan.points { position.x += drift * rng.float() }
+
+  shape = Surface(decoded(encode(scan, samples.ball(1 << rng.below(3), _ => 55.0), 1.0)))
+  for at in 0..scan.triangles.size { expect covering.is_covered(scan.corners(at), shape) }
+}
+
 test "a looser tolerance gives a smaller model" {
   sizes = [0.05, 0.2, 0.8].map(tolerance => {
     encode(ridged_ball(), ball_cage(), Tolerance(tolerance)).bytes.size

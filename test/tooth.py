@@ -86,6 +86,10 @@ def check_tooth(*options):
     for vertex, error in zip(mapped, distances([vertex[:3] for vertex in mapped], *back)):
         assert error <= TOLERANCE and abs(error - vertex[6]) < 1e-7, (vertex, error)
     assert max(distances(back[0][::11], *scan)) <= TOLERANCE
+
+    # Between the scan's vertices too.
+    middles = [[sum(parts) / 3 for parts in zip(*(scan[0][at] for at in face))] for face in scan[1][::23]]
+    assert max(distances(middles, *back)) <= TOLERANCE
     return report, back[1]
 
 
