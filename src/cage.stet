@@ -1,6 +1,6 @@
 // The coarse mesh that heights are measured from, with its edges and the direction at each corner.
 import extra/space
-import ./mesh { Mesh, Point }
+import ./mesh { Mesh, Point, Triangle }
 import ./prism { Prism }
 
 pub type Cage {
@@ -11,20 +11,57 @@ pub type Cage {
   pub readonly face_edges: List<[u32; 3]>,
   directions: List<Point>,
 }
+  claim @face_edges.size == @mesh.triangles.size
+
+  // Each side's edge joins that side's corners, and no other edge does.
+  claim every face, sides in @face_edges {
+    every side in 0..3 {
+      sides[side] < @edges.size and @edges[sides[side]] == edge_of(@mesh.triangles[face], side)
+    }
+  }
+
+  claim every one in 0..@edges.size {
+    every other in 0..one { @edges[one] != @edges[other] }
+  }
+
+pub spec fn edge_of(triangle: Triangle, side: Int) -> (u32, u32) {
+  require 0 <= side < 3
+
+  (from, to) = (triangle[side], triangle[(side + 1) % 3])
+  (min(from, to), max(from, to))
+}
 
 pub fn Cage.new(take shape: Mesh) -> Cage {
   var numbers = Map<(u32, u32), u32>(), face_edges = List<[u32; 3]>()
-  for triangle in shape.triangles {
-    var edges = [u32(0); 3]
-    for side in 0..3 {
-      (from, to) = (triangle[side], triangle[(side + 1) % 3])
-      edges[side] = numbers.get_or_insert((min(from, to), max(from, to)), u32(numbers.size))
+  for done, [a, b, c] in shape.triangles {
+    invariant is_numbered(numbers), face_edges.size == done
+    invariant every face, sides in face_edges {
+      every side in 0..3 {
+        numbers.get(edge_of(shape.triangles[face], side)) == sides[side]
+      }
     }
 
-    face_edges.push(edges)
+    first = number_edge(edit numbers, a, b)
+    second = number_edge(edit numbers, b, c)
+    face_edges.push([first, second, number_edge(edit numbers, c, a)])
   }
 
   Cage { edges: numbers.keys(), face_edges, directions: corner_directions(shape), mesh: shape }
+}
+
+// Returns the number of the edge between two corners, which is the next one if it's new.
+fn number_edge(edit numbers: Map<(u32, u32), u32>, from: u32, to: u32) -> u32 {
+  proved require is_numbered(numbers)
+
+  claim is_numbered(numbers) and numbers.get((min(from, to), max(from, to))) == result
+  claim every ends, number in old numbers { numbers.get(ends) == number }
+
+  numbers.get_or_insert((min(from, to), max(from, to)), u32(numbers.size))
+}
+
+// Whether each key's value is its position.
+spec fn is_numbered(numbers: Map<(u32, u32), u32>) -> Bool {
+  every at, entry in numbers.entry_list() { entry.value == at }
 }
 
 pub fn Cage.face_count(self) -> Size { @mesh.triangles.size }

@@ -26,15 +26,39 @@ pub inline fn Patch.vertex(self, spot: Spot) -> Int {
   @edges[side].vertex(if @is_reversed[side] { span - along } else { along })
 }
 
-// Two faces that meet at an edge get the same vertex at each place along it, ends included.
-pub proof fn neighbors_agree(one: Patch, side: Side, other: Patch, other_side: Side, along: Int) {
+// Any two height-coded sides that join the same two corners of the cage are cut into the same
+// number of parts, and get the same vertex at each place along them, ends included. That holds
+// whichever way each one runs, and however many faces meet there.
+pub proof fn neighbors_agree(
+  frame: Cage,
+  levels: [Level?],
+  one: Patch,
+  side: Side,
+  other: Patch,
+  other_side: Side,
+  along: Int,
+) {
   require 0 <= along <= span
-  require one.edges[side] == other.edges[other_side]
-  require one.is_reversed[side] != other.is_reversed[other_side]
-  require sides_join(one), sides_join(other)
 
-  claim one.vertex(lattice.spot_on(side, along))
-    == other.vertex(lattice.spot_on(other_side, span - along))
+  claim if Layout(frame, levels) returns numbering
+      and numbering.patches.has(one)
+      and numbering.patches.has(other) {
+    (from, to) = ends(frame, one, side)
+    (other_from, other_to) = ends(frame, other, other_side)
+    if (from == other_from and to == other_to) or (from == other_to and to == other_from) {
+      other_along = if from == other_from { along } else { span - along }
+      one.pattern().sides[side] == other.pattern().sides[other_side]
+        and one.vertex(lattice.spot_on(side, along))
+          == other.vertex(lattice.spot_on(other_side, other_along))
+    }
+  }
+}
+
+// Returns the corners of the cage that a side runs from and to.
+spec fn ends(frame: Cage, patch: Patch, side: Side) -> (u32, u32) {
+  require 0 <= patch.face < frame.face_count()
+
+  (frame.mesh.triangles[patch.face][side], frame.mesh.triangles[patch.face][(side + 1) % 3])
 }
 
 // Whether each side ends at the vertex where the next one starts.
@@ -54,8 +78,14 @@ pub data Layout { corner_count: Int, edges: List<Edge>, patches: List<Patch>, ve
 // Returns the level of each edge: that of its finest face, or none if all its faces use the
 // fallback.
 pub fn edge_levels(frame: Cage, levels: [Level?]) -> List<Level?> {
+  claim result.size == frame.edges.size
+  claim every face, level in levels { are_fine_enough(frame, result, face, level) }
+
   var found = List<Level?>.filled(frame.edges.size, none)
   for face, coded in levels {
+    invariant found.size == frame.edges.size
+    invariant every done in 0..face { are_fine_enough(frame, found, done, levels[done]) }
+
     level = coded else continue
     for edge in frame.face_edges[face] { found[edge] = max(found[edge] else level, level) }
   }
@@ -63,8 +93,35 @@ pub fn edge_levels(frame: Cage, levels: [Level?]) -> List<Level?> {
   found
 }
 
+// Whether a face's edges are at least as fine as it is.
+pub spec fn are_fine_enough(frame: Cage, edge_levels: [Level?], face: Int, coded: Level?) -> Bool {
+  level = coded else return true
+  0 <= face < frame.face_count() and every side in 0..3 {
+    edge_levels.get(frame.face_edges[face][side]) is some(some(finest)) and level <= finest
+  }
+}
+
 // `levels` has each face's level, or none if it uses the fallback.
 pub fn Layout.new(frame: Cage, levels: [Level?]) -> Layout {
+  // Each height-coded face has a patch at its level, and no other face has one.
+  claim every face, level in levels {
+    if level is not none {
+      any patch in result.patches { patch.face == face }
+    }
+  }
+
+  claim every patch in result.patches {
+    0 <= patch.face < min(levels.size, frame.face_count()) and levels[patch.face] == patch.level
+  }
+
+  claim every patch in result.patches {
+    sides_join(patch) and has_fine_edges(patch) and has_directions(frame, patch)
+  }
+
+  claim every one in result.patches {
+    every other in result.patches { have_same_edges(frame, one, other) }
+  }
+
   var corners = Map<u32, Int>()
   for face, level in levels {
     if level is none { continue }
@@ -72,7 +129,11 @@ pub fn Layout.new(frame: Cage, levels: [Level?]) -> Layout {
   }
 
   var vertex_count = corners.size, edges = Map<u32, Edge>()
-  for number, coded in edge_levels(frame, levels) {
+  finest = edge_levels(frame, levels)
+  for number, coded in finest {
+    invariant join_their_corners(frame, edges, corners)
+    invariant every done, edge in edges { done < number and finest[done] == edge.level }
+
     level = coded else continue
     (low, high) = frame.edges[number]
     start = corners.get(low) else panic("a coded edge has coded corners")
@@ -83,6 +144,23 @@ pub fn Layout.new(frame: Cage, levels: [Level?]) -> Layout {
 
   var patches = List<Patch>()
   for face, coded in levels {
+    invariant every done in 0..face {
+      if levels[done] is not none {
+        any patch in patches { patch.face == done }
+      }
+    }
+
+    invariant every patch in patches {
+      0 <= patch.face < min(face, frame.face_count()) and levels[patch.face] == patch.level
+    }
+
+    invariant every patch in patches {
+      sides_join(patch)
+        and has_fine_edges(patch)
+        and has_directions(frame, patch)
+        and has_its_edges(frame, patch, edges)
+    }
+
     level = coded else continue
     [a, b, c] = frame.mesh.triangles[face]
     [first, second, third] = frame.face_edges[face]
@@ -97,4 +175,40 @@ pub fn Layout.new(frame: Cage, levels: [Level?]) -> Layout {
 
 fn coded_edge(edges: Map<u32, Edge>, number: u32) -> Edge {
   edges.get(number) else panic("a coded face has coded edges")
+}
+
+spec fn has_fine_edges(patch: Patch) -> Bool {
+  every side in 0..3 { patch.level <= patch.edges[side].level }
+}
+
+spec fn has_directions(frame: Cage, patch: Patch) -> Bool {
+  0 <= patch.face < frame.face_count() and every side in 0..3 {
+    patch.is_reversed[side] == (ends(frame, patch, side).0 > ends(frame, patch, side).1)
+  }
+}
+
+spec fn have_same_edges(frame: Cage, one: Patch, other: Patch) -> Bool {
+  0 <= one.face < frame.face_count()
+    and 0 <= other.face < frame.face_count()
+    and every side in 0..3 {
+      every other_side in 0..3 {
+        if frame.face_edges[one.face][side] == frame.face_edges[other.face][other_side] {
+          one.edges[side] == other.edges[other_side]
+        }
+      }
+    }
+}
+
+spec fn has_its_edges(frame: Cage, patch: Patch, edges: Map<u32, Edge>) -> Bool {
+  0 <= patch.face < frame.face_count() and every side in 0..3 {
+    edges.get(frame.face_edges[patch.face][side]) == patch.edges[side]
+  }
+}
+
+spec fn join_their_corners(frame: Cage, edges: Map<u32, Edge>, corners: Map<u32, Int>) -> Bool {
+  every number, edge in edges {
+    number < frame.edges.size
+      and corners.get(frame.edges[number].0) == edge.start
+      and corners.get(frame.edges[number].1) == edge.end
+  }
 }
