@@ -34,6 +34,8 @@ pub data Encoded {
 
 // The scan and the cage both need a triangle, and no loose points. `reach` is in their units.
 pub fn encode(scan: Mesh, rough: Mesh, tolerance: Tolerance, reach: F64? = none) -> Encoded {
+  claim if succeeds { result.fit.lists_its_fallbacks() }
+
   target = Surface(in_tolerances(scan, tolerance))
   var outline = in_tolerances(rough.welded(), tolerance)
   if sizing.is_inside_out(outline, target) { outline.turn_inside_out() }

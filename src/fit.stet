@@ -21,9 +21,27 @@ pub data Fit {
   stray_count: Int,
 }
 
+// Whether `fallbacks` has each face that's stored without heights, and no other.
+pub spec fn Fit.lists_its_fallbacks(self) -> Bool {
+  levels = @relief.levels
+  (every face, level in levels {
+    if level is none {
+      any listed in @fallbacks { listed.face == face }
+    }
+  })
+    and every listed in @fallbacks {
+      0 <= listed.face < levels.size and levels[listed.face] is none
+    }
+}
+
 type Face = coded(Survey) | fallback(Reason)
 
 pub fn fit(frame: Cage, scan: Surface, reach: F64) -> Fit {
+  claim result.relief.levels.size == frame.face_count() and result.lists_its_fallbacks()
+
+  // No ray is cast where its failure wouldn't reach its face.
+  claim never uses Surface.sample except [settle_face]
+
   reached = Coverage(frame, scan.mesh, reach)
   var faces = List<Face>()
   for face, share in take reached.shares(scan.mesh) {
@@ -48,18 +66,39 @@ pub fn fit(frame: Cage, scan: Surface, reach: F64) -> Fit {
 fn settle(edit faces: [Face], frame: Cage, scan: Surface, reach: F64) {
   var levels = levels_of(faces)
   loop {
-    edge_levels = layout.edge_levels(frame, levels)
-    faces.parallel_each((number, edit face) => {
-      var sides: [Level; 3] = [0; 3]
-      for side, edge in frame.face_edges[number] { sides[side] = edge_levels[edge] else 0 }
-      if edit face is :coded(found) and not found.is_settled_with(sides) {
-        reason = failure_to_settle(edit found, sides, scan, reach) else return
-        face = :fallback(reason)
-      }
-    })
-
+    settle_each(edit faces, layout.edge_levels(frame, levels), frame, scan, reach)
     before = replace(edit levels, levels_of(faces))
     if levels == before { break }
+  }
+}
+
+fn settle_each(edit faces: [Face], edge_levels: [Level?], frame: Cage, scan: Surface, reach: F64) {
+  // The fallback is final.
+  claim every number, face in old faces {
+    if face is :fallback(reason) { faces[number] is :fallback(still) and still == reason }
+  }
+
+  faces.parallel_each((number, edit face) => {
+    var sides: [Level; 3] = [0; 3]
+    for side, edge in frame.face_edges[number] { sides[side] = edge_levels[edge] else 0 }
+    settle_face(edit face, sides, scan, reach)
+  })
+}
+
+fn settle_face(edit face: Face, sides: [Level; 3], scan: Surface, reach: F64) {
+  claim if Surface.sample returned :missed { face is :fallback(:missed) }
+  claim if Surface.sample returned :ambiguous { face is :fallback(:ambiguous) }
+  claim if old face is :fallback(reason) { face is :fallback(still) and still == reason }
+
+  // A face isn't blamed for a ray that hit.
+  claim if old face is :coded(_) and face is :fallback(:missed) { Surface.sample returned :missed }
+  claim if old face is :coded(_) and face is :fallback(:ambiguous) {
+    Surface.sample returned :ambiguous
+  }
+
+  if edit face is :coded(found) and not found.is_settled_with(sides) {
+    reason = failure_to_settle(edit found, sides, scan, reach) else return
+    face = :fallback(reason)
   }
 }
 

@@ -50,6 +50,11 @@ table Trouble | exit_code: u8 {
 data Failure { trouble: Trouble, message: Text }
 
 fn encode(scan_file: cli.File, cage_file: cli.File, options: Encode) {
+  // It only succeeds once the whole report is printed.
+  claim if succeeds {
+    any report.text returned text { io.write_stdout(text.bytes) returned _ }
+  }
+
   for input in [scan_file, cage_file] {
     refuse_same_file(options.out, input)
     refuse_same_file(options.map, input)

@@ -1,30 +1,47 @@
 // The report that `encode` prints.
 import ./encoder { Encoded }
+import ./fit { Fallback }
 import ./lattice { max_level }
 import ./mesh { Mesh }
 
-pub fn text(scan: Mesh, found: Encoded) -> Text {
-  (fit, faces) = (found.fit, found.frame.face_count())
-  coded_count = faces - fit.fallbacks.size
+pub fn text(scan: Mesh, found: Encoded) -> Text { lines(scan, found).join("\n") + "\n" }
+
+fn lines(scan: Mesh, found: Encoded) -> List<Text> {
+  // After the summary, there's a line for each fallback face, and nothing else.
+  claim result.size == 9 + found.fit.fallbacks.size
+  claim every fallback in found.fit.fallbacks {
+    any line in result { names(line, fallback, found.sources) }
+  }
+
+  (fitted, faces) = (found.fit, found.frame.face_count())
+  coded_count = faces - fitted.fallbacks.size
   distances = found.deviations.map(deviation => deviation.distance)
   largest = distances.max_by(distance => distance) else panic("a scan has vertices")
   mean = distances.sum() / F64(distances.size)
   bits = 8.0 * F64(found.bytes.size) / F64(scan.points.size)
 
-  var lines = [
+  summary = [
     "scan       {scan.points.size} vertices, {scan.triangles.size} triangles",
-    "cage       {faces} faces: {coded_count} height-coded, {fit.fallbacks.size} fallback",
+    "cage       {faces} faces: {coded_count} height-coded, {fitted.fallbacks.size} fallback",
     "levels     {level_counts(found)}",
-    "stored     {fit.relief.heights.size} heights, {fit.kept.triangles.size} ordinary triangles",
+    "stored     {fitted.relief.heights.size} heights, {fitted.kept.triangles.size} ordinary triangles",
     "model      {found.bytes.size} bytes, {bits.to_fixed(2)} bits for each vertex of the scan",
     "tolerance  {found.tolerance}",
     "error      largest {length(largest, found)}, mean {length(mean, found)}",
     "reach      {length(found.reach / found.tolerance, found)}",
-    "unreached  {fit.stray_count} vertices of the scan",
+    "unreached  {fitted.stray_count} vertices of the scan",
   ].list()
 
-  lines.append(fallback_lines(found))
-  lines.join("\n") + "\n"
+  summary + fallback_lines(found)
+}
+
+// Whether a line gives a face's number in the cage's file, counting from 1, and its reason.
+spec fn names(line: Text, fallback: Fallback, sources: [Int]) -> Bool {
+  sources.get(fallback.face) is some(source)
+    and ("fallback   face ".bytes + signed_decimal(source + 1) + " at (".bytes).is_prefix_of(
+      line.bytes
+    )
+    and line.bytes.ends_with(fallback.reason.description)
 }
 
 fn level_counts(found: Encoded) -> Text {
@@ -37,15 +54,23 @@ fn level_counts(found: Encoded) -> Text {
   if parts.is_empty() { "none" } else { parts.join(", ") }
 }
 
-// Faces are numbered from 1, in the order of the cage's file.
+// They're in the order of the cage's file.
 fn fallback_lines(found: Encoded) -> List<Text> {
   claim result.size == found.fit.fallbacks.size
+  claim every fallback in found.fit.fallbacks {
+    any line in result { names(line, fallback, found.sources) }
+  }
 
-  found.fit.fallbacks.sorted_by(fallback => found.sources[fallback.face]).map(fallback => {
-    at = mesh.center(found.frame.mesh.corners(fallback.face))
-    place = "{length(at.x, found)}, {length(at.y, found)}, {length(at.z, found)}"
-    "fallback   face {found.sources[fallback.face] + 1} at ({place}): {fallback.reason.description}"
-  })
+  in_order = found.fit.fallbacks.sorted_by(fallback => found.sources[fallback.face])
+  in_order.map(fallback => fallback_line(fallback, found))
+}
+
+fn fallback_line(fallback: Fallback, found: Encoded) -> Text {
+  claim names(result, fallback, found.sources)
+
+  at = mesh.center(found.frame.mesh.corners(fallback.face))
+  place = "{length(at.x, found)}, {length(at.y, found)}, {length(at.z, found)}"
+  "fallback   face {found.sources[fallback.face] + 1} at ({place}): {fallback.reason.description}"
 }
 
 // Writes a length in the scan's units, with enough places to show a hundredth of the tolerance.

@@ -1,3 +1,4 @@
+import random
 import ./samples
 
 // Flat ground that stops short of the cage's far side, with a ledge above it.
@@ -9,14 +10,14 @@ fn scan() -> Mesh {
 
 test "the report lists each fallback face by its number in the cage's file" {
   rough = samples.ground(2, 0.0, 40.0, (_, _) => 3.0)
-  lines = text(scan(), encoder.encode(scan(), rough, 0.5, 5.0)).lines().map(line => copy line)
-  expect lines[..3] == [
+  printed = text(scan(), encoder.encode(scan(), rough, 0.5, 5.0)).lines().map(line => copy line)
+  expect printed[..3] == [
     "scan       445 vertices, 802 triangles",
     "cage       8 faces: 3 height-coded, 5 fallback",
     "levels     3 at 0",
   ]
 
-  expect lines[5..] == [
+  expect printed[5..] == [
     "tolerance  0.5",
     "error      largest 0.000, mean 0.000",
     "reach      5.000",
@@ -27,4 +28,21 @@ test "the report lists each fallback face by its number in the cage's file" {
     "fallback   face 7 at (33.333, 26.667, 3.000): a ray missed the scan",
     "fallback   face 8 at (26.667, 33.333, 3.000): a ray missed the scan",
   ]
+}
+
+// The model stores the cage's faces in another order than the file does.
+test "a face with a bad ray is listed by its number, however the cage is ordered" (seed: u16) {
+  var rough = samples.ground(2, 0.0, 40.0, (_, _) => 3.0), rng = random.new(seed)
+  rng.shuffle(edit rough.triangles)
+  if rng.below(2) == 0 { rough.turn_inside_out() }
+
+  var wanted = List<Text>()
+  for face in 0..8 {
+    at = mesh.center(rough.corners(face))
+    start = "fallback   face {face + 1} at ({at.x.to_fixed(3)}, {at.y.to_fixed(3)}, 3.000)"
+    if at.y > 20.0 { wanted.push("{start}: a ray missed the scan") }
+    if at.x > 30.0 and at.y < 10.0 { wanted.push("{start}: a ray hit more than one layer") }
+  }
+
+  expect lines(scan(), encoder.encode(scan(), rough, 0.5, 5.0))[9..] == wanted
 }

@@ -66,7 +66,13 @@ pub fn Survey.is_settled_with(self, sides: [Level; 3]) -> Bool {
 
 // Raises the level until the face fits the scan, with each side at least as fine as `sides` says.
 pub fn Survey.settle(edit self, sides: [Level; 3], scan: Surface, reach: F64) fails Reason {
+  // It fails for each ray that it casts that misses or is ambiguous, and gives the true reason.
+  claim (Surface.sample returned :missed) == (fails :missed)
+  claim (Surface.sample returned :ambiguous) == (fails :ambiguous)
+
   for level in @pattern.level..=@highest_level() {
+    invariant have_all_hit()
+
     @pattern = Pattern {
       level,
       sides: [max(level, sides[0]), max(level, sides[1]), max(level, sides[2])],
@@ -82,6 +88,10 @@ pub fn Survey.settle(edit self, sides: [Level; 3], scan: Surface, reach: F64) fa
   }
 
   fail Reason.too_rough
+}
+
+spec fn have_all_hit() -> Bool {
+  not Surface.sample returned :missed and not Surface.sample returned :ambiguous
 }
 
 // Returns the level that has about as many vertices as the scan has here.
@@ -108,6 +118,9 @@ fn height_of(sample: Sample) -> F64 fails Reason {
 
 // Casts the rays of a level that haven't been cast yet.
 fn Survey.cast_to(edit self, level: Int, scan: Surface, reach: F64) fails Reason {
+  claim (Surface.sample returned :missed) == (fails :missed)
+  claim (Surface.sample returned :ambiguous) == (fails :ambiguous)
+
   if level <= @hit_level { return }
   var hits = List<F64>()
   lattice.each_spot(level, spot => hits.push(@hit_at(spot, scan, reach)))
@@ -125,6 +138,9 @@ inline fn Survey.hit_at(self, spot: Spot, scan: Surface, reach: F64) -> F64 fail
 
 // Sets the heights, and returns where the decoder will put each vertex.
 fn Survey.place_vertices(edit self, scan: Surface, reach: F64) -> List<Point> fails Reason {
+  claim (Surface.sample returned :missed) == (fails :missed)
+  claim (Surface.sample returned :ambiguous) == (fails :ambiguous)
+
   var heights = List<Int>(), points = List<Point>()
   @pattern.each_vertex(spot => {
     height = relief.rounded(@hit_at(spot, scan, reach))
