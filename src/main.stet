@@ -47,9 +47,15 @@ table Trouble | exit_code: u8 {
   lost_output | 3
 }
 
+// Files are only changed by `save`, which is only used by the two commands' own functions.
+claim never uses files except [files.read, save]
+claim never uses save except [encode, decode]
+
 data Failure { trouble: Trouble, message: Text }
 
 fn encode(scan_file: cli.File, cage_file: cli.File, options: Encode) {
+  claim before save(output, _) { is_apart(output, scan_file) and is_apart(output, cage_file) }
+
   // It only succeeds once the whole report is printed.
   claim if succeeds {
     any report.text returned text { io.write_stdout(text.bytes) returned _ }
@@ -81,6 +87,8 @@ fn encode(scan_file: cli.File, cage_file: cli.File, options: Encode) {
 }
 
 fn decode(model_file: cli.File, options: Decode) {
+  claim before save(output, _) { is_apart(output, model_file) }
+
   refuse_same_file(options.out, model_file)
   is_obj = options.out.text().ends_with_no_case_ascii(".obj")
   if not is_obj and not options.out.text().ends_with_no_case_ascii(".ply") {
@@ -93,6 +101,11 @@ fn decode(model_file: cli.File, options: Decode) {
 
   shape = found.to_mesh()
   save(options.out.path(), if is_obj { obj.write(shape) } else { ply.write(shape) })
+}
+
+// Whether the system has said that saving to `output` won't touch this input.
+spec fn is_apart(output: Path, input: cli.File) -> Bool {
+  io.is_same_file(output, input.path()) returned false
 }
 
 fn refuse_same_file(output: cli.File, other: cli.File) {
@@ -118,6 +131,9 @@ fn read_mesh(file: cli.File) -> Mesh {
 }
 
 fn save(path: Path, bytes: [u8]) {
+  claim never uses files except [io.save_or_print]
+  claim before io.save_or_print(target, _) { target == path }
+
   io.save_or_print(path, add => add(bytes)) catch e {
     fail Failure { trouble: :lost_output, message: "{e.unquoted()}" }
   }
