@@ -29,6 +29,13 @@ Malformed is Shown {
 
 pub fn point(x: F64, y: F64, z: F64) -> Point { vectors.vec3(x, y, z) }
 
+// Whether each corner of each triangle is one of the points.
+pub spec fn Mesh.is_whole(self) -> Bool {
+  every triangle in @triangles {
+    every at in 0..3 { triangle[at] < @points.size }
+  }
+}
+
 pub inline fn Mesh.corners(self, triangle: Int) -> [Point; 3] {
   [a, b, c] = @triangles[triangle]
   [@points[a], @points[b], @points[c]]

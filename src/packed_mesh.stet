@@ -8,12 +8,18 @@ import ./mesh { Mesh, Point, Triangle }
 import ./range_coder { Damaged, Odds, Reader, Writer }
 
 // Coordinates are rounded to quarters of the tolerance, which moves a point by under 0.22 of it.
-const grid_steps = 4.0
+const grid_steps = 4
 
 // Further out than this many tolerances, a float's rounding would begin to matter.
 pub const max_coordinate = 1 << 40
 
-type GridPoint = [Int; 3]
+// A decoded mesh numbers its points with u32s, and has the heights' points and the kept ones.
+pub const max_count = 1 << 31
+
+const max_steps = grid_steps * max_coordinate
+
+type Coordinate = Int where -max_steps <= it <= max_steps
+type GridPoint = [Coordinate; 3]
 
 // What lies through a gate.
 type Step =
@@ -40,8 +46,24 @@ type Walk {
   offset_odds: Odds = Odds(),
   number_odds: Odds = Odds(),
 }
+  // Every point that the walk names is one that it has.
+  claim @points.size <= max_count and @next.size == @points.size and @previous.size == @points.size
+  claim every point in @next { point < @points.size }
+  claim every point in @previous { point < @points.size }
+  claim every gate in @gates { gate.is_below(@points.size) }
+  claim every triangle in @triangles {
+    every at in 0..3 { triangle[at] < @points.size }
+  }
+
+inline fn Gate.is_below(self, count: Int) -> Bool {
+  @from < count and @to < count and @across < count
+}
 
 fn Walk.next_gate(edit self) -> Gate? {
+  claim never panics
+  claim @points == old @points
+  claim if result is some(gate) { gate.is_below(@points.size) }
+
   while @gates.pop() is some(gate) {
     if @open.swap_remove((gate.from, gate.to)) { return gate }
   }
@@ -50,13 +72,17 @@ fn Walk.next_gate(edit self) -> Gate? {
 }
 
 // Guesses that a new point completes a parallelogram, or with no gate, is at the latest point.
-fn Walk.guess(self, through: Gate?) -> GridPoint {
-  gate = through else return @points.last() else [0, 0, 0]
+fn Walk.guess(self, through: Gate?) -> [Int; 3] {
+  require if through is some(gate) { gate.is_below(@points.size) }
+
+  gate = through else return if @points.last() is some([x, y, z]) { [x, y, z] } else { [0, 0, 0] }
   (from, to, across) = (@points[gate.from], @points[gate.to], @points[gate.across])
   [from[0] + to[0] - across[0], from[1] + to[1] - across[1], from[2] + to[2] - across[2]]
 }
 
 fn Walk.add_point(edit self, position: GridPoint) -> u32 {
+  require @points.size < max_count
+
   number = u32(@points.size)
   @points.push(position)
   @next.push(number)
@@ -66,6 +92,10 @@ fn Walk.add_point(edit self, position: GridPoint) -> u32 {
 
 // If the triangle was entered through a gate, that's its first side.
 fn Walk.add_triangle(edit self, corners: Triangle, has_gate: Bool) {
+  require corners.all(corner => corner < @points.size)
+
+  claim @points == old @points
+
   @triangles.push(corners)
   for side in reverse Int(has_gate)..3 {
     (from, to) = (corners[side], corners[(side + 1) % 3])
@@ -157,20 +187,25 @@ fn to_grid(position: Point) -> GridPoint {
   [to_steps(position.x), to_steps(position.y), to_steps(position.z)]
 }
 
-fn to_steps(coordinate: F64) -> Int {
-  (coordinate * grid_steps).round().to_int() else panic("the encoder checks each coordinate")
+fn to_steps(coordinate: F64) -> Coordinate {
+  (coordinate * F64(grid_steps)).round().to_int(-max_steps, max_steps)
+    else panic("the encoder checks each coordinate")
 }
 
 pub fn unpack(bytes: [u8]) -> Mesh {
+  claim never panics
+  claim if succeeds {
+    result.is_whole() and result.points.size <= max_count and result.triangles.size <= max_count
+  }
+
   var reader = Reader(bytes), walk = Walk {}
   count = reader.get(edit walk.number_odds)
+  if count > max_count { fail Damaged {} }
   while walk.triangles.size < count {
-    var corners = [u32(0); 3]
-    for edit corner in corners {
-      corner = walk.get_corner(edit reader, none) else fail Damaged {}
-    }
-
-    walk.add_triangle(corners, has_gate: false)
+    first = walk.get_corner(edit reader, none) else fail Damaged {}
+    second = walk.get_corner(edit reader, none) else fail Damaged {}
+    third = walk.get_corner(edit reader, none) else fail Damaged {}
+    walk.add_triangle([first, second, third], has_gate: false)
     while walk.next_gate() is some(gate) {
       corner = walk.get_corner(edit reader, gate) else continue
       walk.add_triangle([gate.from, gate.to, corner], has_gate: true)
@@ -179,19 +214,27 @@ pub fn unpack(bytes: [u8]) -> Mesh {
 
   if walk.triangles.size != count { fail Damaged {} }
   reader.finish()
-  points = walk.points.map(at => mesh.point(F64(at[0]), F64(at[1]), F64(at[2])) / grid_steps)
+  points = walk.points.map(at => mesh.point(F64(at[0]), F64(at[1]), F64(at[2])) / F64(grid_steps))
   Mesh { points, triangles: take walk.triangles }
 }
 
 // Returns none at a border.
 fn Walk.get_corner(edit self, edit reader: Reader, through: Gate?) -> u32? {
+  require if through is some(gate) { gate.is_below(@points.size) }
+
+  claim never panics
+  claim @points.size >= old @points.size
+  claim if succeeds and result is some(corner) { corner < @points.size }
+
   @last_step = Step.all.get(reader.get(edit @step_odds[Int(@last_step)])) else fail Damaged {}
   match @last_step {
     :fresh => {
-      var position = @guess(through)
-      for edit part in position {
-        part += reader.get(edit @offset_odds)
-        if F64(part.abs()) > F64(max_coordinate) * grid_steps { fail Damaged {} }
+      if @points.size == max_count { fail Damaged {} }
+      guess = @guess(through)
+      var position: GridPoint = [0; 3]
+      for axis in 0..3 {
+        position[axis] = Coordinate.of(guess[axis] + reader.get(edit @offset_odds))
+          else fail Damaged {}
       }
 
       @add_point(position)

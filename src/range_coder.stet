@@ -86,6 +86,7 @@ fn Writer.carry(edit self) {
 
 // `code` is how far the input's value is above the bottom of the range.
 pub type Reader { rest: [u8], code: u32, range: u32 = 0xffff_ffff }
+  claim @code < @range
 
 pub fn Reader.new(bytes: [u8]) -> Reader {
   code = bytes.be32(0) else fail Damaged {}
@@ -94,6 +95,9 @@ pub fn Reader.new(bytes: [u8]) -> Reader {
 }
 
 pub fn Reader.get(edit self, edit odds: Odds) -> Int {
+  claim never panics
+  claim if succeeds { -(1 << max_width) < result < 1 << max_width }
+
   var width = 0
   while width < max_width and @get_bit(edit odds.is_wider[width]) { width += 1 }
   if width == 0 { return 0 }
