@@ -11,7 +11,8 @@ pub type Cage {
   pub readonly face_edges: List<[u32; 3]>,
   directions: List<Point>,
 }
-  claim @face_edges.size == @mesh.triangles.size
+  claim @mesh.is_whole() and @directions.size == @mesh.points.size
+  claim @face_edges.size == @mesh.triangles.size <= mesh.max_count and @edges.size <= 1 << 32
 
   // Each side's edge joins that side's corners, and no other edge does.
   claim every face, sides in @face_edges {
@@ -32,6 +33,11 @@ pub spec fn edge_of(triangle: Triangle, side: Int) -> (u32, u32) {
 }
 
 pub fn Cage.new(take shape: Mesh) -> Cage {
+  require shape.is_whole(), shape.triangles.size <= mesh.max_count
+
+  claim never panics
+  claim identical(result.mesh, old shape)
+
   var numbers = Map<(u32, u32), u32>(), face_edges = List<[u32; 3]>()
   for done, [a, b, c] in shape.triangles {
     invariant is_numbered(numbers), face_edges.size == done
@@ -67,6 +73,8 @@ spec fn is_numbered(numbers: Map<(u32, u32), u32>) -> Bool {
 pub fn Cage.face_count(self) -> Size { @mesh.triangles.size }
 
 pub fn Cage.prism(self, face: Int) -> Prism {
+  require 0 <= face < @face_count()
+
   [a, b, c] = @mesh.triangles[face]
   Prism {
     corners: @mesh.corners(face),
@@ -78,6 +86,11 @@ pub fn Cage.prism(self, face: Int) -> Prism {
 // that it doesn't matter how a flat region was cut into triangles. The decoder repeats this, so a
 // change here is a change to the file format.
 fn corner_directions(shape: Mesh) -> List<Point> {
+  require shape.is_whole()
+
+  claim never panics
+  claim result.size == shape.points.size
+
   var sums = List.filled(shape.points.size, Point.zero())
   for face, triangle in shape.triangles {
     corners = shape.corners(face)

@@ -63,7 +63,12 @@ pub inline fn each_spot<E>(level: Int, visit: fn(Spot) fails E) {
 }
 
 // Returns how many of a level's vertices aren't on a side.
-pub fn inner_count(level: Level) -> Int { grid_size((1 << level) - 2) }
+pub fn inner_count(level: Level) -> Int {
+  claim never panics
+  claim 0 <= result < 1 << 20
+
+  grid_size((1 << level) - 2)
+}
 
 // Returns the position of such a vertex among them.
 pub inline fn inner_index(level: Level, spot: Spot) -> Int {

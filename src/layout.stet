@@ -13,11 +13,23 @@ pub inline fn Edge.vertex(self, along: Int) -> Int {
   if along == span { @end } else { @first + lattice.in_strides(along, @level) - 1 }
 }
 
+// Whether its ends come before its other vertices, and they all have numbers below `count`.
+pub spec fn Edge.is_below(self, count: Int) -> Bool {
+  0 <= @start < @first and 0 <= @end < @first and @first + (1 << @level) - 1 <= count
+}
+
 // A height-coded face. `is_reversed` says which of its sides run from their edge's end to its
 // start.
 pub data Patch { face: Int, level: Level, edges: [Edge; 3], is_reversed: [Bool; 3], first: Int }
 
-pub fn Patch.pattern(self) -> Pattern {
+// Whether its edges are at least as fine as it is, and its vertices have numbers below `count`.
+pub spec fn Patch.is_sound(self, count: Int) -> Bool {
+  0 <= @first and @first + lattice.inner_count(@level) <= count and every side in 0..3 {
+    @level <= @edges[side].level and @edges[side].is_below(count)
+  }
+}
+
+pub inline fn Patch.pattern(self) -> Pattern {
   Pattern { level: @level, sides: [@edges[0].level, @edges[1].level, @edges[2].level] }
 }
 
@@ -38,7 +50,7 @@ pub proof fn neighbors_agree(
   other_side: Side,
   along: Int,
 ) {
-  require 0 <= along <= span
+  require levels.size == frame.face_count(), 0 <= along <= span
 
   claim if Layout(frame, levels) returns numbering
       and numbering.patches.has(one)
@@ -73,17 +85,34 @@ spec fn side_end(patch: Patch, side: Int, is_last: Bool) -> Int {
 }
 
 // Only the corners and edges of height-coded faces are included.
-pub data Layout { corner_count: Int, edges: List<Edge>, patches: List<Patch>, vertex_count: Int }
+pub data Layout { corner_count: Int, edges: List<Edge>, patches: List<Patch>, vertex_count: Size }
+
+pub spec fn Layout.is_sound(self) -> Bool {
+  0 <= @corner_count <= @vertex_count
+    and (every edge in @edges { edge.is_below(@vertex_count) })
+    and every patch in @patches { patch.is_sound(@vertex_count) }
+}
 
 // Returns the level of each edge: that of its finest face, or none if all its faces use the
 // fallback.
 pub fn edge_levels(frame: Cage, levels: [Level?]) -> List<Level?> {
+  require levels.size == frame.face_count()
+
+  claim never panics
   claim result.size == frame.edges.size
+  claim every edge, level in result {
+    if level is not none { has_coded_face(frame, levels, edge) }
+  }
+
   claim every face, level in levels { are_fine_enough(frame, result, face, level) }
 
   var found = List<Level?>.filled(frame.edges.size, none)
   for face, coded in levels {
     invariant found.size == frame.edges.size
+    invariant every edge, level in found {
+      if level is not none { has_coded_face(frame, levels, edge) }
+    }
+
     invariant every done in 0..face { are_fine_enough(frame, found, done, levels[done]) }
 
     level = coded else continue
@@ -91,6 +120,12 @@ pub fn edge_levels(frame: Cage, levels: [Level?]) -> List<Level?> {
   }
 
   found
+}
+
+pub spec fn has_coded_face(frame: Cage, levels: [Level?], edge: Int) -> Bool {
+  any face in 0..min(levels.size, frame.face_count()) {
+    levels[face] is not none and any side in 0..3 { frame.face_edges[face][side] == edge }
+  }
 }
 
 // Whether a face's edges are at least as fine as it is.
@@ -103,6 +138,11 @@ pub spec fn are_fine_enough(frame: Cage, edge_levels: [Level?], face: Int, coded
 
 // `levels` has each face's level, or none if it uses the fallback.
 pub fn Layout.new(frame: Cage, levels: [Level?]) -> Layout {
+  require levels.size == frame.face_count()
+
+  claim never panics
+  claim result.is_sound()
+
   // Each height-coded face has a patch at its level, and no other face has one.
   claim every face, level in levels {
     if level is not none {
@@ -114,24 +154,23 @@ pub fn Layout.new(frame: Cage, levels: [Level?]) -> Layout {
     0 <= patch.face < min(levels.size, frame.face_count()) and levels[patch.face] == patch.level
   }
 
-  claim every patch in result.patches {
-    sides_join(patch) and has_fine_edges(patch) and has_directions(frame, patch)
-  }
+  claim every patch in result.patches { sides_join(patch) and has_directions(frame, patch) }
 
   claim every one in result.patches {
     every other in result.patches { have_same_edges(frame, one, other) }
   }
 
-  var corners = Map<u32, Int>()
-  for face, level in levels {
-    if level is none { continue }
-    for corner in frame.mesh.triangles[face] { _ = corners.get_or_insert(corner, corners.size) }
-  }
-
-  var vertex_count = corners.size, edges = Map<u32, Edge>()
+  corners = number_corners(frame, levels)
+  var vertex_count: Int = corners.size, edges = Map<u32, Edge>()
   finest = edge_levels(frame, levels)
   for number, coded in finest {
     invariant join_their_corners(frame, edges, corners)
+    invariant corners.size <= vertex_count <= corners.size + (number << lattice.max_level)
+    invariant every _, edge in edges { edge.is_below(vertex_count) }
+    invariant every done in 0..number {
+      if finest[done] is not none { edges.has(u32(done)) }
+    }
+
     invariant every done, edge in edges { done < number and finest[done] == edge.level }
 
     level = coded else continue
@@ -144,6 +183,9 @@ pub fn Layout.new(frame: Cage, levels: [Level?]) -> Layout {
 
   var patches = List<Patch>()
   for face, coded in levels {
+    invariant corners.size <= vertex_count <= (1 << 43) + (face << 20)
+    invariant every _, edge in edges { edge.is_below(vertex_count) }
+    invariant every patch in patches { patch.is_sound(vertex_count) }
     invariant every done in 0..face {
       if levels[done] is not none {
         any patch in patches { patch.face == done }
@@ -155,10 +197,7 @@ pub fn Layout.new(frame: Cage, levels: [Level?]) -> Layout {
     }
 
     invariant every patch in patches {
-      sides_join(patch)
-        and has_fine_edges(patch)
-        and has_directions(frame, patch)
-        and has_its_edges(frame, patch, edges)
+      sides_join(patch) and has_directions(frame, patch) and has_its_edges(frame, patch, edges)
     }
 
     level = coded else continue
@@ -173,12 +212,35 @@ pub fn Layout.new(frame: Cage, levels: [Level?]) -> Layout {
   Layout { corner_count: corners.size, edges: edges.values(), patches, vertex_count }
 }
 
-fn coded_edge(edges: Map<u32, Edge>, number: u32) -> Edge {
-  edges.get(number) else panic("a coded face has coded edges")
+// Numbers the corners of the height-coded faces, in the order that they're first met.
+fn number_corners(frame: Cage, levels: [Level?]) -> Map<u32, Int> {
+  require levels.size == frame.face_count()
+
+  claim never panics
+  claim every _, number in result { 0 <= number < result.size }
+  claim every face, level in levels {
+    level is none or has_corners(result, frame.mesh.triangles[face])
+  }
+
+  var corners = Map<u32, Int>()
+  for face, level in levels {
+    invariant every _, number in corners { 0 <= number < corners.size }
+    invariant every done in 0..face {
+      levels[done] is none or has_corners(corners, frame.mesh.triangles[done])
+    }
+
+    if level is none { continue }
+    [a, b, c] = frame.mesh.triangles[face]
+    _ = corners.get_or_insert(a, corners.size)
+    _ = corners.get_or_insert(b, corners.size)
+    _ = corners.get_or_insert(c, corners.size)
+  }
+
+  corners
 }
 
-spec fn has_fine_edges(patch: Patch) -> Bool {
-  every side in 0..3 { patch.level <= patch.edges[side].level }
+inline fn coded_edge(edges: Map<u32, Edge>, number: u32) -> Edge {
+  edges.get(number) else panic("a coded face has coded edges")
 }
 
 spec fn has_directions(frame: Cage, patch: Patch) -> Bool {
@@ -211,4 +273,8 @@ spec fn join_their_corners(frame: Cage, edges: Map<u32, Edge>, corners: Map<u32,
       and corners.get(frame.edges[number].0) == edge.start
       and corners.get(frame.edges[number].1) == edge.end
   }
+}
+
+spec fn has_corners(corners: Map<u32, Int>, triangle: [u32; 3]) -> Bool {
+  corners.has(triangle[0]) and corners.has(triangle[1]) and corners.has(triangle[2])
 }

@@ -6,6 +6,9 @@ pub type Point = vectors.Vec3<F64>
 // Three positions in a list of points, counterclockwise as seen from outside.
 pub type Triangle = [u32; 3]
 
+// Points are numbered with u32s, and a decoded model is two meshes put together.
+pub const max_count = 1 << 31
+
 pub data Mesh { points: List<Point> = [], triangles: List<Triangle> = [] }
 
 pub table Flaw | message: Str {
@@ -30,10 +33,8 @@ Malformed is Shown {
 pub fn point(x: F64, y: F64, z: F64) -> Point { vectors.vec3(x, y, z) }
 
 // Whether each corner of each triangle is one of the points.
-pub spec fn Mesh.is_whole(self) -> Bool {
-  every triangle in @triangles {
-    every at in 0..3 { triangle[at] < @points.size }
-  }
+pub fn Mesh.is_whole(self) -> Bool {
+  @triangles.all(([a, b, c]) => max(a, max(b, c)) < @points.size)
 }
 
 pub inline fn Mesh.corners(self, triangle: Int) -> [Point; 3] {

@@ -4,7 +4,7 @@
 // through a gate, which is an edge of an earlier one, so only its third corner has to be named. If
 // no gate is left, the walk starts again with three corners. That lets it take any triangles at
 // all, however they're joined.
-import ./mesh { Mesh, Point, Triangle }
+import ./mesh { Mesh, Point, Triangle, max_count }
 import ./range_coder { Damaged, Odds, Reader, Writer }
 
 // Coordinates are rounded to quarters of the tolerance, which moves a point by under 0.22 of it.
@@ -12,9 +12,6 @@ const grid_steps = 4
 
 // Further out than this many tolerances, a float's rounding would begin to matter.
 pub const max_coordinate = 1 << 40
-
-// A decoded mesh numbers its points with u32s, and has the heights' points and the kept ones.
-pub const max_count = 1 << 31
 
 const max_steps = grid_steps * max_coordinate
 
