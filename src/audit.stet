@@ -63,6 +63,8 @@ pub fn are_on_their_rays(
 }
 
 fn has_stray_vertex(patch: Patch, points: [Point], frame: Cage, scan: Surface, reach: F64) -> Bool {
+  proved require patch.is_sound(1 << 56)
+
   rays = frame.prism(patch.face)
   var is_found = false
   patch.pattern().each_vertex(spot => {

@@ -135,6 +135,8 @@ fn outcomes(faces: [Face]) -> (List<Level?>, List<Fallback>) {
 
 // Each face cast its own rays along a shared edge. They're the same rays, so the heights agree.
 fn gather_heights(faces: [Face], numbering: Layout) -> List<Int> {
+  proved require numbering.is_sound()
+
   var heights = List<Int?>.filled(numbering.vertex_count, none)
   for patch in numbering.patches {
     :coded(found) = faces[patch.face] else panic("only a coded face has a patch")

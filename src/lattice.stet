@@ -46,6 +46,32 @@ pub inline fn Spot.on_side(self) -> (Side, Int)? {
 
 pub inline fn Spot.is_in_face(self) -> Bool { @u >= 0 and @v >= 0 and @u + @v <= span }
 
+// Whether a spot is on a side, or else at least a level's stride from all three. Each vertex of a
+// face at that level is.
+pub spec fn Spot.suits(self, level: Level) -> Bool {
+  step = stride(level)
+  0 <= @u
+    and 0 <= @v
+    and @u + @v <= span
+    and (@u == 0
+      or @v == 0
+      or @u + @v == span
+      or (@u >= step and @v >= step and @u + @v <= span - step))
+}
+
+pub spec fn Spot.is_vertex_of(self, level: Level) -> Bool {
+  0 <= @u and 0 <= @v and @u + @v <= span and @u % stride(level) == 0 and @v % stride(level) == 0
+}
+
+pub proof fn vertex_suits(spot: Spot, level: Level, finer: Level) {
+  require spot.is_vertex_of(level), level <= finer
+
+  claim spot.suits(finer)
+
+  prove spot.suits(level) by { cases level }
+  prove stride(finer) <= stride(level)
+}
+
 // Returns how many points there are in a triangular grid with this many in its longest row.
 pub inline fn grid_size(width: Int) -> Int { width * (width + 1) / 2 }
 
@@ -72,6 +98,10 @@ pub fn inner_count(level: Level) -> Int {
 
 // Returns the position of such a vertex among them.
 pub inline fn inner_index(level: Level, spot: Spot) -> Int {
+  claim if spot.suits(level) and spot.on_side() is none { 0 <= result < inner_count(level) } by {
+    cases level
+  }
+
   grid_index((1 << level) - 2, in_strides(spot.u, level) - 1, in_strides(spot.v, level) - 1)
 }
 
@@ -83,7 +113,10 @@ pub inline fn Pattern.each_vertex<E>(self, visit: fn(Spot) fails E) {
 
   step = stride(@level)
   for v in step..span by step {
-    for u in step..span - v by step { visit(Spot { u, v }) }
+    for u in step..span - v by step {
+      proof vertex_suits(Spot { u, v }, @level, @level)
+      visit(Spot { u, v })
+    }
   }
 }
 
@@ -95,13 +128,16 @@ pub inline fn Pattern.slot(self, spot: Spot) -> Int {
 }
 
 // Visits each small triangle. They all turn the same way as the face.
-pub fn Pattern.each_triangle(self, visit: fn([Spot; 3])) {
+pub inline fn Pattern.each_triangle(self, visit: fn([Spot; 3])) {
   step = stride(@level)
   var waiting = List<[Spot; 3]>()
   for v in 0..span by step {
     for u in 0..span - v by step {
+      proof cells_suit(u, v, @level)
       waiting.push(upright_cell(u, v, step))
       while waiting.pop() is some(piece) {
+        invariant every each in waiting { suits(each, @level) }
+
         if @halves(piece) is some(both) { waiting.extend(both) } else { visit(piece) }
       }
 
@@ -120,8 +156,12 @@ pub fn Pattern.triangle_at(self, u: F64, v: F64) -> [Spot; 3] {
     return inverted_cell(column, row, step)
   }
 
+  prove Spot { u: column, v: row }.is_vertex_of(@level) and column + row < span by { cases @level }
+  proof cells_suit(column, row, @level)
   var piece = upright_cell(column, row, step)
   while @halves(piece) is some([first, second]) {
+    invariant suits(piece, @level)
+
     [_, middle, apex] = first
     turn =
       F64(apex.u - middle.u) * (v - F64(middle.v)) - F64(apex.v - middle.v) * (u - F64(middle.u))
@@ -181,6 +221,19 @@ pub inline fn Pattern.all_along(
   true
 }
 
+spec fn suits(piece: [Spot; 3], level: Level) -> Bool {
+  piece[0].suits(level) and piece[1].suits(level) and piece[2].suits(level)
+}
+
+proof fn cells_suit(u: Int, v: Int, level: Level) {
+  require 0 <= u < span, 0 <= v < span, u + v < span, Spot { u, v }.is_vertex_of(level)
+
+  claim suits(upright_cell(u, v, stride(level)), level) by { cases level }
+  claim if u + v + stride(level) < span { suits(inverted_cell(u, v, stride(level)), level) } by {
+    cases level
+  }
+}
+
 fn upright_cell(u: Int, v: Int, step: Int) -> [Spot; 3] {
   [Spot { u, v }, Spot { u: u + step, v }, Spot { u, v: v + step }]
 }
@@ -193,6 +246,11 @@ fn inverted_cell(u: Int, v: Int, step: Int) -> [Spot; 3] {
 // If an edge of the triangle skips a vertex on the face's side, this cuts the longest such edge in
 // the middle. The first half is (the edge's start, its middle, the opposite corner).
 fn Pattern.halves(self, piece: [Spot; 3]) -> [[Spot; 3]; 2]? {
+  proved require suits(piece, @level)
+
+  claim never panics
+  claim if result is some(both) { suits(both[0], @level) and suits(both[1], @level) }
+
   var longest = 0, longest_at = 0
   for at in 0..3 {
     length = @length_to_cut(piece[at], piece[(at + 1) % 3])
@@ -201,7 +259,7 @@ fn Pattern.halves(self, piece: [Spot; 3]) -> [[Spot; 3]; 2]? {
 
   if longest == 0 { return none }
   (from, to, apex) = (piece[longest_at], piece[(longest_at + 1) % 3], piece[(longest_at + 2) % 3])
-  middle = Spot { u: (from.u + to.u) / 2, v: (from.v + to.v) / 2 }
+  middle = Spot { u: from.u + (to.u - from.u) / 2, v: from.v + (to.v - from.v) / 2 }
   [[from, middle, apex], [middle, to, apex]]
 }
 

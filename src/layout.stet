@@ -33,7 +33,15 @@ pub inline fn Patch.pattern(self) -> Pattern {
   Pattern { level: @level, sides: [@edges[0].level, @edges[1].level, @edges[2].level] }
 }
 
-pub inline fn Patch.vertex(self, spot: Spot) -> Int {
+pub fn Patch.vertex(self, spot: Spot) -> Int {
+  proved require @is_sound(1 << 56), spot.suits(@level)
+
+  claim never panics
+  claim 0 <= result
+  claim every count: Size {
+    if @is_sound(count) { result < count }
+  }
+
   (side, along) = spot.on_side() else return @first + lattice.inner_index(@level, spot)
   @edges[side].vertex(if @is_reversed[side] { span - along } else { along })
 }

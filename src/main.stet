@@ -87,6 +87,8 @@ fn encode(scan_file: cli.File, cage_file: cli.File, options: Encode) {
 }
 
 fn decode(model_file: cli.File, options: Decode) {
+  // No file can crash it, even one with a matching checksum.
+  claim never panics
   claim before save(output, _) { is_apart(output, model_file) }
 
   refuse_same_file(options.out, model_file)

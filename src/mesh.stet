@@ -55,6 +55,8 @@ pub fn Mesh.add_polygon(edit self, corners: [u32]) {
 }
 
 pub fn Mesh.append(edit self, other: Mesh) {
+  require @points.size <= max_count, other.points.size <= max_count, other.is_whole()
+
   offset = u32(@points.size)
   @points.extend(other.points)
   for [a, b, c] in other.triangles { @triangles.push([a + offset, b + offset, c + offset]) }

@@ -32,6 +32,11 @@ pub data Sections { cage: List<u8>, relief: List<u8>, kept: List<u8> }
 
 pub data Model { tolerance: Tolerance, frame: Cage, relief: Relief, kept: Mesh }
 
+// Whether its parts fit together, as they do in any model that was read.
+pub spec fn Model.is_sound(self) -> Bool {
+  @relief.suits(@frame) and @kept.is_whole() and @kept.points.size <= mesh.max_count
+}
+
 pub fn write(tolerance: Tolerance, sections: Sections) -> List<u8> {
   var bytes = concat([magic, [version]])
   bytes.put_le64(tolerance.bits())
@@ -43,6 +48,8 @@ pub fn write(tolerance: Tolerance, sections: Sections) -> List<u8> {
 }
 
 pub fn read(bytes: [u8]) -> Model fails Unreadable {
+  claim never panics
+  claim if succeeds { result.is_sound() }
   claim if succeeds {
     bytes.le32(bytes.size - 4) == crc.crc32(0, bytes[..bytes.size - 4])
   }
@@ -67,6 +74,10 @@ fn read_body(body: [u8]) -> Model {
 
 // Returns the surface in the scan's own units. The kept triangles come last.
 pub fn Model.to_mesh(self) -> Mesh {
+  proved require @is_sound()
+
+  claim never panics
+
   var shape = @relief.to_mesh(@frame)
   shape.append(@kept)
   for edit position in shape.points { position *= @tolerance }

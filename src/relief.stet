@@ -11,6 +11,13 @@ pub data Relief {
   heights: List<Int>,
 }
 
+// Whether it has a level for each face of a cage, and a height for each vertex.
+pub spec fn Relief.suits(self, frame: Cage) -> Bool {
+  @levels.size == frame.face_count()
+    and @heights.size <= mesh.max_count
+    and Layout(frame, @levels).vertex_count == @heights.size
+}
+
 // Heights are stored in halves of the tolerance. Whole ones would save a bit each, but their
 // rounding would leave so little of the tolerance that faces would need more of them.
 pub fn rounded(height: F64) -> Int {
@@ -24,6 +31,11 @@ pub inline fn unrounded(stored: Int) -> F64 { F64(stored) / 2.0 }
 
 // Returns the triangles that the heights stand for.
 pub fn Relief.to_mesh(self, frame: Cage) -> Mesh {
+  proved require @suits(frame)
+
+  claim never panics
+  claim result.points.size == @heights.size
+
   numbering = Layout(frame, @levels)
   var shape = Mesh { points: List.filled(numbering.vertex_count, Point.zero()) }
   for patch in numbering.patches {
