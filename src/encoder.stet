@@ -36,6 +36,15 @@ pub data Encoded {
 pub fn encode(scan: Mesh, rough: Mesh, tolerance: Tolerance, reach: F64? = none) -> Encoded {
   claim if succeeds { result.fit.lists_its_fallbacks() }
 
+  // No model gets past the checks below, which a test wouldn't miss if they were dropped.
+  claim if succeeds { audit.are_on_their_rays returned true }
+  claim if succeeds {
+    result.deviations.size == scan.points.size
+      and every deviation in result.deviations { deviation.distance <= 1.0 }
+  }
+
+  claim if succeeds { reads_back(result.bytes, tolerance, result.fit) }
+
   target = Surface(in_tolerances(scan, tolerance))
   var outline = in_tolerances(rough.welded(), tolerance)
   if sizing.is_inside_out(outline, target) { outline.turn_inside_out() }
@@ -88,6 +97,9 @@ fn write(
   frame: Cage,
   found: Fit,
 ) -> Written {
+  claim reads_back(result.bytes, tolerance, found)
+  claim audit.has_same_triangles(model.read(result.bytes).frame.mesh, outline, packed_cage.sources)
+
   packed_kept = packed_mesh.pack(found.kept)
   bytes = model.write(tolerance, Sections {
     cage: packed_cage.bytes,
@@ -111,6 +123,13 @@ fn write(
   Written { bytes, shape: Surface(shape) }
 }
 
+spec fn reads_back(bytes: [u8], tolerance: Tolerance, found: Fit) -> Bool {
+  model.read(bytes) returns decoded
+    and decoded.tolerance == tolerance
+    and decoded.relief == found.relief
+    and audit.has_same_triangles(decoded.kept, found.kept, packed_mesh.pack(found.kept).sources)
+}
+
 fn in_tolerances(shape: Mesh, tolerance: Tolerance) -> Mesh {
   points = shape.points.map(position => position / tolerance)
   if points.any(position => position.max_abs_component() > F64(packed_mesh.max_coordinate)) {
@@ -129,6 +148,7 @@ fn longest_useful_reach(frame: Mesh, scan: Mesh) -> F64 {
 // Measures each vertex of the scan against all of the decoded model. This shares nothing with the
 // way that levels were chosen, so a mistake there stops the run before anything is saved.
 fn measure(points: [Point], shape: Surface, kept_count: Size) -> List<Deviation> {
+  claim result.size == points.size
   claim every deviation in result { deviation.distance <= 1.0 }
 
   first_kept = shape.mesh.triangles.size - kept_count
