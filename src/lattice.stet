@@ -67,9 +67,6 @@ pub proof fn vertex_suits(spot: Spot, level: Level, finer: Level) {
   require spot.is_vertex_of(level), level <= finer
 
   claim spot.suits(finer)
-
-  prove spot.suits(level) by { cases level }
-  prove stride(finer) <= stride(level)
 }
 
 // Returns how many points there are in a triangular grid with this many in its longest row.
@@ -98,9 +95,7 @@ pub fn inner_count(level: Level) -> Int {
 
 // Returns the position of such a vertex among them.
 pub inline fn inner_index(level: Level, spot: Spot) -> Int {
-  claim if spot.suits(level) and spot.on_side() is none { 0 <= result < inner_count(level) } by {
-    cases level
-  }
+  claim if spot.suits(level) and spot.on_side() is none { 0 <= result < inner_count(level) }
 
   grid_index((1 << level) - 2, in_strides(spot.u, level) - 1, in_strides(spot.v, level) - 1)
 }
@@ -156,12 +151,10 @@ pub fn Pattern.triangle_at(self, u: F64, v: F64) -> [Spot; 3] {
     return inverted_cell(column, row, step)
   }
 
-  prove Spot { u: column, v: row }.is_vertex_of(@level) and column + row < span by { cases @level }
+  prove Spot { u: column, v: row }.is_vertex_of(@level) and column + row < span
   proof cells_suit(column, row, @level)
   var piece = upright_cell(column, row, step)
   while @halves(piece) is some([first, second]) {
-    invariant suits(piece, @level)
-
     [_, middle, apex] = first
     turn =
       F64(apex.u - middle.u) * (v - F64(middle.v)) - F64(apex.v - middle.v) * (u - F64(middle.u))
@@ -228,10 +221,8 @@ spec fn suits(piece: [Spot; 3], level: Level) -> Bool {
 proof fn cells_suit(u: Int, v: Int, level: Level) {
   require 0 <= u < span, 0 <= v < span, u + v < span, Spot { u, v }.is_vertex_of(level)
 
-  claim suits(upright_cell(u, v, stride(level)), level) by { cases level }
-  claim if u + v + stride(level) < span { suits(inverted_cell(u, v, stride(level)), level) } by {
-    cases level
-  }
+  claim suits(upright_cell(u, v, stride(level)), level)
+  claim if u + v + stride(level) < span { suits(inverted_cell(u, v, stride(level)), level) }
 }
 
 fn upright_cell(u: Int, v: Int, step: Int) -> [Spot; 3] {

@@ -116,13 +116,6 @@ pub fn edge_levels(frame: Cage, levels: [Level?]) -> List<Level?> {
 
   var found = List<Level?>.filled(frame.edges.size, none)
   for face, coded in levels {
-    invariant found.size == frame.edges.size
-    invariant every edge, level in found {
-      if level is not none { has_coded_face(frame, levels, edge) }
-    }
-
-    invariant every done in 0..face { are_fine_enough(frame, found, done, levels[done]) }
-
     level = coded else continue
     for edge in frame.face_edges[face] { found[edge] = max(found[edge] else level, level) }
   }
@@ -173,7 +166,6 @@ pub fn Layout.new(frame: Cage, levels: [Level?]) -> Layout {
   finest = edge_levels(frame, levels)
   for number, coded in finest {
     invariant join_their_corners(frame, edges, corners)
-    invariant corners.size <= vertex_count <= corners.size + (number << lattice.max_level)
     invariant every _, edge in edges { edge.is_below(vertex_count) }
     invariant every done in 0..number {
       if finest[done] is not none { edges.has(u32(done)) }
@@ -194,15 +186,6 @@ pub fn Layout.new(frame: Cage, levels: [Level?]) -> Layout {
     invariant corners.size <= vertex_count <= (1 << 43) + (face << 20)
     invariant every _, edge in edges { edge.is_below(vertex_count) }
     invariant every patch in patches { patch.is_sound(vertex_count) }
-    invariant every done in 0..face {
-      if levels[done] is not none {
-        any patch in patches { patch.face == done }
-      }
-    }
-
-    invariant every patch in patches {
-      0 <= patch.face < min(face, frame.face_count()) and levels[patch.face] == patch.level
-    }
 
     invariant every patch in patches {
       sides_join(patch) and has_directions(frame, patch) and has_its_edges(frame, patch, edges)

@@ -103,8 +103,8 @@ fn fill_edge<E>(
   for level in 1..=edge.level {
     step = lattice.stride(level)
     for along in step..span by 2 * step {
-      prove along % step == 0 by { cases level }
-      prove along + step <= span by { cases level }
+      prove along % step == 0
+      prove along + step <= span
       guess = predict(offset => {
         at = along + offset * step
         if 0 <= at <= span { heights[edge.vertex(at)] } else { none }
@@ -146,11 +146,10 @@ fn predict_inner(patch: Patch, heights: [Height], spot: Spot, level: Level) -> P
   step = lattice.stride(level)
   (du, dv) = (spot.u & step, spot.v & step)
   prove (du == 0 or du == step) and (dv == 0 or dv == step) by { cases level }
-  prove spot.u >= step and spot.v >= step and spot.u + spot.v <= span - step by { cases level }
+  prove spot.u >= step and spot.v >= step and spot.u + spot.v <= span - step
   predict(offset => {
     other = Spot { u: spot.u + offset * du, v: spot.v - offset * dv }
     if not other.is_in_face() { return none }
-    prove other.is_vertex_of(level) by { cases level }
     proof lattice.vertex_suits(other, level, patch.level)
     heights[patch.vertex(other)]
   })

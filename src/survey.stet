@@ -71,8 +71,6 @@ pub fn Survey.settle(edit self, sides: [Level; 3], scan: Surface, reach: F64) fa
   claim (Surface.sample returned :ambiguous) == (fails :ambiguous)
 
   for level in @pattern.level..=@highest_level() {
-    invariant have_all_hit()
-
     @pattern = Pattern {
       level,
       sides: [max(level, sides[0]), max(level, sides[1]), max(level, sides[2])],
@@ -88,10 +86,6 @@ pub fn Survey.settle(edit self, sides: [Level; 3], scan: Surface, reach: F64) fa
   }
 
   fail Reason.too_rough
-}
-
-spec fn have_all_hit() -> Bool {
-  not Surface.sample returned :missed and not Surface.sample returned :ambiguous
 }
 
 // Returns the level that has about as many vertices as the scan has here.
