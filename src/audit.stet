@@ -63,7 +63,7 @@ pub fn are_on_their_rays(
 }
 
 fn has_stray_vertex(patch: Patch, points: [Point], frame: Cage, scan: Surface, reach: F64) -> Bool {
-  proved require patch.is_sound(1 << 56)
+  proved require patch.is_sound(Size.largest())
 
   rays = frame.prism(patch.face)
   var is_found = false

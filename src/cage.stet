@@ -25,6 +25,7 @@ pub type Cage {
     every other in 0..one { @edges[one] != @edges[other] }
   }
 
+// Returns the corners of a triangle's side, with the lower number first.
 pub spec fn edge_of(triangle: Triangle, side: Int) -> (u32, u32) {
   require 0 <= side < 3
 

@@ -151,9 +151,12 @@ pub fn Pattern.triangle_at(self, u: F64, v: F64) -> [Spot; 3] {
     return inverted_cell(column, row, step)
   }
 
-  prove Spot { u: column, v: row }.is_vertex_of(@level) and column + row < span
-  proof cells_suit(column, row, @level)
   var piece = upright_cell(column, row, step)
+  prove suits(piece, @level) by {
+    prove Spot { u: column, v: row }.is_vertex_of(@level) and column + row < span
+    cells_suit(column, row, @level)
+  }
+
   while @halves(piece) is some([first, second]) {
     [_, middle, apex] = first
     turn =

@@ -4,6 +4,8 @@
 import ./cage { Cage }
 import ./lattice { Level, Pattern, Side, Spot, span }
 
+part proofs/layout
+
 // The vertices along an edge of the cage. Those between its two ends are numbered from `first`.
 pub data Edge { start: Int, end: Int, first: Int, level: Level }
 
@@ -34,7 +36,7 @@ pub inline fn Patch.pattern(self) -> Pattern {
 }
 
 pub fn Patch.vertex(self, spot: Spot) -> Int {
-  proved require @is_sound(1 << 56), spot.suits(@level)
+  proved require @is_sound(Size.largest()), spot.suits(@level)
 
   claim never panics
   claim 0 <= result
@@ -74,24 +76,6 @@ pub proof fn neighbors_agree(
   }
 }
 
-// Returns the corners of the cage that a side runs from and to.
-spec fn ends(frame: Cage, patch: Patch, side: Side) -> (u32, u32) {
-  require 0 <= patch.face < frame.face_count()
-
-  (frame.mesh.triangles[patch.face][side], frame.mesh.triangles[patch.face][(side + 1) % 3])
-}
-
-// Whether each side ends at the vertex where the next one starts.
-spec fn sides_join(patch: Patch) -> Bool {
-  every side in 0..3 {
-    side_end(patch, side, true) == side_end(patch, (side + 1) % 3, false)
-  }
-}
-
-spec fn side_end(patch: Patch, side: Int, is_last: Bool) -> Int {
-  if patch.is_reversed[side] == is_last { patch.edges[side].start } else { patch.edges[side].end }
-}
-
 // Only the corners and edges of height-coded faces are included.
 pub data Layout { corner_count: Int, edges: List<Edge>, patches: List<Patch>, vertex_count: Size }
 
@@ -123,20 +107,6 @@ pub fn edge_levels(frame: Cage, levels: [Level?]) -> List<Level?> {
   found
 }
 
-pub spec fn has_coded_face(frame: Cage, levels: [Level?], edge: Int) -> Bool {
-  any face in 0..min(levels.size, frame.face_count()) {
-    levels[face] is not none and any side in 0..3 { frame.face_edges[face][side] == edge }
-  }
-}
-
-// Whether a face's edges are at least as fine as it is.
-pub spec fn are_fine_enough(frame: Cage, edge_levels: [Level?], face: Int, coded: Level?) -> Bool {
-  level = coded else return true
-  0 <= face < frame.face_count() and every side in 0..3 {
-    edge_levels.get(frame.face_edges[face][side]) is some(some(finest)) and level <= finest
-  }
-}
-
 // `levels` has each face's level, or none if it uses the fallback.
 pub fn Layout.new(frame: Cage, levels: [Level?]) -> Layout {
   require levels.size == frame.face_count()
@@ -155,6 +125,7 @@ pub fn Layout.new(frame: Cage, levels: [Level?]) -> Layout {
     0 <= patch.face < min(levels.size, frame.face_count()) and levels[patch.face] == patch.level
   }
 
+  // `neighbors_agree` follows from these two.
   claim every patch in result.patches { sides_join(patch) and has_directions(frame, patch) }
 
   claim every one in result.patches {
@@ -232,40 +203,4 @@ fn number_corners(frame: Cage, levels: [Level?]) -> Map<u32, Int> {
 
 inline fn coded_edge(edges: Map<u32, Edge>, number: u32) -> Edge {
   edges.get(number) else panic("a coded face has coded edges")
-}
-
-spec fn has_directions(frame: Cage, patch: Patch) -> Bool {
-  0 <= patch.face < frame.face_count() and every side in 0..3 {
-    patch.is_reversed[side] == (ends(frame, patch, side).0 > ends(frame, patch, side).1)
-  }
-}
-
-spec fn have_same_edges(frame: Cage, one: Patch, other: Patch) -> Bool {
-  0 <= one.face < frame.face_count()
-    and 0 <= other.face < frame.face_count()
-    and every side in 0..3 {
-      every other_side in 0..3 {
-        if frame.face_edges[one.face][side] == frame.face_edges[other.face][other_side] {
-          one.edges[side] == other.edges[other_side]
-        }
-      }
-    }
-}
-
-spec fn has_its_edges(frame: Cage, patch: Patch, edges: Map<u32, Edge>) -> Bool {
-  0 <= patch.face < frame.face_count() and every side in 0..3 {
-    edges.get(frame.face_edges[patch.face][side]) == patch.edges[side]
-  }
-}
-
-spec fn join_their_corners(frame: Cage, edges: Map<u32, Edge>, corners: Map<u32, Int>) -> Bool {
-  every number, edge in edges {
-    number < frame.edges.size
-      and corners.get(frame.edges[number].0) == edge.start
-      and corners.get(frame.edges[number].1) == edge.end
-  }
-}
-
-spec fn has_corners(corners: Map<u32, Int>, triangle: [u32; 3]) -> Bool {
-  corners.has(triangle[0]) and corners.has(triangle[1]) and corners.has(triangle[2])
 }
