@@ -83,6 +83,23 @@ pub fn Cage.prism(self, face: Int) -> Prism {
   }
 }
 
+// Returns a face that's across each side of each face, or the face itself if there's none.
+pub fn Cage.neighbors(self) -> List<[Int; 3]> {
+  var users = List.filled(@edges.size, List<Int>())
+  for face, sides in @face_edges {
+    for edge in sides { users[edge].push(face) }
+  }
+
+  List.filled_by(@face_count(), face => {
+    var across = [face; 3]
+    for side, edge in @face_edges[face] {
+      across[side] = users[edge].first_where(other => other != face) else face
+    }
+
+    across
+  })
+}
+
 // Averages the normals of the faces around each corner. They're weighted by their angles there, so
 // that it doesn't matter how a flat region was cut into triangles. The decoder repeats this, so a
 // change here is a change to the file format.

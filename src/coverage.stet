@@ -4,7 +4,7 @@ import parallel
 import extra/space
 import extra/space/bvh
 import ./cage { Cage }
-import ./lattice { span }
+import ./lattice { Side, span }
 import ./mesh { Mesh, Point }
 import ./prism { Location, Prism }
 import ./survey { Pin, Share }
@@ -23,11 +23,23 @@ fn Owner.pin(self, position: Point) -> Pin { Pin { position, u: @u, v: @v } }
 // The part of an edge that's in one face.
 data CutEdge { face: u32, from: Pin, to: Pin }
 
-pub type Coverage { prisms: List<Prism>, tree: bvh.Tree, reach: F64, owners: List<Owner?> = [] }
+pub type Coverage {
+  prisms: List<Prism>,
+  neighbors: List<[Int; 3]>,
+  tree: bvh.Tree,
+  reach: F64,
+  owners: List<Owner?> = [],
+}
 
 pub fn Coverage.new(frame: Cage, scan: Mesh, reach: F64) -> Coverage {
   prisms = List.filled_by(frame.face_count(), face => frame.prism(face))
-  var found = Coverage { tree: bvh.new(prisms.map(rays => rays.bounds(reach))), prisms, reach }
+  var found = Coverage {
+    tree: bvh.new(prisms.map(rays => rays.bounds(reach))),
+    prisms,
+    neighbors: frame.neighbors(),
+    reach,
+  }
+
   normals = vertex_normals(scan)
   var owners = List<Owner?>.filled(scan.points.size, none)
   owners.parallel_chunks(batch_size, (start, edit batch) => {
@@ -105,13 +117,7 @@ pub fn Coverage.shares(self, scan: Mesh) -> List<Share> {
       if end.face == face {
         share.edges.push((pin_numbers[from], pin_numbers[to]))
       } else {
-        @cut(
-          u32(face),
-          share.pins[pin_numbers[from]],
-          scan.points[to],
-          end.face,
-          edit cut_edges[face],
-        )
+        @cut(u32(face), share.pins[pin_numbers[from]], scan.points[to], edit cut_edges[face])
       }
     }
   })
@@ -152,14 +158,7 @@ fn Coverage.edges_from(self, face: Int, scan: Mesh, triangles: [u32]) -> List<(u
 }
 
 // Follows an edge from face to face, until it ends or no face reaches it.
-fn Coverage.cut(
-  self,
-  first_face: u32,
-  start: Pin,
-  end: Point,
-  last_face: u32,
-  edit parts: List<CutEdge>,
-) {
+fn Coverage.cut(self, first_face: u32, start: Pin, end: Point, edit parts: List<CutEdge>) {
   var face = first_face, from = start
   for _ in @prisms {
     if @locate(face, end) is some(place) {
@@ -178,9 +177,15 @@ fn Coverage.cut(
     }
 
     parts.push(CutEdge { face, from, to: inside })
-    next = @find_owner(outside, mesh.center(@prisms[face].directions), last_face) else return
+    likely_face = u32(@neighbors[face][nearest_side(inside)])
+    next = @find_owner(outside, mesh.center(@prisms[face].directions), likely_face) else return
     (face, from) = (next.face, next.pin(outside))
   }
+}
+
+fn nearest_side(pin: Pin) -> Side {
+  rest = F64(span) - pin.u - pin.v
+  if pin.v <= min(pin.u, rest) { 0 } else if rest <= pin.u { 1 } else { 2 }
 }
 
 // Returns how many of the scan's vertices no face reaches.

@@ -4,7 +4,8 @@
 // The points that are within the tolerance of one triangle make a convex region. So a convex piece
 // is covered if all its corners are close to the same triangle of the surface, and the job is to
 // cut the triangle into such pieces. A poor cut only costs time.
-import ./mesh { Point }
+import parallel
+import ./mesh { Mesh, Point }
 import ./surface { Surface }
 
 // The cutting would never end around a point that's exactly at the tolerance.
@@ -12,6 +13,14 @@ const max_center_distance = 0.995
 
 // A convex polygon.
 type Piece = List<Point>
+
+// Returns those of the chosen triangles that aren't covered.
+pub fn uncovered(shape: Mesh, chosen: [u32], by: Surface) -> List<u32> {
+  // `parallel.filter` would give a few large triangles to one core.
+  found: List<u32?> =
+    parallel.map(chosen, at => if is_covered(shape.corners(at), by) { none } else { at })
+  found.filter_map(at => at)
+}
 
 // It may also say no to a triangle that only just passes.
 pub fn is_covered(triangle: [Point; 3], by: Surface) -> Bool {

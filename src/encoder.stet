@@ -61,9 +61,7 @@ pub fn encode(scan: Mesh, rough: Mesh, tolerance: Tolerance, reach: F64? = none)
 
   // Whatever the heights turn out not to cover is kept. That only adds to the model, so the rest
   // needn't be measured again.
-  lost = parallel.filter(found.unsurveyed, triangle => {
-    not covering.is_covered(target.mesh.corners(triangle), written.shape)
-  })
+  lost = covering.uncovered(target.mesh, found.unsurveyed, written.shape)
 
   if not lost.is_empty() {
     found.kept.append(target.mesh.part(lost))
