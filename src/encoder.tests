@@ -47,8 +47,10 @@ test "a ridged ball decodes to a watertight mesh, with the errors that were meas
 // The ridge runs between the first rays, and its only vertices are at the sheet's two ends.
 test "a thin ridge is followed all the way, though most of its faces have no vertex of it" {
   scan = samples.extruded([(0.0, 0.0), (3.2, 0.0), (3.3, 0.2), (3.4, 0.0), (10.0, 0.0)], 0.0, 10.0)
-  shape = decoded(encode(scan, samples.ground(5, 0.0, 10.0, (_, _) => 0.5), 0.01))
-  model_surface = Surface(shape)
+  found = encode(scan, samples.ground(5, 0.0, 10.0, (_, _) => 0.5), 0.01)
+  expect found.fit.fallbacks == [] and found.fit.kept == Mesh {}
+
+  model_surface = Surface(decoded(found))
   for step in 0..=200 {
     for (x, z) in [(3.2, 0.0), (3.25, 0.1), (3.3, 0.2), (3.4, 0.0)] {
       expect model_surface.nearest(mesh.point(x, F64(step) / 20.0, z), 0.01) is not none

@@ -63,6 +63,15 @@ test "a ridge between the first rays is found by the edge along its crest" {
   expect found.pattern.level == 5
 }
 
+test "an edge is close only if both of its ends are" {
+  (whole, corners) = (Pattern { level: 0, sides: [0, 0, 0] }, flat_face().corners)
+  low = pin_at(mesh.point(10.0, 10.0, 0.0))
+  height = each(0.98, 1.0)
+  high = pin_at(mesh.point(90.0, 40.0, height))
+  expect is_path_close(whole, corners, low, high) == (height < 0.99)
+  expect is_path_close(whole, corners, high, low) == (height < 0.99)
+}
+
 test "an edge on a plane passes, though the rays bend its path across the face" {
   leaning = [mesh.point(-0.6, 0.0, 0.8), mesh.point(0.6, 0.0, 0.8), mesh.point(0.0, 0.6, 0.8)]
   rays = Prism { ..flat_face(), directions: leaning }
