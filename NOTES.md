@@ -5,12 +5,14 @@
   faces share their edges. Fallback triangles overlap their height-coded neighbors and aren't joined
   to them, so a model that has any isn't watertight there.
 - **Does the tolerance only cover sampled heights?** A ridge could then vanish between two samples.
-  We read it more strictly, as rule 3 says.
+  We read it more strictly, as rule 3 says. That costs time, and makes the demo's model 6% larger
+  than if only the scan's vertices counted.
 
 ## Rules that must always hold
 1. Neighboring height-coded faces have exactly the same vertices along their shared edge.
 2. Every stored height is within the tolerance of where its ray met the scan.
-3. No ridge or pit is lost: every vertex of the scan is within the tolerance of the decoded model.
+3. No ridge or pit is lost: every point of the scan, at a vertex or between them, is within the
+   tolerance of the decoded model.
 4. A face with a missed or ambiguous ray keeps the scan's own triangles, and the report lists it.
 5. A model decodes to just what was encoded, and a damaged one is refused.
 6. My scan and my cage are never overwritten.
@@ -25,11 +27,16 @@
   that falls between them, and is within the tolerance, may be closed.
 - A face also uses the fallback if no level meets the tolerance. It may always reach level 7, and
   goes on to at most level 10 while it has no more than about 32 heights for each scan vertex.
+- A triangle of the scan that the heights turn out not to cover, such as the underside of a blister,
+  is kept though no face uses the fallback. The report counts it among the ordinary triangles.
+- A face that's over a few million tolerances wide may use the fallback where it needn't.
 - The report numbers the cage's triangles from 1, in the file's order. A polygon counts as the fan of
   triangles around its first corner, so it has to be convex.
 - Vertices that no triangle uses are dropped, and aren't in the error map. Vertices at the same
   position are joined in a cage and in an STL file.
 - The cage and the kept triangles are rounded to a quarter of the tolerance, and heights to a half.
 - A tolerance is refused if a coordinate is over 2^40 times as large.
+- A model is refused as damaged if it has over 2^31 heights, or a mesh in it has that many vertices
+  or triangles.
 - The same inputs give the same model, on any number of cores.
 - The error map is saved first and then the model, each whole or not at all.

@@ -12,25 +12,26 @@ groove defeats that, the face keeps the scan's own triangles.
     ./relief encode tooth.ply cage.obj --tolerance 0.01 --out tooth.frm --map errors.ply
     ./relief decode tooth.frm --out decoded.ply
 
-That makes up a 9 MB scan of a molar, stores it in 50 KB to within 0.01 mm, and reports:
+That makes up a 9 MB scan of a molar, stores it in 53 KB to within 0.01 mm, and reports:
 
     scan       239869 vertices, 479689 triangles
-    cage       1200 faces: 1188 height-coded, 12 fallback
-    levels     77 at 1, 494 at 2, 217 at 3, 283 at 4, 89 at 5, 21 at 6, 7 at 7
-    stored     196721 heights, 5639 ordinary triangles
-    model      49644 bytes, 1.66 bits for each vertex of the scan
+    cage       1200 faces: 1186 height-coded, 14 fallback
+    levels     76 at 1, 494 at 2, 208 at 3, 280 at 4, 99 at 5, 20 at 6, 9 at 7
+    stored     215858 heights, 6607 ordinary triangles
+    model      52666 bytes, 1.76 bits for each vertex of the scan
     tolerance  0.01
-    error      largest 0.0099, mean 0.0023
+    error      largest 0.0098, mean 0.0023
     reach      1.7813
     unreached  0 vertices of the scan
     fallback   face 288 at (-2.5192, -0.5083, 9.3150): no level met the tolerance
-    fallback   face 292 at (0.4825, -0.4817, 9.1183): no level met the tolerance
-    fallback   face 509 at (0.4725, -8.9675, 0.4725): a ray missed the scan
+    fallback   face 290 at (-0.9758, -0.4933, 9.1917): no level met the tolerance
     ...
 
 - **The scan and the cage** may be PLY, OBJ or STL, as text or binary. Only their shape is kept.
 - **The tolerance** is in the scan's units. Keep it above the scanner's noise, or the model stores
   the noise.
+- **The error** in the report and the map is measured at the scan's vertices. Between them it may be
+  larger than the report's largest, up to the tolerance.
 - **A face at level n** has 4^n triangles, and a few more along the edge of a finer neighbor.
 - **Rays** look `--reach` to each side of the cage, which by default is about three times the gap
   to the scan. Raise it if a deep pit is missed, and lower it if rays hit a neighboring tooth.
@@ -42,31 +43,52 @@ That makes up a 9 MB scan of a molar, stores it in 50 KB to within 0.01 mm, and 
   and aren't welded to them, so only a model with none can be watertight.
 
 The exit code is 1 for an input that can't be read, 2 for a wrong option, and 3 if an output can't
-be written. On four cores, a scan of 4.3 million triangles takes 1.5 s and 600 MB to encode, and
-0.1 s to decode. src/model.stet describes the file format.
+be written. On four cores, a scan of 4.3 million triangles takes about 3 s and 730 MB to encode,
+and 0.2 s to decode. src/model.stet describes the file format.
 
 ## How far it can be trusted
 
-**Proved**
-- Rounding a height moves it by at most 0.3 of the tolerance.
-- Two faces that are given the same edge, in opposite directions, use the same vertex at each place
-  along it. That they're given the same edge is only tested.
-- A missed or ambiguous ray never gives a height. The list of fallback faces has every face that's
-  stored without heights, and no other, and one line is made for each. Classifying a ray, passing
-  its failure on to its face, and wording and printing the lines are only tested.
-- No file can make the PLY, OBJ or STL parser panic, short of running out of memory.
-- A model whose checksum is wrong is refused.
+The numbers are those of the rules in NOTES.md.
 
-**Checked on every run,** before anything is saved
-- The model is decoded, and every vertex of the scan is within the tolerance of it.
-- The heights read back as they were written, and neighbors agree on each height that they share.
+**Proved,** for every input, short of running out of memory
+- (1) In any cage, all the height-coded faces that join the same two corners cut that edge into the
+  same number of parts, and get the same vertex at each place along it. That holds whichever way
+  they run, and however many there are. That their small triangles use each of those vertices is
+  only tested.
+- (2) Rounding a height moves it by at most 0.3 of the tolerance.
+- (4) A ray that's cast to fit a face, and misses or is ambiguous, sends that face to the fallback
+  with that reason, and no later round takes it back. Every face that's stored without heights is in
+  the list of fallback faces, and no other is. The report has a line for each, with its reason and
+  the number that was recorded for it, and `encode` only succeeds once the report is written. These
+  are proofs of separate steps. The few lines that join them are only tested, as is telling a hit
+  from a miss or an ambiguous ray.
+- (5) No file can make `decode` panic, even one with a matching checksum, and nor can any make the
+  PLY, OBJ or STL parser panic. A model whose checksum is wrong is refused. But a model can honestly
+  decode to some 50,000 times its size, so a hostile one can use up memory.
+- (6) Nothing is saved to a path until the system has said that it isn't the same file as an input,
+  and no file is changed in any other way. Another program could still move files in between.
+
+**Checked on every run,** on the decoded model, before anything is saved. A failed check stops the
+run. That they pass isn't proved, nor that `encode` can't panic in some other way.
+- (1, 2, 4) The ray of each height is cast again, from each face that uses it. It hits one layer of
+  the scan, within the tolerance of the decoded vertex.
+- (3) Every vertex of the scan is within the tolerance of the model.
+- (3) So is all of each triangle that spans several faces, or that may face away from the rays. One
+  that isn't doesn't stop the run, but is kept.
+- (4, 5) The tolerance and the heights read back as they were written. So does each triangle of the
+  cage and each kept one, to within rounding, and each face of the cage is the one that its recorded
+  number names.
 
 **Only tested**
-- A closed cage with no fallback decodes to a watertight mesh, for any mix of levels.
-- Rays between the stored heights also hit within the tolerance of the model, and the model's
-  vertices are within the tolerance of the scan.
-- Ray casting and distances agree with trying every triangle, and with a separate check in Python.
-- Kept triangles cover their whole face.
-- A damaged model doesn't crash the decoder, even with a matching checksum. But a model can honestly
-  decode to some 50,000 times its size, so a hostile one can use up memory.
-- An input is never overwritten, and a model is saved whole or not at all.
+- (3) The rest of the scan's triangles, which each lie in one face, are within the tolerance between
+  their vertices too. A face's level is raised until their edges are, which settles their insides,
+  but a run doesn't measure them again on the decoded model. The tests do.
+- (1) A closed cage with no kept triangles decodes to a watertight mesh, for any mix of levels.
+- (4) Kept triangles cover their whole face.
+- Ray casting and distances agree with trying every triangle, and distances with a separate check in
+  Python. The checks above rely on them.
+- The PLY or OBJ file that `decode` writes is the mesh that was checked.
+- A model is saved whole or not at all.
+
+Nothing bounds how far the model strays from the scan between its own vertices, apart from the rays
+that are cast there.

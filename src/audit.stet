@@ -1,5 +1,5 @@
 // Checks a decoded model against what it was made from, before anything is saved. These checks
-// share nothing with the way that the model was chosen or packed, so a mistake there stops the run.
+// don't rely on how heights were gathered or packed, so a mistake there stops the run.
 import parallel
 import ./cage { Cage }
 import ./lattice { Level }

@@ -36,7 +36,7 @@ pub data Encoded {
 pub fn encode(scan: Mesh, rough: Mesh, tolerance: Tolerance, reach: F64? = none) -> Encoded {
   claim if succeeds { result.fit.lists_its_fallbacks() }
 
-  // No model gets past the checks below, which a test wouldn't miss if they were dropped.
+  // Every model goes through the checks below. No test would notice if one of them were dropped.
   claim if succeeds { audit.are_on_their_rays returned true }
   claim if succeeds {
     result.deviations.size == scan.points.size
