@@ -16,3 +16,8 @@ code=0
 "$PROGRAM" encode scan.obj cage.obj -t 0.5 -o link -m map.ply 2> error || code=$?
 test "$code" = 2
 cmp scan.obj original.obj
+
+# The report would follow the model down the pipe.
+"$PROGRAM" encode scan.obj cage.obj -t 0.5 -o /dev/stdout -m map.ply 2> error | cat > piped
+test ! -s piped
+grep -qx 'relief: /dev/stdout is standard output, where the report goes' error
