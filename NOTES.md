@@ -40,3 +40,4 @@
   or triangles.
 - The same inputs give the same model, on any number of cores.
 - The error map is saved first and then the model, each whole or not at all.
+- An output may be a pipe, but not the file or pipe that the report is printed to.

@@ -67,6 +67,8 @@ fn encode(scan_file: cli.File, cage_file: cli.File, options: Encode) {
   }
 
   refuse_same_file(options.out, options.map)
+  for output in [options.out, options.map] { refuse_standard_output(output) }
+
   scan = read_mesh(scan_file)
   rough = read_mesh(cage_file)
   found = encoder.encode(scan, rough, options.tolerance, options.reach) catch _ {
@@ -117,6 +119,19 @@ fn refuse_same_file(output: cli.File, other: cli.File) {
 
   if is_same or output.text() == other.text() {
     fail Failure { trouble: :bad_usage, message: "{output.text()} would overwrite {other.text()}" }
+  }
+}
+
+// The report would be mixed with what's saved there, or be lost. A device such as /dev/null keeps
+// neither.
+fn refuse_standard_output(output: cli.File) {
+  printed = (io.stat("/dev/stdout") catch _ { none }) else return
+  saved = (io.stat(output.path()) catch _ { none }) else return
+  if saved.is_same_file(printed) and saved.kind != :char_device {
+    fail Failure {
+      trouble: :bad_usage,
+      message: "{output.text()} is standard output, where the report goes",
+    }
   }
 }
 
