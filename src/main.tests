@@ -1,6 +1,6 @@
 // These tests run the real main on a simulated machine.
 import server/scenarios {
-  CommandResult, check_all_or_nothing, read_file_bytes, run_command, write_file,
+  CommandResult, check_all_or_nothing, main_host, read_file_bytes, run_command, write_file,
 }
 import ./samples
 
@@ -78,6 +78,14 @@ test "each mistake has a message and an exit code, and saves nothing" with scena
       == refusal(1, "scan.ply: it isn't a relief model")
     expect run_command("decode model -o a.stl") == refusal(2, "--out has to end in .ply or .obj")
     expect read_file_bytes("model") is none and read_file_bytes("map.ply") is none
+  })
+}
+
+test "a scan that we may not look at is an input that can't be read" with scenarios {
+  with_tool(() => {
+    write_file("model", "from an earlier run")
+    main_host().edit_disk(disk => disk.denied = ["scan.ply"])
+    expect run_command(encode_line).exit_code == 1
   })
 }
 
