@@ -89,6 +89,29 @@ test "a scan that we may not look at is an input that can't be read" with scenar
   })
 }
 
+test "the exit code says which file is at fault, whatever is wrong with its path" with scenarios {
+  with_tool(() => {
+    expect run_command(encode_line).exit_code == 0
+    write_file("locked/a.ply", "")
+    write_file("folder.ply/a", "")
+    main_host().edit_disk(disk => disk.denied = ["locked/a.ply"])
+    too_long = "a".repeat(300) + ".ply"
+    for path in ["locked/a.ply", "nowhere/a.ply", "cage.obj/a.ply", "folder.ply", too_long] {
+      for (line, exit_code) in [
+        ("encode {path} cage.obj -t 0.1 -o model -m map.ply", 1),
+        ("encode scan.ply {path} -t 0.1 -o model -m map.ply", 1),
+        ("decode {path} -o map.ply", 1),
+        ("encode scan.ply cage.obj -t 0.1 -o {path} -m map.ply", 3),
+        ("encode scan.ply cage.obj -t 0.1 -o model -m {path}", 3),
+        ("decode model -o {path}", 3),
+      ] {
+        ended = run_command(line)
+        expect ended.exit_code == exit_code and ended.stderr.starts_with("relief: {path}: ")
+      }
+    }
+  })
+}
+
 test "whatever fails, a model is saved whole or not at all" with scenarios {
   with_tool(() => check_all_or_nothing(encode_line, reads: ["decode model -o back.ply"]))
 }
