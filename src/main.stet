@@ -61,14 +61,15 @@ fn encode(scan_file: cli.File, cage_file: cli.File, options: Encode) {
     any report.text returned text { io.write_stdout(text.bytes) returned _ }
   }
 
+  for output in [options.out, options.map] { refuse_standard_output(output) }
+
   for input in [scan_file, cage_file] {
+    _ = look_up(input, :bad_input)
     refuse_same_file(options.out, input)
     refuse_same_file(options.map, input)
   }
 
   refuse_same_file(options.out, options.map)
-  for output in [options.out, options.map] { refuse_standard_output(output) }
-
   scan = read_mesh(scan_file)
   rough = read_mesh(cage_file)
   found = encoder.encode(scan, rough, options.tolerance, options.reach) catch _ {
@@ -93,6 +94,7 @@ fn decode(model_file: cli.File, options: Decode) {
   claim never panics
   claim before save(output, _) { is_apart(output, model_file) }
 
+  _ = look_up(model_file, :bad_input)
   refuse_same_file(options.out, model_file)
   is_obj = options.out.text().ends_with_no_case_ascii(".obj")
   if not is_obj and not options.out.text().ends_with_no_case_ascii(".ply") {
@@ -112,9 +114,15 @@ spec fn is_apart(output: Path, input: cli.File) -> Bool {
   io.is_same_file(output, input.path()) returned false
 }
 
+// Returns none if nothing is there.
+fn look_up(file: cli.File, trouble: Trouble) -> io.Stat? {
+  io.stat(file.path()) catch e { fail Failure { trouble, message: "{e.unquoted()}" } }
+}
+
+// A path that can't be looked up counts as the output's fault, so look up an input first.
 fn refuse_same_file(output: cli.File, other: cli.File) {
   is_same = io.is_same_file(output.path(), other.path()) catch e {
-    fail Failure { trouble: :bad_usage, message: "{e.unquoted()}" }
+    fail Failure { trouble: :lost_output, message: "{e.unquoted()}" }
   }
 
   if is_same or output.text() == other.text() {
@@ -125,8 +133,10 @@ fn refuse_same_file(output: cli.File, other: cli.File) {
 // The report would be mixed with what's saved there, or be lost. A device such as /dev/null keeps
 // neither.
 fn refuse_standard_output(output: cli.File) {
+  saved = look_up(output, :lost_output) else return
+
+  // If the system can't follow this name, it can't follow an output's name to it either.
   printed = (io.stat("/dev/stdout") catch _ { none }) else return
-  saved = (io.stat(output.path()) catch _ { none }) else return
   if saved.is_same_file(printed) and saved.kind != :char_device {
     fail Failure {
       trouble: :bad_usage,
