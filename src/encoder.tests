@@ -113,6 +113,13 @@ test "an endless reach is as good as one that spans the scene" {
   expect encode(ridged_ball(), ball_cage(), 0.2, 1e308).fit.fallbacks == []
 }
 
+test "a sliver that's billions of tolerances long is encoded" {
+  far = mesh.point(7422844795.0, 2930549411.0, 3798570523.0)
+  middle = mesh.point(2969138118.1, 1172219764.1, 1519428209.1)
+  sliver = Mesh { points: [Point.zero(), far, middle], triangles: [[0, 1, 2]] }
+  expect encode(sliver, sliver, 1.0).deviations.all(deviation => deviation.distance < 0.22)
+}
+
 expect encode(ridged_ball(), ball_cage(), 1e-12) fails ToleranceTooFine {}
 
 fn soup(edit rng: random.Rng, corners: [[Corner; 3]]) -> Mesh {
