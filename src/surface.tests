@@ -98,3 +98,29 @@ test "nothing is nearest beyond the radius" {
   expect floor.nearest(mesh.point(1.0, 3.0, 1.0), 1.0)?.distance == 1.0
   expect floor.nearest(mesh.point(1.0, 3.0, 1.0000001), 1.0) is none
 }
+
+// A point is the closest of a triangle just if it's in it, and no corner lies beyond it. Each case
+// starts from such a point, so that the answer is known without measuring.
+test "the closest point is right, however long and thin the triangle is" (seed: u32) {
+  var rng = random.new(seed)
+  length = (40.0 * rng.float()).exp2()
+  width = if rng.below(8) == 0 { 0.0 } else { length * (-40.0 * rng.float()).exp2() }
+  along = random_point(edit rng, 1.0).normalize_or_zero()
+  out = along.cross(random_point(edit rng, 1.0)).normalize_or_zero()
+  (start, across) = (random_point(edit rng, length), out.cross(along))
+  apex = start + along * (length * (2.0 * rng.float() - 0.5)) + across * width
+  var corners = [start, start + along * length, apex]
+
+  // It's inside, on the first side or at the apex.
+  on_side = start.mix(corners[1], rng.float())
+  (foot, away) = match rng.below(3) {
+    0 => (on_side.mix(apex, rng.float()), Point.zero())
+    1 => (on_side, -across)
+    else => (apex, across)
+  }
+
+  gap = away * rng.float() + out * (rng.float() - 0.5)
+  rng.shuffle(edit corners)
+  found = closest_point(corners, foot + gap)
+  expect (foot + gap - found).length().is_near(gap.length(), 0.002)
+}
