@@ -60,6 +60,28 @@ pub simd fn Surface.nearest(self, to: Point, radius: F64 = F64.infinity()) -> Ne
   if best.triangle < @mesh.triangles.size { best } else { none }
 }
 
+// This measures along the longest side, and then square to it. The library's function mixes the
+// corners by weights, which on a long sliver can be off by many tolerances.
 pub inline fn closest_point(corners: [Point; 3], to: Point) -> Point {
-  shapes.closest_point_on_triangle(to, corners[0], corners[1], corners[2])
+  [start, end, apex] = longest_side_first(corners)
+  base = end - start
+  scale = 1.0 / base.length_squared()
+  (along, apex_along) = ((to - start).dot(base) * scale, (apex - start).dot(base) * scale)
+  rise = apex - start - base * apex_along
+  up = (to - start - base * along).dot(rise) / rise.length_squared()
+  if up < 0.0 { return start + base * along.clamp(0.0, 1.0) }
+  if up * apex_along <= along <= 1.0 - up * (1.0 - apex_along) {
+    return start + base * along + rise * up
+  }
+
+  // A triangle with no area gets here too, since `up` is then NaN.
+  one = shapes.closest_point_on_segment(to, start, apex)
+  other = shapes.closest_point_on_segment(to, apex, end)
+  if (one - to).length_squared() <= (other - to).length_squared() { one } else { other }
+}
+
+inline fn longest_side_first(corners: [Point; 3]) -> [Point; 3] {
+  [a, b, c] = corners
+  (ab, bc, ca) = ((b - a).length_squared(), (c - b).length_squared(), (a - c).length_squared())
+  if ab >= bc and ab >= ca { [a, b, c] } else if bc >= ca { [b, c, a] } else { [c, a, b] }
 }
