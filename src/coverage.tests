@@ -81,3 +81,19 @@ test "a triangle is left to be measured if it spans two faces, or faces away fro
   found = Coverage(Cage(flat(1, 0.0, 10.0, 1.0)), scan, 5.0).remainder(scan, [true, true])
   expect found == Remainder { uncovered: Mesh {}, unsurveyed: [1, 2] }
 }
+
+// Returns the most boxes that a search finds at any vertex. A face is tried for each.
+fn most_tries(frame: Cage, scan: Mesh, reach: F64) -> Int {
+  tree = Coverage(frame, scan, reach).tree
+  tries = scan.points.map(position => {
+    var found = List<Int>()
+    tree.query_box(space.Bounds { low: position, high: position }, edit found)
+    found.size
+  })
+
+  tries.max() else panic("a scan has vertices")
+}
+
+test "a vertex isn't tried against most of a fine cage that stands well off the scan" {
+  expect most_tries(Cage(samples.ball(16, _ => 150.0)), samples.ball(4, _ => 100.0), 150.0) <= 100
+}

@@ -82,6 +82,14 @@ test "every triangle of a lumpy scan is covered, whether it's larger or smaller 
   for at in 0..scan.triangles.size { expect covering.is_covered(scan.corners(at), shape) }
 }
 
+test "a scan of just a crown, in a closed cage, only keeps triangles around its rim" {
+  whole = samples.ball(32, _ => 10.0)
+  upper = whole.triangles.filter(corners => corners.all(at => whole.points[at].z > 0.0))
+  crown = Mesh { ..whole, triangles: upper }.without_loose_points()
+  found = encode(crown, samples.ball(8, _ => 11.0), 0.05)
+  expect found.fit.kept.points.all(at => 0.05 * at.z < 3.0)
+}
+
 test "a looser tolerance gives a smaller model" {
   sizes = [0.05, 0.2, 0.8].map(tolerance => {
     encode(ridged_ball(), ball_cage(), Tolerance(tolerance)).bytes.size
