@@ -1,3 +1,4 @@
+import random
 import ./samples
 import ./surface
 
@@ -96,4 +97,30 @@ fn most_tries(frame: Cage, scan: Mesh, reach: F64) -> Int {
 
 test "a vertex isn't tried against most of a fine cage that stands well off the scan" {
   expect most_tries(Cage(samples.ball(16, _ => 150.0)), samples.ball(4, _ => 100.0), 150.0) <= 100
+}
+
+test "a vertex is tried against few faces, however fine the cage and however long the reach" {
+  frame = Cage(samples.ball(each(2, 8, 32), _ => 150.0))
+  expect most_tries(frame, samples.ball(4, _ => 100.0), each(60.0, 150.0, 400.0)) <= 400
+}
+
+test "a fallback face keeps what its rays hit and only what's around that, at any reach" (
+  seed: u16,
+) {
+  var rng = random.new(seed)
+  frame = Cage(samples.ball(8, _ => 120.0 + 2.0 * rng.float()))
+  scan = samples.ball(16, _ => 100.0 + rng.float())
+  (face, reach) = (rng.below(frame.face_count()), 40.0 + 400.0 * rng.float())
+  is_coded = List.filled_by(frame.face_count(), other => other != face)
+  kept = Coverage(frame, scan, reach).remainder(scan, is_coded).uncovered
+
+  var target = surface.Surface(kept), hits = List<Point>()
+  lattice.each_spot(3, spot => {
+    ray = frame.prism(face).ray(spot)
+    :hit(height) = target.sample(ray, reach) else panic("a ray missed what was kept")
+    hits.push(ray.at(height))
+  })
+
+  // A triangle that's beside the rays is kept if there's doubt. A face is up to 42 across.
+  expect kept.points.all(position => hits.any(hit => (hit - position).length() < 2.0 * 42.0))
 }
