@@ -26,15 +26,24 @@ data CutEdge { face: u32, from: Pin, to: Pin }
 pub type Coverage {
   prisms: List<Prism>,
   neighbors: List<[Int; 3]>,
+  // The boxes around the faces' rays, and the face that each belongs to.
   tree: bvh.Tree,
+  box_faces: List<Int>,
   reach: F64,
   owners: List<Owner?> = [],
 }
 
 pub fn Coverage.new(frame: Cage, scan: Mesh, reach: F64) -> Coverage {
   prisms = List.filled_by(frame.face_count(), face => frame.prism(face))
+  var boxes = List<space.Bounds<F64>>(), box_faces = List<Int>()
+  for face, rays in prisms {
+    boxes.append(rays.boxes(reach))
+    box_faces.grow_to(boxes.size, face)
+  }
+
   var found = Coverage {
-    tree: bvh.new(prisms.map(rays => rays.bounds(reach))),
+    tree: bvh.new(boxes),
+    box_faces,
     prisms,
     neighbors: frame.neighbors(),
     reach,
@@ -71,9 +80,8 @@ fn Coverage.find_owner(self, position: Point, out: Point, likely_face: u32?) -> 
     if place.direction.dot(out) > 0.0 { return owner_at(face, place) }
   }
 
-  var nearest: Owner? = none, nearest_distance = F64.infinity(), candidates = List<Int>()
-  @tree.query_box(space.Bounds { low: position, high: position }, edit candidates)
-  for face in candidates {
+  var nearest: Owner? = none, nearest_distance = F64.infinity()
+  for face in @faces_near([position]) {
     place = @locate(face, position) else continue
     if place.direction.dot(out) > 0.0 { return owner_at(face, place) }
     if place.height.abs() < nearest_distance {
@@ -82,6 +90,14 @@ fn Coverage.find_owner(self, position: Point, out: Point, likely_face: u32?) -> 
   }
 
   nearest
+}
+
+// Returns each face whose rays may pass through the box around some points, perhaps more than once.
+fn Coverage.faces_near(self, points: [Point]) -> List<Int> {
+  var found = List<Int>()
+  @tree.query_box(space.Bounds.from_points(points), edit found)
+  for edit item in found { item = @box_faces[item] }
+  found
 }
 
 fn Coverage.locate(self, face: Int, position: Point) -> Location? {
@@ -235,10 +251,8 @@ fn Coverage.standing(self, scan: Mesh, triangle: Int, is_coded: [Bool]) -> Stand
   }
 
   // A triangle that spans several faces may cross one that has none of its corners.
-  var candidates = List<Int>()
-  @tree.query_box(space.Bounds.from_points(corners), edit candidates)
-  is_uncovered =
-    candidates.any(face => not is_coded[face] and may_be_hit(corners, @prisms[face], @reach))
+  is_uncovered = @faces_near(corners)
+    .any(face => not is_coded[face] and may_be_hit(corners, @prisms[face], @reach))
   if is_uncovered { :uncovered } else { :unsurveyed }
 }
 

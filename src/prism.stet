@@ -1,4 +1,5 @@
 // The space that the rays from one face of the cage sweep through.
+import arrays
 import extra/space
 import extra/space/shapes
 import ./lattice { Spot, span }
@@ -10,6 +11,14 @@ const max_newton_steps = 16
 // A point this close to a face's side, as a fraction of the face, counts as being on it. Otherwise
 // rounding could leave a point in neither of two neighbors.
 const side_margin = 1e-7
+
+const max_boxes = 32
+
+// This allows for rounding.
+const box_margin = 0.01
+
+// If the corners' directions nearly cancel, the rays between them may point any way.
+const min_blend = 0.25
 
 pub data Prism { corners: [Point; 3], directions: [Point; 3] }
 
@@ -40,9 +49,28 @@ pub inline fn Prism.ray(self, spot: Spot) -> Ray {
   }
 }
 
-// Returns a box that holds every ray, up to `reach` on either side of the face.
-pub fn Prism.bounds(self, reach: F64) -> space.Bounds<F64> {
-  space.Bounds.from_points(@corners).expand(reach)
+// Returns boxes that together hold every ray, up to `reach` on either side of the face. Long rays
+// get a chain of small boxes, since a single one would hold much that they never come near.
+pub fn Prism.boxes(self, reach: F64) -> List<space.Bounds<F64>> {
+  // A ray's direction is a blend of the corners', which is scaled up from at least this length.
+  shortest = surface.closest_point(@directions, Point.zero()).length()
+  outline = space.Bounds.from_points(@corners)
+  if shortest < min_blend { return [outline.expand(reach)] }
+
+  furthest = reach / shortest
+  count = (furthest / outline.size().length()).ceil().to_int_clamped(1, max_boxes)
+  List.filled_by(count, at => {
+    [low, high] = arrays.map([at, at + 1], end => {
+      space.Bounds.from_points(@moved(furthest * (2.0 * F64(end) / F64(count) - 1.0)))
+    })
+
+    low.union(high).expand(box_margin)
+  })
+}
+
+// Returns the corners, each moved `t` times its direction.
+inline fn Prism.moved(self, t: F64) -> [Point; 3] {
+  arrays.map([0, 1, 2], at => @corners[at] + @directions[at] * t)
 }
 
 // Finds the ray through a point, as if the face went on past its sides. Returns none if the search
@@ -65,13 +93,8 @@ pub fn Prism.locate(self, target: Point) -> Location? {
 
   guess = cubic[0] / flat.dot(mesh.center(@directions))
   t = try root_near(cubic, guess, 1e-7 * (1.0 + offset.max_abs_component()))
-  found = try shapes.barycentric(
-    target,
-    @corners[0] + @directions[0] * t,
-    @corners[1] + @directions[1] * t,
-    @corners[2] + @directions[2] * t,
-  )
-
+  [a, b, c] = @moved(t)
+  found = try shapes.barycentric(target, a, b, c)
   weights = [found.x, found.y, found.z]
   direction = blend(@directions, weights)
   Location { weights, height: t * direction.length(), direction }

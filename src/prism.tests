@@ -1,3 +1,5 @@
+import random
+
 fn leaning(x: F64, y: F64) -> Point { mesh.point(x, y, 1.0).normalize_or_zero() }
 
 fn twisted() -> Prism {
@@ -17,7 +19,7 @@ test "locating a point on a ray gives back the ray and the height" (u: u8, v: u8
   expect found.weights[2].is_near(F64(spot.v) / F64(span), 1e-8)
   expect found.is_within(33.0) == spot.is_in_face()
   expect not found.is_within(height.abs() - 0.01)
-  expect not spot.is_in_face() or twisted().bounds(33.0).contains_point(target)
+  expect not spot.is_in_face() or twisted().boxes(33.0).any(box => box.contains_point(target))
 }
 
 test "two faces cast the very same rays along their shared side" (along: u16) {
@@ -34,4 +36,19 @@ test "two faces cast the very same rays along their shared side" (along: u16) {
 test "nothing is located in a face with no area" {
   line = Prism { ..twisted(), corners: [Point.zero(), mesh.point(1.0, 0.0, 0.0), Point.zero()] }
   expect line.locate(mesh.point(0.5, 0.0, 1.0)) is none
+}
+
+test "a face's boxes hold all its rays, whichever way its corners point" (seed: u32) {
+  var rng = random.new(seed), rays = twisted()
+  (lean, reach) = ((4.0 * rng.float()).exp(), (9.0 * rng.float()).exp())
+  for edit direction in rays.directions {
+    direction = leaning(lean * (rng.float() - 0.5), lean * (rng.float() - 0.5))
+  }
+
+  boxes = rays.boxes(reach)
+  lattice.each_spot(2, spot => {
+    for height in [-reach, reach * (2.0 * rng.float() - 1.0), reach] {
+      expect boxes.any(box => box.contains_point(rays.ray(spot).at(height)))
+    }
+  })
 }
