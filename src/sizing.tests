@@ -18,3 +18,17 @@ test "a cage that lies on the scan still reaches half a side" {
   flat = Surface(samples.ground(1, 0.0, 100.0, (_, _) => 0.0))
   expect default_reach(flat, flat) >= 50.0
 }
+
+fn hump(cells: Int, lift: F64) -> Mesh {
+  samples.ground(cells, -100.0, 100.0, (x, y) => {
+    lift + 120.0 * (1.0 - x * x / 1e4) * (1.0 - y * y / 1e4)
+  })
+}
+
+fn base(cells: Int, height: F64) -> Mesh {
+  samples.inside_out(samples.ground(cells, -100.0, 100.0, (_, _) => height))
+}
+
+test "a cage isn't inside out just because its base has more faces than its top" {
+  expect not is_inside_out(samples.joined(hump(10, 8.0), base(11, -6.0)), Surface(hump(20, 0.0)))
+}
