@@ -1,3 +1,4 @@
+import random
 import ./samples
 
 fn ball(cells: Int, radius: F64) -> Mesh { samples.ball(cells, _ => radius) }
@@ -31,4 +32,31 @@ fn base(cells: Int, height: F64) -> Mesh {
 
 test "a cage isn't inside out just because its base has more faces than its top" {
   expect not is_inside_out(samples.joined(hump(10, 8.0), base(11, -6.0)), Surface(hump(20, 0.0)))
+}
+
+// Each is wound properly to begin with.
+fn scan_and_cage(edit rng: random.Rng) -> (Mesh, Mesh) {
+  (top, bottom, lift) = (4 + rng.below(8), 1 + rng.below(24), 2.0 + 8.0 * rng.float())
+  floor = base(bottom, -2.0 - 40.0 * rng.float())
+  match rng.below(4) {
+    0 => (hump(16, 0.0), samples.joined(hump(top, lift), floor))
+    1 => (bowl(16, 0.0), samples.joined(bowl(top, lift), base(bottom, -130.0 - lift)))
+
+    // The cage covers only a patch of the scan, or is far larger than it.
+    2 => (ball(8, 100.0), samples.ground(top, -40.0, 40.0, (_, _) => 100.0 + lift))
+    else => (hump(16, 0.0), samples.ground(1, -5000.0, 5000.0, (_, _) => 120.0 + lift))
+  }
+}
+
+fn bowl(cells: Int, lift: F64) -> Mesh {
+  var shape = hump(cells, -lift)
+  for edit position in shape.points { position.z = -position.z }
+  shape
+}
+
+test "the part of a cage that follows the scan decides, however the rest is divided" (seed: u16) {
+  var rng = random.new(seed)
+  (scan, rough) = scan_and_cage(edit rng)
+  expect not is_inside_out(rough, Surface(scan))
+  expect is_inside_out(samples.inside_out(rough), Surface(scan))
 }
