@@ -21,8 +21,9 @@
 - A ray only counts triangles that face the same way as the cage, so the far side of a thin bone is
   ignored. It's ambiguous if two such hits are over half the tolerance apart.
 - The cage needn't quite enclose the scan, since rays look both ways.
-- If most of the cage is wound the opposite way to the scan, it's turned inside out. Triangles that
-  are wound against their own neighbors aren't mended, and tend to cause the fallback.
+- If the cage is wound the opposite way to the scan where the two are closest, it's turned inside
+  out. Triangles that are wound against their own neighbors aren't mended, and tend to cause the
+  fallback.
 - A face's rays number at least half as many as the scan's vertices in it. A hole or an overhang
   that falls between them, and is within the tolerance, may be closed.
 - A face also uses the fallback if no level meets the tolerance. It may always reach level 7, and

@@ -7,15 +7,23 @@ import ./surface { Nearest, Surface }
 // Rounding the cage moves it, so even one that lies on the scan needs some reach.
 const min_reach = 4.0
 
-// Whether most of the cage faces the opposite way to the scan that's nearest to it.
+// Whether the cage faces the opposite way to the scan, where it's closest to it.
 pub fn is_inside_out(frame: Mesh, scan: Surface) -> Bool {
-  is_opposed = parallel.map(spread(frame.triangles.size), face => {
-    corners = frame.corners(face)
-    across = nearest(scan, mesh.center(corners)).triangle
-    mesh.normal(corners).dot(mesh.normal(scan.mesh.corners(across))) < 0.0
-  })
+  outline = Surface(frame)
+  votes =
+    parallel.map(spread(frame.triangles.size), face => vote(frame.corners(face), outline, scan))
+  votes.sum() < 0.0
+}
 
-  2 * is_opposed.count(opposed => opposed) > is_opposed.size
+// Returns how much of a face's area points the same way as the scan that's nearest to it. That
+// counts for less if some other face is nearer to the scan there, since the base of a closed cage
+// around an open scan faces away from it.
+fn vote(face: [Point; 3], frame: Surface, scan: Surface) -> F64 {
+  across = nearest(scan, mesh.center(face))
+  corners = scan.mesh.corners(across.triangle)
+  back = nearest(frame, surface.closest_point(corners, mesh.center(face)))
+  weight = ((back.distance + 1.0) / (across.distance + 1.0)).powi(2)
+  weight * mesh.normal(face).dot(mesh.normal(corners).normalize_or_zero())
 }
 
 // Returns how far rays should look on each side of the cage. That's three times the usual widest
