@@ -7,4 +7,7 @@ python3 "$(dirname "$0")/../demo/make_tooth.py" --cells 600
 "$PROGRAM" decode model -o back.ply
 grep -q '4317464 triangles' report
 test "$(wc -c < model)" -lt 300000
+
+# With a tolerance in the wrong units, the whole tooth rounds to one point.
+timeout 120 "$PROGRAM" encode tooth.ply cage.obj -t 1000 -o model -m map.ply > report
 rm tooth.ply map.ply back.ply
