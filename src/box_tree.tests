@@ -57,3 +57,14 @@ test "a far-off vertex doesn't slow the search, wherever it is in the file" {
   shape.points[each(0, shape.points.size / 2)].z = 1e11
   expect 1 <= near(BoxTree(shape), mesh.point(7.3, 9.6, 0.1), 0.2).size <= 12
 }
+
+test "a search visits only a few triangles, however many of them are rounded to the same ones" {
+  var shape = samples.ball(each(16, 64), _ => 10.0)
+  step = each(8.0, 15.0, 100.0)
+  for edit position in shape.points {
+    position = position.map(part => (part / step).round() * step)
+  }
+
+  tree = BoxTree(shape)
+  for at in 0..shape.points.size by 97 { expect 1 <= near(tree, shape.points[at], 0.1).size <= 100 }
+}

@@ -124,3 +124,7 @@ test "a fallback face keeps what its rays hit and only what's around that, at an
   // A triangle that's beside the rays is kept if there's doubt. A face is up to 42 across.
   expect kept.points.all(position => hits.any(hit => (hit - position).length() < 2.0 * 42.0))
 }
+
+test "no vertex is tried against a cage that's been rounded to a point" {
+  expect most_tries(Cage(samples.ball(4, _ => 0.0)), samples.ball(4, _ => 0.1), 4.0) == 0
+}
