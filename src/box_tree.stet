@@ -2,7 +2,9 @@
 //
 // extra/space/bvh does the same job, but was most of the encoder's time and memory. This one is
 // built by a sort, on all cores, and tests eight boxes at once. Its boxes are F32s, so each search
-// pads itself by more than their rounding, and may visit a few triangles that it needn't.
+// pads itself by more than their rounding, and may visit a few triangles that it needn't. Of
+// triangles that have the very same corners, it only visits the first.
+import arrays
 import parallel
 import ./mesh { Mesh, Point }
 import ./statistics
@@ -42,7 +44,8 @@ data Run { start: Int, end: Int }
 
 pub fn BoxTree.new(shape: Mesh) -> BoxTree {
   (origin, radius) = bulk(shape.points)
-  entries = sorted_entries(shape, origin, key_margin * radius)
+  var entries = sorted_entries(shape, origin, key_margin * radius)
+  drop_repeats(edit entries, shape)
   var tree = BoxTree { nodes: [], order: entries.map(entry => entry.triangle), origin }
   _ = add_node(edit tree.nodes, entries, Run { start: 0, end: entries.size })
   tree.fill_boxes(shape)
@@ -77,6 +80,25 @@ fn sorted_entries(shape: Mesh, origin: Point, extent: F64) -> List<Entry> {
 
   parallel.sort_by_int(edit entries, entry => entry.key)
   entries
+}
+
+// Keeps just the first of the triangles that have the very same corners. Rounding can make any
+// number of those, and a search would have to visit them all.
+fn drop_repeats(edit entries: List<Entry>, shape: Mesh) {
+  var seen = Set<[mesh.PointKey; 3]>(), count = 0, previous_key = -1
+  for at in 0..entries.size {
+    entry = entries[at]
+
+    // Repeats have the same key, which few other triangles do.
+    is_alone = entry.key != previous_key and entries.get(at + 1)?.key != entry.key
+    previous_key = entry.key
+    if is_alone or seen.add(arrays.map(shape.corners(entry.triangle), corner => mesh.key(corner))) {
+      entries[count] = entry
+      count += 1
+    }
+  }
+
+  entries.truncate(count)
 }
 
 // Moves bit n of a 21-bit number to bit 3n.

@@ -45,9 +45,15 @@ test "a search visits only a few triangles" {
   expect 1 <= near(tree, mesh.point(7.3, 9.6, 0.1), 0.2).size <= 12
 }
 
-test "triangles that are all at one point are each visited once" {
+test "triangles that all have one center are each visited once, but their repeats aren't" {
   count = each(0, 1, 5, 1000)
-  tree = BoxTree(Mesh { points: [Point.zero()], triangles: List.filled(count, [0, 0, 0]) })
+  var lines = Mesh {}
+  for at in 0..count {
+    end = mesh.point(F64(at), 0.0, 0.0)
+    lines.append(Mesh { points: [-end, Point.zero(), end], triangles: [[0, 1, 2]] })
+  }
+
+  tree = BoxTree(samples.joined(lines, lines))
   expect near(tree, Point.zero(), 1.0).sorted() == List.filled_by(count, at => u32(at))
 }
 

@@ -32,6 +32,14 @@ Malformed is Shown {
 
 pub fn point(x: F64, y: F64, z: F64) -> Point { vectors.vec3(x, y, z) }
 
+// Two points have the same key just if they're equal.
+pub type PointKey = (u64, u64, u64)
+
+pub fn key(position: Point) -> PointKey {
+  // Adding zero turns -0 into 0, which has other bits.
+  ((position.x + 0.0).bits(), (position.y + 0.0).bits(), (position.z + 0.0).bits())
+}
+
 // Whether each corner of each triangle is one of the points.
 pub fn Mesh.is_whole(self) -> Bool {
   @triangles.all(([a, b, c]) => max(a, max(b, c)) < @points.size)
@@ -91,11 +99,9 @@ pub fn Mesh.part(self, chosen: [u32]) -> Mesh {
 
 // Returns the mesh with one point for each distinct position.
 pub fn Mesh.welded(self) -> Mesh {
-  var points = List<Point>(), moved_to = List<u32>(), seen = Map<(u64, u64, u64), u32>()
+  var points = List<Point>(), moved_to = List<u32>(), seen = Map<PointKey, u32>()
   for position in @points {
-    // Adding zero turns -0 into 0, which has other bits.
-    key = ((position.x + 0.0).bits(), (position.y + 0.0).bits(), (position.z + 0.0).bits())
-    number = seen.get_or_insert(key, u32(points.size))
+    number = seen.get_or_insert(key(position), u32(points.size))
     if number == points.size { points.push(position) }
     moved_to.push(number)
   }

@@ -52,6 +52,8 @@ pub inline fn Prism.ray(self, spot: Spot) -> Ray {
 // Returns boxes that together hold every ray, up to `reach` on either side of the face. Long rays
 // get a chain of small boxes, since a single one would hold much that they never come near.
 pub fn Prism.boxes(self, reach: F64) -> List<space.Bounds<F64>> {
+  if @directions.all(direction => direction == Point.zero()) { return [] }  // It has no rays.
+
   // A ray's direction is a blend of the corners', which is scaled up from at least this length.
   shortest = surface.closest_point(@directions, Point.zero()).length()
   outline = space.Bounds.from_points(@corners)
