@@ -124,3 +124,11 @@ test "the closest point is right, however long and thin the triangle is" (seed: 
   found = closest_point(corners, foot + gap)
   expect (foot + gap - found).length().is_near(gap.length(), 0.002)
 }
+
+test "on ordinary triangles, the closest point is the library's" (seed: u32) {
+  var rng = random.new(seed)
+  [a, b, c] = scattered_triangles(edit rng, 1).corners(0)
+  to = random_point(edit rng, 40.0)
+  expect (closest_point([a, b, c], to) - shapes.closest_point_on_triangle(to, a, b, c)).length()
+    < 1e-6
+}
