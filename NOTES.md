@@ -7,6 +7,19 @@
 - **Does the tolerance only cover sampled heights?** A ridge could then vanish between two samples.
   We read it more strictly, as rule 3 says. That costs time, and makes the demo's model 6% larger
   than if only the scan's vertices counted.
+- **Should every hole in the scan stay open?** A hole is only found if a ray goes through it. Where
+  the scan is sparse, one that's 200 tolerances wide can be closed, and the report doesn't say so.
+  Sending each face at a hole's rim to the fallback would keep them all, pinholes too, in larger
+  models.
+- **Should a face use the fallback just because that's smaller?** The spec keeps it for where
+  heights fail, and so do we. If the tolerance is fine for the scan's spacing, heights then cost
+  more than its own triangles. A tooth of 10,800 triangles, in a cage of as many, took 2.6 MB and 2
+  GB of memory at 0.0003 mm, where its triangles take 41 KB.
+- **Should a doubtful mesh be refused?** We accept these three without a word. A concave polygon
+  gains surface that it didn't have. Whatever follows the last face that a PLY header counts is
+  ignored. A cage with a corner in the middle of another face's side decodes with a crack there.
+- **Should `decode` have a limit on memory?** It has none, since any limit would refuse some honest
+  model. But a hostile one of 9 KB can take nearly 1 GB.
 
 ## Rules that must always hold
 1. Neighboring height-coded faces have exactly the same vertices along their shared edge.
@@ -24,21 +37,23 @@
 - If the cage is wound the opposite way to the scan where the two are closest, it's turned inside
   out. Triangles that are wound against their own neighbors aren't mended, and tend to cause the
   fallback.
-- A face's rays number at least half as many as the scan's vertices in it. A hole or an overhang
-  that falls between them, and is within the tolerance, may be closed.
+- A face's rays number at least half as many as the scan's vertices in it. A hole that falls
+  between them may be closed, however wide it is. So may an overhang that's within the tolerance.
 - A face also uses the fallback if no level meets the tolerance. It may always reach level 7, and
   goes on to at most level 10 while it has no more than about 32 heights for each scan vertex.
 - A triangle of the scan that the heights turn out not to cover, such as the underside of a blister,
   is kept though no face uses the fallback. The report counts it among the ordinary triangles.
 - A face that's over a few million tolerances wide may use the fallback where it needn't.
-- The report numbers the cage's triangles from 1, in the file's order. A polygon counts as the fan of
-  triangles around its first corner, so it has to be convex.
+- A fallback face keeps the triangles that it reaches, and may keep some that are just beside them.
+- The report numbers the cage's triangles from 1, in the file's order. A polygon counts as the fan
+  of triangles around its first corner, so it has to be convex.
 - Vertices that no triangle uses are dropped, and aren't in the error map. Vertices at the same
   position are joined in a cage and in an STL file.
 - The cage and the kept triangles are rounded to a quarter of the tolerance, and heights to a half.
 - A tolerance is refused if a coordinate is over 2^40 times as large.
 - A model is refused as damaged if it has over 2^31 heights, or a mesh in it has that many vertices
   or triangles.
+- The error map's `quality` is a 32-bit float, so it's 0 or infinite in units beyond about 10^±38.
 - The same inputs give the same model, on any number of cores.
 - The error map is saved first and then the model, each whole or not at all.
 - An output may be a pipe, but not the file or pipe that the report is printed to.

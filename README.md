@@ -64,7 +64,7 @@ The numbers are those of the rules in NOTES.md.
   from a miss or an ambiguous ray.
 - (5) No file can make `decode` panic, even one with a matching checksum, and nor can any make the
   PLY, OBJ or STL parser panic. A model whose checksum is wrong is refused. But a model can honestly
-  decode to some 50,000 times its size, so a hostile one can use up memory.
+  decode to some 80,000 times its size, so a hostile one can use up memory.
 - (6) Nothing is saved to a path until the system has said that it isn't the same file as an input,
   and no file is changed in any other way. Another program could still move files in between.
 
@@ -91,4 +91,4 @@ run. That they pass isn't proved, nor that `encode` can't panic in some other wa
 - A model is saved whole or not at all.
 
 Nothing bounds how far the model strays from the scan between its own vertices, apart from the rays
-that are cast there.
+that are cast there. So a hole in the scan that no ray goes through is closed.
