@@ -4,7 +4,6 @@
 // built by a sort, on all cores, and tests eight boxes at once. Its boxes are F32s, so each search
 // pads itself by more than their rounding, and may visit a few triangles that it needn't. Of
 // triangles that have the very same corners, it only visits the first.
-import arrays
 import parallel
 import ./mesh { Mesh, Point }
 import ./statistics
@@ -92,13 +91,18 @@ fn drop_repeats(edit entries: List<Entry>, shape: Mesh) {
     // Repeats have the same key, which few other triangles do.
     is_alone = entry.key != previous_key and entries.get(at + 1)?.key != entry.key
     previous_key = entry.key
-    if is_alone or seen.add(arrays.map(shape.corners(entry.triangle), corner => mesh.key(corner))) {
+    if is_alone or seen.add(corner_keys(shape, entry.triangle)) {
       entries[count] = entry
       count += 1
     }
   }
 
   entries.truncate(count)
+}
+
+fn corner_keys(shape: Mesh, triangle: Int) -> [mesh.PointKey; 3] {
+  [a, b, c] = shape.corners(triangle)
+  [mesh.key(a), mesh.key(b), mesh.key(c)]
 }
 
 // Moves bit n of a 21-bit number to bit 3n.

@@ -1,5 +1,4 @@
 // The space that the rays from one face of the cage sweep through.
-import arrays
 import extra/space
 import extra/space/shapes
 import ./lattice { Spot, span }
@@ -61,18 +60,18 @@ pub fn Prism.boxes(self, reach: F64) -> List<space.Bounds<F64>> {
 
   furthest = reach / shortest
   count = (furthest / outline.size().length()).ceil().to_int_clamped(1, max_boxes)
-  List.filled_by(count, at => {
-    [low, high] = arrays.map([at, at + 1], end => {
-      space.Bounds.from_points(@moved(furthest * (2.0 * F64(end) / F64(count) - 1.0)))
-    })
-
-    low.union(high).expand(box_margin)
+  joints = List.filled_by(count + 1, at => {
+    space.Bounds.from_points(@moved(furthest * (2.0 * F64(at) / F64(count) - 1.0)))
   })
+
+  List.filled_by(count, at => joints[at].union(joints[at + 1]).expand(box_margin))
 }
 
 // Returns the corners, each moved `t` times its direction.
 inline fn Prism.moved(self, t: F64) -> [Point; 3] {
-  arrays.map([0, 1, 2], at => @corners[at] + @directions[at] * t)
+  var found = @corners
+  for at, edit corner in found { corner += @directions[at] * t }
+  found
 }
 
 // Finds the ray through a point, as if the face went on past its sides. Returns none if the search
