@@ -1,12 +1,6 @@
 # Notes
 
 ## Open questions
-- **Should the fallback be welded to the faces around it?** The spec only asks that height-coded
-  faces share their edges. Fallback triangles overlap their height-coded neighbors and aren't joined
-  to them, so a model that has any isn't watertight there.
-- **Does the tolerance only cover sampled heights?** A ridge could then vanish between two samples.
-  We read it more strictly, as rule 3 says. That costs time, and makes the demo's model 6% larger
-  than if only the scan's vertices counted.
 - **Should every hole in the scan stay open?** A hole is only found if a ray goes through it. Where
   the scan is sparse, one that's 200 tolerances wide can be closed, and the report doesn't say so.
   Sending each face at a hole's rim to the fallback would keep them all, pinholes too, in larger
@@ -18,8 +12,6 @@
 - **Should a doubtful mesh be refused?** We accept these three without a word. A concave polygon
   gains surface that it didn't have. Whatever follows the last face that a PLY header counts is
   ignored. A cage with a corner in the middle of another face's side decodes with a crack there.
-- **Should `decode` have a limit on memory?** It has none, since any limit would refuse some honest
-  model. But a hostile one of 9 KB can take nearly 1 GB.
 
 ## Rules that must always hold
 1. Neighboring height-coded faces have exactly the same vertices along their shared edge.
