@@ -115,3 +115,27 @@ test "the exit code says which file is at fault, whatever is wrong with its path
 test "whatever fails, a model is saved whole or not at all" with scenarios {
   with_tool(() => check_all_or_nothing(encode_line, reads: ["decode model -o back.ply"]))
 }
+
+const square_cage = "v 0 0 1\nv 10 0 1\nv 10 10 1\nv 0 10 1\nf 1 2 3\nf 1 3 4\n"
+
+// Encodes a scan in a cage, over the outputs of an earlier run. A run that fails has to leave them.
+fn run_encode(scan: Str, cage: Str, tolerance: Str = "0.01") -> CommandResult {
+  for (name, text) in [("scan", scan), ("cage", cage), ("model", "old"), ("map", "old")] {
+    write_file(name, text)
+  }
+
+  ended = run_command("encode scan cage -t {tolerance} -o model -m map")
+  if ended.exit_code != 0 { expect saved("model") == "old" and saved("map") == "old" }
+  ended
+}
+
+test "a PLY file with more faces than its header counts is refused" with scenarios {
+  with_tool(() => {
+    square = "ply\nformat ascii 1.0\nelement vertex 4\nproperty float x\nproperty float y\n"
+      + "property float z\nelement face 1\nproperty list uchar int vertex_indices\nend_header\n"
+      + "0 0 0\n10 0 0\n10 10 0\n0 10 0\n3 0 1 2\n3 0 2 3\n"
+    message = "there's more data than the PLY header counts"
+    expect run_encode(square, square_cage) == refusal(1, "scan: {message}")
+    expect run_encode(square_cage, square) == refusal(1, "cage: {message}")
+  })
+}
