@@ -58,3 +58,16 @@ test "what's written reads back exactly, and is refused if it's cut short" {
     expect read(bytes[..size]) fails Malformed { flaw: :truncated, .. }
   }
 }
+
+test "nothing but white space may follow the last row, in text or binary" (tail: List<u8>) {
+  whole = each(text_file("3 0 1 2 0").into_bytes(), write(samples.ball(1, _ => 0.1)))
+  spaced = whole + copy each("", "\n", " \t\r\n\n").bytes
+  expect read(spaced) == read(whole)
+  if tail.all(byte => byte.is_space()) { return }
+  expect read(spaced + tail) fails Malformed { .. }
+}
+
+test "a header that counts too few faces is refused, however many it leaves out" {
+  bytes = write(samples.ball(1, _ => 0.1))
+  expect read(bytes.replace("face 12", "face {each(0..12)}")) fails Malformed { .. }
+}
