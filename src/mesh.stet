@@ -17,6 +17,7 @@ pub table Flaw | message: Str {
   short_face   | "a face has fewer than three corners"
   bad_header   | "the PLY header is malformed, or lacks x, y, z or vertex_indices"
   truncated    | "the file ends too soon"
+  extra_data   | "there's more data than the PLY header counts"
   bad_facet    | "an STL facet doesn't have three vertices"
   no_triangles | "it has no triangles, or isn't a whole PLY, OBJ or STL file"
 }

@@ -86,15 +86,21 @@ fn scalar_named(name: Str) -> Scalar fails Flaw {
 fn read_body(header: Header, body: [u8]) -> Mesh fails Flaw {
   if header.order is some(order) {
     var input = cursor.new(body)
-    read_elements(header, scalar => read_binary(edit input, scalar, order) catch _ {
+    found = read_elements(header, scalar => read_binary(edit input, scalar, order) catch _ {
       fail Flaw.truncated
     })
+
+    if not input.rest.trim().is_empty() { fail :extra_data }
+    found
   } else {
     var words = body.words()
-    read_elements(header, _ => {
+    found = read_elements(header, _ => {
       word = words.next() else fail Flaw.truncated
       word.to_float() else word.to_inf_or_nan() else fail Flaw.bad_number
     })
+
+    if words.next() is not none { fail :extra_data }
+    found
   }
 }
 
