@@ -139,3 +139,34 @@ test "a PLY file with more faces than its header counts is refused" with scenari
     expect run_encode(square_cage, square) == refusal(1, "cage: {message}")
   })
 }
+
+const l_corners = "v 4 0 0\nv 4 1 0\nv 1 1 0\nv 1 4 0\nv 0 4 0\nv 0 0 0\n"
+
+test "a polygon whose fan folds over is refused" with scenarios {
+  with_tool(() => {
+    folded = "{l_corners}f 1 2 3 4 5 6\n"
+    message = "line 7: a polygon is concave, so export the mesh as triangles"
+    expect run_encode(folded, "v 0 0 1\nv 1 0 1\nv 0 1 1\nf 1 2 3\n")
+      == refusal(1, "scan: {message}")
+    expect run_encode(square_cage, folded) == refusal(1, "cage: {message}")
+  })
+}
+
+test "the same polygon is accepted if its fan starts at the inner corner" with scenarios {
+  with_tool(() => {
+    ended = run_encode("{l_corners}f 3 4 5 6 1 2\n", "v 0 0 1\nv 4 0 1\nv 0 4 1\nf 1 2 3\n")
+    expect ended.exit_code == 0 and ended.stdout == """
+      scan       6 vertices, 4 triangles
+      cage       1 faces: 0 height-coded, 1 fallback
+      levels     none
+      stored     0 heights, 4 ordinary triangles
+      model      72 bytes, 96.00 bits for each vertex of the scan
+      tolerance  0.01
+      error      largest 0.0000, mean 0.0000
+      reach      3.6742
+      unreached  2 vertices of the scan
+      fallback   face 1 at (1.3333, 1.3333, 1.0000): a ray missed the scan
+
+      """
+  })
+}
