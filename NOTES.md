@@ -9,8 +9,7 @@
   heights fail, and so do we. If the tolerance is fine for the scan's spacing, heights then cost
   more than its own triangles. A tooth of 10,800 triangles, in a cage of as many, took 2.6 MB and 2
   GB of memory at 0.0003 mm, where its triangles take 41 KB.
-- **Should a doubtful mesh be refused?** We accept these without a word. A concave polygon
-  gains surface that it didn't have.
+- **Should a doubtful mesh be refused?** We accept one without a word.
   A cage with a corner in the middle of another face's side decodes with a crack there.
 
 ## Rules that must always hold
@@ -38,7 +37,9 @@
 - A face that's over a few million tolerances wide may use the fallback where it needn't.
 - A fallback face keeps the triangles that it reaches, and may keep some that are just beside them.
 - The report numbers the cage's triangles from 1, in the file's order. A polygon counts as the fan
-  of triangles around its first corner, so it has to be convex.
+  of triangles around its first corner.
+- A triangle of a fan has no area, and so can't fold over, if it's thinner than a millionth of its
+  length. A bow tie whose halves cancel is refused as concave.
 - Vertices that no triangle uses are dropped, and aren't in the error map. Vertices at the same
   position are joined in a cage and in an STL file.
 - The cage and the kept triangles are rounded to a quarter of the tolerance, and heights to a half.

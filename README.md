@@ -29,6 +29,8 @@ That makes up a 9 MB scan of a molar, stores it in 53 KB to within 0.01 mm, and 
 
 - **The scan and the cage** may be PLY, OBJ or STL, as text or binary. Only their shape is kept.
 - **A PLY file is refused** if anything but white space follows the last row that its header counts.
+- **A polygon is refused** as concave if its fan, the triangles around its first corner, has one
+  that faces against the polygon as a whole. Export such a mesh as triangles.
 - **The tolerance** is in the scan's units. Keep it above the scanner's noise, or the model stores
   the noise.
 - **The error** in the report and the map is measured at the scan's vertices. Between them it may be

@@ -9,12 +9,17 @@ pub type Triangle = [u32; 3]
 // Points are numbered with u32s, and a decoded model is two meshes put together.
 pub const max_count = 1 << 31
 
+// A triangle of a fan has no area if it's thinner than this much of its length. Corners that were
+// in line seldom stay exactly so in a file.
+const hairline = 1e-6
+
 pub data Mesh { points: List<Point> = [], triangles: List<Triangle> = [] }
 
 pub table Flaw | message: Str {
   bad_number   | "a number is missing, malformed or not finite"
   bad_corner   | "a face names a vertex that doesn't exist"
   short_face   | "a face has fewer than three corners"
+  concave      | "a polygon is concave, so export the mesh as triangles"
   bad_header   | "the PLY header is malformed, or lacks x, y, z or vertex_indices"
   truncated    | "the file ends too soon"
   extra_data   | "there's more data than the PLY header counts"
@@ -61,6 +66,35 @@ pub inline fn center(corners: [Point; 3]) -> Point { (corners[0] + corners[1] + 
 // Adds a polygon, as a fan of triangles around its first corner.
 pub fn Mesh.add_polygon(edit self, corners: [u32]) {
   for at in 2..corners.size { @triangles.push([corners[0], corners[at - 1], corners[at]]) }
+}
+
+// Fails if a triangle of a polygon's fan faces against the polygon as a whole.
+pub fn Mesh.check_fan(self, polygon: [u32]) fails Flaw {
+  if polygon.size <= 3 { return }
+  corners = polygon.map(at => @points.get(at) else fail Flaw.bad_corner)
+  if folds_over(corners) { fail :concave }
+}
+
+fn folds_over(corners: [Point]) -> Bool {
+  require not corners.is_empty()
+
+  // Lengths are in units of the polygon's size, so that their products stay in range.
+  var size = 0.0
+  for corner in corners { size = max(size, (corner - corners[0]).max_abs_component()) }
+  rounding = 4.0 * F64.epsilon() * corners[0].max_abs_component() / size
+
+  var normals = List<Point>(), whole = Point.zero()
+  for at in 2..corners.size {
+    (one, other) = ((corners[at - 1] - corners[0]) / size, (corners[at] - corners[0]) / size)
+    (out, length) = (one.cross(other), max(one.length(), other.length()))
+    if out.length() > length * (hairline * length + rounding) {
+      normals.push(out)
+      whole += out
+    }
+  }
+
+  // The halves of a bow tie cancel, so that the whole faces neither way.
+  normals.any(out => out.dot(whole) < 0.0 or whole.length() < hairline * out.length())
 }
 
 pub fn Mesh.append(edit self, other: Mesh) {

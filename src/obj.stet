@@ -26,6 +26,7 @@ fn read_line(line: [u8], edit found: Mesh, edit corners: List<u32>) {
     corners.clear()
     while words.next() is some(word) { corners.push(read_corner(word, found.points.size)) }
     if corners.size < 3 { fail Flaw.short_face }
+    found.check_fan(corners)
     found.add_polygon(corners)
   }
 }

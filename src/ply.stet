@@ -119,7 +119,7 @@ inline fn read_binary(edit input: Cursor, scalar: Scalar, order: ByteOrder) -> F
 }
 
 fn read_elements(header: Header, next: fn(Scalar) -> F64 fails Flaw) -> Mesh fails Flaw {
-  var found = Mesh {}, corners = List<u32>()
+  var found = Mesh {}, corners = List<u32>(), polygons = List<List<u32>>()
   for element in header.elements {
     if not element.is_complete() { fail :bad_header }
     if element.properties.is_empty() { continue }  // It takes no bytes, however large its count.
@@ -145,6 +145,7 @@ fn read_elements(header: Header, next: fn(Scalar) -> F64 fails Flaw) -> Mesh fai
 
       if element.kind == :vertex { found.points.push(mesh.point(parts[0], parts[1], parts[2])) }
       if element.kind == :face and corners.size < 3 { fail :short_face }
+      if corners.size > 3 { polygons.push(corners) }
       found.add_polygon(corners)
     }
   }
@@ -154,6 +155,8 @@ fn read_elements(header: Header, next: fn(Scalar) -> F64 fails Flaw) -> Mesh fai
     if triangle.any(corner => corner >= found.points.size) { fail :bad_corner }
   }
 
+  // These had to wait, since a file may have its faces before its vertices.
+  for polygon in polygons { found.check_fan(polygon) }
   found
 }
 
