@@ -170,3 +170,14 @@ test "the same polygon is accepted if its fan starts at the inner corner" with s
       """
   })
 }
+
+fn too_loose(diagonal: F64) -> CommandResult {
+  refusal(2, "the tolerance is larger than the scan's diagonal of {diagonal}, so check the units")
+}
+
+test "a tolerance that's larger than the scan is refused" with scenarios {
+  with_tool(() => {
+    plate = "v 0 0 0\nv 10 0 0\nv 10 10 0\nv 0 10 0\nf 1 2 3\nf 1 3 4\n"
+    expect run_encode(plate, square_cage, each("15", "1e290")) == too_loose(14.142135623730951)
+  })
+}
