@@ -181,3 +181,18 @@ test "a tolerance that's larger than the scan is refused" with scenarios {
     expect run_encode(plate, square_cage, each("15", "1e290")) == too_loose(14.142135623730951)
   })
 }
+
+test "the largest tolerance is the diagonal of the scan's own box, in any units" with scenarios {
+  with_tool(() => {
+    (x, y, z, diagonal) = each((3.0, 4.0, 0.0, 5.0), (1.0, 2.0, 2.0, 3.0), (2.0, 7.0, 26.0, 27.0))
+    unit = 1.0.ldexp(each(-900, 0, 900))
+
+    // Neither the cage nor a vertex that no triangle uses is part of the scan.
+    far = 99.0 * unit
+    scan = "v {x * unit} 0 0\nv 0 {-y * unit} 0\nv 0 0 {z * unit}\nv {far} 0 0\nf 1 2 3\n"
+    cage = "v {far} 0 0\nv 0 {far} 0\nv 0 0 {far}\nf 1 2 3\n"
+    limit = diagonal * unit
+    expect run_encode(scan, cage, "{limit}").exit_code == 0
+    expect run_encode(scan, cage, "{limit.nextafter(far)}") == too_loose(limit)
+  })
+}
