@@ -32,7 +32,7 @@ That makes up a 9 MB scan of a molar, stores it in 53 KB to within 0.01 mm, and 
 - **A polygon is refused** as concave if its fan, the triangles around its first corner, has one
   that faces against the polygon as a whole. Export such a mesh as triangles.
 - **The tolerance** is in the scan's units. Keep it above the scanner's noise, or the model stores
-  the noise.
+  the noise. One that's larger than the diagonal of the box around the scan is refused.
 - **The error** in the report and the map is measured at the scan's vertices. Between them it may be
   larger than the report's largest, up to the tolerance.
 - **A face at level n** has 4^n triangles, and a few more along the edge of a finer neighbor.

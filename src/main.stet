@@ -72,6 +72,7 @@ fn encode(scan_file: cli.File, cage_file: cli.File, options: Encode) {
   refuse_same_file(options.out, options.map)
   scan = read_mesh(scan_file)
   rough = read_mesh(cage_file)
+  refuse_loose_tolerance(options.tolerance, scan)
   found = encoder.encode(scan, rough, options.tolerance, options.reach) catch _ {
     fail Failure {
       trouble: :bad_usage,
@@ -141,6 +142,16 @@ fn refuse_standard_output(output: cli.File) {
     fail Failure {
       trouble: :bad_usage,
       message: "{output.text()} is standard output, where the report goes",
+    }
+  }
+}
+
+fn refuse_loose_tolerance(tolerance: Tolerance, scan: Mesh) {
+  diagonal = scan.diagonal()
+  if tolerance > diagonal {
+    fail Failure {
+      trouble: :bad_usage,
+      message: "the tolerance is larger than the scan's diagonal of {diagonal}, so check the units",
     }
   }
 }

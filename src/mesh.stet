@@ -1,5 +1,6 @@
 // Triangle meshes, and the ways in which a file of one can be wrong.
 import vectors
+import extra/space
 
 pub type Point = vectors.Vec3<F64>
 
@@ -62,6 +63,14 @@ pub inline fn normal(corners: [Point; 3]) -> Point {
 }
 
 pub inline fn center(corners: [Point; 3]) -> Point { (corners[0] + corners[1] + corners[2]) / 3.0 }
+
+// Returns the length of the diagonal of the box around the points.
+pub fn Mesh.diagonal(self) -> F64 {
+  // Scaling by a power of two keeps the squares in range, and rounds nothing.
+  size = space.Bounds.from_points(@points).size()
+  (_, exponent) = size.max_abs_component().frexp()
+  size.map(part => part.ldexp(-exponent)).length().ldexp(exponent)
+}
 
 // Adds a polygon, as a fan of triangles around its first corner.
 pub fn Mesh.add_polygon(edit self, corners: [u32]) {

@@ -8,6 +8,11 @@ python3 "$(dirname "$0")/../demo/make_tooth.py" --cells 600
 grep -q '4317464 triangles' report
 test "$(wc -c < model)" -lt 300000
 
-# With a tolerance in the wrong units, the whole tooth rounds to one point.
-timeout 120 "$PROGRAM" encode tooth.ply cage.obj -t 1000 -o model -m map.ply > report
+# At nearly the largest tolerance, the whole tooth rounds to a few points.
+timeout 120 "$PROGRAM" encode tooth.ply cage.obj -t 30 -o model -m map.ply > report
+
+code=0
+timeout 120 "$PROGRAM" encode tooth.ply cage.obj -t 1000 -o model -m map.ply 2> error || code=$?
+test "$code" = 2
+grep -q 'diagonal of 30\.' error
 rm tooth.ply map.ply back.ply
