@@ -196,3 +196,17 @@ test "the largest tolerance is the diagonal of the scan's own box, in any units"
     expect run_encode(scan, cage, "{limit.nextafter(far)}") == too_loose(limit)
   })
 }
+
+const ridge = "v 0 0 0\nv 3 0 0.5\nv 10 0 0\nv 0 10 0\nv 3 10 0.5\nv 10 10 0\n"
+  + "f 1 2 5\nf 1 5 4\nf 2 3 6\nf 2 6 5\n"
+
+fn cracked(face: Int) -> CommandResult {
+  refusal(1, "cage: face {face} has another face's corner in the middle of a side")
+}
+
+test "a cage with a corner in the middle of another face's side is refused" with scenarios {
+  with_tool(() => {
+    cage = "v 0 0 1\nv 10 0 1\nv 10 10 1\nv 0 10 1\nv 4 4 1\nf 1 2 3\nf 1 5 4\nf 5 3 4\n"
+    expect run_encode(ridge, cage) == cracked(1)
+  })
+}
