@@ -1,4 +1,5 @@
 // These tests run the real main on a simulated machine.
+import random
 import server/scenarios {
   CommandResult, check_all_or_nothing, main_host, read_file_bytes, run_command, write_file,
 }
@@ -208,5 +209,51 @@ test "a cage with a corner in the middle of another face's side is refused" with
   with_tool(() => {
     cage = "v 0 0 1\nv 10 0 1\nv 10 10 1\nv 0 10 1\nv 4 4 1\nf 1 2 3\nf 1 5 4\nf 5 3 4\n"
     expect run_encode(ridge, cage) == cracked(1)
+  })
+}
+
+// Writes each face with corners of its own, to four decimal places.
+fn to_four_places(faces: [[mesh.Point; 3]]) -> Text {
+  var text = ""
+  for corners in faces {
+    for at in corners {
+      text.add("v {at.x.to_fixed(4)} {at.y.to_fixed(4)} {at.z.to_fixed(4)}\n")
+    }
+
+    text.add("f -3 -2 -1\n")
+  }
+
+  text
+}
+
+test "a side that's split for one face is refused, unless the other face is joined to it" (
+  seed: u16,
+) with scenarios {
+  var rng = random.new(seed)
+  var rough = if rng.below(2) == 0 {
+    samples.ball(1, _ => 0.87)
+  } else {
+    samples.ground(2, 0.0, 2.0, (_, _) => 0.0)
+  }
+
+  for edit position in rough.points {
+    position += mesh.point(rng.float(), rng.float(), rng.float()) * 0.1
+  }
+
+  rng.shuffle(edit rough.triangles)
+  var faces = List.filled_by(rough.triangles.size, at => rough.corners(at))
+  side = rng.below(3)
+  (a, b, c) = (faces[0][side], faces[0][(side + 1) % 3], faces[0][(side + 2) % 3])
+  middle = a.mix(b, 0.01 + 0.98 * rng.float())
+  faces[0] = [a, middle, c]
+  faces.push([middle, b, c])
+  across = faces.find_where(corners => corners.has(a) and corners.has(b))
+
+  with_tool(() => {
+    ended = run_encode(ridge, to_four_places(faces))
+    expect if across is some(face) { ended == cracked(face + 1) } else { ended.exit_code == 0 }
+
+    // With a sliver in the crack, its sides are shared again.
+    expect run_encode(ridge, to_four_places(faces + [[a, b, middle]])).exit_code == 0
   })
 }
