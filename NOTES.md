@@ -9,8 +9,6 @@
   heights fail, and so do we. If the tolerance is fine for the scan's spacing, heights then cost
   more than its own triangles. A tooth of 10,800 triangles, in a cage of as many, took 2.6 MB and 2
   GB of memory at 0.0003 mm, where its triangles take 41 KB.
-- **Should a doubtful mesh be refused?** We accept one without a word.
-  A cage with a corner in the middle of another face's side decodes with a crack there.
 
 ## Rules that must always hold
 1. Neighboring height-coded faces have exactly the same vertices along their shared edge.

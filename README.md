@@ -31,6 +31,9 @@ That makes up a 9 MB scan of a molar, stores it in 53 KB to within 0.01 mm, and 
 - **A PLY file is refused** if anything but white space follows the last row that its header counts.
 - **A polygon is refused** as concave if its fan, the triangles around its first corner, has one
   that faces against the polygon as a whole. Export such a mesh as triangles.
+- **A cage is refused** if a face has another's corner in the middle of a side, since it would
+  decode with a crack. That means a side that no other face shares, and a corner that's within a
+  thousandth of the side's length from it, but not that near either of its ends.
 - **The tolerance** is in the scan's units. Keep it above the scanner's noise, or the model stores
   the noise. One that's larger than the diagonal of the box around the scan is refused.
 - **The error** in the report and the map is measured at the scan's vertices. Between them it may be

@@ -3,6 +3,7 @@
 import cli
 import io
 import system
+import ./cracks
 import ./encoder
 import ./error_map
 import ./mesh { Mesh }
@@ -72,6 +73,7 @@ fn encode(scan_file: cli.File, cage_file: cli.File, options: Encode) {
   refuse_same_file(options.out, options.map)
   scan = read_mesh(scan_file)
   rough = read_mesh(cage_file)
+  refuse_cracks(rough, cage_file)
   refuse_loose_tolerance(options.tolerance, scan)
   found = encoder.encode(scan, rough, options.tolerance, options.reach) catch _ {
     fail Failure {
@@ -143,6 +145,14 @@ fn refuse_standard_output(output: cli.File) {
       trouble: :bad_usage,
       message: "{output.text()} is standard output, where the report goes",
     }
+  }
+}
+
+fn refuse_cracks(rough: Mesh, file: cli.File) {
+  face = cracks.first_cracked_face(rough) else return
+  fail Failure {
+    trouble: :bad_input,
+    message: "{file.text()}: face {face + 1} has another face's corner in the middle of a side",
   }
 }
 
