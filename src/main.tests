@@ -257,3 +257,45 @@ test "a side that's split for one face is refused, unless the other face is join
     expect run_encode(ridge, to_four_places(faces + [[a, b, middle]])).exit_code == 0
   })
 }
+
+const one_face_cage = "v 0 0 1\nv 12 0 1\nv 0 12 1\nf 1 2 3\n"
+
+test "a hole that no ray goes through stays open" with scenarios {
+  with_tool(() => {
+    plate = "v 0 0 0\nv 12 0 0\nv 0 12 0\nv 3.2 0.2 0\nv 5.7 0.2 0\nv 3.2 2.7 0\n"
+      + "f 1 2 5\nf 1 5 4\nf 2 3 6\nf 2 6 5\nf 3 1 4\nf 3 4 6\n"
+    ended = run_encode(plate, one_face_cage)
+    expect ended.exit_code == 0 and ended.stdout == """
+      scan       6 vertices, 6 triangles
+      cage       1 faces: 0 height-coded, 1 fallback
+      levels     none
+      stored     0 heights, 6 ordinary triangles
+      model      83 bytes, 110.67 bits for each vertex of the scan
+      tolerance  0.01
+      error      largest 0.0000, mean 0.0000
+      reach      6.0000
+      unreached  0 vertices of the scan
+      fallback   face 1 at (4.0000, 4.0000, 1.0000): the scan has a hole
+
+      """
+  })
+}
+
+test "a seam where the file repeats its vertices is no hole" with scenarios {
+  with_tool(() => {
+    plate = "v 0 0 0\nv 5 0 0\nv 0 12 0\nv 5 0 0\nv 12 0 0\nv 0 12 0\nf 1 2 3\nf 4 5 6\n"
+    ended = run_encode(plate, one_face_cage)
+    expect ended.exit_code == 0 and ended.stdout == """
+      scan       6 vertices, 2 triangles
+      cage       1 faces: 1 height-coded, 0 fallback
+      levels     1 at 0
+      stored     3 heights, 0 ordinary triangles
+      model      49 bytes, 65.33 bits for each vertex of the scan
+      tolerance  0.01
+      error      largest 0.0000, mean 0.0000
+      reach      6.0000
+      unreached  0 vertices of the scan
+
+      """
+  })
+}
