@@ -1,5 +1,7 @@
 import random
+import ./mesh { Point }
 import ./samples
+import ./surface { Ray }
 
 // Four squares of 100 each way, so eight faces, a little above the ground.
 fn roof() -> Cage { Cage(samples.ground(2, 0.0, 200.0, (_, _) => 30.0)) }
@@ -63,4 +65,110 @@ test "the rays between the stored heights hit within the tolerance of the model 
         and rebuilt.nearest(ray.at(height), 1.0) is not none
     })
   }
+}
+
+// The ways in which a file may give the ground around a gap.
+type Plate = welded | separate_triangles | pinwheel | overlapping_strips | solid
+
+data Rectangle { left: F64, right: F64, near: F64, far: F64 }
+
+fn Rectangle.at(self, across: F64, up: F64) -> Point {
+  mesh.point(@left + (@right - @left) * across, @near + (@far - @near) * up, 0.0)
+}
+
+fn tiles(rectangles: [(F64, F64, F64, F64)]) -> Mesh {
+  var shape = Mesh {}
+  for (left, right, near, far) in rectangles {
+    if left == right or near == far { continue }
+    shape.append(
+      samples.sheet(1, (across, up) => Rectangle { left, right, near, far }.at(across, up))
+    )
+  }
+
+  shape
+}
+
+// Returns ground from 0 to 200 each way, which is just where the roof ends, without the gap.
+fn plate(kind: Plate, gap: Rectangle) -> Mesh {
+  Rectangle { left, right, near, far } = gap
+  match kind {
+    :welded => plate(:separate_triangles, gap).welded()
+    :separate_triangles => {
+      (xs, ys) = ([0.0, left, right, 200.0], [0.0, near, far, 200.0])
+      cells = [0, 1, 2, 3, 5, 6, 7, 8]
+      tiles(cells.map(at => (xs[at % 3], xs[at % 3 + 1], ys[at / 3], ys[at / 3 + 1])))
+    }
+    :pinwheel => tiles([
+      (0.0, right, 0.0, near),
+      (right, 200.0, 0.0, far),
+      (left, 200.0, far, 200.0),
+      (0.0, left, near, 200.0),
+    ])
+    :overlapping_strips => tiles([
+      (0.0, 200.0, 0.0, near),
+      (right, 200.0, 0.0, 200.0),
+      (0.0, 200.0, far, 200.0),
+      (0.0, left, 0.0, 200.0),
+    ])
+    :solid => thickened(plate(:welded, gap))
+  }
+}
+
+// Returns a closed mesh. The points of its underside come first, so that a face above it doesn't
+// answer for the edges of its walls.
+fn thickened(top: Mesh) -> Mesh {
+  under = Mesh { ..top, points: top.points.map(at => at - mesh.point(0.0, 0.0, 50.0)) }
+  var solid = samples.joined(samples.inside_out(under), top)
+  count = u32(top.points.size)
+  edges = top.triangles.flat_map(([a, b, c]) => [(a, b), (b, c), (c, a)].list())
+  for (from, to) in edges {
+    if not edges.has((to, from)) { solid.add_polygon([from, to, to + count, from + count]) }
+  }
+
+  solid
+}
+
+// It's a hole, a notch in the rim, or a slit from one rim to the other.
+fn wide_gap(edit rng: random.Rng) -> Rectangle {
+  (left, near) = (5.0 + 170.0 * rng.float(), 5.0 + 170.0 * rng.float())
+  (right, far) = (left + 4.1 + 15.0 * rng.float().powi(2), near + 4.1 + 15.0 * rng.float().powi(2))
+  match rng.below(4) {
+    0 => Rectangle { left, right, near: 0.0, far }
+    1 => Rectangle { left, right, near: 0.0, far: 200.0 }
+    else => Rectangle { left, right, near, far }
+  }
+}
+
+fn has_heights_at(position: Point, found: Fit) -> Bool {
+  ray = Ray { origin: position, direction: mesh.point(0.0, 0.0, 1.0) }
+  Surface(found.relief.to_mesh(roof())).sample(ray, 60.0) is not :missed
+}
+
+test "a wide gap is left open, and the faces that are clear of it keep their heights" (seed: u16) {
+  var rng = random.new(seed)
+  gap = wide_gap(edit rng)
+  found = fit(roof(), Surface(plate(each(Plate.all), gap)), 60.0)
+  expect not has_heights_at(gap.at(0.5, 0.5), found)
+  for fallback in found.fallbacks {
+    corners = roof().mesh.corners(fallback.face)
+    expect corners.any(at => at.x <= gap.right) and corners.any(at => at.x >= gap.left)
+    expect corners.any(at => at.y <= gap.far) and corners.any(at => at.y >= gap.near)
+  }
+}
+
+test "no seam is a gap, and nor is a rim where the faces end" (seed: u16) {
+  var rng = random.new(seed)
+  gap = wide_gap(edit rng)
+  patch = tiles([(gap.left, gap.right, gap.near, gap.far)])
+  kind = each(Plate.welded, :separate_triangles, :pinwheel, :overlapping_strips)
+  found = fit(roof(), Surface(samples.joined(plate(kind, gap), patch)), 60.0)
+  expect found.fallbacks == [] and found.kept == Mesh {}
+}
+
+test "a step whose wall wasn't scanned is a gap, though every ray hits" {
+  var upper = tiles([(69.9, 200.0, 0.0, 200.0)])
+  for edit position in upper.points { position.z = 4.5 }
+  found = fit(roof(), Surface(samples.joined(tiles([(0.0, 69.9, 0.0, 200.0)]), upper)), 60.0)
+  expect found.fallbacks.map(fallback => (fallback.face, fallback.reason.description))
+    == [0, 1, 4, 5].map(face => (face, "the scan has a hole"))
 }
