@@ -1,10 +1,6 @@
 # Notes
 
 ## Open questions
-- **Should every hole in the scan stay open?** A hole is only found if a ray goes through it. Where
-  the scan is sparse, one that's 200 tolerances wide can be closed, and the report doesn't say so.
-  Sending each face at a hole's rim to the fallback would keep them all, pinholes too, in larger
-  models.
 - **Should a face use the fallback just because that's smaller?** The spec keeps it for where
   heights fail, and so do we. If the tolerance is fine for the scan's spacing, heights then cost
   more than its own triangles. A tooth of 10,800 triangles, in a cage of as many, took 2.6 MB and 2
@@ -18,6 +14,8 @@
 4. A face with a missed or ambiguous ray keeps the scan's own triangles, and the report lists it.
 5. A model decodes to just what was encoded, and a damaged one is refused.
 6. My scan and my cage are never overwritten.
+7. A hole in my scan with a point over two tolerances from the scan is still open in the decoded
+   model. So is a notch in its rim.
 
 ## Other rules
 - A ray only counts triangles that face the same way as the cage, so the far side of a thin bone is
@@ -26,8 +24,12 @@
 - If the cage is wound the opposite way to the scan where the two are closest, it's turned inside
   out. Triangles that are wound against their own neighbors aren't mended, and tend to cause the
   fallback.
-- A face's rays number at least half as many as the scan's vertices in it. A hole that falls
-  between them may be closed, however wide it is. So may an overhang that's within the tolerance.
+- A face's rays number at least half as many as the scan's vertices in it. An overhang that falls
+  between them may be closed, if it's within the tolerance.
+- A face usually uses the fallback for any gap that's over a quarter of the tolerance wide, since
+  that may be the narrow end of a wide one.
+- A tunnel through a solid bone counts as a hole, and so does a step whose wall wasn't scanned. A
+  sheer shaft that's deeper than the reach may too.
 - A face also uses the fallback if no level meets the tolerance. It may always reach level 7, and
   goes on to at most level 10 while it has no more than about 32 heights for each scan vertex.
 - A triangle of the scan that the heights turn out not to cover, such as the underside of a blister,

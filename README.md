@@ -42,6 +42,9 @@ That makes up a 9 MB scan of a molar, stores it in 53 KB to within 0.01 mm, and 
 - **Rays** look `--reach` to each side of the cage, which by default is about three times the gap
   to the scan. Raise it if a deep pit is missed, and lower it if rays hit a neighboring tooth.
   Unreached vertices keep their triangles.
+- **A hole in the scan stays open,** and so does a notch in its rim, if it has a point more than two
+  tolerances from the scan. A face that would bridge it is listed with `the scan has a hole`, unless
+  it has another reason. A narrower gap may be kept or closed.
 - **The error map** is the scan, colored from ivory (no error) through orange to red (the whole
   tolerance), and blue where triangles were kept. Each vertex's `quality` is its distance from the
   model.
@@ -91,10 +94,12 @@ run. That they pass isn't proved, nor that `encode` can't panic in some other wa
   but a run doesn't measure them again on the decoded model. The tests do.
 - (1) A closed cage with no kept triangles decodes to a watertight mesh, for any mix of levels.
 - (4) Kept triangles cover their whole face.
+- (7) No height-coded face bridges a hole or a notch, and a seam or a rim where the faces end isn't
+  taken for one.
 - Ray casting and distances agree with trying every triangle, and distances with a separate check in
   Python. The checks above rely on them.
 - The PLY or OBJ file that `decode` writes is the mesh that was checked.
 - A model is saved whole or not at all.
 
-Nothing bounds how far the model strays from the scan between its own vertices, apart from the rays
-that are cast there. So a hole in the scan that no ray goes through is closed.
+Away from the scan's holes and rim, nothing bounds how far the model strays from the scan between
+its own vertices, apart from the rays that are cast there.

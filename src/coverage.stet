@@ -4,13 +4,14 @@ import parallel
 import extra/space
 import extra/space/bvh
 import ./cage { Cage }
-import ./lattice { Side, span }
+import ./lattice { Side, Spot, span }
 import ./mesh { Mesh, Point }
 import ./prism { Location, Prism }
 import ./survey { Pin, Share }
 
 // Fixed, so that the result doesn't depend on the number of cores.
 const batch_size = 4096
+const fold_parts = 64
 
 // An edge is cut within this distance of where it leaves a face.
 const cut_precision = 0.004
@@ -202,6 +203,38 @@ fn Coverage.cut(self, first_face: u32, start: Pin, end: Point, edit parts: List<
 fn nearest_side(pin: Pin) -> Side {
   rest = F64(span) - pin.u - pin.v
   if pin.v <= min(pin.u, rest) { 0 } else if rest <= pin.u { 1 } else { 2 }
+}
+
+// Returns, for each face, the triangles near it where the scan turns away from the rays or goes out
+// of their reach.
+pub fn Coverage.turns(self, scan: Mesh) -> List<List<u32>> {
+  pairs = parallel.fold(
+    scan.triangles.size,
+    fold_parts,
+    List<(Int, u32)>(),
+    (edit found, at) => {
+      if @is_seen_from_front(scan, at) { return }
+      for face in @faces_near(scan.corners(at)) { found.push((face, u32(at))) }
+    },
+    (edit found, take later) => found.append(later),
+  )
+
+  var turns = List.filled(@prisms.size, List<u32>())
+  for (face, triangle) in pairs {
+    if turns[face].last() != triangle { turns[face].push(triangle) }
+  }
+
+  turns
+}
+
+// Whether the ray through each corner of a triangle meets its front.
+fn Coverage.is_seen_from_front(self, scan: Mesh, triangle: Int) -> Bool {
+  out = mesh.normal(scan.corners(triangle))
+  scan.triangles[triangle].all(corner => {
+    owner = @owners[corner] else return false
+    spot = Spot { u: owner.u.to_int_clamped(0, span), v: owner.v.to_int_clamped(0, span) }
+    @prisms[owner.face].ray(spot).direction.dot(out) > 0.0
+  })
 }
 
 // Returns how many of the scan's vertices no face reaches.

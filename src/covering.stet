@@ -8,7 +8,8 @@ import parallel
 import ./mesh { Mesh, Point }
 import ./surface { Surface }
 
-// The cutting would never end around a point that's exactly at the tolerance.
+// The cutting would never end around a point that's exactly at the limit, so a center may only be
+// this much of it away.
 const max_center_distance = 0.995
 
 // A convex polygon.
@@ -24,14 +25,30 @@ pub fn uncovered(shape: Mesh, chosen: [u32], by: Surface) -> List<u32> {
 
 // It may also say no to a triangle that only just passes.
 pub fn is_covered(triangle: [Point; 3], by: Surface) -> Bool {
+  is_within(triangle, by, 1.0, _ => true)
+}
+
+// The same for any limit, and for just some points. `matters` says whether a piece may have one.
+pub fn is_within(
+  triangle: [Point; 3],
+  by: Surface,
+  limit: F64,
+  matters: fn([Point]) -> Bool,
+) -> Bool {
   var waiting: List<Piece> = [triangle.list()]
 
   // Far more cuts than it has been seen to need, so that rounding can't keep it going.
   for _ in 0..4096 + 64 * by.mesh.triangles.size {
     piece = waiting.pop() else return true
+    if not matters(piece) { continue }
     center = center_of(piece)
-    nearest = by.nearest(center, max_center_distance) else return false
-    (corner, foot) = corner_beyond(piece, by.mesh.corners(nearest.triangle)) else continue
+    nearest = by.nearest(center, max_center_distance * limit) else {
+      if matters([center]) { return false }
+      waiting.append(cut(piece, center, furthest_corner(piece, center) - center))
+      continue
+    }
+
+    (corner, foot) = corner_beyond(piece, by.mesh.corners(nearest.triangle), limit) else continue
 
     // Cut where the nearest triangle ends, but leave the center on its side.
     outward = corner - foot
@@ -43,16 +60,20 @@ pub fn is_covered(triangle: [Point; 3], by: Surface) -> Bool {
   false
 }
 
-fn center_of(piece: Piece) -> Point {
+pub fn center_of(piece: [Point]) -> Point {
   var offset = Point.zero()
   for corner in piece { offset += corner - piece[0] }
   piece[0] + offset / F64(piece.size)
 }
 
+pub fn furthest_corner(piece: [Point], from: Point) -> Point {
+  piece.max_by(corner => (corner - from).length_squared()) else panic("a piece has corners")
+}
+
 // Returns the corner that's furthest from a triangle, and the triangle's nearest point to it.
-// Returns none if every corner is within the tolerance.
-fn corner_beyond(piece: Piece, triangle: [Point; 3]) -> (Point, Point)? {
-  var found: (Point, Point)? = none, furthest = 1.0
+// Returns none if every corner is within the limit.
+fn corner_beyond(piece: Piece, triangle: [Point; 3], limit: F64) -> (Point, Point)? {
+  var found: (Point, Point)? = none, furthest = limit * limit
   for corner in piece {
     foot = surface.closest_point(triangle, corner)
     square = (corner - foot).length_squared()

@@ -1,7 +1,8 @@
 // Fits every face of the cage to the scan.
 import ./cage { Cage }
 import ./coverage { Coverage }
-import ./lattice { Level }
+import ./holes
+import ./lattice { Level, Pattern }
 import ./layout { Layout }
 import ./mesh { Mesh }
 import ./relief { Relief }
@@ -48,7 +49,17 @@ pub fn fit(frame: Cage, scan: Surface, reach: F64) -> Fit {
     faces.push(:coded(Survey(frame.prism(face), share)))
   }
 
-  settle(edit faces, frame, scan, reach)
+  // Holes come last, so that a face with another reason keeps it. The neighbors of a face that
+  // falls back may lose vertices on their sides, so they're settled and searched again.
+  finder = holes.Finder(scan.mesh, reached, reach)
+  var searched = List<Pattern?>.filled(faces.size, none)
+  loop {
+    settle(edit faces, frame, scan, reach)
+    patterns = patterns_of(faces)
+    if patterns == searched { break }
+    open_holes(edit faces, searched, finder, scan)
+    searched = patterns
+  }
 
   (levels, fallbacks) = outcomes(faces)
   remainder = reached.remainder(scan.mesh, levels.map(level => level is not none))
@@ -105,6 +116,25 @@ fn settle_face(edit face: Face, sides: [Level; 3], scan: Surface, reach: F64) {
 fn failure_to_settle(edit found: Survey, sides: [Level; 3], scan: Surface, reach: F64) -> Reason? {
   found.settle(sides, scan, reach) catch reason { return reason }
   none
+}
+
+// `searched` has the pattern with which each face has already been found to bridge nothing.
+fn open_holes(edit faces: [Face], searched: [Pattern?], finder: holes.Finder, scan: Surface) {
+  // A face that has a reason keeps it.
+  claim every number, face in old faces {
+    if face is :fallback(reason) { faces[number] is :fallback(still) and still == reason }
+  }
+
+  faces.parallel_each((number, edit face) => {
+    :coded(found) = face else return
+    if found.pattern != searched[number] and finder.is_bridged(number, found, scan) {
+      face = :fallback(:hole)
+    }
+  })
+}
+
+fn patterns_of(faces: [Face]) -> List<Pattern?> {
+  faces.map(face => if face is :coded(found) { found.pattern } else { none })
 }
 
 fn levels_of(faces: [Face]) -> List<Level?> {

@@ -172,3 +172,90 @@ test "a step whose wall wasn't scanned is a gap, though every ray hits" {
   expect found.fallbacks.map(fallback => (fallback.face, fallback.reason.description))
     == [0, 1, 4, 5].map(face => (face, "the scan has a hole"))
 }
+
+fn holed_faces(found: Fit) -> List<Int> {
+  found.fallbacks.filter_map(fallback => if fallback.reason == :hole {
+    fallback.face
+  } else {
+    none
+  })
+}
+
+test "the narrow end of a wide gap is left open too, though it's in another face" {
+  // The hole is in face 0, and a slit that's 0.6 wide runs from it through face 3.
+  keyhole = tiles([
+    (0.0, 200.0, 0.0, 10.0),
+    (0.0, 80.0, 10.0, 20.0),
+    (90.0, 200.0, 10.0, 15.0),
+    (110.0, 200.0, 15.0, 15.6),
+    (90.0, 200.0, 15.6, 20.0),
+    (0.0, 200.0, 20.0, 200.0),
+  ])
+
+  expect holed_faces(fit(roof(), Surface(keyhole), 60.0)) == [0, 3]
+}
+
+test "a face that has a hole and a bad ray keeps the ray's reason" {
+  // A ray goes through the first gap, and none through the second, which is under a ledge.
+  (gap, reason) = each(
+    (Rectangle { left: 95.0, right: 105.0, near: 45.0, far: 55.0 }, Reason.missed),
+    (Rectangle { left: 80.0, right: 90.0, near: 10.0, far: 20.0 }, Reason.ambiguous),
+  )
+
+  ledge = samples.sheet(1, (across, up) => mesh.point(60.0 + 9.0 * across, 9.0 + 9.0 * up, 9.0))
+  scan = plate(:welded, gap)
+  found =
+    fit(roof(), Surface(if reason == :missed { scan } else { samples.joined(scan, ledge) }), 60.0)
+  expect found.fallbacks[0] == Fallback { face: 0, reason } and holed_faces(found) == []
+}
+
+test "a pit that's out of reach is a hole just if it has no bottom" {
+  gap = Rectangle { left: 80.0, right: 90.0, near: 10.0, far: 20.0 }
+  bottom = each(0.25, 0.0)
+  var scan = plate(:welded, gap), first = u32(scan.points.size)
+  for (size, depth) in [(0.5, 0.0), (0.4, 100.0), (bottom, 200.0)] {
+    for (across, up) in [(-size, -size), (size, -size), (size, size), (-size, size)] {
+      scan.points.push(gap.at(0.5 + across, 0.5 + up) - mesh.point(0.0, 0.0, depth))
+    }
+  }
+
+  for ring in [first, first + 4] {
+    for at in 0..4 {
+      (from, to) = (ring + u32(at), ring + u32((at + 1) % 4))
+      scan.add_polygon([from, to, to + 4, from + 4])
+    }
+  }
+
+  expect holed_faces(fit(roof(), Surface(scan.welded()), 60.0)).has(0) == (bottom > 0.0)
+}
+
+test "a hole in one side of a bone doesn't count against the faces on the other" {
+  gap = Rectangle { left: 80.0, right: 90.0, near: 10.0, far: 20.0 }
+  var under = samples.inside_out(plate(:welded, gap))
+  for edit position in under.points { position.z = -10.0 }
+  floor = samples.inside_out(samples.ground(2, 0.0, 200.0, (_, _) => -30.0))
+  bone = samples.joined(tiles([(0.0, 200.0, 0.0, 200.0)]), under)
+  found = fit(Cage(samples.joined(roof().mesh, floor)), Surface(bone), 60.0)
+  expect found.fallbacks == [Fallback { face: 8, reason: :hole }]
+}
+
+test "a triangle that's wound the wrong way is no hole" {
+  gap = Rectangle { left: 80.0, right: 90.0, near: 10.0, far: 20.0 }
+  patch = samples.inside_out(tiles([(gap.left, gap.right, gap.near, gap.far)]))
+  expect fit(roof(), Surface(samples.joined(plate(:welded, gap), patch).welded()), 60.0).fallbacks
+    == []
+}
+
+test "a lumpy ball has a hole just where a triangle is missing" (seed: u16) {
+  var rng = random.new(seed)
+  lumps = 12.0 * rng.float()
+  var ball = samples.ball(4, _ => 60.0 + lumps * rng.float().powi(4))
+  frame = Cage(samples.ball(1 << rng.below(3), _ => 80.0))
+  expect holed_faces(fit(frame, Surface(ball), 50.0)) == []
+
+  missing = rng.below(ball.triangles.size)
+  middle = mesh.center(ball.corners(missing))
+  _ = ball.triangles.remove(missing)
+  heights = Surface(fit(frame, Surface(ball), 50.0).relief.to_mesh(frame))
+  expect heights.nearest(middle, 2.0) is none
+}

@@ -1,6 +1,7 @@
 // A mesh that rays can be cast at, and that distances can be measured to.
 //
 // From here to the model file, every length is in tolerances: 1.0 is the most error that's allowed.
+import extra/space
 import extra/space/shapes
 import ./box_tree { BoxTree }
 import ./mesh { Mesh, Point }
@@ -39,6 +40,34 @@ pub simd fn Surface.sample(self, ray: Ray, reach: F64) -> Sample {
 
   if lowest > highest { return :missed }
   if highest - lowest > layer_thickness { :ambiguous } else { :hit((lowest + highest) / 2.0) }
+}
+
+// Whether a ray meets nothing that faces along it within `reach` of its origin, and nothing at all
+// within `near`. So it's open through a hole in one side of a bone, but not through a triangle
+// that's only wound the wrong way.
+pub simd fn Surface.is_open_along(self, ray: Ray, reach: F64, near: F64) -> Bool {
+  line = shapes.Ray.new(ray.at(-reach), ray.direction) else return false
+  var is_open = true
+  @tree.each_along(line.origin, ray.direction, 2.0 * reach, triangle => {
+    corners = @mesh.corners(triangle)
+    distance = line.intersect_triangle(corners[0], corners[1], corners[2]) else return
+    limit = if mesh.normal(corners).dot(ray.direction) > 0.0 { reach } else { near }
+    if (distance - reach).abs() <= limit { is_open = false }
+  })
+
+  is_open
+}
+
+// Returns each triangle that touches a box, and perhaps some others.
+pub fn Surface.triangles_in(self, box: space.Bounds<F64>) -> List<u32> {
+  var found = List<u32>()
+  radius = box.size().length() / 2.0
+  @tree.each_near(box.center(), radius, triangle => {
+    if box.intersects(space.Bounds.from_points(@mesh.corners(triangle))) { found.push(triangle) }
+    radius
+  })
+
+  found
 }
 
 // Returns none if no triangle is within `radius`. A tie goes to the earlier triangle.

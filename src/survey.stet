@@ -24,6 +24,7 @@ pub table Reason | description: Str {
   missed         | "a ray missed the scan"
   ambiguous      | "a ray hit more than one layer"
   too_rough      | "no level met the tolerance"
+  hole           | "the scan has a hole"
 }
 
 // A point of the scan, and its position in the face, in steps.
@@ -48,7 +49,7 @@ pub data Share {
 }
 
 pub type Survey {
-  rays: Prism,
+  pub readonly rays: Prism,
   share: Share,
   pub readonly pattern: Pattern = Pattern { level: 0, sides: [0, 0, 0] },
   // The rounded height in each of the pattern's slots.
@@ -86,6 +87,17 @@ pub fn Survey.settle(edit self, sides: [Level; 3], scan: Surface, reach: F64) fa
   }
 
   fail Reason.too_rough
+}
+
+// Returns the small triangles of a settled face, where the decoder will put them.
+pub fn Survey.triangles(self) -> List<[Point; 3]> {
+  var points = List<Point>(), found = List<[Point; 3]>()
+  @pattern.each_vertex(spot => {
+    points.push(@rays.ray(spot).at(relief.unrounded(@heights[@pattern.slot(spot)])))
+  })
+
+  @pattern.each_triangle(piece => found.push(corners_of(piece, @pattern, points)))
+  found
 }
 
 // Returns the level that has about as many vertices as the scan has here.

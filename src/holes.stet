@@ -1,0 +1,103 @@
+// Finds the faces whose heights would bridge a gap in the scan, which no ray went through.
+//
+// A face is measured against the scan wherever it's near a rim, which finds each gap that's wide
+// there. We also look through the scan just beside each edge where it may end. That finds the
+// narrow parts of a gap, and a hole through a solid plate, which has no rim.
+import ./coverage { Coverage }
+import ./covering
+import ./mesh { Mesh, Point }
+import ./prism { Location, Prism }
+import ./rim
+import ./surface { Ray, Surface }
+import ./survey { Survey }
+
+// A gap has to stay open if it has a point this far from the scan.
+const wide = 2.0
+
+// Faces are measured up to this far from the rim.
+const rim_margin = wide + 1.0
+
+// We look this far beside an edge. Kept triangles are rounded by as much, so they couldn't show a
+// narrower gap.
+const beside = 0.25
+
+pub type Finder {
+  rim: Surface,
+  // For each face, the triangles near it where the scan turns away or goes out of reach.
+  turns: List<List<u32>>,
+  reach: F64,
+  scan_size: F64,
+}
+
+pub fn Finder.new(scan: Mesh, reached: Coverage, reach: F64) -> Finder {
+  Finder {
+    rim: Surface(rim.of(scan)),
+    turns: reached.turns(scan),
+    reach,
+    scan_size: scan.diagonal(),
+  }
+}
+
+pub fn Finder.is_bridged(self, face: Int, fitted: Survey, scan: Surface) -> Bool {
+  // Where the scan goes out of reach, it may still end in a hole.
+  (rays, turns) = (fitted.rays, @turns[face])
+  edges = @rim_in(rays, if turns.is_empty() { @reach } else { @reach + @scan_size })
+
+  edges.any(((from, to)) => @is_open_beside(from, to, rays, scan))
+    or turns.any(triangle => {
+      [a, b, c] = scan.mesh.corners(triangle)
+      [(a, b), (b, c), (c, a)].any(((from, to)) => @is_open_beside(from, to, rays, scan))
+    })
+    or (not edges.is_empty() and fitted.triangles().any(piece => @strays_at_rim(piece, scan)))
+}
+
+// Returns the edges of the rim that a face's rays may meet, within some depth.
+fn Finder.rim_in(self, rays: Prism, depth: F64) -> List<(Point, Point)> {
+  var near = Set<u32>()
+  for box in rays.boxes(depth) { near.extend(@rim.triangles_in(box)) }
+
+  near.filter_map(edge => {
+    [from, to, _] = @rim.mesh.corners(edge)
+    is_outside = rays.locate(from) is some(start)
+      and rays.locate(to) is some(end)
+      and [0, 1, 2].any(corner => start.is_beyond_side(corner) and end.is_beyond_side(corner))
+    if is_outside { none } else { (from, to) }
+  })
+}
+
+// Whether the face looks through the scan on either side of an edge.
+fn Finder.is_open_beside(self, from: Point, to: Point, rays: Prism, scan: Surface) -> Bool {
+  start = rays.locate(from) else return false
+  end = rays.locate(to) else return false
+  middle = from.mix(to, middle_in_face(start, end) else return false)
+  aside = (to - from).cross(start.direction).normalize_or_zero() * beside
+  [middle + aside, middle - aside].any(origin => {
+    place = rays.locate(origin) else return false
+    direction = place.direction.normalize_or_zero()
+    place.weights.all(weight => weight > 0.0)
+      and scan.is_open_along(Ray { origin, direction }, place.height.abs() + @reach + wide, wide)
+  })
+}
+
+// Returns the middle of the part of an edge that's in a face, as a fraction of the edge.
+fn middle_in_face(start: Location, end: Location) -> F64? {
+  var low = 0.0, high = 1.0
+  for corner in 0..3 {
+    (first, last) = (start.weights[corner], end.weights[corner])
+    if first < 0.0 and last < 0.0 { return none }
+    if first < 0.0 { low = max(low, first / (first - last)) }
+    if last < 0.0 { high = min(high, first / (first - last)) }
+  }
+
+  if low <= high { (low + high) / 2.0 } else { none }
+}
+
+// Whether one of a face's small triangles is wide of the scan beside the rim. Its corners are on
+// the scan, so it can't be far out over a gap without that.
+fn Finder.strays_at_rim(self, triangle: [Point; 3], scan: Surface) -> Bool {
+  not covering.is_within(triangle, scan, wide, piece => {
+    center = covering.center_of(piece)
+    radius = (covering.furthest_corner(piece, center) - center).length()
+    @rim.nearest(center, radius + rim_margin) is not none
+  })
+}
