@@ -299,3 +299,27 @@ test "a seam where the file repeats its vertices is no hole" with scenarios {
       """
   })
 }
+
+test "a scan that's smaller as triangles is stored that way" with scenarios {
+  with_tool(() => {
+    ended = run_encode(ridge, square_cage)
+    expect ended.exit_code == 0 and ended.stdout == """
+      scan       6 vertices, 4 triangles
+      cage       2 faces: 0 height-coded, 2 fallback
+      levels     none
+      stored     0 heights, 4 ordinary triangles
+      model      66 bytes, 88.00 bits for each vertex of the scan
+      tolerance  0.01
+      error      largest 0.0000, mean 0.0000
+      reach      7.0711
+      unreached  0 vertices of the scan
+      fallback   face 1 at (6.6667, 3.3333, 1.0000): its triangles are smaller
+      fallback   face 2 at (3.3333, 6.6667, 1.0000): its triangles are smaller
+
+      """
+
+    // The model and the map are those of a run whose rays reach nothing.
+    expect run_command("encode scan cage -t 0.01 -o kept -m kept_map --reach 1e-9").exit_code == 0
+    expect saved("model") == saved("kept") and saved("map") == saved("kept_map")
+  })
+}
