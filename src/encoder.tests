@@ -150,3 +150,22 @@ test "no point of the scan is lost, whatever the scan and the cage" (
   expect scan.points.all(position => plain_distance(position, shape) <= tolerance)
   expect has_every_point(shape, scan, tolerance)
 }
+
+// Returns a scan that's anything from far smaller as heights to far larger, and a cage for it. Some
+// have a hole, and some go on past the cage.
+fn lumpy_ground(edit rng: random.Rng) -> (Mesh, Mesh) {
+  (lumps, border) = (6.0 * rng.float().powi(3), 5.0 * F64(rng.below(2)))
+  var scan = samples.ground(1 + rng.below(8), -border, 40.0 + border, (_, _) => lumps * rng.float())
+  if rng.below(3) == 0 { _ = scan.triangles.remove(rng.below(scan.triangles.size)) }
+  (scan.without_loose_points(), samples.ground(1 + rng.below(2), 0.0, 40.0, (_, _) => 9.0))
+}
+
+// Its rays are too short to reach the ground.
+fn all_kept(scan: Mesh, rough: Mesh) -> Encoded { encode(scan, rough, 0.5, 1e-9) }
+
+test "a model is never larger than it would be with every triangle kept" (seed: u16) {
+  var rng = random.new(seed)
+  (scan, rough) = lumpy_ground(edit rng)
+  expect all_kept(scan, rough).fit.relief.heights == []
+  expect encode(scan, rough, 0.5).bytes.size <= all_kept(scan, rough).bytes.size
+}
