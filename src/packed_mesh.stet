@@ -6,6 +6,7 @@
 // all, however they're joined.
 import ./mesh { Mesh, Point, Triangle, max_count }
 import ./range_coder { Damaged, Odds, Reader, Writer }
+import ./sides { Sides }
 
 // Coordinates are rounded to quarters of the tolerance, which moves a point by under 0.22 of it.
 const grid_steps = 4
@@ -116,11 +117,7 @@ type Packer {
 
 // No coordinate may be beyond `max_coordinate`.
 pub fn pack(shape: Mesh) -> Packed {
-  var sides = Map<(u32, u32), (Int, u32)>()
-  for at, [a, b, c] in shape.triangles {
-    (sides[(a, b)], sides[(b, c)], sides[(c, a)]) = ((at, c), (at, a), (at, b))
-  }
-
+  sides = Sides(shape)
   var packer = Packer { numbers: List.filled(shape.points.size, none) }
   var sources = List<Int>(), is_done = List.filled(shape.triangles.size, false)
   packer.writer.put(edit packer.walk.number_odds, shape.triangles.size)
@@ -133,9 +130,9 @@ pub fn pack(shape: Mesh) -> Packed {
     sources.push(seed)
 
     while packer.walk.next_gate() is some(gate) {
-      beyond = sides.get((packer.originals[gate.from], packer.originals[gate.to]))
-      if beyond is some((source, original)) and not is_done[source] {
-        corner = packer.put_corner(shape, original, gate)
+      (from, to) = (packer.originals[gate.from], packer.originals[gate.to])
+      if sides.between(from, to).last()?.triangle is some(source) and not is_done[source] {
+        corner = packer.put_corner(shape, third_corner(shape.triangles[source], from, to), gate)
         packer.walk.add_triangle([gate.from, gate.to, corner], has_gate: true)
         is_done[source] = true
         sources.push(source)
@@ -146,6 +143,10 @@ pub fn pack(shape: Mesh) -> Packed {
   }
 
   Packed { bytes: packer.writer.finish(), sources }
+}
+
+inline fn third_corner(triangle: Triangle, one: u32, other: u32) -> u32 {
+  triangle[0] ^ triangle[1] ^ triangle[2] ^ one ^ other
 }
 
 fn Packer.put_step(edit self, step: Step) {
