@@ -117,6 +117,11 @@ type Packer {
 
 // No coordinate may be beyond `max_coordinate`.
 pub fn pack(shape: Mesh) -> Packed {
+  pack_within(shape, Size.largest()) else panic("no list is that long")
+}
+
+// Returns none if the bytes would be more than `max_size`, as soon as that's known.
+pub fn pack_within(shape: Mesh, max_size: Size) -> Packed? {
   sides = Sides(shape)
   var packer = Packer { numbers: List.filled(shape.points.size, none) }
   var sources = List<Int>(), is_done = List.filled(shape.triangles.size, false)
@@ -130,6 +135,7 @@ pub fn pack(shape: Mesh) -> Packed {
     sources.push(seed)
 
     while packer.walk.next_gate() is some(gate) {
+      if packer.writer.size() > max_size { return none }
       (from, to) = (packer.originals[gate.from], packer.originals[gate.to])
       if sides.between(from, to).last()?.triangle is some(source) and not is_done[source] {
         corner = packer.put_corner(shape, third_corner(shape.triangles[source], from, to), gate)
@@ -142,7 +148,8 @@ pub fn pack(shape: Mesh) -> Packed {
     }
   }
 
-  Packed { bytes: packer.writer.finish(), sources }
+  bytes = packer.writer.finish()
+  if bytes.size <= max_size { Packed { bytes, sources } } else { none }
 }
 
 inline fn third_corner(triangle: Triangle, one: u32, other: u32) -> u32 {

@@ -44,3 +44,10 @@ test "any numbers give a mesh or are refused" (count: Corner, numbers: List<Corn
   found = unpack(writer.finish()) catch _ { return }
   expect found.triangles.all(corners => corners.all(corner => corner < found.points.size))
 }
+
+test "packing gives up just if the bytes would be too many" {
+  shape = samples.ball(each(1, 4), _ => 200.0)
+  packed = pack(shape)
+  for max_size in 0..packed.bytes.size { expect pack_within(shape, max_size) is none }
+  expect pack_within(shape, packed.bytes.size) == packed
+}

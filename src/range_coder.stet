@@ -55,6 +55,9 @@ pub fn Writer.put(edit self, edit odds: Odds, number: Int) {
   for at in reverse 0..width - 2 { @narrow(@range >> 1, (size >> at) & 1 == 1) }
 }
 
+// Returns how many bytes it has so far. That never falls.
+pub fn Writer.size(self) -> Size { @bytes.size }
+
 pub fn Writer.finish(take self) -> List<u8> {
   var bytes = take @bytes
   bytes.put_be32(u32(@low))
