@@ -1,11 +1,5 @@
 # Notes
 
-## Open questions
-- **Should a face use the fallback just because that's smaller?** The spec keeps it for where
-  heights fail, and so do we. If the tolerance is fine for the scan's spacing, heights then cost
-  more than its own triangles. A tooth of 10,800 triangles, in a cage of as many, took 2.6 MB and 2
-  GB of memory at 0.0003 mm, where its triangles take 41 KB.
-
 ## Rules that must always hold
 1. Neighboring height-coded faces have exactly the same vertices along their shared edge.
 2. Every stored height is within the tolerance of where its ray met the scan.
@@ -16,6 +10,7 @@
 6. My scan and my cage are never overwritten.
 7. A hole in my scan with a point over two tolerances from the scan is still open in the decoded
    model. So is a notch in its rim.
+8. My model is never larger than it would be with every triangle kept.
 
 ## Other rules
 - A ray only counts triangles that face the same way as the cage, so the far side of a thin bone is
@@ -34,6 +29,8 @@
   goes on to at most level 10 while it has no more than about 32 heights for each scan vertex.
 - A triangle of the scan that the heights turn out not to cover, such as the underside of a blister,
   is kept though no face uses the fallback. The report counts it among the ordinary triangles.
+- If every triangle is kept for its size, the report's `reach` and `unreached` are still those of
+  the rays that were cast.
 - A face that's over a few million tolerances wide may use the fallback where it needn't.
 - A fallback face keeps the triangles that it reaches, and may keep some that are just beside them.
 - The report numbers the cage's triangles from 1, in the file's order. A polygon counts as the fan

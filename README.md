@@ -45,6 +45,9 @@ That makes up a 9 MB scan of a molar, stores it in 53 KB to within 0.01 mm, and 
 - **A hole in the scan stays open,** and so does a notch in its rim, if it has a point more than two
   tolerances from the scan. A face that would bridge it is listed with `the scan has a hole`, unless
   it has another reason. A narrower gap may be kept or closed.
+- **If keeping every triangle gives fewer bytes,** that model is written, as happens when the
+  tolerance is fine for the scan's spacing. Each face that would have had heights is then listed
+  with `its triangles are smaller`.
 - **The error map** is the scan, colored from ivory (no error) through orange to red (the whole
   tolerance), and blue where triangles were kept. Each vertex's `quality` is its distance from the
   model.
@@ -52,7 +55,7 @@ That makes up a 9 MB scan of a molar, stores it in 53 KB to within 0.01 mm, and 
   and aren't welded to them, so only a model with none can be watertight.
 
 The exit code is 1 for an input that can't be read, 2 for a wrong option, and 3 if an output can't
-be written. On four cores, a scan of 4.3 million triangles takes about 3 s and 730 MB to encode,
+be written. On four cores, a scan of 4.3 million triangles takes about 3 s and 750 MB to encode,
 and 0.2 s to decode. src/model.stet describes the file format.
 
 ## How far it can be trusted
@@ -96,6 +99,8 @@ run. That they pass isn't proved, nor that `encode` can't panic in some other wa
 - (4) Kept triangles cover their whole face.
 - (7) No height-coded face bridges a hole or a notch, and a seam or a rim where the faces end isn't
   taken for one.
+- (8) A model is never larger than with every triangle kept, and otherwise size changes nothing.
+- Which polygons, PLY files, cages and tolerances are refused.
 - Ray casting and distances agree with trying every triangle, and distances with a separate check in
   Python. The checks above rely on them.
 - The PLY or OBJ file that `decode` writes is the mesh that was checked.

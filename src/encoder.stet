@@ -9,6 +9,7 @@ import ./mesh { Mesh, Point }
 import ./model { Sections, Tolerance }
 import ./packed_mesh { Packed }
 import ./packed_relief
+import ./relief { Relief }
 import ./sizing
 import ./surface { Surface }
 
@@ -33,7 +34,14 @@ pub data Encoded {
 }
 
 // The scan and the cage both need a triangle, and no loose points. `reach` is in their units.
-pub fn encode(scan: Mesh, rough: Mesh, tolerance: Tolerance, reach: F64? = none) -> Encoded {
+// Tests of heights turn `compares_sizes` off, since most small scans would be stored without any.
+pub fn encode(
+  scan: Mesh,
+  rough: Mesh,
+  tolerance: Tolerance,
+  reach: F64? = none,
+  compares_sizes: Bool = true,
+) -> Encoded {
   claim if succeeds { result.fit.lists_its_fallbacks() }
 
   // Every model goes through the checks below. No test would notice if one of them were dropped.
@@ -68,6 +76,14 @@ pub fn encode(scan: Mesh, rough: Mesh, tolerance: Tolerance, reach: F64? = none)
     written = write(tolerance, outline, packed_cage, frame, found)
   }
 
+  if compares_sizes and not found.relief.heights.is_empty() {
+    all_kept = found.without_heights(target.mesh)
+    if is_smaller(all_kept, written.bytes.size, tolerance, packed_cage, frame) {
+      found = all_kept
+      written = write(tolerance, outline, packed_cage, frame, found)
+    }
+  }
+
   Written { bytes, shape } = take written
   if not audit.are_on_their_rays(shape.mesh.points, frame, found.relief.levels, target, ray_reach) {
     panic("a decoded vertex isn't where its ray met the scan")
@@ -99,12 +115,7 @@ fn write(
   claim audit.has_same_triangles(model.read(result.bytes).frame.mesh, outline, packed_cage.sources)
 
   packed_kept = packed_mesh.pack(found.kept)
-  bytes = model.write(tolerance, Sections {
-    cage: packed_cage.bytes,
-    relief: packed_relief.pack(found.relief, frame),
-    kept: packed_kept.bytes,
-  })
-
+  bytes = model_bytes(tolerance, packed_cage, frame, found.relief, packed_kept)
   decoded = model.read(bytes) catch _ { panic("the model reads back") }
   if decoded.tolerance != tolerance { panic("the tolerance didn't read back") }
   if decoded.relief != found.relief { panic("the heights didn't read back") }
@@ -119,6 +130,32 @@ fn write(
   var shape = decoded.to_mesh()
   for edit position in shape.points { position /= tolerance }
   Written { bytes, shape: Surface(shape) }
+}
+
+// Whether a fit's model would have fewer bytes than `size`.
+fn is_smaller(
+  found: Fit,
+  size: Size,
+  tolerance: Tolerance,
+  packed_cage: Packed,
+  frame: Cage,
+) -> Bool {
+  packed_kept = packed_mesh.pack_within(found.kept, size) else return false
+  model_bytes(tolerance, packed_cage, frame, found.relief, packed_kept).size < size
+}
+
+fn model_bytes(
+  tolerance: Tolerance,
+  packed_cage: Packed,
+  frame: Cage,
+  coded: Relief,
+  packed_kept: Packed,
+) -> List<u8> {
+  model.write(tolerance, Sections {
+    cage: packed_cage.bytes,
+    relief: packed_relief.pack(coded, frame),
+    kept: packed_kept.bytes,
+  })
 }
 
 spec fn reads_back(bytes: [u8], tolerance: Tolerance, found: Fit) -> Bool {

@@ -12,6 +12,11 @@ fn ball_cage() -> Mesh { samples.ball(2, _ => 13.0) }
 
 fn decoded(found: Encoded) -> Mesh { model.read(found.bytes).to_mesh() }
 
+// Returns the model with heights, even where the scan's own triangles are smaller.
+fn with_heights(scan: Mesh, rough: Mesh, tolerance: Tolerance) -> Encoded {
+  encode(scan, rough, tolerance, compares_sizes: false)
+}
+
 // Tries every triangle.
 fn plain_distance(from: Point, to: Mesh) -> F64 {
   var least = F64.infinity()
@@ -47,7 +52,7 @@ test "a ridged ball decodes to a watertight mesh, with the errors that were meas
 // The ridge runs between the first rays, and its only vertices are at the sheet's two ends.
 test "a thin ridge is followed all the way, though most of its faces have no vertex of it" {
   scan = samples.extruded([(0.0, 0.0), (3.2, 0.0), (3.3, 0.2), (3.4, 0.0), (10.0, 0.0)], 0.0, 10.0)
-  found = encode(scan, samples.ground(5, 0.0, 10.0, (_, _) => 0.5), 0.01)
+  found = with_heights(scan, samples.ground(5, 0.0, 10.0, (_, _) => 0.5), 0.01)
   expect found.fit.fallbacks == [] and found.fit.kept == Mesh {}
 
   model_surface = Surface(decoded(found))
@@ -78,7 +83,7 @@ test "every triangle of a lumpy scan is covered, whether it's larger or smaller 
   var scan = samples.ball(1 << rng.below(4), _ => 40.0 + lumps * rng.float().powi(4))
   for edit position in scan.points { position.x += drift * rng.float() }
 
-  shape = Surface(decoded(encode(scan, samples.ball(1 << rng.below(3), _ => 55.0), 1.0)))
+  shape = Surface(decoded(with_heights(scan, samples.ball(1 << rng.below(3), _ => 55.0), 1.0)))
   for at in 0..scan.triangles.size { expect covering.is_covered(scan.corners(at), shape) }
 }
 
@@ -92,7 +97,7 @@ test "a scan of just a crown, in a closed cage, only keeps triangles around its 
 
 test "a looser tolerance gives a smaller model" {
   sizes = [0.05, 0.2, 0.8].map(tolerance => {
-    encode(ridged_ball(), ball_cage(), Tolerance(tolerance)).bytes.size
+    with_heights(ridged_ball(), ball_cage(), Tolerance(tolerance)).bytes.size
   })
 
   expect sizes[0] > sizes[1] > sizes[2]
@@ -125,7 +130,7 @@ test "a sliver that's billions of tolerances long is encoded" {
   far = mesh.point(7422844795.0, 2930549411.0, 3798570523.0)
   middle = mesh.point(2969138118.1, 1172219764.1, 1519428209.1)
   sliver = Mesh { points: [Point.zero(), far, middle], triangles: [[0, 1, 2]] }
-  expect encode(sliver, sliver, 1.0).deviations.all(deviation => deviation.distance < 0.22)
+  expect with_heights(sliver, sliver, 1.0).deviations.all(deviation => deviation.distance < 0.22)
 }
 
 expect encode(ridged_ball(), ball_cage(), 1e-12) fails ToleranceTooFine {}
@@ -146,7 +151,8 @@ test "no point of the scan is lost, whatever the scan and the cage" (
   var rng = random.new(seed)
   scan = soup(edit rng, scan_corners.first_items(12))
   tolerance = Tolerance([0.05, 0.5, 50.0][rng.below(3)])
-  shape = decoded(encode(scan, soup(edit rng, cage_corners.first_items(6)), tolerance))
+  rough = soup(edit rng, cage_corners.first_items(6))
+  shape = decoded(encode(scan, rough, tolerance, compares_sizes: each(false, true)))
   expect scan.points.all(position => plain_distance(position, shape) <= tolerance)
   expect has_every_point(shape, scan, tolerance)
 }
@@ -168,4 +174,32 @@ test "a model is never larger than it would be with every triangle kept" (seed: 
   (scan, rough) = lumpy_ground(edit rng)
   expect all_kept(scan, rough).fit.relief.heights == []
   expect encode(scan, rough, 0.5).bytes.size <= all_kept(scan, rough).bytes.size
+}
+
+test "size changes a model only if keeping every triangle is smaller, and not in a tie" {
+  var orders = Set<Int>()
+  for seed in 0..200 {
+    var rng = random.new(seed)
+    (scan, rough) = lumpy_ground(edit rng)
+    (found, coded, kept) =
+      (encode(scan, rough, 0.5), with_heights(scan, rough, 0.5), all_kept(scan, rough))
+    if not coded.fit.relief.heights.is_empty() {
+      orders.add((kept.bytes.size - coded.bytes.size).sign())
+    }
+
+    if kept.bytes.size >= coded.bytes.size {
+      expect found.bytes == coded.bytes and found.fit == coded.fit
+      continue
+    }
+
+    expect found.bytes == kept.bytes and found.deviations == kept.deviations
+    expect found.reach == coded.reach and found.fit.stray_count == coded.fit.stray_count
+    expect found.fit.fallbacks.size == rough.triangles.size
+    for listed in found.fit.fallbacks {
+      earlier = coded.fit.fallbacks.first_where(other => other.face == listed.face)
+      expect listed.reason == (earlier?.reason else :too_large)
+    }
+  }
+
+  expect orders == Set.of([-1, 0, 1])
 }

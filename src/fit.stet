@@ -35,6 +35,32 @@ pub spec fn Fit.lists_its_fallbacks(self) -> Bool {
     }
 }
 
+// Returns the fit that keeps every triangle of the scan.
+pub fn Fit.without_heights(self, scan: Mesh) -> Fit {
+  proved require @lists_its_fallbacks()
+
+  claim result.lists_its_fallbacks()
+
+  // A face that had a reason keeps it, and each of the others is listed for its size.
+  claim every listed in @fallbacks { result.fallbacks.has(listed) }
+  claim every face, level in @relief.levels {
+    result.fallbacks.has(Fallback { face, reason: :too_large }) or level is none
+  }
+
+  var fallbacks = copy @fallbacks
+  for face, level in @relief.levels {
+    if level is not none { fallbacks.push(Fallback { face, reason: :too_large }) }
+  }
+
+  Fit {
+    relief: Relief { levels: List.filled(@relief.levels.size, none), heights: [] },
+    fallbacks,
+    kept: scan,
+    unsurveyed: [],
+    stray_count: @stray_count,
+  }
+}
+
 type Face = coded(Survey) | fallback(Reason)
 
 pub fn fit(frame: Cage, scan: Surface, reach: F64) -> Fit {

@@ -25,6 +25,7 @@ pub table Reason | description: Str {
   ambiguous      | "a ray hit more than one layer"
   too_rough      | "no level met the tolerance"
   hole           | "the scan has a hole"
+  too_large      | "its triangles are smaller"
 }
 
 // A point of the scan, and its position in the face, in steps.

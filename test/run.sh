@@ -2,7 +2,7 @@
 # Runs the built program, $PROGRAM, on a tiny scan. It starts in an empty folder.
 set -e
 
-printf 'v -1 -1 0\nv 9 -1 0\nv -1 9 0\nf 1 2 3\n' > scan.obj
+printf 'v 0 0 0\nv 4 0 0\nv 0 4 0\nf 1 2 3\n' > scan.obj
 printf 'v 0 0 1\nv 4 0 1\nv 0 4 1\nf 1 2 3\n' > cage.obj
 "$PROGRAM" encode scan.obj cage.obj -t 0.5 -o model -m map.ply > report
 grep -q '1 height-coded, 0 fallback' report
