@@ -1,5 +1,10 @@
 # Notes
 
+## Open questions
+- **Should a narrow gap be closed when it's no part of a wide one?** The ticket allows either. We
+  can't tell the two apart from one face, so we keep nearly all of them open. That can only cost
+  size, in a scan with many pinholes that are under four tolerances across.
+
 ## Rules that must always hold
 1. Neighboring height-coded faces have exactly the same vertices along their shared edge.
 2. Every stored height is within the tolerance of where its ray met the scan.

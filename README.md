@@ -54,9 +54,9 @@ That makes up a 9 MB scan of a molar, stores it in 53 KB to within 0.01 mm, and 
 - **`decode`** writes PLY or OBJ, by the name's ending. Kept triangles overlap the faces around them
   and aren't welded to them, so only a model with none can be watertight.
 
-The exit code is 1 for an input that can't be read, 2 for a wrong option, and 3 if an output can't
-be written. On four cores, a scan of 4.3 million triangles takes about 3 s and 750 MB to encode,
-and 0.2 s to decode. src/model.stet describes the file format.
+The exit code is 1 for an input that can't be read or is refused, 2 for a wrong option, and 3 if an
+output can't be written. On four cores, a scan of 4.3 million triangles takes about 3 s and 750 MB
+to encode, and 0.2 s to decode. src/model.stet describes the file format.
 
 ## How far it can be trusted
 

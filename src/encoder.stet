@@ -76,6 +76,7 @@ pub fn encode(
     written = write(tolerance, outline, packed_cage, frame, found)
   }
 
+  // With no heights, every triangle is kept already.
   if compares_sizes and not found.relief.heights.is_empty() {
     all_kept = found.without_heights(target.mesh)
     if is_smaller(all_kept, written.bytes.size, tolerance, packed_cage, frame) {
