@@ -1,9 +1,7 @@
 # Notes
 
 ## Open questions
-- **Should a narrow gap be closed when it's no part of a wide one?** The ticket allows either. We
-  can't tell the two apart from one face, so we keep nearly all of them open. That can only cost
-  size, in a scan with many pinholes that are under four tolerances across.
+None.
 
 ## Rules that must always hold
 1. Neighboring height-coded faces have exactly the same vertices along their shared edge.
@@ -16,8 +14,16 @@
 7. A hole in my scan with a point over two tolerances from the scan is still open in the decoded
    model. So is a notch in its rim.
 8. My model is never larger than it would be with every triangle kept.
+9. A cage that the program makes is always accepted for its scan and tolerance.
+10. Encoding without a cage gives exactly what making the cage and then encoding with it gives.
 
 ## Other rules
+- Without `--faces`, a cage is chosen to make the model small, at the default reach. If keeping
+  every triangle in a cage of four faces or fewer is smaller still, such a cage is made.
+- With `--faces N`, a cage has at most N faces, and as near to N as the scan's shape allows.
+- A scan with no more than N triangles, or four without `--faces`, is its own cage, in the same
+  order, if it would be accepted as one.
+- A seam where the scan's file repeats its vertices doesn't split a made cage.
 - A ray only counts triangles that face the same way as the cage, so the far side of a thin bone is
   ignored. It's ambiguous if two such hits are over half the tolerance apart.
 - The cage needn't quite enclose the scan, since rays look both ways.
@@ -49,6 +55,6 @@
 - A model is refused as damaged if it has over 2^31 heights, or a mesh in it has that many vertices
   or triangles.
 - The error map's `quality` is a 32-bit float, so it's 0 or infinite in units beyond about 10^±38.
-- The same inputs give the same model, on any number of cores.
+- The same inputs give the same cage and the same model, on any number of cores.
 - The error map is saved first and then the model, each whole or not at all.
 - An output may be a pipe, but not the file or pipe that the report is printed to.
