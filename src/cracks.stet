@@ -4,17 +4,17 @@ import extra/space
 import extra/space/bvh
 import extra/space/shapes
 import ./mesh { Mesh, Point }
-import ./sides { Sides }
+import ./sides
 
 // A corner is on a side if it's within this much of the side's length.
 const nearness = 1e-3
 
 // A side that only one face has. One that two faces share has no crack.
-data LoneSide { face: Int, start: Point, end: Point }
+data Segment { face: Int, start: Point, end: Point }
 
-fn LoneSide.margin(self) -> F64 { nearness * (@end - @start).length() }
+fn Segment.margin(self) -> F64 { nearness * (@end - @start).length() }
 
-fn LoneSide.has_in_middle(self, corner: Point) -> Bool {
+fn Segment.has_in_middle(self, corner: Point) -> Bool {
   (shapes.closest_point_on_segment(corner, @start, @end) - corner).length() <= @margin()
     and (corner - @start).length() > @margin()
     and (corner - @end).length() > @margin()
@@ -27,7 +27,10 @@ pub fn first_cracked_face(rough: Mesh) -> Int? {
   if size == 0.0 or not size.is_finite() { return none }
   for edit position in shape.points { position = (position - origin) / size }
 
-  lone = lone_sides(shape)
+  lone = sides.lone_sides(shape).map(side => {
+    Segment { face: side.face, start: shape.points[side.from], end: shape.points[side.to] }
+  })
+
   tree = bvh.new(
     lone.map(side => space.Bounds.from_points([side.start, side.end]).expand(side.margin()))
   )
@@ -43,18 +46,4 @@ pub fn first_cracked_face(rough: Mesh) -> Int? {
   }
 
   cracked.min()
-}
-
-fn lone_sides(shape: Mesh) -> List<LoneSide> {
-  sides = Sides(shape)
-  var found = List<LoneSide>()
-  for face, [a, b, c] in shape.triangles {
-    for (from, to) in [(a, b), (b, c), (c, a)] {
-      if sides.between(from, to).size + sides.between(to, from).size == 1 {
-        found.push(LoneSide { face, start: shape.points[from], end: shape.points[to] })
-      }
-    }
-  }
-
-  found
 }

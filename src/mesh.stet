@@ -64,6 +64,10 @@ pub inline fn normal(corners: [Point; 3]) -> Point {
 
 pub inline fn center(corners: [Point; 3]) -> Point { (corners[0] + corners[1] + corners[2]) / 3.0 }
 
+pub inline fn third_corner(triangle: Triangle, one: u32, other: u32) -> u32 {
+  triangle[0] ^ triangle[1] ^ triangle[2] ^ one ^ other
+}
+
 // Returns the length of the diagonal of the box around the points.
 pub fn Mesh.diagonal(self) -> F64 {
   // Scaling by a power of two keeps the squares in range, and rounds nothing.
@@ -118,13 +122,19 @@ pub fn Mesh.turn_inside_out(edit self) {
   for edit triangle in @triangles { triangle.swap(1, 2) }
 }
 
-// Returns the mesh without the points that no triangle uses. The rest stay in order.
-pub fn Mesh.without_loose_points(take self) -> Mesh {
+// Returns whether some triangle uses each point.
+pub fn Mesh.used_points(self) -> List<Bool> {
   var is_used = List.filled(@points.size, false)
   for triangle in @triangles {
     for corner in triangle { is_used[corner] = true }
   }
 
+  is_used
+}
+
+// Returns the mesh without the points that no triangle uses. The rest stay in order.
+pub fn Mesh.without_loose_points(take self) -> Mesh {
+  is_used = @used_points()
   if not is_used.has(false) { return self }
 
   var points = List<Point>(), moved_to = List<u32>()
@@ -153,7 +163,7 @@ pub fn Mesh.welded(self) -> Mesh {
   Mesh { points, triangles: renumbered(@triangles, moved_to) }
 }
 
-fn renumbered(triangles: [Triangle], moved_to: [u32]) -> List<Triangle> {
+pub fn renumbered(triangles: [Triangle], moved_to: [u32]) -> List<Triangle> {
   triangles.map(old_corners => {
     [moved_to[old_corners[0]], moved_to[old_corners[1]], moved_to[old_corners[2]]]
   })

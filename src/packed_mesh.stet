@@ -138,7 +138,8 @@ pub fn pack_within(shape: Mesh, max_size: Size) -> Packed? {
       if packer.writer.size() > max_size { return none }
       (from, to) = (packer.originals[gate.from], packer.originals[gate.to])
       if sides.between(from, to).last()?.triangle is some(source) and not is_done[source] {
-        corner = packer.put_corner(shape, third_corner(shape.triangles[source], from, to), gate)
+        corner =
+          packer.put_corner(shape, mesh.third_corner(shape.triangles[source], from, to), gate)
         packer.walk.add_triangle([gate.from, gate.to, corner], has_gate: true)
         is_done[source] = true
         sources.push(source)
@@ -150,10 +151,6 @@ pub fn pack_within(shape: Mesh, max_size: Size) -> Packed? {
 
   bytes = packer.writer.finish()
   if bytes.size <= max_size { Packed { bytes, sources } } else { none }
-}
-
-inline fn third_corner(triangle: Triangle, one: u32, other: u32) -> u32 {
-  triangle[0] ^ triangle[1] ^ triangle[2] ^ one ^ other
 }
 
 fn Packer.put_step(edit self, step: Step) {

@@ -1,4 +1,5 @@
 // Meshes that several modules' tests use.
+import random
 import ./mesh { Mesh, Point }
 
 // Returns a grid of squares, two triangles each. `place` is given two fractions from 0 to 1.
@@ -91,4 +92,17 @@ pub fn points_in(corners: [Point; 3], cells: Int) -> List<Point> {
   }
 
   points
+}
+
+// Returns triangles on a small grid, many of which are flattened, repeated or crossing.
+pub fn tangle(edit rng: random.Rng) -> Mesh {
+  points = List.filled_by(3 + rng.below(20), _ => {
+    mesh.point(F64(rng.below(5)), F64(rng.below(5)), F64(rng.below(2)))
+  })
+
+  triangles = List.filled_by(1 + rng.below(30), _ => {
+    [u32(rng.below(points.size)), u32(rng.below(points.size)), u32(rng.below(points.size))]
+  })
+
+  Mesh { points, triangles }.without_loose_points()
 }

@@ -30,8 +30,31 @@ pub fn Sides.new(shape: Mesh) -> Sides {
   Sides { starts, sides }
 }
 
+// Returns the sides that start from a point.
+pub fn Sides.from(self, point: u32) -> [Side] { @sides[@starts[point]..@starts[Int(point) + 1]] }
+
 // Returns the sides that run from one point to another, in the order of their triangles.
 pub fn Sides.between(self, from: u32, to: u32) -> [Side] {
-  fan = @sides[@starts[from]..@starts[Int(from) + 1]]
+  fan = @from(from)
   fan[fan.partition_point(side => side.to < to)..fan.partition_point(side => side.to <= to)]
+}
+
+// Returns how many sides join two points, whichever way they run.
+pub fn Sides.uses(self, one: u32, other: u32) -> Int {
+  @between(one, other).size + @between(other, one).size
+}
+
+// A side that only one face has.
+pub data LoneSide { face: Int, from: u32, to: u32 }
+
+pub fn lone_sides(shape: Mesh) -> List<LoneSide> {
+  sides = Sides(shape)
+  var found = List<LoneSide>()
+  for face, [a, b, c] in shape.triangles {
+    for (from, to) in [(a, b), (b, c), (c, a)] {
+      if sides.uses(from, to) == 1 { found.push(LoneSide { face, from, to }) }
+    }
+  }
+
+  found
 }
