@@ -166,13 +166,16 @@ spec fn reads_back(bytes: [u8], tolerance: Tolerance, found: Fit) -> Bool {
     and audit.has_same_triangles(decoded.kept, found.kept, packed_mesh.pack(found.kept).sources)
 }
 
-fn in_tolerances(shape: Mesh, tolerance: Tolerance) -> Mesh {
-  points = shape.points.map(position => position / tolerance)
-  if points.any(position => position.max_abs_component() > F64(packed_mesh.max_coordinate)) {
+pub fn check_range(shape: Mesh, tolerance: Tolerance) {
+  limit = F64(packed_mesh.max_coordinate)
+  if shape.points.any(position => (position / tolerance).max_abs_component() > limit) {
     fail ToleranceTooFine {}
   }
+}
 
-  Mesh { points, triangles: shape.triangles }
+fn in_tolerances(shape: Mesh, tolerance: Tolerance) -> Mesh {
+  check_range(shape, tolerance)
+  Mesh { points: shape.points.map(position => position / tolerance), triangles: shape.triangles }
 }
 
 // A longer ray would hit nothing more, and would lose precision.

@@ -1,21 +1,22 @@
 // relief encode SCAN CAGE --tolerance LENGTH --out MODEL --map MAP.ply [--reach LENGTH]
+// relief cage SCAN --tolerance LENGTH --out CAGE.obj --faces N
 // relief decode MODEL --out MESH.ply
 import cli
 import io
 import system
+import ./caging { FaceCount }
 import ./cracks
 import ./encoder
 import ./error_map
 import ./mesh { Mesh }
 import ./mesh_file
 import ./model { Tolerance }
-import ./obj
-import ./ply
 import ./report
 
 // Stores a detailed scan as heights above a coarse mesh, the cage.
 type Command =
   | encode(scan: cli.File, cage: cli.File, Encode)  // write a model and an error map, and report
+  | cage(scan: cli.File, MakeCage)                  // make a cage for a scan
   | decode(model: cli.File, Decode)                 // turn a model back into a mesh
 
 data Encode {
@@ -23,6 +24,12 @@ data Encode {
   out: cli.File,  // where to write the model
   map: cli.File,  // where to write the error map, as PLY
   reach: Reach?,  // how far rays look on each side of the cage (default: from the gap to the scan)
+}
+
+data MakeCage {
+  tolerance: Tolerance,  // the most error allowed, in the scan's units
+  out: cli.File,         // where to write the cage, which ends in .ply or .obj
+  faces: FaceCount,      // the most faces that it may have
 }
 
 data Decode {
@@ -40,6 +47,10 @@ Encode is cli.Cli {
   reach as "--reach LENGTH"
 }
 
+MakeCage is cli.Cli {
+  tolerance as "-t --tolerance LENGTH", out as "-o --out CAGE", faces as "--faces N"
+}
+
 Decode is cli.Cli { out as "-o --out MESH" }
 
 table Trouble | exit_code: u8 {
@@ -48,9 +59,9 @@ table Trouble | exit_code: u8 {
   lost_output | 3
 }
 
-// Files are only changed by `save`, which is only used by the two commands' own functions.
+// Files are only changed by `save`, which is only used by the commands' own functions.
 claim never uses files except [files.read, save]
-claim never uses save except [encode, decode]
+claim never uses save except [encode, make_cage, decode]
 
 data Failure { trouble: Trouble, message: Text }
 
@@ -75,12 +86,7 @@ fn encode(scan_file: cli.File, cage_file: cli.File, options: Encode) {
   rough = read_mesh(cage_file)
   refuse_cracks(rough, cage_file)
   refuse_loose_tolerance(options.tolerance, scan)
-  found = encoder.encode(scan, rough, options.tolerance, options.reach) catch _ {
-    fail Failure {
-      trouble: :bad_usage,
-      message: "the tolerance is too fine: a coordinate is over 2^40 times as large",
-    }
-  }
+  found = encoder.encode(scan, rough, options.tolerance, options.reach) catch _ { fail too_fine() }
 
   save(options.map.path(), error_map.write(scan, found))
 
@@ -92,6 +98,18 @@ fn encode(scan_file: cli.File, cage_file: cli.File, options: Encode) {
   }
 }
 
+fn make_cage(scan_file: cli.File, options: MakeCage) {
+  claim before save(output, _) { is_apart(output, scan_file) }
+
+  _ = look_up(scan_file, :bad_input)
+  refuse_same_file(options.out, scan_file)
+  format = format_of(options.out)
+  scan = read_mesh(scan_file)
+  refuse_loose_tolerance(options.tolerance, scan)
+  rough = caging.make(scan, options.tolerance, options.faces) catch _ { fail too_fine() }
+  save(options.out.path(), mesh_file.write(rough, format))
+}
+
 fn decode(model_file: cli.File, options: Decode) {
   // No file can crash it, even one with a matching checksum.
   claim never panics
@@ -99,17 +117,18 @@ fn decode(model_file: cli.File, options: Decode) {
 
   _ = look_up(model_file, :bad_input)
   refuse_same_file(options.out, model_file)
-  is_obj = options.out.text().ends_with_no_case_ascii(".obj")
-  if not is_obj and not options.out.text().ends_with_no_case_ascii(".ply") {
-    fail Failure { trouble: :bad_usage, message: "--out has to end in .ply or .obj" }
-  }
-
+  format = format_of(options.out)
   found = model.read(read(model_file)) catch model.Unreadable(why) {
     fail Failure { trouble: :bad_input, message: "{model_file.text()}: {why.message}" }
   }
 
-  shape = found.to_mesh()
-  save(options.out.path(), if is_obj { obj.write(shape) } else { ply.write(shape) })
+  save(options.out.path(), mesh_file.write(found.to_mesh(), format))
+}
+
+fn format_of(output: cli.File) -> mesh_file.Format {
+  if output.text().ends_with_no_case_ascii(".obj") { return :obj }
+  if output.text().ends_with_no_case_ascii(".ply") { return :ply }
+  fail Failure { trouble: :bad_usage, message: "--out has to end in .ply or .obj" }
 }
 
 // Whether the system has said that saving to `output` won't touch this input.
@@ -166,6 +185,13 @@ fn refuse_loose_tolerance(tolerance: Tolerance, scan: Mesh) {
   }
 }
 
+fn too_fine() -> Failure {
+  Failure {
+    trouble: :bad_usage,
+    message: "the tolerance is too fine: a coordinate is over 2^40 times as large",
+  }
+}
+
 fn read(file: cli.File) -> List<u8> {
   io.reader(file.path()).read_all() catch e {
     fail Failure { trouble: :bad_input, message: "{e.unquoted()}" }
@@ -190,6 +216,7 @@ fn save(path: Path, bytes: [u8]) {
 fn run(command: Command) {
   match command {
     :encode(scan, cage, options) => encode(scan, cage, options)
+    :cage(scan, options) => make_cage(scan, options)
     :decode(model_file, options) => decode(model_file, options)
   }
 }

@@ -3,6 +3,8 @@ import random
 import server/scenarios {
   CommandResult, check_all_or_nothing, main_host, read_file_bytes, run_command, write_file,
 }
+import ./obj
+import ./ply
 import ./samples
 
 const encode_line = "encode scan.ply cage.obj --tolerance 0.1 --out model --map map.ply"
@@ -321,5 +323,89 @@ test "a scan that's smaller as triangles is stored that way" with scenarios {
     // The model and the map are those of a run whose rays reach nothing.
     expect run_command("encode scan cage -t 0.01 -o kept -m kept_map --reach 1e-9").exit_code == 0
     expect saved("model") == saved("kept") and saved("map") == saved("kept_map")
+  })
+}
+
+const tetrahedron = "v 0 0 0\nv 10 0 0\nv 0 10 0\nv 0 0 10\nf 1 3 2\nf 1 2 4\nf 2 3 4\nf 3 1 4\n"
+
+const tetrahedron_report = """
+  scan       4 vertices, 4 triangles
+  cage       4 faces: 4 height-coded, 0 fallback
+  levels     4 at 0
+  stored     4 heights, 0 ordinary triangles
+  model      52 bytes, 104.00 bits for each vertex of the scan
+  tolerance  0.01
+  error      largest 0.0000, mean 0.0000
+  reach      5.0000
+  unreached  0 vertices of the scan
+
+  """
+
+test "a scan with few enough triangles is its own cage" with scenarios {
+  with_tool(() => {
+    write_file("scan.obj", tetrahedron)
+    expect run_command("cage scan.obj -t 0.01 -o cage.obj --faces 10") == CommandResult {}
+    expect saved("cage.obj") == tetrahedron
+    expect run_command("encode scan.obj cage.obj -t 0.01 -o two.frm -m two.ply")
+      == CommandResult { stdout: tetrahedron_report }
+  })
+}
+
+test "an untidy scan gets a cage that's accepted" with scenarios {
+  with_tool(() => {
+    untidy = "v 0 0 0\nv 10 0 0\nv 10 10 0\nv 0 10 0\nv 4 4 0\nv 2 2 5\nv 2 2 -5\nv 20 20 3\n"
+      + "v 20.1 20 3\nv 20 20.1 3\nv 5 0 0\n"
+      + "f 1 2 3\nf 1 5 4\nf 5 3 4\nf 1 5 6\nf 5 1 7\nf 8 9 10\nf 1 11 2\n"
+    write_file("scan.obj", untidy)
+    expect run_command("cage scan.obj -t 0.01 -o cage.ply --faces 100") == CommandResult {}
+    expect ply.is_ply(saved("cage.ply"))
+    expect run_command("encode scan.obj cage.ply -t 0.01 -o model -m map.ply").exit_code == 0
+  })
+}
+
+test "a plate's cage of two faces has the plate's corners" with scenarios {
+  with_tool(() => {
+    write_file("scan.obj", obj.write(samples.ground(3, 0.0, 9.0, (_, _) => 0.0)))
+    expect run_command("cage scan.obj -t 0.01 -o cage.obj --faces 2") == CommandResult {}
+    rough = obj.read(saved("cage.obj"))
+    expect rough.triangles.size == 2
+    expect rough.points == samples.ground(1, 0.0, 9.0, (_, _) => 0.0).points
+  })
+}
+
+test "each mistake in making a cage has an exit code, and changes no file" with scenarios {
+  with_tool(() => {
+    write_file("scan.obj", tetrahedron)
+    write_file("bad.obj", "v 0 0 0\nf 1 2 3\n")
+    before = saved("cage.obj")
+    for count in ["0", "-1", "1.5", "many"] {
+      ended = run_command("cage scan.obj -t 0.01 -o cage.obj --faces {count}")
+      expect ended.exit_code == 2 and ended.stdout == "" and ended.stderr.contains("faces")
+    }
+
+    too_fine = "the tolerance is too fine: a coordinate is over 2^40 times as large"
+    for (line, wanted) in [
+      ("scan.obj -t 0.01 -o ./scan.obj", refusal(2, "./scan.obj would overwrite scan.obj")),
+      ("scan.obj -t 0.01 -o cage.stl", refusal(2, "--out has to end in .ply or .obj")),
+      ("scan.obj -t 18 -o cage.obj", too_loose(17.320508075688775)),
+      ("scan.obj -t 1e-12 -o cage.obj", refusal(2, too_fine)),
+      ("x -t 1 -o cage.obj", refusal(1, "x: no such file or folder")),
+      (
+        "bad.obj -t 1 -o cage.obj",
+        refusal(1, "bad.obj: line 2: a face names a vertex that doesn't exist"),
+      ),
+      ("scan.obj -t 1 -o nowhere/a.obj", refusal(3, "nowhere/a.obj: no such file or folder")),
+    ] {
+      expect run_command("cage {line} --faces 4") == wanted
+    }
+
+    expect saved("cage.obj") == before and saved("scan.obj") == tetrahedron
+    expect read_file_bytes("cage.stl") is none
+  })
+}
+
+test "whatever fails, a cage is saved whole or not at all" with scenarios {
+  with_tool(() => {
+    check_all_or_nothing("cage scan.ply -t 0.1 -o cage.obj --faces 8", reads: [encode_line])
   })
 }

@@ -1,4 +1,4 @@
-// Reads a mesh in any of the formats, which are told apart by their contents.
+// Reads a mesh in any of the formats, which are told apart by their contents, and writes one.
 import ./mesh { Malformed, Mesh }
 import ./obj
 import ./ply
@@ -18,4 +18,13 @@ pub fn read(bytes: [u8]) -> Mesh {
 
   if found.triangles.is_empty() { fail Malformed { flaw: :no_triangles } }
   found.without_loose_points()
+}
+
+pub type Format = obj | ply
+
+pub fn write(shape: Mesh, format: Format) -> List<u8> {
+  match format {
+    :obj => obj.write(shape)
+    :ply => ply.write(shape)
+  }
 }
