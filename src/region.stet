@@ -3,7 +3,7 @@ import ./mesh { Point }
 
 // Moving along the surface counts this much, next to moving off it. That keeps faces even where the
 // scan is flat.
-const slide_weight = 1e-3
+const slide_weight = 1e-4
 
 // The squared distance to the planes of its triangles, added up by area, is a quadratic in the
 // offset from the corner (Garland and Heckbert's quadric). `rows`, `linear` and `constant` are its

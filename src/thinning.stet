@@ -19,10 +19,8 @@ const max_tries = 12
 
 // A face is folded if the cosine of its angle to the scan is under this, and is a sliver if its
 // height is under this much of its length.
-const min_cosine = 0.3
+const min_cosine = 0.6
 const min_thickness = 0.02
-
-const area_power = 0.5
 
 // Lengths are scaled by 2^-exponent, which keeps their powers in range and rounds nothing.
 pub type Thinning { shape: Mesh, exponent: Int, regions: List<Region> }
@@ -140,7 +138,7 @@ fn Thinning.cost(self, from: u32, to: u32, ring: Ring) -> F64 {
     error += (points[other] - points[from]).cross(offset).length_squared()
   }
 
-  @weighted(error, from, to)
+  @averaged(error, from, to)
 }
 
 fn Thinning.penalty(self, from: u32, to: u32, ring: Ring) -> F64 {
@@ -150,11 +148,13 @@ fn Thinning.penalty(self, from: u32, to: u32, ring: Ring) -> F64 {
     size = max(size, (points[other] - points[from]).length_squared())
   }
 
-  @weighted(size * size, from, to)
+  @averaged(size * size, from, to)
 }
 
-fn Thinning.weighted(self, error: F64, from: u32, to: u32) -> F64 {
-  error / (@regions[from].area + @regions[to].area + 1e-100).pow(area_power)
+// A face's level depends on how deep its relief is, and not on how wide.
+fn Thinning.averaged(self, error: F64, from: u32, to: u32) -> F64 {
+  area = @regions[from].area + @regions[to].area
+  if area > 0.0 { error / area } else { error }
 }
 
 // Whether a face would turn away from the scan, or become a sliver.
