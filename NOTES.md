@@ -23,6 +23,8 @@ None.
 - With `--faces N`, a cage has at most N faces, and as near to N as the scan's shape allows.
 - A scan with no more than N triangles, or four without `--faces`, is its own cage, in the same
   order, if it would be accepted as one.
+- A made cage leaves out loose pieces that have under a thousandth of the scan's area and a
+  hundredth of its triangles, unless they're most of the scan or `--faces` needs them.
 - A seam where the scan's file repeats its vertices doesn't split a made cage.
 - A ray only counts triangles that face the same way as the cage, so the far side of a thin bone is
   ignored. It's ambiguous if two such hits are over half the tolerance apart.

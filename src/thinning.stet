@@ -2,12 +2,13 @@
 // left don't move.
 //
 // It takes any triangles at all. No collapse is forbidden, but one that would fold or pinch the
-// surface is priced as if it lost the faces around it. So specks, pinholes and small tangles go
+// surface is priced as if it lost the faces around it. So pinholes and small tangles go
 // early, and the broad shape stays sound for as long as it can.
 import parallel
 import ./mesh { Mesh, Point, Triangle }
 import ./region { Region }
 import ./sides { LoneSide, Sides, lone_sides }
+import ./specks
 
 // A round only considers the cheapest of this many collapses. Fewer is quicker, and more is better.
 const choosiness = 16
@@ -27,11 +28,12 @@ pub type Thinning { shape: Mesh, exponent: Int, regions: List<Region> }
 
 data Collapse { from: u32, to: u32, cost: F64, lost_faces: Int }
 
-// The scan needs a triangle.
-pub fn Thinning.new(scan: Mesh) -> Thinning {
+// The scan needs a triangle. Its specks are left out, unless they're needed to make up `min_faces`.
+pub fn Thinning.new(scan: Mesh, min_faces: Int = 1) -> Thinning {
   var shape = without_repeats(scan.welded())
   (_, exponent) = shape.diagonal().frexp()
   for edit position in shape.points { position = position.map(part => part.ldexp(-exponent)) }
+  shape = specks.left_out(shape, min_faces)
 
   var regions = List.filled(shape.points.size, Region())
   for face, triangle in shape.triangles {
@@ -247,7 +249,7 @@ fn Thinning.drop_loose_corners(edit self) {
 pub fn thinned(scan: Mesh, max_faces: Int) -> Mesh {
   require max_faces >= 1
 
-  var thinning = Thinning(scan)
+  var thinning = Thinning(scan, max_faces)
   if thinning.face_count() <= max_faces { return thinning.to_mesh() }
   while thinning.face_count() > max_faces { thinning.thin(max_faces) }
   var thin = thinning.to_mesh()

@@ -50,7 +50,7 @@ test "specks, pinholes and fins go before the broad shape does" {
         scan.points.push(above)
       }
       else => {
-        speck = samples.ball(1, _ => 0.05)
+        speck = samples.ball(1, _ => 0.3)
         scan.append(Mesh { ..speck, points: speck.points.map(position => position + above) })
       }
     }
