@@ -54,38 +54,20 @@ pub fn encode(
   claim if succeeds { reads_back(result.bytes, tolerance, result.fit) }
 
   target = Surface(in_tolerances(scan, tolerance))
-  var outline = in_tolerances(rough.welded(), tolerance)
-  if sizing.is_inside_out(outline, target) { outline.turn_inside_out() }
-
-  // Heights are measured from the cage as the decoder will see it, after rounding.
-  packed_cage = packed_mesh.pack(outline)
-  frame = Cage(packed_mesh.unpack(packed_cage.bytes) catch _ { panic("the cage reads back") })
-  wanted =
-    reach.map(length => length / tolerance) else sizing.default_reach(Surface(frame.mesh), target)
-  ray_reach = min(wanted, longest_useful_reach(frame.mesh, target.mesh))
-
-  var found = fit.fit(frame, target, ray_reach)
-  var written = write(tolerance, outline, packed_cage, frame, found)
-
-  // Whatever the heights turn out not to cover is kept. That only adds to the model, so the rest
-  // needn't be measured again.
-  lost = covering.uncovered(target.mesh, found.unsurveyed, written.shape)
-
-  if not lost.is_empty() {
-    found.kept.append(target.mesh.part(lost))
-    written = write(tolerance, outline, packed_cage, frame, found)
-  }
+  placed = Placement(rough, target, tolerance, reach)
+  var (found, written) = draft(placed, target, tolerance)
 
   // With no heights, every triangle is kept already.
   if compares_sizes and not found.relief.heights.is_empty() {
     all_kept = found.without_heights(target.mesh)
-    if is_smaller(all_kept, written.bytes.size, tolerance, packed_cage, frame) {
+    if is_smaller(all_kept, written.bytes.size, tolerance, placed) {
       found = all_kept
-      written = write(tolerance, outline, packed_cage, frame, found)
+      written = write(tolerance, placed, found)
     }
   }
 
   Written { bytes, shape } = take written
+  Placement { packed_cage, frame, ray_reach, .. } = take placed
   if not audit.are_on_their_rays(shape.mesh.points, frame, found.relief.levels, target, ray_reach) {
     panic("a decoded vertex isn't where its ray met the scan")
   }
@@ -101,26 +83,65 @@ pub fn encode(
   }
 }
 
+// A cage that's ready for its rays. `outline` is the given one, in tolerances and facing out.
+pub data Placement { outline: Mesh, packed_cage: Packed, frame: Cage, ray_reach: F64 }
+
+// `target` is the scan, in tolerances. The cage and `reach` are in the scan's own units.
+pub fn Placement.new(
+  rough: Mesh,
+  target: Surface,
+  tolerance: Tolerance,
+  reach: F64? = none,
+) -> Placement {
+  var outline = in_tolerances(rough.welded(), tolerance)
+  if sizing.is_inside_out(outline, target) { outline.turn_inside_out() }
+
+  // Heights are measured from the cage as the decoder will see it, after rounding.
+  packed_cage = packed_mesh.pack(outline)
+  frame = Cage(packed_mesh.unpack(packed_cage.bytes) catch _ { panic("the cage reads back") })
+  wanted =
+    reach.map(length => length / tolerance) else sizing.default_reach(Surface(frame.mesh), target)
+  ray_reach = min(wanted, longest_useful_reach(frame.mesh, target.mesh))
+  Placement { outline, packed_cage, frame, ray_reach }
+}
+
+// Returns the model with heights, even if the scan's own triangles would be smaller.
+pub fn draft(placed: Placement, target: Surface, tolerance: Tolerance) -> (Fit, Written) {
+  claim result.0.lists_its_fallbacks() and reads_back(result.1.bytes, tolerance, result.0)
+
+  var found = fit.fit(placed.frame, target, placed.ray_reach)
+  var written = write(tolerance, placed, found)
+
+  // Whatever the heights turn out not to cover is kept. That only adds to the model, so the rest
+  // needn't be measured again.
+  lost = covering.uncovered(target.mesh, found.unsurveyed, written.shape)
+
+  if not lost.is_empty() {
+    found.kept.append(target.mesh.part(lost))
+    written = write(tolerance, placed, found)
+  }
+
+  (found, written)
+}
+
 // A model's bytes, and the mesh that `decode` would make of them, in tolerances.
-data Written { bytes: List<u8>, shape: Surface }
+pub data Written { bytes: List<u8>, shape: Surface }
 
 // Writes a model, and makes sure that each part of it reads back.
-fn write(
-  tolerance: Tolerance,
-  outline: Mesh,
-  packed_cage: Packed,
-  frame: Cage,
-  found: Fit,
-) -> Written {
+fn write(tolerance: Tolerance, placed: Placement, found: Fit) -> Written {
   claim reads_back(result.bytes, tolerance, found)
-  claim audit.has_same_triangles(model.read(result.bytes).frame.mesh, outline, packed_cage.sources)
+  claim audit.has_same_triangles(
+    model.read(result.bytes).frame.mesh,
+    placed.outline,
+    placed.packed_cage.sources,
+  )
 
   packed_kept = packed_mesh.pack(found.kept)
-  bytes = model_bytes(tolerance, packed_cage, frame, found.relief, packed_kept)
+  bytes = model_bytes(tolerance, placed, found.relief, packed_kept)
   decoded = model.read(bytes) catch _ { panic("the model reads back") }
   if decoded.tolerance != tolerance { panic("the tolerance didn't read back") }
   if decoded.relief != found.relief { panic("the heights didn't read back") }
-  if not audit.has_same_triangles(decoded.frame.mesh, outline, packed_cage.sources) {
+  if not audit.has_same_triangles(decoded.frame.mesh, placed.outline, placed.packed_cage.sources) {
     panic("the cage didn't read back")
   }
 
@@ -134,27 +155,20 @@ fn write(
 }
 
 // Whether a fit's model would have fewer bytes than `size`.
-fn is_smaller(
-  found: Fit,
-  size: Size,
-  tolerance: Tolerance,
-  packed_cage: Packed,
-  frame: Cage,
-) -> Bool {
+fn is_smaller(found: Fit, size: Size, tolerance: Tolerance, placed: Placement) -> Bool {
   packed_kept = packed_mesh.pack_within(found.kept, size) else return false
-  model_bytes(tolerance, packed_cage, frame, found.relief, packed_kept).size < size
+  model_bytes(tolerance, placed, found.relief, packed_kept).size < size
 }
 
 fn model_bytes(
   tolerance: Tolerance,
-  packed_cage: Packed,
-  frame: Cage,
+  placed: Placement,
   coded: Relief,
   packed_kept: Packed,
 ) -> List<u8> {
   model.write(tolerance, Sections {
-    cage: packed_cage.bytes,
-    relief: packed_relief.pack(coded, frame),
+    cage: placed.packed_cage.bytes,
+    relief: packed_relief.pack(coded, placed.frame),
     kept: packed_kept.bytes,
   })
 }
@@ -173,7 +187,7 @@ pub fn check_range(shape: Mesh, tolerance: Tolerance) {
   }
 }
 
-fn in_tolerances(shape: Mesh, tolerance: Tolerance) -> Mesh {
+pub fn in_tolerances(shape: Mesh, tolerance: Tolerance) -> Mesh {
   check_range(shape, tolerance)
   Mesh { points: shape.points.map(position => position / tolerance), triangles: shape.triangles }
 }
