@@ -1,30 +1,26 @@
 // Makes a cage for a scan.
 import ./cracks
 import ./encoder
+import ./finishing
 import ./mesh { Mesh }
 import ./model { Tolerance }
+import ./search
+import ./surface { Surface }
 import ./thinning
 
 pub type FaceCount = Int where it >= 1, "must be at least 1"
 
-// Closing one crack can open another, so after this many tries their faces are dropped.
-const max_mendings = 4
-
 // The scan needs a triangle, and no loose points. It fails if `encoder.encode` would.
-pub fn make(scan: Mesh, tolerance: Tolerance, max_faces: FaceCount) -> Mesh {
+pub fn make(scan: Mesh, tolerance: Tolerance, max_faces: FaceCount? = none) -> Mesh {
   claim if succeeds { cracks.first_cracked_face(result) is none }
 
   encoder.check_range(scan, tolerance)
-  if scan.triangles.size <= max_faces and cracks.first_cracked_face(scan) is none { return scan }
-  cracks.without_cracked_faces(mended(thinning.thinned(scan, max_faces), max_faces))
-}
+  is_small = scan.triangles.size <= (max_faces else search.few_faces)
+  if is_small and cracks.first_cracked_face(scan) is none { return scan }
 
-// Joins the two sides of each crack.
-fn mended(take thin: Mesh, max_faces: FaceCount) -> Mesh {
-  var shape = thin
-  for _ in 0..max_mendings {
-    shape = thinning.thinned(cracks.split(shape) else break, max_faces)
+  if max_faces is some(count) {
+    finishing.finished(thinning.thinned(scan, count), count)
+  } else {
+    search.best_cage(scan, Surface(encoder.in_tolerances(scan, tolerance)), tolerance)
   }
-
-  shape
 }

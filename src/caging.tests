@@ -20,13 +20,29 @@ test "corners in the middle of sides cost a cage none of its faces" {
 
 test "any scan gets a cage that reads back the same, and is accepted" (seed: u32) {
   var rng = random.new(seed)
-  (scan, max_faces) = (samples.tangle(edit rng), FaceCount(1 + rng.below(40)))
+  scan = samples.tangle(edit rng)
+  max_faces = if rng.below(2) == 0 { FaceCount(1 + rng.below(40)) } else { none }
   tolerance = Tolerance([0.03, 0.3, 1.0][rng.below(3)])
   rough = make(scan, tolerance, max_faces)
-  expect rough.triangles.size <= max_faces and cracks.first_cracked_face(rough) is none
+  if max_faces is some(count) { expect rough.triangles.size <= count }
+  expect cracks.first_cracked_face(rough) is none
   for format in mesh_file.Format.all {
     expect mesh_file.read(mesh_file.write(rough, format)) == rough
   }
 
   _ = encoder.encode(scan, rough, tolerance)
+}
+
+test "a scan of four triangles is its own cage, unless it would be refused" {
+  plate = samples.extruded([(0.0, 0.0), (1.0, 0.0), (2.0, 0.0)], 0.0, 1.0)
+  expect make(plate, 0.01) == plate
+
+  points = [(0.0, 0.0), (2.0, 0.0), (1.0, 1.0), (1.0, 0.0), (1.0, -1.0)]
+  cracked = Mesh {
+    points: points.map(((x, y)) => mesh.point(x, y, 0.0)),
+    triangles: [[0, 1, 2], [1, 3, 4], [3, 0, 4]],
+  }
+
+  expect cracks.first_cracked_face(cracked) == 0
+  expect cracks.first_cracked_face(make(cracked, 0.01, each(none, 3, 4))) is none
 }

@@ -124,6 +124,12 @@ pub fn draft(placed: Placement, target: Surface, tolerance: Tolerance) -> (Fit, 
   (found, written)
 }
 
+// Returns the size of the model that keeps every triangle, given those already packed.
+pub fn size_without_heights(placed: Placement, packed_scan: Packed, tolerance: Tolerance) -> Int {
+  no_heights = Relief { levels: List.filled(placed.frame.face_count(), none), heights: [] }
+  model_bytes(tolerance, placed, no_heights, packed_scan).size
+}
+
 // A model's bytes, and the mesh that `decode` would make of them, in tolerances.
 pub data Written { bytes: List<u8>, shape: Surface }
 

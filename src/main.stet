@@ -1,5 +1,5 @@
 // relief encode SCAN CAGE --tolerance LENGTH --out MODEL --map MAP.ply [--reach LENGTH]
-// relief cage SCAN --tolerance LENGTH --out CAGE.obj --faces N
+// relief cage SCAN --tolerance LENGTH --out CAGE.obj [--faces N]
 // relief decode MODEL --out MESH.ply
 import cli
 import io
@@ -29,7 +29,7 @@ data Encode {
 data MakeCage {
   tolerance: Tolerance,  // the most error allowed, in the scan's units
   out: cli.File,         // where to write the cage, which ends in .ply or .obj
-  faces: FaceCount,      // the most faces that it may have
+  faces: FaceCount?,     // the most faces that it may have (default: what makes the model small)
 }
 
 data Decode {

@@ -76,6 +76,10 @@ pub fn Mesh.diagonal(self) -> F64 {
   size.map(part => part.ldexp(-exponent)).length().ldexp(exponent)
 }
 
+pub fn Mesh.area(self) -> F64 {
+  @triangles.sum(([a, b, c]) => normal([@points[a], @points[b], @points[c]]).length()) / 2.0
+}
+
 // Adds a polygon, as a fan of triangles around its first corner.
 pub fn Mesh.add_polygon(edit self, corners: [u32]) {
   for at in 2..corners.size { @triangles.push([corners[0], corners[at - 1], corners[at]]) }

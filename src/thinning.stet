@@ -67,6 +67,15 @@ pub fn Thinning.to_mesh(self) -> Mesh {
   Mesh { points, triangles: @shape.triangles }
 }
 
+// Returns a measure of how much of the scan the mesh still stands for.
+pub fn Thinning.scan_area(self) -> F64 { @regions.sum(part => part.area) }
+
+// Returns the root mean square of the corners' distances from their regions, in the scan's units.
+pub fn Thinning.error(self) -> F64 {
+  total = @regions.sum(part => part.error_at(Point.zero()))
+  if total > 0.0 { (total / @scan_area()).sqrt().ldexp(@exponent) } else { 0.0 }
+}
+
 // Removes some of the faces, and at least one. It stops at `goal`, or one below it, since most
 // collapses remove two.
 pub fn Thinning.thin(edit self, goal: Int) {

@@ -3,10 +3,6 @@ import ./samples
 
 fn lumpy_ball() -> Mesh { samples.ball(8, at => 10.0 + (3.0 * at.x).sin() * at.z) }
 
-fn area(shape: Mesh) -> F64 {
-  List.filled_by(shape.triangles.size, at => mesh.normal(shape.corners(at)).length()).sum() / 2.0
-}
-
 test "a closed mesh stays closed and faces out, with the most faces that it can have" {
   goal = each(8, 9, 50, 301, 767)
   thin = thinned(lumpy_ball(), goal)
@@ -25,7 +21,7 @@ test "a ball can have as few as one face" {
 test "a plate has just the faces that were asked for, and keeps its outline" {
   goal = each(2..=18)
   thin = thinned(samples.ground(3, 0.0, 9.0, (_, _) => 0.0), goal)
-  expect thin.triangles.size == goal and area(thin) == 81.0
+  expect thin.triangles.size == goal and thin.area() == 81.0
 }
 
 test "a seam of repeated vertices, or a repeated triangle, doesn't split the mesh" {
@@ -57,7 +53,7 @@ test "specks, pinholes and fins go before the broad shape does" {
   }
 
   thin = thinned(scan.without_loose_points(), 100)
-  expect thin.triangles.size == 100 and samples.is_watertight(thin) and area(thin) > 1100.0
+  expect thin.triangles.size == 100 and samples.is_watertight(thin) and thin.area() > 1100.0
 }
 
 test "the hub of a large fan, or the spine of a large book, takes no long time" {

@@ -1,0 +1,52 @@
+// Guesses how large a model will be, from a few of its faces. A cage that's far too coarse could
+// take a hundred times as long to draft as a good one, and all memory.
+import parallel
+import ./encoder { Placement }
+import ./lattice { Level }
+import ./mesh { Point }
+import ./prism { Prism }
+import ./surface { Surface }
+import ./survey { Pin, Share, Survey }
+
+const sample_size = 128
+
+// The roughest of this many faces is left out, since it may be rare.
+const outlier_odds = 16
+
+// That's a bit and a half each.
+const bytes_per_16_heights = 3
+
+// It's meant to guess low, and takes no account of kept triangles.
+pub fn size(placed: Placement, target: Surface) -> Int {
+  face_count = placed.frame.face_count()
+  count = min(face_count, sample_size)
+  levels = parallel.filled_by(count, at => {
+    level_of(placed.frame.prism(at * face_count / count), target, placed.ray_reach)
+  })
+
+  usual = levels.sorted().first_items(count - count.ceil_div(outlier_odds))
+  heights = usual.sum(level => 1 << (2 * level)) * face_count / (2 * count)
+  placed.packed_cage.bytes.size + heights * bytes_per_16_heights / 16
+}
+
+// A face whose rays fail needs no heights.
+fn level_of(rays: Prism, target: Surface, reach: F64) -> Level {
+  var survey = Survey(rays, Share { pins: pins_in(rays, target, reach) })
+  survey.settle([0, 0, 0], target, reach) catch reason {
+    if reason != :too_rough { return 0 }
+  }
+
+  survey.pattern.level
+}
+
+// Returns the first corner of each triangle that a face sees from the front.
+fn pins_in(rays: Prism, target: Surface, reach: F64) -> List<Pin> {
+  var near = Set<u32>()
+  for box in rays.boxes(reach) { near.extend(target.triangles_in(box)) }
+  near.filter_map(triangle => {
+    corners = target.mesh.corners(triangle)
+    place = try rays.locate(corners[0])
+    is_seen = place.is_within(reach) and mesh.normal(corners).dot(place.direction) > 0.0
+    if is_seen { Pin(corners[0], place) } else { none }
+  })
+}

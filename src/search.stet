@@ -1,0 +1,113 @@
+// Chooses the cage that makes a scan's model small.
+//
+// The scan is thinned to a ladder of ever coarser cages. Fine ones cost more themselves, and coarse
+// ones need more heights. Models are drafted from a likely rung, up and down until they grow.
+import ./cracks
+import ./encoder { Placement }
+import ./finishing
+import ./forecast
+import ./lattice { Level }
+import ./mesh { Mesh }
+import ./model { Tolerance }
+import ./packed_mesh { Packed }
+import ./surface { Surface }
+import ./survey { Share, Survey }
+import ./thinning { Thinning }
+
+// A cage that only serves to keep every triangle has at most this many faces.
+pub const few_faces = 4
+
+const rung_ratio = 1.4
+
+// The best cage is usually about this many tolerances from the scan.
+const likely_error = 3.0
+
+// A walk ends at a rung that's this much worse than the best, or after this many that each gain
+// less than `min_gain`.
+const max_loss = 1.08
+const patience = 3
+const min_gain = 0.01
+
+// It goes on to finer rungs regardless, while their cages take under this much of the best model.
+// One fallback in a coarse cage can make a rung look far worse than its neighbors.
+const cheap_share = 0.25
+
+// A model with no kept triangles can be watertight, which is worth this many more bytes.
+const watertight_worth = 1.05
+
+// `error` is its usual distance from the scan, in the scan's units.
+data Rung { thin: Mesh, error: F64 }
+
+// `size` is that of its model with heights, or none if that wasn't worth drafting.
+data Trial { rough: Mesh, cage_size: Int, size: Int?, score: F64 }
+
+// `target` is the scan in tolerances.
+pub fn best_cage(scan: Mesh, target: Surface, tolerance: Tolerance) -> Mesh {
+  claim if succeeds { cracks.first_cracked_face(result) is none }
+
+  // A face takes over a byte, unless the scan is so plain that a coarser cage would do. And
+  // rounding would ruin faces that are much smaller than the tolerance.
+  packed_scan = packed_mesh.pack(target.mesh)
+  max_faces = (target.mesh.area() + 16.0).to_int_clamped(1, packed_scan.bytes.size)
+  rungs = ladder(scan, max_faces)
+
+  // A single triangle of the scan is usually the cheapest cage in which to keep them all.
+  var bare = cracks.without_cracked_faces(scan.part([0]))
+  var limit =
+    encoder.size_without_heights(Placement(bare, target, tolerance), packed_scan, tolerance)
+  for rung in rungs {
+    if rung.thin.triangles.size > few_faces { continue }
+    rough = finishing.finished(rung.thin, few_faces)
+    size = encoder.size_without_heights(Placement(rough, target, tolerance), packed_scan, tolerance)
+    if size <= limit { (bare, limit) = (rough, size) }
+  }
+
+  best = walk(rungs, target, tolerance, limit)
+  if best.size is some(size) and size <= limit { best.rough } else { bare }
+}
+
+// It ends at one face, or once most of the scan is left out, as when that's in many pieces.
+fn ladder(scan: Mesh, max_faces: Int) -> List<Rung> {
+  var thinning = Thinning(scan), rungs = List<Rung>(), goal = max_faces
+  whole = thinning.scan_area()
+  loop {
+    while thinning.face_count() > goal { thinning.thin(goal) }
+    rungs.push(Rung { thin: thinning.to_mesh(), error: thinning.error() })
+    if thinning.face_count() == 1 or thinning.scan_area() < whole / 2.0 { return rungs }
+    goal = (F64(thinning.face_count()) / rung_ratio).to_int() else panic("it's a count")
+  }
+}
+
+// `limit` is the size that a model has to beat.
+fn walk(rungs: [Rung], target: Surface, tolerance: Tolerance, limit: Int) -> Trial {
+  start = rungs.find_last_where(rung => rung.error <= likely_error * tolerance) else 0
+  var best = trial(rungs[start], target, tolerance, limit)
+  for step in [-1, 1] {
+    var at = start + step, idle = 0
+    while rungs.get(at) is some(rung) {
+      tried = trial(rung, target, tolerance, limit)
+      idle = if tried.score < (1.0 - min_gain) * best.score { 0 } else { idle + 1 }
+      is_poor = idle >= patience or tried.score > max_loss * best.score
+      is_cheap = F64(tried.cage_size) < cheap_share * best.score
+      if tried.score < best.score { best = tried }
+      if is_poor and not (step < 0 and is_cheap) { break }
+      at += step
+    }
+  }
+
+  best
+}
+
+fn trial(rung: Rung, target: Surface, tolerance: Tolerance, limit: Int) -> Trial {
+  rough = finishing.finished(rung.thin, rung.thin.triangles.size)
+  placed = Placement(rough, target, tolerance)
+  (cage_size, guess) = (placed.packed_cage.bytes.size, forecast.size(placed, target))
+  if guess > limit {
+    return Trial { rough, cage_size, size: none, score: F64(guess) }
+  }
+
+  (found, written) = encoder.draft(placed, target, tolerance)
+  size = written.bytes.size
+  worth = if found.kept.triangles.is_empty() { watertight_worth } else { 1.0 }
+  Trial { rough, cage_size, size, score: F64(size) / worth }
+}
