@@ -1,4 +1,4 @@
-// relief encode SCAN CAGE --tolerance LENGTH --out MODEL --map MAP.ply [--reach LENGTH]
+// relief encode SCAN [CAGE] --tolerance LENGTH --out MODEL --map MAP.ply [--reach LENGTH]
 // relief cage SCAN --tolerance LENGTH --out CAGE.obj [--faces N]
 // relief decode MODEL --out MESH.ply
 import cli
@@ -15,9 +15,9 @@ import ./report
 
 // Stores a detailed scan as heights above a coarse mesh, the cage.
 type Command =
-  | encode(scan: cli.File, cage: cli.File, Encode)  // write a model and an error map, and report
-  | cage(scan: cli.File, MakeCage)                  // make a cage for a scan
-  | decode(model: cli.File, Decode)                 // turn a model back into a mesh
+  | encode(scan: cli.File, cage: cli.File?, Encode)  // write a model and an error map, and report
+  | cage(scan: cli.File, MakeCage)                   // make a cage for a scan
+  | decode(model: cli.File, Decode)                  // turn a model back into a mesh
 
 data Encode {
   tolerance: Tolerance,  // the most error allowed, in the scan's units
@@ -65,8 +65,10 @@ claim never uses save except [encode, make_cage, decode]
 
 data Failure { trouble: Trouble, message: Text }
 
-fn encode(scan_file: cli.File, cage_file: cli.File, options: Encode) {
-  claim before save(output, _) { is_apart(output, scan_file) and is_apart(output, cage_file) }
+fn encode(scan_file: cli.File, cage_file: cli.File?, options: Encode) {
+  claim before save(output, _) {
+    is_apart(output, scan_file) and if cage_file is some(given) { is_apart(output, given) }
+  }
 
   // It only succeeds once the whole report is printed.
   claim if succeeds {
@@ -75,17 +77,16 @@ fn encode(scan_file: cli.File, cage_file: cli.File, options: Encode) {
 
   for output in [options.out, options.map] { refuse_standard_output(output) }
 
-  for input in [scan_file, cage_file] {
-    _ = look_up(input, :bad_input)
-    refuse_same_file(options.out, input)
-    refuse_same_file(options.map, input)
-  }
-
+  refuse_overwriting(scan_file, options)
+  if cage_file is some(given) { refuse_overwriting(given, options) }
   refuse_same_file(options.out, options.map)
   scan = read_mesh(scan_file)
-  rough = read_mesh(cage_file)
-  refuse_cracks(rough, cage_file)
-  refuse_loose_tolerance(options.tolerance, scan)
+  rough = if cage_file is some(given) {
+    given_cage(given, scan, options.tolerance)
+  } else {
+    made_cage(scan, options.tolerance, none)
+  }
+
   found = encoder.encode(scan, rough, options.tolerance, options.reach) catch _ { fail too_fine() }
 
   save(options.map.path(), error_map.write(scan, found))
@@ -105,9 +106,24 @@ fn make_cage(scan_file: cli.File, options: MakeCage) {
   refuse_same_file(options.out, scan_file)
   format = format_of(options.out)
   scan = read_mesh(scan_file)
-  refuse_loose_tolerance(options.tolerance, scan)
-  rough = caging.make(scan, options.tolerance, options.faces) catch _ { fail too_fine() }
+  rough = made_cage(scan, options.tolerance, options.faces)
   save(options.out.path(), mesh_file.write(rough, format))
+}
+
+fn given_cage(file: cli.File, scan: Mesh, tolerance: Tolerance) -> Mesh {
+  rough = read_mesh(file)
+  refuse_cracks(rough, file)
+  refuse_loose_tolerance(tolerance, scan)
+  rough
+}
+
+// Both commands get their cage here, and a mesh's file holds it exactly. So one step gives what two
+// would.
+fn made_cage(scan: Mesh, tolerance: Tolerance, max_faces: FaceCount?) -> Mesh {
+  claim if succeeds { cracks.first_cracked_face(result) is none }
+
+  refuse_loose_tolerance(tolerance, scan)
+  caging.make(scan, tolerance, max_faces) catch _ { fail too_fine() }
 }
 
 fn decode(model_file: cli.File, options: Decode) {
@@ -139,6 +155,12 @@ spec fn is_apart(output: Path, input: cli.File) -> Bool {
 // Returns none if nothing is there.
 fn look_up(file: cli.File, trouble: Trouble) -> io.Stat? {
   io.stat(file.path()) catch e { fail Failure { trouble, message: "{e.unquoted()}" } }
+}
+
+fn refuse_overwriting(input: cli.File, options: Encode) {
+  _ = look_up(input, :bad_input)
+  refuse_same_file(options.out, input)
+  refuse_same_file(options.map, input)
 }
 
 // A path that can't be looked up counts as the output's fault, so look up an input first.

@@ -348,6 +348,9 @@ test "a scan with few enough triangles is its own cage" with scenarios {
     expect saved("cage.obj") == tetrahedron
     expect run_command("encode scan.obj cage.obj -t 0.01 -o two.frm -m two.ply")
       == CommandResult { stdout: tetrahedron_report }
+    expect run_command("encode scan.obj -t 0.01 -o one.frm -m one.ply")
+      == CommandResult { stdout: tetrahedron_report }
+    expect saved("one.frm") == saved("two.frm") and saved("one.ply") == saved("two.ply")
   })
 }
 
@@ -396,7 +399,7 @@ test "each mistake in making a cage has an exit code, and changes no file" with 
       ),
       ("scan.obj -t 1 -o nowhere/a.obj", refusal(3, "nowhere/a.obj: no such file or folder")),
     ] {
-      expect run_command("cage {line} --faces 4") == wanted
+      expect run_command("cage {line} --faces 4") == wanted and run_command("cage {line}") == wanted
     }
 
     expect saved("cage.obj") == before and saved("scan.obj") == tetrahedron
@@ -407,5 +410,51 @@ test "each mistake in making a cage has an exit code, and changes no file" with 
 test "whatever fails, a cage is saved whole or not at all" with scenarios {
   with_tool(() => {
     check_all_or_nothing("cage scan.ply -t 0.1 -o cage.obj --faces 8", reads: [encode_line])
+  })
+}
+
+test "without a cage, encode refuses what it would with one" with scenarios {
+  with_tool(() => {
+    for options in [
+      "-t 99 -o a -m b",
+      "-t 1e-12 -o a -m b",
+      "-t 1 -o ./scan.ply -m b",
+      "-t 1 -o a -m ./scan.ply",
+    ] {
+      ended = run_command("encode scan.ply {options}")
+      expect ended.exit_code == 2 and ended == run_command("encode scan.ply cage.obj {options}")
+    }
+
+    expect read_file_bytes("a") is none and read_file_bytes("b") is none
+  })
+}
+
+test "one step gives just what two do, in any units and with any reach" (seed: u32) with scenarios {
+  set_time_limit(120s)
+  var rng = random.new(seed)
+  var scan = if rng.below(3) == 0 {
+    samples.tangle(edit rng)
+  } else {
+    samples.ground(2 + rng.below(12), 0.0, 4.0, (x, y) => x * y / 20.0 + rng.float() / 50.0)
+  }
+
+  unit = [1.0, 1e-200, 3e200][rng.below(3)]
+  for edit position in scan.points { position *= unit }
+  tolerance = "-t {unit * (0.02 + rng.float() / 4.0)}"
+  options = tolerance
+    + if rng.below(2) == 0 { "" } else { " --reach {unit * (0.01 + rng.float())}" }
+  name = ["made.obj", "made.ply"][rng.below(2)]
+  with_tool(() => {
+    write_file("scan.ply", ply.write(scan))
+    made = run_command("cage scan.ply {tolerance} -o {name}")
+    one = run_command("encode scan.ply {options} -o one.frm -m one.ply")
+    if scan.diagonal() == 0.0 {
+      expect made == too_loose(0.0) and one == made
+      return
+    }
+
+    expect made == CommandResult {} and one.exit_code == 0
+    expect run_command("encode scan.ply {name} {options} -o two.frm -m two.ply") == one
+    expect saved("one.frm") == saved("two.frm") and saved("one.ply") == saved("two.ply")
   })
 }
