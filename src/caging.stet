@@ -5,7 +5,7 @@ import ./finishing
 import ./mesh { Mesh }
 import ./model { Tolerance }
 import ./search
-import ./surface { Surface }
+import ./specimen { Specimen }
 import ./thinning
 
 pub type FaceCount = Int where it >= 1, "must be at least 1"
@@ -19,8 +19,8 @@ pub fn make(scan: Mesh, tolerance: Tolerance, max_faces: FaceCount? = none) -> M
   if is_small and cracks.first_cracked_face(scan) is none { return scan }
 
   if max_faces is some(count) {
-    finishing.finished(thinning.thinned(scan, count), count)
+    finishing.finished(thinning.thinned(scan, count), count, Specimen(scan, tolerance))
   } else {
-    search.best_cage(scan, Surface(encoder.in_tolerances(scan, tolerance)), tolerance)
+    search.best_cage(scan, Specimen(scan, tolerance))
   }
 }

@@ -1,4 +1,5 @@
 // Triangle meshes, and the ways in which a file of one can be wrong.
+import graph
 import vectors
 import extra/space
 
@@ -124,6 +125,17 @@ pub fn Mesh.append(edit self, other: Mesh) {
 
 pub fn Mesh.turn_inside_out(edit self) {
   for edit triangle in @triangles { triangle.swap(1, 2) }
+}
+
+// Labels each point with the lowest-numbered one that triangles join it to.
+pub fn Mesh.piece_labels(self) -> List<Size> {
+  var joined = graph.UnionFind()
+  for [a, b, c] in @triangles {
+    _ = joined.union(a, b)
+    _ = joined.union(a, c)
+  }
+
+  joined.labels(@points.size)
 }
 
 // Returns whether some triangle uses each point.

@@ -185,6 +185,11 @@ fn Packer.put_corner(edit self, shape: Mesh, original: u32, through: Gate?) -> u
   number
 }
 
+// Returns where a point will be once it's unpacked.
+pub fn rounded(position: Point) -> Point {
+  position.map(coordinate => F64(to_steps(coordinate)) / F64(grid_steps))
+}
+
 fn to_grid(position: Point) -> GridPoint {
   [to_steps(position.x), to_steps(position.y), to_steps(position.z)]
 }

@@ -8,9 +8,8 @@ import ./finishing
 import ./forecast
 import ./lattice { Level }
 import ./mesh { Mesh }
-import ./model { Tolerance }
 import ./packed_mesh { Packed }
-import ./surface { Surface }
+import ./specimen { Specimen }
 import ./survey { Share, Survey }
 import ./thinning { Thinning }
 
@@ -41,9 +40,10 @@ data Rung { thin: Mesh, error: F64 }
 // `size` is that of its model with heights, or none if that wasn't worth drafting.
 data Trial { rough: Mesh, cage_size: Int, size: Int?, score: F64 }
 
-// `target` is the scan in tolerances.
-pub fn best_cage(scan: Mesh, target: Surface, tolerance: Tolerance) -> Mesh {
+pub fn best_cage(scan: Mesh, subject: Specimen) -> Mesh {
   claim if succeeds { cracks.first_cracked_face(result) is none }
+
+  Specimen { target, tolerance, .. } = subject
 
   // A face takes over a byte, unless the scan is so plain that a coarser cage would do. And
   // rounding would ruin faces that are much smaller than the tolerance.
@@ -57,12 +57,12 @@ pub fn best_cage(scan: Mesh, target: Surface, tolerance: Tolerance) -> Mesh {
     encoder.size_without_heights(Placement(bare, target, tolerance), packed_scan, tolerance)
   for rung in rungs {
     if rung.thin.triangles.size > few_faces { continue }
-    rough = finishing.finished(rung.thin, few_faces)
+    rough = finishing.finished(rung.thin, few_faces, subject)
     size = encoder.size_without_heights(Placement(rough, target, tolerance), packed_scan, tolerance)
     if size <= limit { (bare, limit) = (rough, size) }
   }
 
-  best = walk(rungs, target, tolerance, limit)
+  best = walk(rungs, subject, limit)
   if best.size is some(size) and size <= limit { best.rough } else { bare }
 }
 
@@ -79,13 +79,13 @@ fn ladder(scan: Mesh, max_faces: Int) -> List<Rung> {
 }
 
 // `limit` is the size that a model has to beat.
-fn walk(rungs: [Rung], target: Surface, tolerance: Tolerance, limit: Int) -> Trial {
-  start = rungs.find_last_where(rung => rung.error <= likely_error * tolerance) else 0
-  var best = trial(rungs[start], target, tolerance, limit)
+fn walk(rungs: [Rung], subject: Specimen, limit: Int) -> Trial {
+  start = rungs.find_last_where(rung => rung.error <= likely_error * subject.tolerance) else 0
+  var best = trial(rungs[start], subject, limit)
   for step in [-1, 1] {
     var at = start + step, idle = 0
     while rungs.get(at) is some(rung) {
-      tried = trial(rung, target, tolerance, limit)
+      tried = trial(rung, subject, limit)
       idle = if tried.score < (1.0 - min_gain) * best.score { 0 } else { idle + 1 }
       is_poor = idle >= patience or tried.score > max_loss * best.score
       is_cheap = F64(tried.cage_size) < cheap_share * best.score
@@ -98,8 +98,9 @@ fn walk(rungs: [Rung], target: Surface, tolerance: Tolerance, limit: Int) -> Tri
   best
 }
 
-fn trial(rung: Rung, target: Surface, tolerance: Tolerance, limit: Int) -> Trial {
-  rough = finishing.finished(rung.thin, rung.thin.triangles.size)
+fn trial(rung: Rung, subject: Specimen, limit: Int) -> Trial {
+  Specimen { target, tolerance, .. } = subject
+  rough = finishing.finished(rung.thin, rung.thin.triangles.size, subject)
   placed = Placement(rough, target, tolerance)
   (cage_size, guess) = (placed.packed_cage.bytes.size, forecast.size(placed, target))
   if guess > limit {

@@ -1,6 +1,6 @@
 import random
 import ./caging { FaceCount }
-import ./model
+import ./model { Tolerance }
 import ./samples
 
 fn size_in(scan: Mesh, tolerance: Tolerance, max_faces: FaceCount?) -> Int {

@@ -1,5 +1,4 @@
 // Finds the loose specks of a scan. They'd take faces from a cage, and are smaller as triangles.
-import graph
 import ./mesh { Mesh }
 
 // A speck has less than this much of the area, and of the triangles.
@@ -11,13 +10,7 @@ data Piece { area: F64 = 0.0, triangle_count: Int = 0 }
 // Returns a welded mesh without its specks. If that would leave under half of its area, or fewer
 // than `min_faces` triangles, they stay.
 pub fn left_out(take shape: Mesh, min_faces: Int) -> Mesh {
-  var joined = graph.UnionFind()
-  for [a, b, c] in shape.triangles {
-    _ = joined.union(a, b)
-    _ = joined.union(a, c)
-  }
-
-  labels = joined.labels(shape.points.size)
+  labels = shape.piece_labels()
   var pieces = List.filled(shape.points.size, Piece {})
   for at, triangle in shape.triangles {
     edit piece = pieces[labels[triangle[0]]]

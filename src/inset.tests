@@ -1,0 +1,51 @@
+import ./encoder
+import ./samples
+
+// Its rim waves in and out between the corners of the square.
+fn ragged_bowl() -> Mesh {
+  samples.sheet(40, (across, up) => {
+    (x, y) = (10.0 * across + 0.1 * (25.0 * up).sin(), 10.0 * up + 0.1 * (25.0 * across).sin())
+    mesh.point(x, y, (x * x + y * y) / 50.0)
+  })
+}
+
+test "faces at a ragged rim get heights, and only a strip of triangles is kept" {
+  (scan, rough) = (ragged_bowl(), samples.ground(2, 0.0, 10.0, (x, y) => (x * x + y * y) / 50.0))
+  expect encoder.encode(scan, rough, 0.02).fit.fallbacks.size >= 6
+
+  found = encoder.encode(scan, drawn_in(rough, Specimen(scan, 0.02)), 0.02)
+  expect found.fit.fallbacks == [] and found.fit.kept.triangles.size < scan.triangles.size / 5
+}
+
+test "a cage on a straight rim only moves if rounding would put it outside" {
+  (width, should_move) = each((8.0, false), (8.2, true))
+  (scan, rough) =
+    (samples.ground(8, 0.0, width, (_, _) => 0.0), samples.ground(1, 0.0, width, (_, _) => 0.0))
+  drawn = drawn_in(rough, Specimen(scan, 1.0))
+  expect (drawn != rough) == should_move
+  expect encoder.encode(scan, drawn, 1.0, compares_sizes: false).fit.fallbacks == []
+}
+
+test "a cage at the very limit of the tolerance stays within it" {
+  far = F64(packed_mesh.max_coordinate)
+  scan = Mesh {
+    ..ragged_bowl(),
+    points: ragged_bowl().points.map(at => mesh.point(far, far, far) - at.abs() * 50.0),
+  }
+
+  rough = drawn_in(scan.part([0, 1, 2, 3, 80, 81]), Specimen(scan, 1.0))
+  encoder.check_range(rough, 1.0)
+}
+
+test "a cage doesn't shrink from a pinhole, or from a deep notch" {
+  plate = samples.ground(32, 0.0, 32.0, (_, _) => 0.0)
+  low = each(4.0, 0.0)
+  high = if low == 0.0 { 15.0 } else { 5.0 }
+  left = plate.triangles.filter(triangle => {
+    not triangle.all(at => 16.0 <= plate.points[at].x <= 17.0 and low <= plate.points[at].y <= high)
+  })
+
+  rough = samples.ground(1, 0.0, 32.0, (_, _) => 0.0)
+  scan = Mesh { ..plate, triangles: left }.without_loose_points()
+  expect drawn_in(rough, Specimen(scan, 0.125)) == rough
+}
