@@ -26,7 +26,8 @@ None.
 - A made cage leaves out loose pieces that have under a thousandth of the scan's area and a
   hundredth of its triangles, unless they're most of the scan or `--faces` needs them.
 - A made cage's rim is drawn just inside the scan's, so a strip of triangles is usually kept there.
-- A seam where the scan's file repeats its vertices doesn't split a made cage.
+- A seam where the scan's file repeats its vertices doesn't split a made cage. Nor, usually, does a
+  crack that's far narrower than a hundredth of the scan's triangles.
 - A ray only counts triangles that face the same way as the cage, so the far side of a thin bone is
   ignored. It's ambiguous if two such hits are over half the tolerance apart.
 - The cage needn't quite enclose the scan, since rays look both ways.

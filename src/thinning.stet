@@ -7,6 +7,7 @@
 import parallel
 import ./mesh { Mesh, Point, Triangle }
 import ./region { Region }
+import ./seams
 import ./sides { LoneSide, Sides, lone_sides }
 import ./specks
 
@@ -30,7 +31,7 @@ data Collapse { from: u32, to: u32, cost: F64, lost_faces: Int }
 
 // The scan needs a triangle. Its specks are left out, unless they're needed to make up `min_faces`.
 pub fn Thinning.new(scan: Mesh, min_faces: Int = 1) -> Thinning {
-  var shape = without_repeats(scan.welded())
+  var shape = without_repeats(seams.closed(scan))
   (_, exponent) = shape.diagonal().frexp()
   for edit position in shape.points { position = position.map(part => part.ldexp(-exponent)) }
   shape = specks.left_out(shape, min_faces)
