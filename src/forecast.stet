@@ -13,8 +13,11 @@ const sample_size = 128
 // The roughest of this many faces is left out, since it may be rare.
 const outlier_odds = 16
 
-// That's a bit and a half each.
-const bytes_per_16_heights = 3
+// Past this many heights, they're following the scan's noise or its facets, which is dearer. It
+// also matters more then not to draft in vain.
+const plain_heights = 1_000_000
+const plain_bits = 1.5
+const noisy_bits = 4.0
 
 // It's meant to guess low, and takes no account of kept triangles.
 pub fn size(placed: Placement, target: Surface) -> Int {
@@ -26,7 +29,9 @@ pub fn size(placed: Placement, target: Surface) -> Int {
 
   usual = levels.sorted().first_items(count - count.ceil_div(outlier_odds))
   heights = usual.sum(level => 1 << (2 * level)) * face_count / (2 * count)
-  placed.packed_cage.bytes.size + heights * bytes_per_16_heights / 16
+  plain = min(heights, plain_heights)
+  bits = F64(plain) * plain_bits + F64(heights - plain) * noisy_bits
+  placed.packed_cage.bytes.size + ((bits / 8.0).to_int() else panic("it's a count"))
 }
 
 // A face whose rays fail needs no heights.

@@ -18,6 +18,9 @@ pub const few_faces = 4
 
 const rung_ratio = 1.4
 
+// A face takes about two bytes, and the best cage is seldom over half of its model.
+const min_bytes_per_face = 4
+
 // The best cage is usually about this many tolerances from the scan.
 const likely_error = 3.0
 
@@ -45,10 +48,10 @@ pub fn best_cage(scan: Mesh, subject: Specimen) -> Mesh {
 
   Specimen { target, tolerance, .. } = subject
 
-  // A face takes over a byte, unless the scan is so plain that a coarser cage would do. And
-  // rounding would ruin faces that are much smaller than the tolerance.
+  // Rounding would ruin faces that are much smaller than the tolerance.
   packed_scan = packed_mesh.pack(target.mesh)
-  max_faces = (target.mesh.area() + 16.0).to_int_clamped(1, packed_scan.bytes.size)
+  affordable = packed_scan.bytes.size.ceil_div(min_bytes_per_face)
+  max_faces = (target.mesh.area() + 16.0).to_int_clamped(1, affordable)
   rungs = ladder(scan, max_faces)
 
   // A single triangle of the scan is usually the cheapest cage in which to keep them all.
@@ -85,6 +88,8 @@ fn walk(rungs: [Rung], subject: Specimen, limit: Int) -> Trial {
   for step in [-1, 1] {
     var at = start + step, idle = 0
     while rungs.get(at) is some(rung) {
+      // Coarser cages need more heights still, though the forecast can't see past its last level.
+      if step > 0 and best.size is none and best.score > F64(best.cage_size + limit) { break }
       tried = trial(rung, subject, limit)
       idle = if tried.score < (1.0 - min_gain) * best.score { 0 } else { idle + 1 }
       is_poor = idle >= patience or tried.score > max_loss * best.score

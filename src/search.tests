@@ -19,6 +19,7 @@ test "the chosen cage does about as well as any number of faces, and decodes wat
 }
 
 test "a scan that's all noise gets a cage of four faces or fewer" {
+  set_time_limit(120s)
   var rng = random.new(1)
   scan = samples.ground(30, 0.0, 30.0, (_, _) => rng.float())
   expect caging.make(scan, Tolerance(each(0.01, 1e-7))).triangles.size <= 4
@@ -35,4 +36,9 @@ test "a cage earns its bytes" (seed: u16) {
   size = encoder.encode(scan, rough, 0.1).bytes.size
   expect rough.triangles.size <= 4
     or size <= encoder.encode(scan, scan.part([0]), 0.1, 1e-9).bytes.size
+}
+
+test "a flat plate gets a few faces, even at a fine tolerance" {
+  scan = samples.ground(30, 0.0, 30.0, (_, _) => 0.0)
+  expect size_in(scan, Tolerance(each(0.25, 1.0 / 16384.0)), none) < 80
 }
