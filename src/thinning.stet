@@ -5,6 +5,7 @@
 // surface is priced as if it lost the faces around it. So pinholes and small tangles go
 // early, and the broad shape stays sound for as long as it can.
 import parallel
+import extra/space
 import ./mesh { Mesh, Point, Triangle }
 import ./region { Region }
 import ./seams
@@ -32,7 +33,8 @@ data Collapse { from: u32, to: u32, cost: F64, lost_faces: Int }
 // The scan needs a triangle. Its specks are left out, unless they're needed to make up `min_faces`.
 pub fn Thinning.new(scan: Mesh, min_faces: Int = 1) -> Thinning {
   var shape = without_repeats(seams.closed(scan))
-  (_, exponent) = shape.diagonal().frexp()
+  bounds = space.Bounds.from_points(shape.points)
+  (_, exponent) = max(bounds.low.max_abs_component(), bounds.high.max_abs_component()).frexp()
   for edit position in shape.points { position = position.map(part => part.ldexp(-exponent)) }
   shape = specks.left_out(shape, min_faces)
 

@@ -80,3 +80,8 @@ test "any triangles at all are thinned to the goal, or one below it" (seed: u32)
   thin = thinned(scan, goal)
   expect max(goal - 1, 1) <= thin.triangles.size <= goal and not thin.used_points().has(false)
 }
+
+test "a mesh that's tiny, for how far out it is, keeps its place" {
+  scan = samples.sheet(3, (across, up) => mesh.point(across * 1e-200, up * 1e-200, 1e200))
+  expect thinned(scan, 4).points.all(position => position.z == 1e200)
+}
