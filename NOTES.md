@@ -18,16 +18,19 @@ None.
 10. Encoding without a cage gives exactly what making the cage and then encoding with it gives.
 
 ## Other rules
-- Without `--faces`, a cage is chosen to make the model small, at the default reach. If keeping
-  every triangle in a cage of four faces or fewer is smaller still, such a cage is made.
-- With `--faces N`, a cage has at most N faces, and as near to N as the scan's shape allows.
-- A scan with no more than N triangles, or four without `--faces`, is its own cage, in the same
-  order, if it would be accepted as one.
+- In choosing a cage, a model with no kept triangles is preferred if it's at most 5% larger, since it
+  can be watertight.
+- A cage that only serves to keep every triangle is usually the scan's first triangle, so it doesn't
+  follow the scan's shape.
+- A scan that's its own cage keeps the order of its triangles.
+- With `--faces N`, a closed scan gets an open cage if N is under 4. Repeated triangles count once,
+  and one with a repeated corner doesn't count. Hairline slivers or crossing triangles may leave a
+  cage well short of N.
 - A made cage leaves out loose pieces that have under a thousandth of the scan's area and a
   hundredth of its triangles, unless they're most of the scan or `--faces` needs them.
 - A made cage's rim is drawn just inside the scan's, so a strip of triangles is usually kept there.
 - A seam where the scan's file repeats its vertices doesn't split a made cage. Nor, usually, does a
-  crack that's far narrower than a hundredth of the scan's triangles.
+  crack that's under a hundredth as wide as the scan's triangles.
 - A ray only counts triangles that face the same way as the cage, so the far side of a thin bone is
   ignored. It's ambiguous if two such hits are over half the tolerance apart.
 - The cage needn't quite enclose the scan, since rays look both ways.

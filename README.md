@@ -2,30 +2,35 @@
 
 Stores a detailed scan of a fossil as heights above a coarse mesh, the *cage*. Each face of the cage
 is subdivided only as far as its ridges and pits need. Where an overhang, a hole or a very sharp
-groove defeats that, the face keeps the scan's own triangles.
+groove defeats that, the face keeps the scan's own triangles. The program makes the cage, unless you give
+it one.
 
 ## Try it
 
     stet build -o tmp/relief
     cd tmp
     python3 ../demo/make_tooth.py
-    ./relief encode tooth.ply cage.obj --tolerance 0.01 --out tooth.frm --map errors.ply
+    ./relief encode tooth.ply --tolerance 0.01 --out tooth.frm --map errors.ply
     ./relief decode tooth.frm --out decoded.ply
 
-That makes up a 9 MB scan of a molar, stores it in 53 KB to within 0.01 mm, and reports:
+That makes up a 9 MB scan of a molar, stores it in 21 KB to within 0.01 mm, and reports:
 
     scan       239869 vertices, 479689 triangles
-    cage       1200 faces: 1186 height-coded, 14 fallback
-    levels     76 at 1, 494 at 2, 208 at 3, 280 at 4, 99 at 5, 20 at 6, 9 at 7
-    stored     215858 heights, 6607 ordinary triangles
-    model      52666 bytes, 1.76 bits for each vertex of the scan
+    cage       2666 faces: 2666 height-coded, 0 fallback
+    levels     3 at 0, 401 at 1, 1757 at 2, 421 at 3, 67 at 4, 16 at 5, 1 at 6
+    stored     50303 heights, 102 ordinary triangles
+    model      21144 bytes, 0.71 bits for each vertex of the scan
     tolerance  0.01
-    error      largest 0.0098, mean 0.0023
-    reach      1.7813
-    unreached  0 vertices of the scan
-    fallback   face 288 at (-2.5192, -0.5083, 9.3150): no level met the tolerance
-    fallback   face 290 at (-0.9758, -0.4933, 9.1917): no level met the tolerance
+    error      largest 0.0099, mean 0.0025
+    reach      0.5581
+    unreached  48 vertices of the scan
+
+To use a cage of your own, name it after the scan. The demo writes one, which takes 53 KB and has
+some faces that use the fallback. The report ends with a line for each:
+
+    ./relief encode tooth.ply cage.obj --tolerance 0.01 --out tooth.frm --map errors.ply
     ...
+    fallback   face 288 at (-2.5192, -0.5083, 9.3150): no level met the tolerance
 
 - **The scan and the cage** may be PLY, OBJ or STL, as text or binary. Only their shape is kept.
 - **A PLY file is refused** if anything but white space follows the last row that its header counts.
@@ -56,7 +61,42 @@ That makes up a 9 MB scan of a molar, stores it in 53 KB to within 0.01 mm, and 
 
 The exit code is 1 for an input that can't be read or is refused, 2 for a wrong option, and 3 if an
 output can't be written. On four cores, a scan of 4.3 million triangles takes about 3 s and 750 MB
-to encode, and 0.2 s to decode. src/model.stet describes the file format.
+to encode in a given cage, and 0.2 s to decode. src/model.stet describes the file format.
+
+## Making a cage
+
+    ./relief cage tooth.ply --tolerance 0.01 --out made.obj
+
+This writes the cage that `encode` makes when it's given none, as OBJ or PLY by the name's ending.
+It's the scan thinned to fewer faces, in the scan's units, so it follows the scan without enclosing
+it. Encoding with that file gives the same model, error map and report as the one step does, and is
+much quicker, since making a cage means trying several.
+
+- **Without `--faces`,** the cage is chosen to make the model small at that tolerance and the default
+  reach. If it would be smaller to keep every triangle, the cage has four faces or fewer.
+- **With `--faces N`,** it has at most N faces, whatever the model's size. It usually has just N, or
+  one fewer if it's closed and N is odd.
+- **A scan with no more than N triangles,** or four without `--faces`, is its own cage, unless it
+  would be refused as one.
+- **Any scan that `encode` accepts will do,** however untidy. What the cage leaves out, such as loose
+  specks and a strip along an open rim, keeps its triangles.
+
+`demo/make_jaw.py` makes up a curved jaw of 625,000 triangles, with fourteen teeth and open ends.
+These are its figures and the tooth's, with no cage given, on four cores:
+
+| Scan | Tolerance | Faces | Bytes | Seconds | Bytes with every triangle kept |
+|-|-:|-:|-:|-:|-:|
+| tooth | 0.05 | 1,532 | 5,225 | 4 | 127,000 |
+| tooth | 0.01 | 2,666 | 21,144 | 4 | 158,000 |
+| tooth | 0.002 | 31,412 | 111,983 | 8 | 246,000 |
+| tooth, `--cells 600` | 0.002 | 5,445 | 83,693 | 35 | 1,235,000 |
+| jaw | 0.05 | 1,385 | 12,516 | 4 | 161,000 |
+| jaw | 0.01 | 9,737 | 62,992 | 9 | 210,000 |
+| jaw | 0.004 | 32,603 | 157,137 | 13 | 256,000 |
+| jaw | 0.002 | 1 | 306,717 | 13 | 307,000 |
+
+The tooth of 600 cells has 4.3 million triangles, and takes 1.2 GB. With a tolerance near its noise,
+a scan of that size can take over two minutes, or 4.5 GB.
 
 ## How far it can be trusted
 
@@ -80,6 +120,10 @@ The numbers are those of the rules in NOTES.md.
 - (6) Nothing is saved to a path until the system has said that it isn't the same file as an input,
   and no file is changed in any other way. Another program could still move files in between.
 
+**Checked whenever a cage is made**
+- (9) No face has another's corner in the middle of a side. Any that still does is dropped, and it's
+  proved that no made cage skips this check. That its coordinates are in range is only tested.
+
 **Checked on every run,** on the decoded model, before anything is saved. A failed check stops the
 run. That they pass isn't proved, nor that `encode` can't panic in some other way.
 - (1, 2, 4) The ray of each height is cast again, from each face that uses it. It hits one layer of
@@ -100,11 +144,15 @@ run. That they pass isn't proved, nor that `encode` can't panic in some other wa
 - (7) No height-coded face bridges a hole or a notch, and a seam or a rim where the faces end isn't
   taken for one.
 - (8) A model is never larger than with every triangle kept, and otherwise size changes nothing.
+- (9) `encode` accepts a made cage, for tangled and untidy scans too.
+- (10) One step gives the same files and report as two. Both get their cage from one function, and a
+  cage reads back exactly from its file.
+- How many faces a made cage has, how small its model is, and that it earns its bytes.
 - Which polygons, PLY files, cages and tolerances are refused.
 - Ray casting and distances agree with trying every triangle, and distances with a separate check in
   Python. The checks above rely on them.
 - The PLY or OBJ file that `decode` writes is the mesh that was checked.
-- A model is saved whole or not at all.
+- A model or a cage is saved whole or not at all.
 
 Away from the scan's holes and rim, nothing bounds how far the model strays from the scan between
 its own vertices, apart from the rays that are cast there.

@@ -2,8 +2,8 @@
 // left don't move.
 //
 // It takes any triangles at all. No collapse is forbidden, but one that would fold or pinch the
-// surface is priced as if it lost the faces around it. So pinholes and small tangles go
-// early, and the broad shape stays sound for as long as it can.
+// surface is priced as if it lost the faces around it. So pinholes and small tangles go early, and
+// the broad shape stays sound for as long as it can.
 import parallel
 import extra/space
 import ./mesh { Mesh, Point, Triangle }
