@@ -1,7 +1,10 @@
 # Notes
 
 ## Open questions
-None.
+- STL's coordinates are 32-bit floats, and the ticket keeps the scan's position. For a scan that's far
+  from the origin, that would lose ridges (rule 3), so `decode` refuses STL if a vertex would move by
+  a quarter of the tolerance or more. Is that the right place to draw the line? Any rounding adds to
+  the model's own error, so an STL file that's written may be up to 1.25 tolerances from the scan.
 
 ## Rules that must always hold
 1. Neighboring height-coded faces have exactly the same vertices along their shared edge.
@@ -16,6 +19,7 @@ None.
 8. My model is never larger than it would be with every triangle kept.
 9. A cage that the program makes is always accepted for its scan and tolerance.
 10. Encoding without a cage gives exactly what making the cage and then encoding with it gives.
+11. An STL file has the same triangles as the PLY, in the same order, each facing the same way.
 
 ## Other rules
 - In choosing a cage, a model with no kept triangles is preferred if it's at most 5% larger, since it
@@ -62,6 +66,11 @@ None.
 - A model is refused as damaged if it has over 2^31 heights, or a mesh in it has that many vertices
   or triangles.
 - The error map's `quality` is a 32-bit float, so it's 0 or infinite in units beyond about 10^±38.
+- An STL file's coordinates are the nearest 32-bit floats, unless that would flatten a sliver or turn
+  it over. Its corners then move outward a float at a time, in every triangle that shares them. If 16
+  rounds of that leave one facing wrongly, the model is refused as STL, with exit code 1.
+- A triangle whose corners are in line in the PLY, to within a double's rounding, faces no way.
+- An STL normal is that of the corners as they're written. So it's zeros just if those have no area.
 - The same inputs give the same cage and the same model, on any number of cores.
 - The error map is saved first and then the model, each whole or not at all.
 - An output may be a pipe, but not the file or pipe that the report is printed to.
