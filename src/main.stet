@@ -12,6 +12,7 @@ import ./mesh { Mesh }
 import ./mesh_file
 import ./model { Tolerance }
 import ./report
+import ./stl
 
 // Stores a detailed scan as heights above a coarse mesh, the cage.
 type Command =
@@ -33,7 +34,7 @@ data MakeCage {
 }
 
 data Decode {
-  out: cli.File,  // where to write the mesh, which ends in .ply or .obj
+  out: cli.File,  // where to write the mesh, which ends in .ply, .obj or .stl
 }
 
 type Reach = F64 where it > 0.0, "must be above 0"
@@ -104,7 +105,7 @@ fn make_cage(scan_file: cli.File, options: MakeCage) {
 
   _ = look_up(scan_file, :bad_input)
   refuse_same_file(options.out, scan_file)
-  format = format_of(options.out)
+  format = exact_format_of(options.out) else fail wrong_ending(".ply or .obj")
   scan = read_mesh(scan_file)
   rough = made_cage(scan, options.tolerance, options.faces)
   save(options.out.path(), mesh_file.write(rough, format))
@@ -133,18 +134,37 @@ fn decode(model_file: cli.File, options: Decode) {
 
   _ = look_up(model_file, :bad_input)
   refuse_same_file(options.out, model_file)
-  format = format_of(options.out)
+  format = decoded_format_of(options.out)
   found = model.read(read(model_file)) catch model.Unreadable(why) {
     fail Failure { trouble: :bad_input, message: "{model_file.text()}: {why.message}" }
   }
 
-  save(options.out.path(), mesh_file.write(found.to_mesh(), format))
+  bytes = match format {
+    :exact(exact) => mesh_file.write(found.to_mesh(), exact)
+    :stl => stl.write_binary(found.to_mesh()) catch why {
+      fail Failure { trouble: :bad_input, message: "{model_file.text()}: {why.message}" }
+    }
+  }
+
+  save(options.out.path(), bytes)
 }
 
-fn format_of(output: cli.File) -> mesh_file.Format {
+// STL rounds its coordinates, so it won't do for a cage.
+type DecodedFormat = exact(mesh_file.Format) | stl
+
+fn decoded_format_of(output: cli.File) -> DecodedFormat {
+  if output.text().ends_with_no_case_ascii(".stl") { return :stl }
+  :exact(exact_format_of(output) else fail wrong_ending(".ply, .obj or .stl"))
+}
+
+fn exact_format_of(output: cli.File) -> mesh_file.Format? {
   if output.text().ends_with_no_case_ascii(".obj") { return :obj }
   if output.text().ends_with_no_case_ascii(".ply") { return :ply }
-  fail Failure { trouble: :bad_usage, message: "--out has to end in .ply or .obj" }
+  none
+}
+
+fn wrong_ending(endings: Str) -> Failure {
+  Failure { trouble: :bad_usage, message: "--out has to end in {endings}" }
 }
 
 // Whether the system has said that saving to `output` won't touch this input.

@@ -79,7 +79,11 @@ test "each mistake has a message and an exit code, and saves nothing" with scena
       == refusal(3, "nowhere/map.ply: no such file or folder")
     expect run_command("decode scan.ply -o a.ply")
       == refusal(1, "scan.ply: it isn't a relief model")
-    expect run_command("decode model -o a.stl") == refusal(2, "--out has to end in .ply or .obj")
+    for name in ["a.3mf", "astl", "a.stl.gz"] {
+      expect run_command("decode model -o {name}")
+        == refusal(2, "--out has to end in .ply, .obj or .stl")
+    }
+
     expect read_file_bytes("model") is none and read_file_bytes("map.ply") is none
   })
 }
@@ -456,5 +460,83 @@ test "one step gives just what two do, in any units and with any reach" (seed: u
     expect made == CommandResult {} and one.exit_code == 0
     expect run_command("encode scan.ply {name} {options} -o two.frm -m two.ply") == one
     expect saved("one.frm") == saved("two.frm") and saved("one.ply") == saved("two.ply")
+  })
+}
+
+fn triangles_of(shape: Mesh) -> List<[mesh.Point; 3]> {
+  List.filled_by(shape.triangles.size, at => shape.corners(at))
+}
+
+test "a model decodes to STL, which encodes as the scan did" with scenarios {
+  with_tool(() => {
+    write_file("scan.obj", tetrahedron)
+    reported = CommandResult { stdout: tetrahedron_report }
+    expect run_command("encode scan.obj -t 0.01 -o m.frm -m map.ply") == reported
+    expect run_command("decode m.frm -o back.stl") == CommandResult {}
+    expect saved("back.stl").size == 284
+    expect run_command("encode back.stl -t 0.01 -o again.frm -m again.ply") == reported
+    expect run_command("decode m.frm -o back.3mf")
+      == refusal(2, "--out has to end in .ply, .obj or .stl")
+    expect read_file_bytes("back.3mf") is none
+  })
+}
+
+test "an STL file has the kept triangles too, and the same bytes by any name" with scenarios {
+  with_tool(() => {
+    corners = "v 0 0 0\nv 8 0 0\nv 8 8 0\nv 0 8 0\n"
+    write_file("scan.obj", "{corners}v 20 0 0\nv 24 0 0\nv 20 4 0\nf 1 2 3\nf 1 3 4\nf 5 6 7\n")
+    write_file("cage.obj", "{corners}f 1 2 3\nf 1 3 4\n")
+    report = """
+      scan       7 vertices, 3 triangles
+      cage       2 faces: 2 height-coded, 0 fallback
+      levels     2 at 0
+      stored     4 heights, 1 ordinary triangles
+      model      52 bytes, 59.43 bits for each vertex of the scan
+      tolerance  0.25
+      error      largest 0.000, mean 0.000
+      reach      25.548
+      unreached  3 vertices of the scan
+
+      """
+    reported = CommandResult { stdout: report }
+    expect run_command("encode scan.obj cage.obj -t 0.25 -o m.frm -m map.ply") == reported
+    for name in ["PLATE.STL", "other.sTl", "plate.ply"] {
+      expect run_command("decode m.frm -o {name}") == CommandResult {}
+    }
+
+    plate = saved("PLATE.STL")
+    expect plate.size == 234 and plate == saved("other.sTl")
+    expect triangles_of(stl.read_binary(plate)) == triangles_of(ply.read(saved("plate.ply")))
+    expect run_command("encode PLATE.STL cage.obj -t 0.25 -o again.frm -m again.ply") == reported
+    expect run_command("cage scan.obj -t 0.25 -o made.stl")
+      == refusal(2, "--out has to end in .ply or .obj")
+  })
+}
+
+test "decoding to STL has the exit codes of the other formats" with scenarios {
+  with_tool(() => {
+    expect run_command("encode scan.ply cage.obj -t 0.1 -o m.stl -m map.ply").exit_code == 0
+    expect run_command("decode scan.ply -o a.stl")
+      == refusal(1, "scan.ply: it isn't a relief model")
+    expect run_command("decode m.stl -o ./m.stl") == refusal(2, "./m.stl would overwrite m.stl")
+    expect run_command("decode m.stl -o nowhere/a.stl")
+      == refusal(3, "nowhere/a.stl: no such file or folder")
+    expect read_file_bytes("a.stl") is none
+  })
+}
+
+test "only the help for decode offers STL" with scenarios {
+  with_tool(() => {
+    expect run_command("decode --help").stdout.contains(".stl")
+    expect not run_command("cage --help").stdout.contains(".stl")
+  })
+}
+
+test "whatever fails, an STL file is saved whole or not at all" with scenarios {
+  with_tool(() => {
+    expect run_command(encode_line).exit_code == 0
+    check_all_or_nothing("decode model -o back.stl", reads: [
+      "encode back.stl cage.obj -t 0.1 -o again -m again.ply",
+    ])
   })
 }

@@ -1,9 +1,12 @@
 // STL files, in binary or text. Each triangle in one has its own three points.
-import ./mesh { Malformed, Mesh }
+import ./mesh { Malformed, Mesh, Point }
 import ./obj
 
 const header_size = 84
 const record_size = 50
+
+// Some programs take any file that begins with "solid" for text.
+const title = "Binary STL, decoded from a relief model"
 
 // A binary file has no signature, and may even begin with "solid", so it's known by its size.
 pub fn is_binary(bytes: [u8]) -> Bool {
@@ -61,4 +64,29 @@ fn close_triangle(edit found: Mesh) fails mesh.Flaw {
   if found.points.size != first + 3 { fail :bad_facet }
   last = u32.of(first + 2) else fail :bad_corner
   found.triangles.push([last - 2, last - 1, last])
+}
+
+pub table Unwritable | message: Str {
+  too_many           | "it has more triangles than an STL file can count"
+}
+
+pub fn write_binary(shape: Mesh) -> List<u8> fails Unwritable {
+  count = u32.of(shape.triangles.size) else fail :too_many
+  points = shape.points.map(position => position.to_f32().to_f64())
+
+  var bytes = copy title.pad_end(header_size - 4).bytes
+  bytes.put_le32(count)
+  bytes.reserve(record_size * Int(count))
+  for [a, b, c] in shape.triangles { put_record(edit bytes, [points[a], points[b], points[c]]) }
+  bytes
+}
+
+fn put_record(edit bytes: List<u8>, corners: [Point; 3]) {
+  put_point(edit bytes, mesh.normal(corners).normalize_or_zero())
+  for corner in corners { put_point(edit bytes, corner) }
+  bytes.put_le16(0)
+}
+
+fn put_point(edit bytes: List<u8>, position: Point) {
+  for part in [position.x, position.y, position.z] { bytes.put_le32(F32(part).bits()) }
 }

@@ -1,0 +1,41 @@
+import codec
+import random
+import ./samples
+
+fn normal_in(bytes: [u8], triangle: Int) -> Point {
+  at = 84 + 50 * triangle
+  mesh.point(float_at(bytes, at), float_at(bytes, at + 4), float_at(bytes, at + 8))
+}
+
+test "a triangle's file, byte for byte" {
+  bytes = write_binary(obj.read("v 0 0 -2\nv 0 1 -2\nv 0.1 0 -2\nf 1 2 3"))
+  expect bytes[..80] == "Binary STL, decoded from a relief model".pad_end(80).bytes
+  expect codec.hex(bytes[80..])
+    == "01000000"
+      + "0000000000000000000080bf"
+      + "0000000000000000000000c0"
+      + "000000000000803f000000c0"
+      + "cdcccc3d00000000000000c0"
+      + "0000"
+}
+
+// The corners are on a small grid, so that many are in line, and their areas are exact.
+test "each triangle has its own corners, and a unit normal or zeros, in any units" (seed: u16) {
+  var rng = random.new(seed)
+  grid = samples.tangle(edit rng)
+  unit = 1.0.ldexp(each(-140, 0, 120))
+  shape = Mesh { ..grid, points: grid.points.map(at => at * unit) }
+  bytes = write_binary(shape)
+  back = read_binary(bytes)
+  expect back.triangles.size == shape.triangles.size
+  for at in 0..shape.triangles.size {
+    expect back.corners(at) == shape.corners(at) and bytes.le16(84 + 50 * at + 48) == 0
+    [a, b, c] = grid.corners(at)
+    out = a.cross(b) + b.cross(c) + c.cross(a)
+    if out == Point.zero() {
+      expect bytes[84 + 50 * at..][..12].all(byte => byte == 0)
+    } else {
+      expect (normal_in(bytes, at) - out / out.length()).length() < 1e-7
+    }
+  }
+}
