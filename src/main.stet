@@ -141,7 +141,7 @@ fn decode(model_file: cli.File, options: Decode) {
 
   bytes = match format {
     :exact(exact) => mesh_file.write(found.to_mesh(), exact)
-    :stl => stl.write_binary(found.to_mesh()) catch why {
+    :stl => stl.write_binary(found.to_mesh(), found.tolerance) catch why {
       fail Failure { trouble: :bad_input, message: "{model_file.text()}: {why.message}" }
     }
   }

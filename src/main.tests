@@ -525,6 +525,20 @@ test "decoding to STL has the exit codes of the other formats" with scenarios {
   })
 }
 
+test "a ridge that STL would flatten is refused, and the old file is left" with scenarios {
+  with_tool(() => {
+    var high = obj.read(ridge)
+    for edit position in high.points { position.z += 1e8 }
+    write_file("scan.obj", obj.write(high))
+    write_file("back.stl", "old")
+    expect run_command("encode scan.obj -t 0.01 -o model -m map.ply").exit_code == 0
+    message = "STL's 32-bit coordinates are too coarse for its tolerance, so use .ply or .obj"
+    expect run_command("decode model -o back.stl") == refusal(1, "model: {message}")
+    expect saved("back.stl") == "old"
+    expect run_command("decode model -o back.ply") == CommandResult {}
+  })
+}
+
 test "only the help for decode offers STL" with scenarios {
   with_tool(() => {
     expect run_command("decode --help").stdout.contains(".stl")

@@ -1,5 +1,6 @@
 // STL files, in binary or text. Each triangle in one has its own three points.
 import ./mesh { Malformed, Mesh, Point }
+import ./model { Tolerance }
 import ./obj
 
 const header_size = 84
@@ -68,17 +69,29 @@ fn close_triangle(edit found: Mesh) fails mesh.Flaw {
 
 pub table Unwritable | message: Str {
   too_many           | "it has more triangles than an STL file can count"
+  too_coarse         | "STL's 32-bit coordinates are too coarse for its tolerance, so use .ply or .obj"
 }
 
-pub fn write_binary(shape: Mesh) -> List<u8> fails Unwritable {
+// Rounding has to move a point by less than this many tolerances, as it does in the model.
+const max_shift = 0.25
+
+pub fn write_binary(shape: Mesh, tolerance: Tolerance) -> List<u8> fails Unwritable {
   count = u32.of(shape.triangles.size) else fail :too_many
   points = shape.points.map(position => position.to_f32().to_f64())
+  for at, exact in shape.points {
+    if not is_near(points[at], exact, tolerance) { fail :too_coarse }
+  }
 
   var bytes = copy title.pad_end(header_size - 4).bytes
   bytes.put_le32(count)
   bytes.reserve(record_size * Int(count))
   for [a, b, c] in shape.triangles { put_record(edit bytes, [points[a], points[b], points[c]]) }
   bytes
+}
+
+// This is false for a point that's beyond the range of floats.
+fn is_near(rounded: Point, exact: Point, tolerance: Tolerance) -> Bool {
+  ((rounded - exact) / tolerance).length() < max_shift
 }
 
 fn put_record(edit bytes: List<u8>, corners: [Point; 3]) {
