@@ -532,7 +532,7 @@ test "a ridge that STL would flatten is refused, and the old file is left" with 
     write_file("scan.obj", obj.write(high))
     write_file("back.stl", "old")
     expect run_command("encode scan.obj -t 0.01 -o model -m map.ply").exit_code == 0
-    message = "STL's 32-bit coordinates are too coarse for its tolerance, so use .ply or .obj"
+    message = "STL's 32-bit coordinates are too coarse for it, so use .ply or .obj"
     expect run_command("decode model -o back.stl") == refusal(1, "model: {message}")
     expect saved("back.stl") == "old"
     expect run_command("decode model -o back.ply") == CommandResult {}

@@ -1,6 +1,7 @@
 // STL files, in binary or text. Each triangle in one has its own three points.
-import ./mesh { Malformed, Mesh, Point }
+import ./mesh { Malformed, Mesh }
 import ./model { Tolerance }
+import ./narrowing { FloatPoint }
 import ./obj
 
 const header_size = 84
@@ -69,18 +70,12 @@ fn close_triangle(edit found: Mesh) fails mesh.Flaw {
 
 pub table Unwritable | message: Str {
   too_many           | "it has more triangles than an STL file can count"
-  too_coarse         | "STL's 32-bit coordinates are too coarse for its tolerance, so use .ply or .obj"
+  too_coarse         | "STL's 32-bit coordinates are too coarse for it, so use .ply or .obj"
 }
-
-// Rounding has to move a point by less than this many tolerances, as it does in the model.
-const max_shift = 0.25
 
 pub fn write_binary(shape: Mesh, tolerance: Tolerance) -> List<u8> fails Unwritable {
   count = u32.of(shape.triangles.size) else fail :too_many
-  points = shape.points.map(position => position.to_f32().to_f64())
-  for at, exact in shape.points {
-    if not is_near(points[at], exact, tolerance) { fail :too_coarse }
-  }
+  points = narrowing.narrow(shape, tolerance) else fail :too_coarse
 
   var bytes = copy title.pad_end(header_size - 4).bytes
   bytes.put_le32(count)
@@ -89,17 +84,12 @@ pub fn write_binary(shape: Mesh, tolerance: Tolerance) -> List<u8> fails Unwrita
   bytes
 }
 
-// This is false for a point that's beyond the range of floats.
-fn is_near(rounded: Point, exact: Point, tolerance: Tolerance) -> Bool {
-  ((rounded - exact) / tolerance).length() < max_shift
-}
-
-fn put_record(edit bytes: List<u8>, corners: [Point; 3]) {
-  put_point(edit bytes, mesh.normal(corners).normalize_or_zero())
+fn put_record(edit bytes: List<u8>, corners: [FloatPoint; 3]) {
+  put_point(edit bytes, narrowing.normal(corners).normalize_or_zero().to_f32())
   for corner in corners { put_point(edit bytes, corner) }
   bytes.put_le16(0)
 }
 
-fn put_point(edit bytes: List<u8>, position: Point) {
-  for part in [position.x, position.y, position.z] { bytes.put_le32(F32(part).bits()) }
+fn put_point(edit bytes: List<u8>, position: FloatPoint) {
+  for part in [position.x, position.y, position.z] { bytes.put_le32(part.bits()) }
 }

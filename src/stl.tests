@@ -1,5 +1,6 @@
 import codec
 import random
+import ./mesh { Point }
 import ./samples
 
 fn normal_in(bytes: [u8], triangle: Int) -> Point {
