@@ -8,7 +8,12 @@ python3 "$demo/make_tooth.py"
 for limit in 0.002:170000 0.01:30000 0.05:8500; do
   "$PROGRAM" encode tooth.ply -t "${limit%:*}" -o one -m one.ply > one.report
   test "$(wc -c < one)" -le "${limit#*:}"
+  cp one "${limit%:*}.frm"
 done
+
+# README.md's first example has 100,670 triangles.
+"$PROGRAM" decode 0.01.frm -o back.stl
+test "$(wc -c < back.stl)" = 5033584
 
 # Two steps give the same, on any number of cores.
 STET_CORES=1 "$PROGRAM" cage tooth.ply -t 0.05 -o made.obj > printed

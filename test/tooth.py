@@ -73,6 +73,21 @@ def distances(targets, points, triangles):
     ]
 
 
+def check_stl(points, triangles):
+    """The model's STL file has these triangles, to the nearest floats, and their normals."""
+    run("decode", "model", "-o", "back.stl")
+    data = Path("back.stl").read_bytes()
+    assert not data.startswith(b"solid") and data[80:84] == struct.pack("<I", len(triangles))
+    assert len(data) == 84 + 50 * len(triangles)
+    for (normal, *corners, spare), triangle in zip(struct.iter_unpack("<12s12s12s12sH", data[84:]), triangles):
+        a, b, c = (points[at] for at in triangle)
+        assert corners == [struct.pack("<3f", *corner) for corner in (a, b, c)] and spare == 0
+        normal, p, q, r = (struct.unpack("<3f", part) for part in (normal, *corners))
+        out = cross(minus(q, p), minus(r, p))
+        assert dist(normal, [part / dot(out, out) ** 0.5 for part in out]) < 1e-7
+        assert dot(normal, cross(minus(b, a), minus(c, a))) > 0
+
+
 def check_tooth(*options):
     """Returns the report, and the decoded triangles."""
     subprocess.check_call([sys.executable, MAKE_TOOTH, "--cells", "80", *options])
@@ -82,6 +97,7 @@ def check_tooth(*options):
     run("decode", "model", "-o", "back.ply")
 
     scan, back = read_ply("tooth.ply", "<3f"), read_ply("back.ply", "<3d")
+    check_stl(*back)
     mapped = read_ply("map.ply", "<3d3Bf")[0][::11]
     for vertex, error in zip(mapped, distances([vertex[:3] for vertex in mapped], *back)):
         assert error <= TOLERANCE and abs(error - vertex[6]) < 1e-7, (vertex, error)
