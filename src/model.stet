@@ -77,6 +77,7 @@ pub fn Model.to_mesh(self) -> Mesh {
   proved require @is_sound()
 
   claim never panics
+  claim result.is_whole()
 
   var shape = @relief.to_mesh(@frame)
   shape.append(@kept)

@@ -13,6 +13,15 @@ const max_rounds = 16
 
 // Returns none if floats are too coarse to keep each point near, and each triangle facing its way.
 pub fn narrow(shape: Mesh, tolerance: Tolerance) -> List<FloatPoint>? {
+  require shape.is_whole()
+
+  claim never panics
+  claim if result is some(points) {
+    points.size == shape.points.size
+      and are_near(shape, points, tolerance)
+      and every triangle in shape.triangles { faces_same_way(shape, points, triangle) }
+  }
+
   var points = shape.points.map(position => position.to_f32())
   for _ in 0..max_rounds {
     turned = shape.triangles.filter(triangle => not faces_same_way(shape, points, triangle))

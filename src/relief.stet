@@ -35,6 +35,7 @@ pub fn Relief.to_mesh(self, frame: Cage) -> Mesh {
 
   claim never panics
   claim result.points.size == @heights.size
+  claim result.is_whole()
 
   numbering = Layout(frame, @levels)
   var shape = Mesh { points: List.filled(numbering.vertex_count, Point.zero()) }

@@ -74,22 +74,67 @@ pub table Unwritable | message: Str {
 }
 
 pub fn write_binary(shape: Mesh, tolerance: Tolerance) -> List<u8> fails Unwritable {
+  require shape.is_whole()
+
+  claim never panics
+
+  // The file has just the mesh's triangles, in order, with their narrowed corners in order.
+  claim if succeeds {
+    result.size == header_size + record_size * shape.triangles.size
+      and narrowing.narrow(shape, tolerance) is some(points)
+      and has_records(result, shape.triangles, points)
+  }
+
   count = u32.of(shape.triangles.size) else fail :too_many
   points = narrowing.narrow(shape, tolerance) else fail :too_coarse
 
   var bytes = copy title.pad_end(header_size - 4).bytes
   bytes.put_le32(count)
   bytes.reserve(record_size * Int(count))
-  for [a, b, c] in shape.triangles { put_record(edit bytes, [points[a], points[b], points[c]]) }
+  for at, [a, b, c] in shape.triangles {
+    invariant bytes.size == header_size + record_size * at
+    invariant has_records(bytes, shape.triangles[..at], points)
+
+    put_record(edit bytes, [points[a], points[b], points[c]])
+  }
+
   bytes
 }
 
 fn put_record(edit bytes: List<u8>, corners: [FloatPoint; 3]) {
+  claim bytes.size == (old bytes).size + record_size and bytes.starts_with(old bytes)
+  claim has_record(bytes, (old bytes).size, corners)
+
   put_point(edit bytes, narrowing.normal(corners).normalize_or_zero().to_f32())
   for corner in corners { put_point(edit bytes, corner) }
   bytes.put_le16(0)
 }
 
 fn put_point(edit bytes: List<u8>, position: FloatPoint) {
+  claim bytes.size == (old bytes).size + 12 and bytes.starts_with(old bytes)
+  claim has_point(bytes, (old bytes).size, position)
+
   for part in [position.x, position.y, position.z] { bytes.put_le32(part.bits()) }
+}
+
+spec fn has_records(bytes: [u8], triangles: [mesh.Triangle], points: [FloatPoint]) -> Bool {
+  every at, triangle in triangles {
+    [a, b, c] = triangle
+    max(a, max(b, c)) < points.size
+      and has_record(bytes, header_size + record_size * at, [points[a], points[b], points[c]])
+  }
+}
+
+// Whether the record at `start` has these corners after its normal, and then two zeros.
+spec fn has_record(bytes: [u8], start: Int, corners: [FloatPoint; 3]) -> Bool {
+  has_point(bytes, start + 12, corners[0])
+    and has_point(bytes, start + 24, corners[1])
+    and has_point(bytes, start + 36, corners[2])
+    and bytes.le16(start + 48) == 0
+}
+
+spec fn has_point(bytes: [u8], at: Int, position: FloatPoint) -> Bool {
+  bytes.le32(at) == position.x.bits()
+    and bytes.le32(at + 4) == position.y.bits()
+    and bytes.le32(at + 8) == position.z.bits()
 }
