@@ -139,9 +139,11 @@ fn decode(model_file: cli.File, options: Decode) {
     fail Failure { trouble: :bad_input, message: "{model_file.text()}: {why.message}" }
   }
 
+  // This is the model's last use, so its memory is free while the file is made.
+  (tolerance, shape) = (found.tolerance, found.to_mesh())
   bytes = match format {
-    :exact(exact) => mesh_file.write(found.to_mesh(), exact)
-    :stl => stl.write_binary(found.to_mesh(), found.tolerance) catch why {
+    :exact(exact) => mesh_file.write(shape, exact)
+    :stl => stl.write_binary(shape, tolerance) catch why {
       fail Failure { trouble: :bad_input, message: "{model_file.text()}: {why.message}" }
     }
   }
