@@ -153,6 +153,7 @@ pub fn Pattern.triangle_at(self, u: F64, v: F64) -> [Spot; 3] {
 
   var piece = upright_cell(column, row, step)
   prove suits(piece, @level) by {
+    // Rounding down to the stride gives the corner of a cell that's inside the face.
     prove Spot { u: column, v: row }.is_vertex_of(@level) and column + row < span
     cells_suit(column, row, @level)
   }
