@@ -67,8 +67,8 @@
   or triangles.
 - The error map's `quality` is a 32-bit float, so it's 0 or infinite in units beyond about 10^±38.
 - An STL file's coordinates are the nearest 32-bit floats, unless that would flatten a sliver or turn
-  it over. Its corners then move outward a float at a time, in every triangle that shares them. If 16
-  rounds of that leave one facing wrongly, the model is refused as STL, with exit code 1.
+  it over. Its corners then move outward a float at a time, in every triangle that shares them. If
+  that doesn't settle within 16 rounds, the model is refused as STL.
 - A triangle whose corners are in line in the PLY, to within a double's rounding, faces no way.
 - An STL normal is that of the corners as they're written. So it's zeros just if those have no area.
 - The same inputs give the same cage and the same model, on any number of cores.

@@ -56,12 +56,28 @@ some faces that use the fallback. The report ends with a line for each:
 - **The error map** is the scan, colored from ivory (no error) through orange to red (the whole
   tolerance), and blue where triangles were kept. Each vertex's `quality` is its distance from the
   model.
-- **`decode`** writes PLY or OBJ, by the name's ending. Kept triangles overlap the faces around them
-  and aren't welded to them, so only a model with none can be watertight.
+- **`decode`** writes PLY, OBJ or STL, by the name's ending. Kept triangles overlap the faces around
+  them and aren't welded to them, so only a model with none can be watertight.
 
 The exit code is 1 for an input that can't be read or is refused, 2 for a wrong option, and 3 if an
 output can't be written. On four cores, a scan of 4.3 million triangles takes about 3 s and 750 MB
 to encode in a given cage, and 0.2 s to decode. src/model.stet describes the file format.
+
+## Printing a replica
+
+    ./relief decode tooth.frm --out replica.stl
+
+This writes binary STL, with the triangles of the PLY file, in the scan's own units and position. The
+first example's model gives 100,670 triangles, in 5,033,584 bytes. The same model always gives the
+same bytes. A model of 4.3 million triangles takes about a second.
+
+- **STL's coordinates are 32-bit floats,** with about seven digits. Rounding to them adds to the
+  model's error: under a millionth of a millimeter for the tooth, and always under a quarter of the
+  tolerance.
+- **A model is refused as STL,** with exit code 1, if floats can't hold it that closely with each
+  triangle facing its way. That takes a scan that's about a million tolerances or more from the
+  origin, units beyond about 10^±38, or a cluster of triangles that are thinner than the gap between
+  floats. It still decodes to PLY or OBJ.
 
 ## Making a cage
 
@@ -119,6 +135,15 @@ The numbers are those of the rules in NOTES.md.
   decode to some 80,000 times its size, so a hostile one can use up memory.
 - (6) Nothing is saved to a path until the system has said that it isn't the same file as an input,
   and no file is changed in any other way. Another program could still move files in between.
+- (11) The STL writer gives one record for each triangle of the mesh, in order, with its rounded
+  corners in order and two spare bytes of zero. That it's given the same mesh as the PLY writer is
+  only tested, as are its header and its normals.
+
+**Checked whenever STL is written.** It's proved that no file skips these checks.
+- (11) Each rounded triangle faces within a right angle of the way that it does in the PLY, unless
+  its corners are in line there.
+- (3) Rounding moves no vertex by as much as a quarter of the tolerance. The checks below are on the
+  model before that rounding.
 
 **Checked whenever a cage is made**
 - (9) No face has another's corner in the middle of a side. Any that still does is dropped, and it's
@@ -148,11 +173,12 @@ run. That they pass isn't proved, nor that `encode` can't panic in some other wa
 - (10) One step gives the same files and report as two. Both get their cage from one function, and a
   cage reads back exactly from its file.
 - How many faces a made cage has, how small its model is, and that it earns its bytes.
-- Which polygons, PLY files, cages and tolerances are refused.
+- Which polygons, PLY files, cages and tolerances are refused, and that ordinary models aren't
+  refused as STL.
 - Ray casting and distances agree with trying every triangle, and distances with a separate check in
   Python. The checks above rely on them.
 - The PLY or OBJ file that `decode` writes is the mesh that was checked.
-- A model or a cage is saved whole or not at all.
+- A model, a cage or an STL file is saved whole or not at all.
 
 Away from the scan's holes and rim, nothing bounds how far the model strays from the scan between
 its own vertices, apart from the rays that are cast there.
