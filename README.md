@@ -118,47 +118,45 @@ a scan of that size can take over two minutes, or 4.5 GB.
 
 The numbers are those of the rules in NOTES.md.
 
+**The error is measured one way,** from the scan to the model. Nothing proves that the model adds no
+surface of its own, and rays can miss a narrow opening. So a deep pit can get a lid, or a tunnel be
+sealed, while every check below passes and the report shows a small error. REVIEWS.md has examples.
+
 **Proved,** for every input, short of running out of memory
-- (1) In any cage, all the height-coded faces that join the same two corners cut that edge into the
-  same number of parts, and get the same vertex at each place along it. That holds whichever way
-  they run, and however many there are. That their small triangles use each of those vertices is
-  only tested.
+- (1) Height-coded faces that share an edge of the cage get the same vertices along it, however many
+  faces meet there. That their small triangles use each of those vertices is only tested.
 - (2) Rounding a height moves it by at most 0.3 of the tolerance.
-- (4) A ray that's cast to fit a face, and misses or is ambiguous, sends that face to the fallback
-  with that reason, and no later round takes it back. Every face that's stored without heights is in
-  the list of fallback faces, and no other is. The report has a line for each, with its reason and
-  the number that was recorded for it, and `encode` only succeeds once the report is written. These
-  are proofs of separate steps. The few lines that join them are only tested, as is telling a hit
-  from a miss or an ambiguous ray.
-- (5) No file can make `decode` panic, even one with a matching checksum, and nor can any make the
-  PLY, OBJ or STL parser panic. A model whose checksum is wrong is refused. But a model can honestly
-  decode to some 80,000 times its size, so a hostile one can use up memory.
-- (6) Nothing is saved to a path until the system has said that it isn't the same file as an input,
-  and no file is changed in any other way. Another program could still move files in between.
-- (11) The STL writer gives one record for each triangle of the mesh, in order, with its rounded
-  corners in order and two spare bytes of zero. That it's given the same mesh as the PLY writer is
-  only tested, as are its header and its normals.
+- (4) If a ray that's cast to fit a face misses or is ambiguous, that face uses the fallback.
+  Telling a hit from a miss or an ambiguous ray is only tested.
+- (4) The report lists just the faces that have no heights, each with its number and its reason, and
+  `encode` only succeeds once the report is written. Rule 4 is proved in separate steps, and the few
+  lines that join them are only tested.
+- (5) A model whose checksum is wrong is refused. No file can crash `decode`, or the PLY, OBJ and STL
+  parsers. But a model can decode to some 80,000 times its size, so a hostile one can use up memory.
+- (6) No input is overwritten, unless another program moves files during the run. Each output is
+  compared with the inputs before it's saved, and no other file is changed.
+- (11) An STL file has each triangle of the mesh that's written, in order, with its rounded corners in
+  order. That this is the same mesh as the PLY's is only tested, as are the header and the normals.
 
 **Checked whenever STL is written.** It's proved that no file skips these checks.
 - (11) Each rounded triangle faces within a right angle of the way that it does in the PLY, unless
   its corners are in line there.
-- (3) Rounding moves no vertex by as much as a quarter of the tolerance. The checks below are on the
-  model before that rounding.
+- (3) Rounding moves no vertex by as much as a quarter of the tolerance. That adds to the model's own
+  error, so an STL file may be up to 1.25 tolerances from the scan.
 
 **Checked whenever a cage is made**
 - (9) No face has another's corner in the middle of a side. Any that still does is dropped, and it's
   proved that no made cage skips this check. That its coordinates are in range is only tested.
 
-**Checked on every run,** on the decoded model, before anything is saved. A failed check stops the
-run. That they pass isn't proved, nor that `encode` can't panic in some other way.
+**Checked whenever a scan is encoded,** on the decoded model, before anything is saved. A failed check
+stops the run. That they pass isn't proved, nor that `encode` can't crash in some other way.
 - (1, 2, 4) The ray of each height is cast again, from each face that uses it. It hits one layer of
   the scan, within the tolerance of the decoded vertex.
 - (3) Every vertex of the scan is within the tolerance of the model.
-- (3) So is all of each triangle that spans several faces, or that may face away from the rays. One
-  that isn't doesn't stop the run, but is kept.
-- (4, 5) The tolerance and the heights read back as they were written. So does each triangle of the
-  cage and each kept one, to within rounding, and each face of the cage is the one that its recorded
-  number names.
+- (3) So is all of each triangle that spans several faces, or that may face away from the rays. If
+  one isn't, it's kept, and the run goes on.
+- (4, 5) The tolerance and the heights read back as they were written. So do the cage and the kept
+  triangles, to within rounding. Each face's number is the one that it has in the cage's file.
 
 **Only tested**
 - (3) The rest of the scan's triangles, which each lie in one face, are within the tolerance between
@@ -167,7 +165,7 @@ run. That they pass isn't proved, nor that `encode` can't panic in some other wa
 - (1) A closed cage with no kept triangles decodes to a watertight mesh, for any mix of levels.
 - (4) Kept triangles cover their whole face.
 - (7) No height-coded face bridges a hole or a notch, and a seam or a rim where the faces end isn't
-  taken for one.
+  taken for one. This is known to fail for some tunnels through solid bone.
 - (8) A model is never larger than with every triangle kept, and otherwise size changes nothing.
 - (9) `encode` accepts a made cage, for tangled and untidy scans too.
 - (10) One step gives the same files and report as two. Both get their cage from one function, and a
@@ -179,6 +177,3 @@ run. That they pass isn't proved, nor that `encode` can't panic in some other wa
   Python. The checks above rely on them.
 - The PLY or OBJ file that `decode` writes is the mesh that was checked.
 - A model, a cage or an STL file is saved whole or not at all.
-
-Away from the scan's holes and rim, nothing bounds how far the model strays from the scan between
-its own vertices, apart from the rays that are cast there.
