@@ -115,3 +115,93 @@ faces = [[hill(*at) for at in cell] for cell in cells(700, 700)]
 faces += [[rim[k], rim[k - 1], base[k - 1], base[k]] for k in range(2800)] + [base[:1] + base[:0:-1]]
 write("slab.obj", [[tilt(*p) for p in face] for face in faces])
 ```
+
+## 2027-01-09, a second review, at eaa850c
+
+Three more bugs were found. The code hasn't changed, so the four above still stand. This review
+looked at cages that don't suit their scan, at `--faces` and `--reach`, and at other programs' files.
+The script at the end makes the inputs. Each was run as `relief encode SCAN [CAGE] -t TOLERANCE -o m.frm
+-m map.ply`, on four cores.
+
+### Bugs, worst first
+
+**5. A cage in the wrong units takes over 19 GB of memory, for a 9 MB scan.**
+- Input: tooth.ply in meters.obj, at 0.01. That's the tooth's own made cage of 31,412 faces, but in
+  meters while the scan is in millimeters, as it might come back from a mesh editor.
+- Right answer: a refusal, or every face on the fallback, in seconds. README.md gives 750 MB for a
+  scan nine times as large, and the same cage in millimeters takes 0.6 s and 240 MB.
+- What it did: it printed nothing, and had 19 GB after 30 s, when I stopped it to spare the machine.
+  In inches it takes 22 s and 3 GB. The first example's cage of 2,666 faces takes 2.2 GB in meters.
+
+**6. A cage that's used again at a finer tolerance takes minutes, and 10 GB.**
+- Input: tooth.ply in fine.obj, at 0.0001. That's the same cage, in the right units, made at 0.002.
+- Right answer: seconds. With no cage, this tolerance takes 1.6 s and 140 MB. README.md says that
+  giving a made cage is much quicker, and warns of minutes and 4.5 GB only for 4.3 million triangles.
+- What it did: it took 127 s and 9.7 GB, and then stored no heights and kept every triangle. At
+  0.0002 it takes 44 s and 4.8 GB.
+
+**7. With a short `--reach`, the open base of a scan is closed, and no face is listed.**
+- Input: cone.obj with no cage, at 0.01, with `--reach 0.1`. It's a low, three-sided cone with no base.
+- Right answer: the base stays open, and the face across it is listed. The base has a rim, and its
+  middle is 50 tolerances from the scan, so rule 7 holds it open. A ray through it would miss.
+- What it did: it exits 0, with `1 height-coded, 0 fallback`. The decoded mesh has all 12 of the
+  scan's triangles, and a thirteenth across the base. The only hint is `unreached 9`. Unlike bugs 1
+  and 2, this is a hole with a rim, in a made cage. It turned up in 1 of 4,953 generated runs, and
+  then in 28 of 180 on cones like this, in made and given cages. None did it at the default reach.
+
+### Known gaps, for the owner to decide
+- **Should dust cost a scan all of its heights?** The intact tooth takes 20 KB and 3 s with no cage.
+  With 1,000 specks around it (dust.obj, under 1% more triangles), every triangle is kept, which takes
+  166 KB and 10 to 22 s. `--reach 0.6` doesn't help, unless the clean tooth's cage is given too: 49 KB.
+- **Should these files be read?** Each is refused with exit 1, and a message that doesn't name the cause:
+  - a PLY or OBJ file with `nan` in a vertex that no triangle uses, though NOTES.md drops such vertices;
+  - an OBJ file that continues a line with a backslash, as the format allows;
+  - a text STL file in capitals or with a byte order mark, and a binary one with a byte after its end;
+  - a PLY file of `tristrips`. If it has faces too, it's accepted, and the strips are silently lost.
+
+### What was tried, and held
+- 4,953 runs on tangles, spirals, Möbius strips, cones, and pieces that nearly touch, in given and
+  made cages, with `--faces` and `--reach`, in units from 1e-200 to 1e200, and up to 2^40 tolerances
+  out. Nothing panicked, each made cage was accepted, and one step gave what two did.
+- 1,000 runs on solids with slots and tunnels, dense and thinned, in made cages. Of those, 636 stored
+  heights. A closed scan with no kept triangles always decoded to a watertight mesh.
+- A separate program measured both sets both ways, at sampled points. The scan was always within the
+  tolerance of the model. Apart from bug 7, the model was within 2.3 tolerances of the scan.
+- The tooth unwelded, shuffled, noisy, flattened, perforated, spiked, pitted, in overlapping halves,
+  and on a table. The table's two triangles make a run with no cage four to six times as slow.
+- The scan and cage swapped, a turned or shifted cage, and a tray of 625 small teeth.
+- A full disk, a limit on file size, a closed standard output, a dangling link, odd names and odd
+  numbers. No input was changed, and no partial file was left. No real scan was tried.
+
+### The inputs
+
+Run `relief cage tooth.ply -t 0.002 -o fine.obj` on the demo's tooth, and then this beside it, with
+demo/ on `PYTHONPATH`.
+
+```python
+import random
+from math import cos, pi, sin
+from make_tooth import scan_point, sphere
+
+def write(name, points, faces):
+    with open(name, "w") as out:
+        for p in points: print("v", *p, file=out)
+        for face in faces: print("f", *(corner + 1 for corner in face), file=out)
+
+with open("meters.obj", "w") as out:
+    for kind, *rest in map(str.split, open("fine.obj")):
+        print(kind, *([float(c) / 1000 for c in rest] if kind == "v" else rest), file=out)
+
+rim = [(2 * cos(2 * pi * (n / 3)), 2 * sin(2 * pi * (n / 3))) for n in range(3)]
+write("cone.obj", [(x * k, y * k, 0.6 * (1 - k)) for x, y in rim for k in (1, 0.5, 0)],
+      [face for a in (0, 1, 3, 4, 6, 7) for b in [(a + 3) % 9] for face in ((a, b, b + 1), (a, b + 1, a + 1))])
+
+random.seed(1)
+directions, faces = sphere(200)
+points = [scan_point(*at, True) for at in directions]
+for _ in range(1000):
+    n, (x, y, z) = len(points), (random.uniform(-15, 15) for _ in range(3))
+    points += [(x + a / 20, y + b / 20, z + a * b / 20) for a in (1, -1) for b in (1, -1)]
+    faces += [(n, n + 1, n + 2), (n, n + 3, n + 1), (n, n + 2, n + 3), (n + 1, n + 3, n + 2)]
+write("dust.obj", points, faces)
+```
