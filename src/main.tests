@@ -126,12 +126,12 @@ test "whatever fails, a model is saved whole or not at all" with scenarios {
 const square_cage = "v 0 0 1\nv 10 0 1\nv 10 10 1\nv 0 10 1\nf 1 2 3\nf 1 3 4\n"
 
 // Encodes a scan in a cage, over the outputs of an earlier run. A run that fails has to leave them.
-fn run_encode(scan: Str, cage: Str, tolerance: Str = "0.01") -> CommandResult {
+fn run_encode(scan: Str, cage: Str, tolerance: Str = "0.01", options: Str = "") -> CommandResult {
   for (name, text) in [("scan", scan), ("cage", cage), ("model", "old"), ("map", "old")] {
     write_file(name, text)
   }
 
-  ended = run_command("encode scan cage -t {tolerance} -o model -m map")
+  ended = run_command("encode scan cage -t {tolerance} -o model -m map {options}")
   if ended.exit_code != 0 { expect saved("model") == "old" and saved("map") == "old" }
   ended
 }
@@ -282,6 +282,93 @@ test "a hole that no ray goes through stays open" with scenarios {
       reach      6.0000
       unreached  0 vertices of the scan
       fallback   face 1 at (4.0000, 4.0000, 1.0000): the scan has a hole
+
+      """
+  })
+}
+
+test "a pit that's deeper than the reach stays open" with scenarios {
+  with_tool(() => {
+    pit = "v 0 0 0\nv 12 0 0\nv 0 12 0\nv 2.25 2.25 0\nv 2.75 2.25 0\nv 2.25 2.75 0\n"
+      + "v 2.375 2.375 -12\n"
+      + "f 3 1 4\nf 3 4 6\nf 1 2 5\nf 1 5 4\nf 2 3 6\nf 2 6 5\nf 6 4 7\nf 4 5 7\nf 5 6 7\n"
+    ended = run_encode(pit, one_face_cage, options: "--reach 3")
+    expect ended.exit_code == 0 and ended.stdout == """
+      scan       7 vertices, 9 triangles
+      cage       1 faces: 0 height-coded, 1 fallback
+      levels     none
+      stored     0 heights, 9 ordinary triangles
+      model      89 bytes, 101.71 bits for each vertex of the scan
+      tolerance  0.01
+      error      largest 0.0000, mean 0.0000
+      reach      3.0000
+      unreached  1 vertices of the scan
+      fallback   face 1 at (4.0000, 4.0000, 1.0000): the scan has a hole
+
+      """
+  })
+}
+
+test "the end of a slanted tunnel stays open" with scenarios {
+  with_tool(() => {
+    tunnel = "v 0 0 0\nv 12 0 0\nv 0 12 0\nv 4 3.25 0\nv 4.5 3.25 0\nv 4 3.75 0\nv 5 3.25 -6\n"
+      + "v 5.5 3.25 -6\nv 5 3.75 -6\nv 0 0 -6\nv 12 0 -6\nv 0 12 -6\n"
+      + "f 3 1 4\nf 3 4 6\nf 1 2 5\nf 1 5 4\nf 2 3 6\nf 2 6 5\nf 6 4 7\nf 6 7 9\nf 4 5 8\n"
+      + "f 4 8 7\nf 5 6 9\nf 5 9 8\nf 9 7 10\nf 9 10 12\nf 7 8 11\nf 7 11 10\nf 8 9 12\n"
+      + "f 8 12 11\nf 12 10 1\nf 12 1 3\nf 10 11 2\nf 10 2 1\nf 11 12 3\nf 11 3 2\n"
+    ended = run_encode(tunnel, one_face_cage, options: "--reach 3")
+    expect ended.exit_code == 0 and ended.stdout == """
+      scan       12 vertices, 24 triangles
+      cage       1 faces: 0 height-coded, 1 fallback
+      levels     none
+      stored     0 heights, 24 ordinary triangles
+      model      122 bytes, 81.33 bits for each vertex of the scan
+      tolerance  0.01
+      error      largest 0.0000, mean 0.0000
+      reach      3.0000
+      unreached  6 vertices of the scan
+      fallback   face 1 at (4.0000, 4.0000, 1.0000): the scan has a hole
+
+      """
+  })
+}
+
+test "the base of a low cone stays open, though the reach is short" with scenarios {
+  with_tool(() => {
+    cone = "v 0 0 0\nv 12 0 0\nv 0 12 0\nv 3 3 1\nf 1 2 4\nf 2 3 4\nf 3 1 4\n"
+    base = "v 0.005 0.005 0\nv 11.99 0.005 0\nv 0.005 11.99 0\nf 1 2 3\n"
+    ended = run_encode(cone, base, options: "--reach 0.1")
+    expect ended.exit_code == 0 and ended.stdout == """
+      scan       4 vertices, 3 triangles
+      cage       1 faces: 0 height-coded, 1 fallback
+      levels     none
+      stored     0 heights, 3 ordinary triangles
+      model      70 bytes, 140.00 bits for each vertex of the scan
+      tolerance  0.01
+      error      largest 0.0000, mean 0.0000
+      reach      0.1000
+      unreached  4 vertices of the scan
+      fallback   face 1 at (4.0000, 4.0000, 0.0000): the scan has a hole
+
+      """
+  })
+}
+
+test "a cavity that the scan seals needs no fallback" with scenarios {
+  with_tool(() => {
+    cavity = "v 0 0 0\nv 12 0 0\nv 0 12 0\nv 2 2 -5\nv 4 2 -5\nv 2 4 -5\nv 2 2 -7\nv 3 3 0\n"
+      + "f 1 2 8\nf 2 3 8\nf 3 1 8\nf 4 6 5\nf 4 5 7\nf 5 6 7\nf 6 4 7\n"
+    ended = run_encode(cavity, one_face_cage, options: "--reach 3")
+    expect ended.exit_code == 0 and ended.stdout == """
+      scan       8 vertices, 7 triangles
+      cage       1 faces: 1 height-coded, 0 fallback
+      levels     1 at 0
+      stored     3 heights, 4 ordinary triangles
+      model      73 bytes, 73.00 bits for each vertex of the scan
+      tolerance  0.01
+      error      largest 0.0000, mean 0.0000
+      reach      3.0000
+      unreached  4 vertices of the scan
 
       """
   })
