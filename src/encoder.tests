@@ -27,11 +27,11 @@ fn plain_distance(from: Point, to: Mesh) -> F64 {
   least
 }
 
-// Tries a grid of points in each triangle of the scan.
-fn has_every_point(shape: Mesh, scan: Mesh, tolerance: F64) -> Bool {
-  model_surface = Surface(shape)
-  List.filled_by(scan.triangles.size, at => scan.corners(at)).all(corners => {
-    samples.points_in(corners, 12).all(at => model_surface.nearest(at, tolerance) is not none)
+// Whether `shape` is near all of `other`. It tries a grid of points in each triangle of that.
+fn has_every_point(shape: Mesh, other: Mesh, limit: F64) -> Bool {
+  target = Surface(shape)
+  List.filled_by(other.triangles.size, at => other.corners(at)).all(corners => {
+    samples.points_in(corners, 12).all(at => target.nearest(at, limit) is not none)
   })
 }
 
@@ -143,7 +143,7 @@ fn soup(edit rng: random.Rng, corners: [[Corner; 3]]) -> Mesh {
 }
 
 // These are full of flattened, repeated and crossing triangles.
-test "no point of the scan is lost, whatever the scan and the cage" (
+test "no point of the scan is lost and no surface is added, whatever the scan and the cage" (
   seed: u16,
   scan_corners: List<[Corner; 3]>,
   cage_corners: List<[Corner; 3]>,
@@ -155,6 +155,7 @@ test "no point of the scan is lost, whatever the scan and the cage" (
   shape = decoded(encode(scan, rough, tolerance, compares_sizes: each(false, true)))
   expect scan.points.all(position => plain_distance(position, shape) <= tolerance)
   expect has_every_point(shape, scan, tolerance)
+  expect has_every_point(scan, shape, 2.0 * tolerance)
 }
 
 // Returns a scan that's anything from far smaller as heights to far larger, and a cage for it. Some
@@ -202,4 +203,65 @@ test "size changes a model only if keeping every triangle is smaller, and not in
   }
 
   expect orders == Set.of([-1, 0, 1])
+}
+
+fn square(middle: Point, half_side: F64) -> List<Point> {
+  [(-1.0, -1.0), (1.0, -1.0), (1.0, 1.0), (-1.0, 1.0)].map(((x, y)) => {
+    middle + mesh.point(x, y, 0.0) * half_side
+  })
+}
+
+// Joins each square to the next.
+fn tube(squares: [List<Point>]) -> Mesh {
+  var shape = Mesh { points: squares.flat_map(corners => corners) }
+  for at in 4..u32(shape.points.size) {
+    next = at / 4 * 4 + (at + 1) % 4
+    shape.add_polygon([at - 4, next - 4, next, at])
+  }
+
+  shape.welded()
+}
+
+type Opening = pit | shaft | tunnel | hole | open_base
+
+// Returns a scan whose top is 200 square, and the middle of the opening in that.
+fn with_opening(kind: Opening, edit rng: random.Rng) -> (Mesh, Point) {
+  center = mesh.point(100.0, 100.0, 0.0)
+  middle = mesh.point(20.0 + 160.0 * rng.float(), 20.0 + 160.0 * rng.float(), 0.0)
+  (width, depth) = (2.1 + 8.0 * rng.float(), 10.0 + 300.0 * rng.float())
+  down = mesh.point(0.0, 0.0, -depth)
+  end = middle + down + mesh.point(rng.float() - 0.5, rng.float() - 0.5, 0.0) * 18.0
+  (top, mouth) = (square(center, 100.0), square(middle, width))
+  scan = match kind {
+    :pit => tube([top, mouth, square(end, 0.0)])
+    :shaft => tube([top, mouth, square(end, width), square(end, 0.0)])
+    :tunnel => tube([top, mouth, square(end, width), square(center + down, 100.0), top])
+    :hole => tube([top, mouth])
+    :open_base => tube([top, square(middle - down / 10.0, 0.0)])
+  }
+
+  (scan, middle)
+}
+
+// It lies on the scan's top or over it, and may have a second layer that competes with the first.
+fn any_roof(edit rng: random.Rng) -> Mesh {
+  var rough = Mesh {}
+  for _ in 0..1 + rng.below(2) {
+    (inset, height) = (0.5 * F64(rng.below(3)), 20.0 * rng.float() * F64(rng.below(2)))
+    rough.append(samples.ground(1 + rng.below(3), inset, 200.0 - inset, (_, _) => height))
+  }
+
+  rough
+}
+
+test "no opening gets a lid, whatever the cage and the reach" (seed: u16) {
+  set_time_limit(120s)
+  var rng = random.new(seed)
+  (scan, middle) = with_opening(Opening.all[rng.below(Opening.all.size)], edit rng)
+  reach = if rng.below(4) == 0 { none } else { (9.0 * rng.float()).exp2() }
+  shape = decoded(encode(scan, any_roof(edit rng), 1.0, reach, compares_sizes: false))
+
+  // A lid would be nearer to the middle than the scan is.
+  expect plain_distance(middle, shape) > plain_distance(middle, scan) - 2.0
+  expect has_every_point(scan, shape, 2.0)
 }
