@@ -14,8 +14,8 @@
 4. A face with a missed or ambiguous ray keeps the scan's own triangles, and the report lists it.
 5. A model decodes to just what was encoded, and a damaged one is refused.
 6. My scan and my cage are never overwritten.
-7. A hole in my scan with a point over two tolerances from the scan is still open in the decoded
-   model. So is a notch in its rim.
+7. Whatever the cage and the reach, no pit, tunnel, hole or notch gets a lid that's anywhere over two
+   tolerances from my scan.
 8. My model is never larger than it would be with every triangle kept.
 9. A cage that the program makes is always accepted for its scan and tolerance.
 10. Encoding without a cage gives exactly what making the cage and then encoding with it gives.
@@ -45,8 +45,8 @@
   between them may be closed, if it's within the tolerance.
 - A face usually uses the fallback for any gap that's over a quarter of the tolerance wide, since
   that may be the narrow end of a wide one.
-- A tunnel through a solid bone counts as a hole, and so does a step whose wall wasn't scanned. A
-  sheer shaft that's deeper than the reach may too.
+- A face is listed with `the scan has a hole` wherever its heights would be about two tolerances or
+  more from the scan. So a step whose wall wasn't scanned counts as a hole, as may a steep groove.
 - A face also uses the fallback if no level meets the tolerance. It may always reach level 7, and
   goes on to at most level 10 while it has no more than about 32 heights for each scan vertex.
 - A triangle of the scan that the heights turn out not to cover, such as the underside of a blister,

@@ -45,11 +45,12 @@ some faces that use the fallback. The report ends with a line for each:
   larger than the report's largest, up to the tolerance.
 - **A face at level n** has 4^n triangles, and a few more along the edge of a finer neighbor.
 - **Rays** look `--reach` to each side of the cage, which by default is about three times the gap
-  to the scan. Raise it if a deep pit is missed, and lower it if rays hit a neighboring tooth.
-  Unreached vertices keep their triangles.
-- **A hole in the scan stays open,** and so does a notch in its rim, if it has a point more than two
-  tolerances from the scan. A face that would bridge it is listed with `the scan has a hole`, unless
-  it has another reason. A narrower gap may be kept or closed.
+  to the scan. Raise it if a deep pit uses the fallback, and lower it if rays hit a neighboring
+  tooth. Unreached vertices keep their triangles.
+- **A pit, a tunnel or a hole stays open,** whatever the cage and the reach, and so does a notch in
+  the scan's rim. A face whose heights would cover one, with any point over two tolerances from the
+  scan, uses the fallback. It's listed with `the scan has a hole`, unless it has another reason. A
+  narrower opening may be kept or closed. A cavity that the scan itself seals needs no fallback.
 - **If keeping every triangle gives fewer bytes,** that model is written, as happens when the
   tolerance is fine for the scan's spacing. Each face that would have had heights is then listed
   with `its triangles are smaller`.
@@ -118,9 +119,8 @@ a scan of that size can take over two minutes, or 4.5 GB.
 
 The numbers are those of the rules in NOTES.md.
 
-**The error is measured one way,** from the scan to the model. Nothing proves that the model adds no
-surface of its own, and rays can miss a narrow opening. So a deep pit can get a lid, or a tunnel be
-sealed, while every check below passes and the report shows a small error. REVIEWS.md has examples.
+**The report's error is measured one way,** from the scan to the model. The other way, a face only
+gets heights if all of its small triangles are within two tolerances of the scan.
 
 **Proved,** for every input, short of running out of memory
 - (1) Height-coded faces that share an edge of the cage get the same vertices along it, however many
@@ -164,8 +164,9 @@ stops the run. That they pass isn't proved, nor that `encode` can't crash in som
   but a run doesn't measure them again on the decoded model. The tests do.
 - (1) A closed cage with no kept triangles decodes to a watertight mesh, for any mix of levels.
 - (4) Kept triangles cover their whole face.
-- (7) No height-coded face bridges a hole or a notch, and a seam or a rim where the faces end isn't
-  taken for one. This is known to fail for some tunnels through solid bone.
+- (7) No point of the decoded model is over two tolerances from the scan. Each face is measured as
+  it's fitted, but a run doesn't measure it again on the decoded model. The tests do. They also check
+  that a seam, or a rim where the faces end, isn't taken for a hole.
 - (8) A model is never larger than with every triangle kept, and otherwise size changes nothing.
 - (9) `encode` accepts a made cage, for tangled and untidy scans too.
 - (10) One step gives the same files and report as two. Both get their cage from one function, and a

@@ -24,30 +24,17 @@ pub fn uncovered(shape: Mesh, chosen: [u32], by: Surface) -> List<u32> {
 }
 
 // It may also say no to a triangle that only just passes.
-pub fn is_covered(triangle: [Point; 3], by: Surface) -> Bool {
-  is_within(triangle, by, 1.0, _ => true)
-}
+pub fn is_covered(triangle: [Point; 3], by: Surface) -> Bool { is_within(triangle, by, 1.0) }
 
-// The same for any limit, and for just some points. `matters` says whether a piece may have one.
-pub fn is_within(
-  triangle: [Point; 3],
-  by: Surface,
-  limit: F64,
-  matters: fn([Point]) -> Bool,
-) -> Bool {
+// The same for any limit.
+pub fn is_within(triangle: [Point; 3], by: Surface, limit: F64) -> Bool {
   var waiting: List<Piece> = [triangle.list()]
 
   // Far more cuts than it has been seen to need, so that rounding can't keep it going.
   for _ in 0..4096 + 64 * by.mesh.triangles.size {
     piece = waiting.pop() else return true
-    if not matters(piece) { continue }
     center = center_of(piece)
-    nearest = by.nearest(center, max_center_distance * limit) else {
-      if matters([center]) { return false }
-      waiting.append(cut(piece, center, furthest_corner(piece, center) - center))
-      continue
-    }
-
+    nearest = by.nearest(center, max_center_distance * limit) else return false
     (corner, foot) = corner_beyond(piece, by.mesh.corners(nearest.triangle), limit) else continue
 
     // Cut where the nearest triangle ends, but leave the center on its side.
@@ -60,14 +47,10 @@ pub fn is_within(
   false
 }
 
-pub fn center_of(piece: [Point]) -> Point {
+fn center_of(piece: [Point]) -> Point {
   var offset = Point.zero()
   for corner in piece { offset += corner - piece[0] }
   piece[0] + offset / F64(piece.size)
-}
-
-pub fn furthest_corner(piece: [Point], from: Point) -> Point {
-  piece.max_by(corner => (corner - from).length_squared()) else panic("a piece has corners")
 }
 
 // Returns the corner that's furthest from a triangle, and the triangle's nearest point to it.

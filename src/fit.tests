@@ -209,7 +209,7 @@ test "a face that has a hole and a bad ray keeps the ray's reason" {
   expect found.fallbacks[0] == Fallback { face: 0, reason } and holed_faces(found) == []
 }
 
-test "a pit that's out of reach is a hole just if it has no bottom" {
+test "a pit that's out of reach is a hole, whether or not it has a bottom" {
   gap = Rectangle { left: 80.0, right: 90.0, near: 10.0, far: 20.0 }
   bottom = each(0.25, 0.0)
   var scan = plate(:welded, gap), first = u32(scan.points.size)
@@ -226,7 +226,7 @@ test "a pit that's out of reach is a hole just if it has no bottom" {
     }
   }
 
-  expect holed_faces(fit(roof(), Surface(scan.welded()), 60.0)).has(0) == (bottom > 0.0)
+  expect holed_faces(fit(roof(), Surface(scan.welded()), 60.0)).has(0)
 }
 
 test "a hole in one side of a bone doesn't count against the faces on the other" {

@@ -1,8 +1,8 @@
-// Finds the faces whose heights would bridge a gap in the scan, which no ray went through.
+// Finds the faces whose heights would bridge an opening in the scan, which no ray went through.
 //
-// A face is measured against the scan wherever it's near a rim, which finds each gap that's wide
-// there. We also look through the scan just beside each edge where it may end. That finds the
-// narrow parts of a gap, and a hole through a solid plate, which has no rim.
+// All of a face is measured against the scan, which finds each hole, pit or tunnel that's wide
+// there. We also look through the scan just beside each edge where it may end, which finds the
+// narrow parts of a gap.
 import ./coverage { Coverage }
 import ./covering
 import ./mesh { Mesh, Point }
@@ -13,9 +13,6 @@ import ./survey { Survey }
 
 // A gap has to stay open if it has a point this far from the scan.
 const wide = 2.0
-
-// Faces are measured up to this far from the rim.
-const rim_margin = wide + 1.0
 
 // We look this far beside an edge. Kept triangles are rounded by as much, so they couldn't show a
 // narrower gap.
@@ -48,7 +45,7 @@ pub fn Finder.is_bridged(self, face: Int, fitted: Survey, scan: Surface) -> Bool
       [a, b, c] = scan.mesh.corners(triangle)
       [(a, b), (b, c), (c, a)].any(((from, to)) => @is_open_beside(from, to, rays, scan))
     })
-    or (not edges.is_empty() and fitted.triangles().any(piece => @strays_at_rim(piece, scan)))
+    or fitted.triangles().any(piece => not covering.is_within(piece, scan, wide))
 }
 
 // Returns the edges of the rim that a face's rays may meet, within some depth.
@@ -90,14 +87,4 @@ fn middle_in_face(start: Location, end: Location) -> F64? {
   }
 
   if low <= high { (low + high) / 2.0 } else { none }
-}
-
-// Whether one of a face's small triangles is wide of the scan beside the rim. Its corners are on
-// the scan, so it can't be far out over a gap without that.
-fn Finder.strays_at_rim(self, triangle: [Point; 3], scan: Surface) -> Bool {
-  not covering.is_within(triangle, scan, wide, piece => {
-    center = covering.center_of(piece)
-    radius = (covering.furthest_corner(piece, center) - center).length()
-    @rim.nearest(center, radius + rim_margin) is not none
-  })
 }
