@@ -5,6 +5,7 @@
 // narrow parts of a gap.
 import ./coverage { Coverage }
 import ./covering
+import ./lining
 import ./mesh { Mesh, Point }
 import ./prism { Location, Prism }
 import ./rim
@@ -45,7 +46,7 @@ pub fn Finder.is_bridged(self, face: Int, fitted: Survey, scan: Surface) -> Bool
       [a, b, c] = scan.mesh.corners(triangle)
       [(a, b), (b, c), (c, a)].any(((from, to)) => @is_open_beside(from, to, rays, scan))
     })
-    or fitted.triangles().any(piece => not covering.is_within(piece, scan, wide))
+    or fitted.triangles().any(piece => @is_lid(piece, scan))
 }
 
 // Returns the edges of the rim that a face's rays may meet, within some depth.
@@ -87,4 +88,9 @@ fn middle_in_face(start: Location, end: Location) -> F64? {
   }
 
   if low <= high { (low + high) / 2.0 } else { none }
+}
+
+// Whether one of a face's small triangles has a point that's wide of the scan.
+fn Finder.is_lid(self, triangle: [Point; 3], scan: Surface) -> Bool {
+  not lining.is_lined(triangle, scan, @rim, wide) and not covering.is_within(triangle, scan, wide)
 }

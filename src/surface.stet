@@ -70,6 +70,14 @@ pub fn Surface.triangles_in(self, box: space.Bounds<F64>) -> List<u32> {
   found
 }
 
+// Visits the corners of each triangle that's within `radius` of a point, and perhaps of others.
+pub inline fn Surface.each_near(self, center: Point, radius: F64, visit: fn([Point; 3])) {
+  @tree.each_near(center, radius, triangle => {
+    visit(@mesh.corners(triangle))
+    radius
+  })
+}
+
 // Returns none if no triangle is within `radius`. A tie goes to the earlier triangle.
 pub simd fn Surface.nearest(self, to: Point, radius: F64 = F64.infinity()) -> Nearest? {
   require radius >= 0.0
