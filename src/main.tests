@@ -612,6 +612,10 @@ test "decoding to STL has the exit codes of the other formats" with scenarios {
   })
 }
 
+fn too_coarse() -> CommandResult {
+  refusal(1, "model: STL's 32-bit coordinates are too coarse for it, so use .ply or .obj")
+}
+
 test "a ridge that STL would flatten is refused, and the old file is left" with scenarios {
   with_tool(() => {
     var high = obj.read(ridge)
@@ -619,10 +623,37 @@ test "a ridge that STL would flatten is refused, and the old file is left" with 
     write_file("scan.obj", obj.write(high))
     write_file("back.stl", "old")
     expect run_command("encode scan.obj -t 0.01 -o model -m map.ply").exit_code == 0
-    message = "STL's 32-bit coordinates are too coarse for it, so use .ply or .obj"
-    expect run_command("decode model -o back.stl") == refusal(1, "model: {message}")
+    expect run_command("decode model -o back.stl") == too_coarse()
     expect saved("back.stl") == "old"
     expect run_command("decode model -o back.ply") == CommandResult {}
+  })
+}
+
+test "a bump of 0.98 tolerances is refused as STL far out, and printed nearer in" with scenarios {
+  with_tool(() => {
+    (z, size, is_refused) = each((32768, 50, true), (900, 49, false))
+    corners = "v 0 0 {z}.005\nv 12 0 {z}.005\nv 0 12 {z}.005\n"
+    plate = "{corners}v 3 3 {z}.0148\nf 1 2 4\nf 2 3 4\nf 3 1 4\n"
+    ended = run_encode(plate, "{corners}f 1 2 3\n")
+    expect ended.exit_code == 0 and ended.stdout == """
+      scan       4 vertices, 3 triangles
+      cage       1 faces: 1 height-coded, 0 fallback
+      levels     1 at 0
+      stored     3 heights, 0 ordinary triangles
+      model      {size} bytes, {2 * size}.00 bits for each vertex of the scan
+      tolerance  0.01
+      error      largest 0.0098, mean 0.0024
+      reach      6.0000
+      unreached  0 vertices of the scan
+
+      """
+
+    expect run_command("decode model -o replica.stl")
+      == if is_refused { too_coarse() } else { CommandResult {} }
+    expect (read_file_bytes("replica.stl") is none) == is_refused
+    for name in ["back.ply", "back.obj"] {
+      expect run_command("decode model -o {name}") == CommandResult {}
+    }
   })
 }
 
