@@ -6,6 +6,7 @@ import server/scenarios {
 import ./obj
 import ./ply
 import ./samples
+import ./surface { Surface }
 
 const encode_line = "encode scan.ply cage.obj --tolerance 0.1 --out model --map map.ply"
 
@@ -653,6 +654,47 @@ test "a bump of 0.98 tolerances is refused as STL far out, and printed nearer in
     expect (read_file_bytes("replica.stl") is none) == is_refused
     for name in ["back.ply", "back.obj"] {
       expect run_command("decode model -o {name}") == CommandResult {}
+    }
+  })
+}
+
+// Its lumps are just under the tolerance, so that its model has little to spare.
+fn lumpy_plate(edit rng: random.Rng, tolerance: F64, distance: F64) -> (Mesh, Mesh) {
+  var scan = samples.ground(4, 0.0, 40.0, (x, y) => {
+    if min(x, y) == 0.0 or max(x, y) == 40.0 { 0.0 } else { 0.99 - rng.float().powi(4) }
+  })
+
+  var rough = samples.ground(1, 0.0, 40.0, (_, _) => 0.0)
+  away = mesh.point(rng.float() - 0.5, rng.float() - 0.5, rng.float() - 0.5).normalize_or_zero()
+  shift = (away * distance).map(part => part.round())
+  for edit position in scan.points { position = (position + shift) * tolerance }
+  for edit position in rough.points { position = (position + shift) * tolerance }
+  (scan, rough)
+}
+
+test "an STL file is within the tolerance of all the scan, and is only refused far out" (seed: u16)
+    with scenarios {
+  set_time_limit(120s)
+  var rng = random.new(seed)
+  tolerance = 10.0.pow(-6.0 * rng.float())
+  distance = if rng.below(3) == 0 { 99_900.0 } else { 10.0.pow(4.0 + 3.0 * rng.float()) }
+  (scan, rough) = lumpy_plate(edit rng, tolerance, distance)
+  with_tool(() => {
+    // With so short a reach, every triangle is kept.
+    options = if rng.below(4) == 0 { "--reach 1e-30" } else { "" }
+    expect run_encode(
+      obj.write(scan).utf8_lossy(),
+      obj.write(rough).utf8_lossy(),
+      "{tolerance}",
+      options,
+    ).exit_code == 0
+    ended = run_command("decode model -o back.stl")
+    if ended == too_coarse() and distance > 99_900.0 { return }
+
+    expect ended == CommandResult {}
+    replica = Surface(stl.read_binary(saved("back.stl")))
+    for corners in triangles_of(scan) {
+      expect samples.points_in(corners, 4).all(at => replica.nearest(at, tolerance) is not none)
     }
   })
 }
