@@ -1,10 +1,10 @@
 # Notes
 
 ## Open questions
-- STL's coordinates are 32-bit floats, and the ticket keeps the scan's position. For a scan that's far
-  from the origin, that would lose ridges (rule 3), so `decode` refuses STL if a vertex would move by
-  a quarter of the tolerance or more. Is that the right place to draw the line? Any rounding adds to
-  the model's own error, so an STL file that's written may be up to 1.25 tolerances from the scan.
+- Should older models be refused as STL? They may use all of the tolerance, and not just 0.993 of it,
+  so rounding could leave one 1.007 tolerances from its scan (rule 12). They aren't refused, since that
+  would stop nearly every shared model from printing. Their files don't say that they're older, so
+  refusing them would take a new version of the format.
 
 ## Rules that must always hold
 1. Neighboring height-coded faces have exactly the same vertices along their shared edge.
@@ -20,6 +20,8 @@
 9. A cage that the program makes is always accepted for its scan and tolerance.
 10. Encoding without a cage gives exactly what making the cage and then encoding with it gives.
 11. An STL file has the same triangles as the PLY, in the same order, each facing the same way.
+12. Every point of my scan is within the tolerance of any STL file that's written. README.md gives the
+    exception for older models.
 
 ## Other rules
 - In choosing a cage, a model with no kept triangles is preferred if it's at most 5% larger, since it

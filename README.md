@@ -72,13 +72,17 @@ This writes binary STL, with the triangles of the PLY file, in the scan's own un
 first example's model gives 100,670 triangles, in 5,033,584 bytes. The same model always gives the
 same bytes. A model of 4.3 million triangles takes about a second.
 
-- **STL's coordinates are 32-bit floats,** with about seven digits. Rounding to them adds to the
-  model's error: under a millionth of a millimeter for the tooth, and always under a quarter of the
-  tolerance.
-- **A model is refused as STL,** with exit code 1, if floats can't hold it that closely with each
-  triangle facing its way. That takes a scan that's about a million tolerances or more from the
-  origin, units beyond about 10^±38, or a cluster of triangles that are thinner than the gap between
-  floats. It still decodes to PLY or OBJ.
+- **The tolerance holds for STL too.** Its coordinates are 32-bit floats, with about seven digits. A
+  model is within 0.993 of the tolerance, which leaves 0.007 for rounding to them.
+- **A model is refused as STL,** with exit code 1, if a vertex would move by that much, or a triangle
+  can't be kept facing its way. It still decodes to PLY or OBJ. A model with no heights is much closer
+  to its scan, so its vertices may move by up to a quarter of the tolerance.
+- **Within 100,000 tolerances of the origin,** that only happens for units beyond about 10^±38, or for
+  slivers that are thinner than the gap between floats. Further out, move the scan nearer and encode
+  it again.
+- **Older models,** made before `encode` left that room, have the same limit. They were only checked to
+  the whole tolerance between the scan's vertices, so such a model's STL may in rare places be up to
+  1.007 tolerances from the scan. Encode the scan again to be sure.
 
 ## Making a cage
 
@@ -141,8 +145,8 @@ gets heights if all of its small triangles are within two tolerances of the scan
 **Checked whenever STL is written.** It's proved that no file skips these checks.
 - (11) Each rounded triangle faces within a right angle of the way that it does in the PLY, unless
   its corners are in line there.
-- (3) Rounding moves no vertex by as much as a quarter of the tolerance. That adds to the model's own
-  error, so an STL file may be up to 1.25 tolerances from the scan.
+- (12) Rounding moves no vertex by as much as the limit that it's given. That this is no more than
+  the model has to spare is only tested.
 
 **Checked whenever a cage is made**
 - (9) No face has another's corner in the middle of a side. Any that still does is dropped, and it's
@@ -152,16 +156,16 @@ gets heights if all of its small triangles are within two tolerances of the scan
 stops the run. That they pass isn't proved, nor that `encode` can't crash in some other way.
 - (1, 2, 4) The ray of each height is cast again, from each face that uses it. It hits one layer of
   the scan, within the tolerance of the decoded vertex.
-- (3) Every vertex of the scan is within the tolerance of the model.
-- (3) So is all of each triangle that spans several faces, or that may face away from the rays. If
+- (3, 12) Every vertex of the scan is within 0.993 tolerances of the model.
+- (3, 12) So is all of each triangle that spans several faces, or that may face away from the rays. If
   one isn't, it's kept, and the run goes on.
 - (4, 5) The tolerance and the heights read back as they were written. So do the cage and the kept
   triangles, to within rounding. Each face's number is the one that it has in the cage's file.
 
 **Only tested**
-- (3) The rest of the scan's triangles, which each lie in one face, are within the tolerance between
-  their vertices too. A face's level is raised until their edges are, which settles their insides,
-  but a run doesn't measure them again on the decoded model. The tests do.
+- (3, 12) The rest of the scan's triangles, which each lie in one face, are that close between their
+  vertices too. A face's level is raised until their edges are, which settles their insides, but a
+  run doesn't measure them again on the decoded model. The tests do.
 - (1) A closed cage with no kept triangles decodes to a watertight mesh, for any mix of levels.
 - (4) Kept triangles cover their whole face.
 - (7) No point of the decoded model is over two tolerances from the scan. Each face is measured as

@@ -6,11 +6,12 @@
 // cut the triangle into such pieces. A poor cut only costs time.
 import parallel
 import ./mesh { Mesh, Point }
+import ./model
 import ./surface { Surface }
 
 // The cutting would never end around a point that's exactly at the limit, so a center may only be
-// this much of it away.
-const max_center_distance = 0.995
+// this much of it away. That still passes whatever a survey does.
+const max_center_distance = 0.999
 
 // A convex polygon.
 type Piece = List<Point>
@@ -24,7 +25,9 @@ pub fn uncovered(shape: Mesh, chosen: [u32], by: Surface) -> List<u32> {
 }
 
 // It may also say no to a triangle that only just passes.
-pub fn is_covered(triangle: [Point; 3], by: Surface) -> Bool { is_within(triangle, by, 1.0) }
+pub fn is_covered(triangle: [Point; 3], by: Surface) -> Bool {
+  is_within(triangle, by, model.max_error)
+}
 
 // The same for any limit.
 pub fn is_within(triangle: [Point; 3], by: Surface, limit: F64) -> Bool {

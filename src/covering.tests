@@ -15,6 +15,12 @@ test "a triangle is covered if it's within the tolerance, however fine the surfa
   expect not is_covered(level_triangle(each(-1.001, 1.001)), ground)
 }
 
+test "a triangle isn't covered if one corner leaves no room for rounding to STL" {
+  var corners = level_triangle(0.0)
+  corners[each(0..3)].z = each(-0.994, 0.994)
+  expect not is_covered(corners, Surface(flat(1)))
+}
+
 test "a pit or a hole under the middle of a triangle is found, wherever it is" {
   at = u32(each(5, 12, 21) * 51 + each(4, 17, 25))
   var ground = flat(50)

@@ -48,7 +48,7 @@ pub fn encode(
   claim if succeeds { audit.are_on_their_rays returned true }
   claim if succeeds {
     result.deviations.size == scan.points.size
-      and every deviation in result.deviations { deviation.distance <= 1.0 }
+      and every deviation in result.deviations { deviation.distance <= model.max_error }
   }
 
   claim if succeeds { reads_back(result.bytes, tolerance, result.fit) }
@@ -208,11 +208,12 @@ fn longest_useful_reach(frame: Mesh, scan: Mesh) -> F64 {
 // way that levels were chosen, so a mistake there stops the run before anything is saved.
 fn measure(points: [Point], shape: Surface, kept_count: Size) -> List<Deviation> {
   claim result.size == points.size
-  claim every deviation in result { deviation.distance <= 1.0 }
+  claim every deviation in result { deviation.distance <= model.max_error }
 
   first_kept = shape.mesh.triangles.size - kept_count
   parallel.map(points, position => {
-    nearest = shape.nearest(position, 1.0) else panic("a vertex is beyond the tolerance")
+    nearest =
+      shape.nearest(position, model.max_error) else panic("a vertex is beyond the tolerance")
     Deviation { distance: nearest.distance, is_kept: nearest.triangle >= first_kept }
   })
 }

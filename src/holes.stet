@@ -7,6 +7,7 @@ import ./coverage { Coverage }
 import ./covering
 import ./lining
 import ./mesh { Mesh, Point }
+import ./model
 import ./prism { Location, Prism }
 import ./rim
 import ./surface { Ray, Surface }
@@ -90,7 +91,8 @@ fn middle_in_face(start: Location, end: Location) -> F64? {
   if low <= high { (low + high) / 2.0 } else { none }
 }
 
-// Whether one of a face's small triangles has a point that's wide of the scan.
+// Whether one of a face's small triangles has a point that's wide of the scan, or could be as STL.
 fn Finder.is_lid(self, triangle: [Point; 3], scan: Surface) -> Bool {
-  not lining.is_lined(triangle, scan, @rim, wide) and not covering.is_within(triangle, scan, wide)
+  limit = wide - model.spare_error
+  not lining.is_lined(triangle, scan, @rim, limit) and not covering.is_within(triangle, scan, limit)
 }

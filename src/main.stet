@@ -140,10 +140,10 @@ fn decode(model_file: cli.File, options: Decode) {
   }
 
   // This is the model's last use, so its memory is free while the file is made.
-  (tolerance, shape) = (found.tolerance, found.to_mesh())
+  (max_shift, shape) = (found.max_shift(), found.to_mesh())
   bytes = match format {
     :exact(exact) => mesh_file.write(shape, exact)
-    :stl => stl.write_binary(shape, tolerance) catch why {
+    :stl => stl.write_binary(shape, max_shift) catch why {
       fail Failure { trouble: :bad_input, message: "{model_file.text()}: {why.message}" }
     }
   }

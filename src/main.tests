@@ -630,6 +630,17 @@ test "a ridge that STL would flatten is refused, and the old file is left" with 
   })
 }
 
+test "a model with no heights has more to spare, so it's printed from further out" with scenarios {
+  with_tool(() => {
+    var high = obj.read(ridge)
+    for edit position in high.points { position.z += 32768.005 }
+    write_file("scan.obj", obj.write(high))
+    expect run_command("encode scan.obj cage.obj -t 0.01 -o model -m map.ply --reach 1").exit_code
+      == 0
+    expect run_command("decode model -o back.stl") == CommandResult {}
+  })
+}
+
 test "a bump of 0.98 tolerances is refused as STL far out, and printed nearer in" with scenarios {
   with_tool(() => {
     (z, size, is_refused) = each((32768, 50, true), (900, 49, false))

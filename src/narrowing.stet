@@ -1,24 +1,21 @@
 // Rounds a mesh's points to 32-bit floats, without spoiling its shape.
 import vectors
 import ./mesh { Mesh, Point, Triangle }
-import ./model { Tolerance }
 
 pub type FloatPoint = vectors.Vec3<F32>
-
-// A point has to move by less than this many tolerances, as it does when a model is encoded.
-const max_shift = 0.25
 
 // Widening one sliver can turn over the next, so this may take a few rounds.
 const max_rounds = 16
 
-// Returns none if floats are too coarse to keep each point near, and each triangle facing its way.
-pub fn narrow(shape: Mesh, tolerance: Tolerance) -> List<FloatPoint>? {
+// Returns none if floats are too coarse to keep each point nearer than `max_shift`, and each
+// triangle facing its way.
+pub fn narrow(shape: Mesh, max_shift: F64) -> List<FloatPoint>? {
   require shape.is_whole()
 
   claim never panics
   claim if result is some(points) {
     points.size == shape.points.size
-      and are_near(shape, points, tolerance)
+      and are_near(shape, points, max_shift)
       and every triangle in shape.triangles { faces_same_way(shape, points, triangle) }
   }
 
@@ -26,7 +23,7 @@ pub fn narrow(shape: Mesh, tolerance: Tolerance) -> List<FloatPoint>? {
   for _ in 0..max_rounds {
     turned = shape.triangles.filter(triangle => not faces_same_way(shape, points, triangle))
     if turned.is_empty() {
-      return if are_near(shape, points, tolerance) { points } else { none }
+      return if are_near(shape, points, max_shift) { points } else { none }
     }
 
     for triangle in turned {
@@ -44,10 +41,8 @@ pub inline fn normal(corners: [FloatPoint; 3]) -> Point {
 }
 
 // This is false for a point that's beyond the range of floats.
-fn are_near(shape: Mesh, points: [FloatPoint], tolerance: Tolerance) -> Bool {
-  every at, exact in shape.points {
-    ((points[at].to_f64() - exact) / tolerance).length() < max_shift
-  }
+fn are_near(shape: Mesh, points: [FloatPoint], max_shift: F64) -> Bool {
+  every at, exact in shape.points { ((points[at].to_f64() - exact) / max_shift).length() < 1.0 }
 }
 
 fn faces_same_way(shape: Mesh, points: [FloatPoint], triangle: Triangle) -> Bool {

@@ -14,7 +14,7 @@ fn facings(shape: Mesh, points: [FloatPoint]) -> List<F64> {
 
 test "a mesh without slivers gets the nearest floats" {
   shape = samples.ball(8, direction => 10.0 + direction.x)
-  expect narrow(shape, 0.001) == nearest(shape)
+  expect narrow(shape, 0.00025) == nearest(shape)
 }
 
 // Floats are 1 apart here.
@@ -35,12 +35,12 @@ test "a sliver that the nearest floats would turn over or flatten keeps facing i
 
   shape = far_off("{corners}\nf 1 2 3")
   expect facings(shape, nearest(shape)) == [facing]
-  expect facings(shape, narrow(shape, 20.0) else panic("it's refused")) == [1.0]
+  expect facings(shape, narrow(shape, 5.0) else panic("it's refused")) == [1.0]
 }
 
 test "a sliver is refused if it can only face its way by moving too far" {
   shape = far_off("v 0 0 0\nv 100 0 0\nv 50 0.1 0\nf 1 2 3")
-  expect are_near(shape, nearest(shape), 1.0) and narrow(shape, 1.0) is none
+  expect are_near(shape, nearest(shape), 0.25) and narrow(shape, 0.25) is none
 }
 
 test "corners that are in line on the model's grid get the nearest floats" (seed: u16) {
@@ -52,7 +52,7 @@ test "corners that are in line on the model's grid get the nearest floats" (seed
 
   points = List.filled_by(3, _ => (start + stride * F64(rng.below(50))) * 0.0025)
   shape = Mesh { points, triangles: [[0, 1, 2]] }
-  expect narrow(shape, 0.01) == nearest(shape)
+  expect narrow(shape, 0.0025) == nearest(shape)
 }
 
 fn check_sheet_of_slivers(seed: u16) {
@@ -68,7 +68,7 @@ fn check_sheet_of_slivers(seed: u16) {
     mesh.point(300.0, 200.0, 100.0) + along * u + across * ((row / 2.0).floor() + row * 3e-6)
   })
 
-  points = narrow(shape, 0.01) else panic("it's refused")
+  points = narrow(shape, 0.0025) else panic("it's refused")
   expect facings(shape, points).all(facing => facing == 1.0)
   for at, position in points {
     expect (position.to_f64() - shape.points[at]).length() < 3e-4

@@ -1,6 +1,5 @@
 // STL files, in binary or text. Each triangle in one has its own three points.
 import ./mesh { Malformed, Mesh }
-import ./model { Tolerance }
 import ./narrowing { FloatPoint }
 import ./obj
 
@@ -73,7 +72,7 @@ pub table Unwritable | message: Str {
   too_coarse         | "STL's 32-bit coordinates are too coarse for it, so use .ply or .obj"
 }
 
-pub fn write_binary(shape: Mesh, tolerance: Tolerance) -> List<u8> fails Unwritable {
+pub fn write_binary(shape: Mesh, max_shift: F64) -> List<u8> fails Unwritable {
   require shape.is_whole()
 
   claim never panics
@@ -81,12 +80,12 @@ pub fn write_binary(shape: Mesh, tolerance: Tolerance) -> List<u8> fails Unwrita
   // The file has just the mesh's triangles, in order, with their narrowed corners in order.
   claim if succeeds {
     result.size == header_size + record_size * shape.triangles.size
-      and narrowing.narrow(shape, tolerance) is some(points)
+      and narrowing.narrow(shape, max_shift) is some(points)
       and has_records(result, shape.triangles, points)
   }
 
   count = u32.of(shape.triangles.size) else fail :too_many
-  points = narrowing.narrow(shape, tolerance) else fail :too_coarse
+  points = narrowing.narrow(shape, max_shift) else fail :too_coarse
 
   var bytes = copy title.pad_end(header_size - 4).bytes
   bytes.put_le32(count)

@@ -9,7 +9,7 @@ fn normal_in(bytes: [u8], triangle: Int) -> Point {
 }
 
 test "a triangle's file, byte for byte" {
-  bytes = write_binary(obj.read("v 0 0 -2\nv 0 1 -2\nv 0.1 0 -2\nf 1 2 3"), 0.01)
+  bytes = write_binary(obj.read("v 0 0 -2\nv 0 1 -2\nv 0.1 0 -2\nf 1 2 3"), 0.0025)
   expect bytes[..80] == "Binary STL, decoded from a relief model".pad_end(80).bytes
   expect codec.hex(bytes[80..])
     == "01000000"
@@ -26,7 +26,7 @@ test "each triangle has its own corners, and a unit normal or zeros, in any unit
   grid = samples.tangle(edit rng)
   unit = 1.0.ldexp(each(-140, 0, 120))
   shape = Mesh { ..grid, points: grid.points.map(at => at * unit) }
-  bytes = write_binary(shape, Tolerance(unit))
+  bytes = write_binary(shape, unit / 4.0)
   back = read_binary(bytes)
   expect back.triangles.size == shape.triangles.size
   for at in 0..shape.triangles.size {
@@ -44,23 +44,23 @@ test "each triangle has its own corners, and a unit normal or zeros, in any unit
 // Floats are 1 apart here.
 const far = 1e7
 
-test "a point may move by just under a quarter of the tolerance" {
+test "a point may move by just under the limit" {
   shape = Mesh {
     points: [mesh.point(far + 0.25, 0.0, 0.0), mesh.point(0.0, 1.0, 0.0), Point.zero()],
     triangles: [[0, 1, 2]],
   }
 
-  expect read_binary(write_binary(shape, 1.001)).points[0].x == far
-  expect write_binary(shape, 1.0) fails :too_coarse
+  expect read_binary(write_binary(shape, 0.25025)).points[0].x == far
+  expect write_binary(shape, 0.25) fails :too_coarse
 }
 
 test "a mesh that floats hold exactly is written, however far off it is" {
   shape = samples.ground(2, far, far + 2.0, (_, _) => -far)
-  expect read_binary(write_binary(shape, 1e-5)).corners(7) == shape.corners(7)
+  expect read_binary(write_binary(shape, 2.5e-6)).corners(7) == shape.corners(7)
 }
 
 test "a mesh beyond the range of floats is refused" {
   unit = each(1e-200, 1e-46, 1e39, 1e200)
   shape = samples.ground(1, 0.0, unit, (_, _) => 0.0)
-  expect write_binary(shape, Tolerance(unit)) fails :too_coarse
+  expect write_binary(shape, unit / 4.0) fails :too_coarse
 }

@@ -5,7 +5,7 @@ import ./prism { Location, Prism }
 import ./relief
 import ./surface { Sample, Surface }
 
-// A little under the tolerance, to allow for rounding in the floats.
+// A little under `model.max_error`, to allow for rounding in the floats.
 const allowed_error = 0.99
 
 // Past this many heights for each vertex of the scan, its own triangles are much smaller.
