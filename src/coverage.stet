@@ -11,7 +11,6 @@ import ./survey { Pin, Share }
 
 // Fixed, so that the result doesn't depend on the number of cores.
 const batch_size = 4096
-const fold_parts = 64
 
 // An edge is cut within this distance of where it leaves a face.
 const cut_precision = 0.004
@@ -205,26 +204,10 @@ fn nearest_side(pin: Pin) -> Side {
   if pin.v <= min(pin.u, rest) { 0 } else if rest <= pin.u { 1 } else { 2 }
 }
 
-// Returns, for each face, the triangles near it where the scan turns away from the rays or goes out
-// of their reach.
-pub fn Coverage.turns(self, scan: Mesh) -> List<List<u32>> {
-  pairs = parallel.fold(
-    scan.triangles.size,
-    fold_parts,
-    List<(Int, u32)>(),
-    (edit found, at) => {
-      if @is_seen_from_front(scan, at) { return }
-      for face in @faces_near(scan.corners(at)) { found.push((face, u32(at))) }
-    },
-    (edit found, take later) => found.append(later),
-  )
-
-  var turns = List.filled(@prisms.size, List<u32>())
-  for (face, triangle) in pairs {
-    if turns[face].last() != triangle { turns[face].push(triangle) }
-  }
-
-  turns
+// Returns the part of the scan that turns away from the rays, or goes out of their reach.
+pub fn Coverage.turns(self, scan: Mesh) -> Mesh {
+  positions = List.filled_by(scan.triangles.size, at => u32(at))
+  scan.part(parallel.filter(positions, at => not @is_seen_from_front(scan, at)))
 }
 
 // Whether the ray through each corner of a triangle meets its front.

@@ -153,7 +153,7 @@ fn open_holes(edit faces: [Face], searched: [Pattern?], finder: holes.Finder, sc
 
   faces.parallel_each((number, edit face) => {
     :coded(found) = face else return
-    if found.pattern != searched[number] and finder.is_bridged(number, found, scan) {
+    if found.pattern != searched[number] and finder.is_bridged(found, scan) {
       face = :fallback(:hole)
     }
   })

@@ -46,9 +46,7 @@ fn level_of(rays: Prism, target: Surface, reach: F64) -> Level {
 
 // Returns the first corner of each triangle that a face sees from the front.
 fn pins_in(rays: Prism, target: Surface, reach: F64) -> List<Pin> {
-  var near = Set<u32>()
-  for box in rays.boxes(reach) { near.extend(target.triangles_in(box)) }
-  near.filter_map(triangle => {
+  target.triangles_in_any(rays.boxes(reach)).filter_map(triangle => {
     corners = target.mesh.corners(triangle)
     place = try rays.locate(corners[0])
     is_seen = place.is_within(reach) and mesh.normal(corners).dot(place.direction) > 0.0

@@ -22,8 +22,8 @@ const beside = 0.25
 
 pub type Finder {
   rim: Surface,
-  // For each face, the triangles near it where the scan turns away or goes out of reach.
-  turns: List<List<u32>>,
+  // Where the scan turns away or goes out of reach.
+  turns: Surface,
   reach: F64,
   scan_size: F64,
 }
@@ -31,20 +31,20 @@ pub type Finder {
 pub fn Finder.new(scan: Mesh, reached: Coverage, reach: F64) -> Finder {
   Finder {
     rim: Surface(rim.of(scan)),
-    turns: reached.turns(scan),
+    turns: Surface(reached.turns(scan)),
     reach,
     scan_size: scan.diagonal(),
   }
 }
 
-pub fn Finder.is_bridged(self, face: Int, fitted: Survey, scan: Surface) -> Bool {
+pub fn Finder.is_bridged(self, fitted: Survey, scan: Surface) -> Bool {
   // Where the scan goes out of reach, it may still end in a hole.
-  (rays, turns) = (fitted.rays, @turns[face])
+  (rays, turns) = (fitted.rays, @turns.triangles_in_any(fitted.rays.boxes(@reach)))
   edges = @rim_in(rays, if turns.is_empty() { @reach } else { @reach + @scan_size })
 
   edges.any(((from, to)) => @is_open_beside(from, to, rays, scan))
     or turns.any(triangle => {
-      [a, b, c] = scan.mesh.corners(triangle)
+      [a, b, c] = @turns.mesh.corners(triangle)
       [(a, b), (b, c), (c, a)].any(((from, to)) => @is_open_beside(from, to, rays, scan))
     })
     or fitted.triangles().any(piece => @is_lid(piece, scan))
@@ -52,10 +52,7 @@ pub fn Finder.is_bridged(self, face: Int, fitted: Survey, scan: Surface) -> Bool
 
 // Returns the edges of the rim that a face's rays may meet, within some depth.
 fn Finder.rim_in(self, rays: Prism, depth: F64) -> List<(Point, Point)> {
-  var near = Set<u32>()
-  for box in rays.boxes(depth) { near.extend(@rim.triangles_in(box)) }
-
-  near.filter_map(edge => {
+  @rim.triangles_in_any(rays.boxes(depth)).filter_map(edge => {
     [from, to, _] = @rim.mesh.corners(edge)
     is_outside = rays.locate(from) is some(start)
       and rays.locate(to) is some(end)

@@ -70,6 +70,12 @@ pub fn Surface.triangles_in(self, box: space.Bounds<F64>) -> List<u32> {
   found
 }
 
+pub fn Surface.triangles_in_any(self, boxes: [space.Bounds<F64>]) -> Set<u32> {
+  var found = Set<u32>()
+  for box in boxes { found.extend(@triangles_in(box)) }
+  found
+}
+
 // Visits the corners of each triangle that's within `radius` of a point, and perhaps of others.
 pub inline fn Surface.each_near(self, center: Point, radius: F64, visit: fn([Point; 3])) {
   @tree.each_near(center, radius, triangle => {
