@@ -7,10 +7,19 @@ import ./cage { Cage }
 import ./lattice { Side, Spot, span }
 import ./mesh { Mesh, Point }
 import ./prism { Location, Prism }
+import ./statistics
 import ./survey { Pin, Share }
 
 // Fixed, so that the result doesn't depend on the number of cores.
 const batch_size = 4096
+
+// Once a cage has this many boxes around its rays, each face gets fewer and larger ones.
+const max_boxes = 2_000_000
+
+// A cage that suits its scan has the rays of about ten faces near each vertex, or a few hundred
+// with an endless reach. Past this many, it would take far too long to try them all.
+const max_crowd = 1000
+const crowd_samples = 256
 
 // An edge is cut within this distance of where it leaves a face.
 const cut_precision = 0.004
@@ -31,13 +40,15 @@ pub type Coverage {
   box_faces: List<Int>,
   reach: F64,
   owners: List<Owner?> = [],
+  // If the rays are too crowded to try, no face answers for anything.
+  pub readonly is_crowded: Bool = false,
 }
 
 pub fn Coverage.new(frame: Cage, scan: Mesh, reach: F64) -> Coverage {
   prisms = List.filled_by(frame.face_count(), face => frame.prism(face))
   var boxes = List<space.Bounds<F64>>(), box_faces = List<Int>()
   for face, rays in prisms {
-    boxes.append(rays.boxes(reach))
+    boxes.append(rays.boxes(reach, max_boxes.ceil_div(prisms.size)))
     box_faces.grow_to(boxes.size, face)
   }
 
@@ -49,18 +60,34 @@ pub fn Coverage.new(frame: Cage, scan: Mesh, reach: F64) -> Coverage {
     reach,
   }
 
+  found.is_crowded = found.usual_crowd(scan) > max_crowd
+  found.owners = if found.is_crowded {
+    List.filled(scan.points.size, none)
+  } else {
+    found.find_owners(scan)
+  }
+
+  found
+}
+
+// Returns how many faces have rays near a vertex of the scan, on average.
+fn Coverage.usual_crowd(self, scan: Mesh) -> Int {
+  chosen = statistics.spread(scan.points.size, crowd_samples)
+  parallel.map(chosen, at => Set.of(@faces_near([scan.points[at]])).size).sum() / chosen.size
+}
+
+fn Coverage.find_owners(self, scan: Mesh) -> List<Owner?> {
   normals = vertex_normals(scan)
   var owners = List<Owner?>.filled(scan.points.size, none)
   owners.parallel_chunks(batch_size, (start, edit batch) => {
     var previous: Owner? = none
     for at, edit owner in batch {
-      owner = found.find_owner(scan.points[start + at], normals[start + at], previous?.face)
+      owner = @find_owner(scan.points[start + at], normals[start + at], previous?.face)
       previous = owner
     }
   })
 
-  found.owners = owners
-  found
+  owners
 }
 
 fn vertex_normals(scan: Mesh) -> List<Point> {

@@ -128,3 +128,8 @@ test "a fallback face keeps what its rays hit and only what's around that, at an
 test "no vertex is tried against a cage that's been rounded to a point" {
   expect most_tries(Cage(samples.ball(4, _ => 0.0)), samples.ball(4, _ => 0.1), 4.0) == 0
 }
+
+test "a cage that follows the scan or a patch of it isn't crowded, at any reach" {
+  frame = Cage(each(samples.ball(32, _ => 101.0), flat(40, -4.0, 4.0, 101.0)))
+  expect not Coverage(frame, samples.ball(8, _ => 100.0), each(4.0, 400.0)).is_crowded
+}

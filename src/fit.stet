@@ -75,6 +75,8 @@ pub fn fit(frame: Cage, scan: Surface, reach: F64) -> Fit {
     faces.push(:coded(Survey(frame.prism(face), share)))
   }
 
+  if reached.is_crowded { drop_heights(edit faces) }
+
   // Holes come last, so that a face with another reason keeps it. The neighbors of a face that
   // falls back may lose vertices on their sides, so they're settled and searched again.
   finder = holes.Finder(scan.mesh, reached, reach)
@@ -106,6 +108,13 @@ fn settle(edit faces: [Face], frame: Cage, scan: Surface, reach: F64) {
     settle_each(edit faces, layout.edge_levels(frame, levels), frame, scan, reach)
     before = replace(edit levels, levels_of(faces))
     if levels == before { break }
+  }
+}
+
+// Gives up on a cage that doesn't suit the scan. A face that has a reason keeps it.
+fn drop_heights(edit faces: [Face]) {
+  for edit face in faces {
+    if face is :coded(_) { face = :fallback(:too_large) }
   }
 }
 

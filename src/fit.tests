@@ -33,6 +33,16 @@ test "every face falls back if the scan is out of reach" {
   expect found.relief.heights == [] and found.kept == scan
 }
 
+test "a cage whose rays are too crowded to try keeps every triangle, and lists every face" {
+  var rng = random.new(1)
+  scan = samples.ball(4, _ => 100.0)
+  crumpled = Cage(samples.ball(32, _ => rng.float()))
+  found = fit(crumpled, Surface(scan), 200.0)
+  expect found.relief.heights == [] and found.kept == scan
+  expect found.fallbacks
+    == List.filled_by(crumpled.face_count(), face => Fallback { face, reason: :too_large })
+}
+
 test "a ridged ball is watertight, and each stored height is within rounding of its ray's hit" (
   seed: u8,
 ) {

@@ -50,7 +50,7 @@ pub inline fn Prism.ray(self, spot: Spot) -> Ray {
 
 // Returns boxes that together hold every ray, up to `reach` on either side of the face. Long rays
 // get a chain of small boxes, since a single one would hold much that they never come near.
-pub fn Prism.boxes(self, reach: F64) -> List<space.Bounds<F64>> {
+pub fn Prism.boxes(self, reach: F64, max_count: Int = max_boxes) -> List<space.Bounds<F64>> {
   if @directions.all(direction => direction == Point.zero()) { return [] }  // It has no rays.
 
   // A ray's direction is a blend of the corners', which is scaled up from at least this length.
@@ -59,7 +59,7 @@ pub fn Prism.boxes(self, reach: F64) -> List<space.Bounds<F64>> {
   if shortest < min_blend { return [outline.expand(reach)] }
 
   furthest = reach / shortest
-  count = (furthest / outline.size().length()).ceil().to_int_clamped(1, max_boxes)
+  count = (furthest / outline.size().length()).ceil().to_int_clamped(1, min(max_count, max_boxes))
   joints = List.filled_by(count + 1, at => {
     space.Bounds.from_points(@moved(furthest * (2.0 * F64(at) / F64(count) - 1.0)))
   })

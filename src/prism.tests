@@ -45,7 +45,9 @@ test "a face's boxes hold all its rays, whichever way its corners point" (seed: 
     direction = leaning(lean * (rng.float() - 0.5), lean * (rng.float() - 0.5))
   }
 
-  boxes = rays.boxes(reach)
+  max_count = each(1, 5, max_boxes)
+  boxes = rays.boxes(reach, max_count)
+  expect boxes.size <= max_count
   lattice.each_spot(2, spot => {
     for height in [-reach, reach * (2.0 * rng.float() - 1.0), reach] {
       expect boxes.any(box => box.contains_point(rays.ray(spot).at(height)))

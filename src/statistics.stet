@@ -3,8 +3,8 @@
 const sample_size = 4096
 
 // Returns positions that are spread evenly through a list of this size.
-pub fn spread(size: Size) -> List<Int> {
-  count = min(size, sample_size)
+pub fn spread(size: Size, max_count: Size = sample_size) -> List<Int> {
+  count = min(size, max_count)
   List.filled_by(count, at => at * size / count)
 }
 
