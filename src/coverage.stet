@@ -12,6 +12,7 @@ import ./survey { Pin, Share }
 
 // Fixed, so that the result doesn't depend on the number of cores.
 const batch_size = 4096
+const cut_batch_size = 1024
 
 // Once a cage has this many boxes around its rays, each face gets fewer and larger ones.
 const max_boxes = 2_000_000
@@ -20,6 +21,11 @@ const max_boxes = 2_000_000
 // with an endless reach. Past this many, it would take far too long to try them all.
 const max_crowd = 1000
 const crowd_samples = 256
+
+// Edges may be cut into this many parts for each triangle of the scan and the cage, besides some
+// spare ones. That's enough when both have even triangles, of any size.
+const max_cuts_each = 3
+const spare_cuts = 1_000_000
 
 // An edge is cut within this distance of where it leaves a face.
 const cut_precision = 0.004
@@ -142,7 +148,7 @@ fn owner_at(face: Int, place: Location) -> Owner {
 
 // Returns what each face answers for. That leaves out an edge to a vertex that no face reaches,
 // since its triangles are kept.
-pub fn Coverage.shares(self, scan: Mesh) -> List<Share> {
+pub fn Coverage.shares(self, scan: Mesh, spare: Size = spare_cuts) -> List<Share> {
   var shares = List.filled(@prisms.size, Share { pins: [] }), pin_numbers = List<u32>()
   for at, owned in @owners {
     pin_numbers.push(if owned is some(owner) { u32(shares[owner.face].pins.size) } else { 0 })
@@ -150,7 +156,7 @@ pub fn Coverage.shares(self, scan: Mesh) -> List<Share> {
   }
 
   touching = @touching_triangles(scan)
-  var cut_edges = List.filled(@prisms.size, List<CutEdge>())
+  var leaving = List.filled(@prisms.size, List<(u32, u32)>())
   parallel.each_index(@prisms.size, face => {
     edit share = shares[face]
     edges = @edges_from(face, scan, touching[face])
@@ -160,15 +166,13 @@ pub fn Coverage.shares(self, scan: Mesh) -> List<Share> {
       if end.face == face {
         share.edges.push((pin_numbers[from], pin_numbers[to]))
       } else {
-        @cut(u32(face), share.pins[pin_numbers[from]], scan.points[to], edit cut_edges[face])
+        leaving[face].push((from, to))
       }
     }
   })
 
-  for parts in take cut_edges {
-    for part in parts { shares[part.face].cut_edges.push((part.from, part.to)) }
-  }
-
+  max_parts = spare + max_cuts_each * (scan.triangles.size + @prisms.size)
+  @share_cuts(leaving.flat_map(edges => edges), scan, max_parts, edit shares)
   shares
 }
 
@@ -200,13 +204,39 @@ fn Coverage.edges_from(self, face: Int, scan: Mesh, triangles: [u32]) -> List<(u
   edges.keys()
 }
 
-// Follows an edge from face to face, until it ends or no face reaches it.
-fn Coverage.cut(self, first_face: u32, start: Pin, end: Point, edit parts: List<CutEdge>) {
-  var face = first_face, from = start
-  for _ in @prisms {
+// Thin faces across long edges could make more parts than memory holds, so this stops soon after
+// `max_parts`. That's safe, since a triangle that spans several faces is measured in the model.
+fn Coverage.share_cuts(
+  self,
+  edges: [(u32, u32)],
+  scan: Mesh,
+  max_parts: Int,
+  edit shares: [Share],
+) {
+  max_each = max_parts.ceil_div(cut_batch_size)
+  var count = 0
+  for batch in edges.chunks(cut_batch_size) {
+    cuts = parallel.map(batch, ((from, to)) => {
+      owner = @owners[from] else panic("an edge leaves the face that has its start")
+      @cut(owner.face, owner.pin(scan.points[from]), scan.points[to], max_each)
+    })
+
+    for parts in cuts {
+      count += parts.size
+      for part in parts { shares[part.face].cut_edges.push((part.from, part.to)) }
+    }
+
+    if count > max_parts { return }
+  }
+}
+
+// Follows an edge from face to face, until it ends, no face reaches it or it has `max_parts`.
+fn Coverage.cut(self, first_face: u32, start: Pin, end: Point, max_parts: Int) -> List<CutEdge> {
+  var face = first_face, from = start, parts = List<CutEdge>()
+  for _ in 0..min(@prisms.size, max_parts) {
     if @locate(face, end) is some(place) {
       parts.push(CutEdge { face, from, to: Pin(end, place) })
-      return
+      break
     }
 
     var inside = from, outside = end
@@ -221,9 +251,11 @@ fn Coverage.cut(self, first_face: u32, start: Pin, end: Point, edit parts: List<
 
     parts.push(CutEdge { face, from, to: inside })
     likely_face = u32(@neighbors[face][nearest_side(inside)])
-    next = @find_owner(outside, mesh.center(@prisms[face].directions), likely_face) else return
+    next = @find_owner(outside, mesh.center(@prisms[face].directions), likely_face) else break
     (face, from) = (next.face, next.pin(outside))
   }
+
+  parts
 }
 
 fn nearest_side(pin: Pin) -> Side {

@@ -46,6 +46,17 @@ test "each edge is shared out once, among the faces that it runs through" {
   expect 0.999 * outlines / 2.0 <= shared_length <= outlines / 2.0 + 1e-6
 }
 
+test "thin faces across long edges don't cut them into parts without limit" {
+  strips = samples.extruded(List.filled_by(301, at => (F64(at), 0.0)), 0.0, 300.0)
+  slats = Mesh { ..strips, points: strips.points.map(at => mesh.point(300.0 - at.y, at.x, 1.0)) }
+  found = Coverage(Cage(slats), strips, 5.0)
+  expect found.shares(strips).sum(share => share.cut_edges.size) > 300_000
+  expect found.shares(strips, spare: 0).sum(share => share.cut_edges.size) <= 2 * 3 * 1200
+
+  // None of their triangles is left to the surveys.
+  expect found.remainder(strips, List.filled(600, true)).unsurveyed.size == 600
+}
+
 test "each side of a thin bone goes to the face that sees it, even if the other is nearer" {
   frame =
     Cage(samples.joined(flat(1, 0.0, 10.0, 2.0), samples.inside_out(flat(1, 0.0, 10.0, -9.0))))

@@ -21,14 +21,23 @@ fn is_in_middle(corner: Point, start: Point, end: Point) -> Bool {
     and (corner - end).length() > margin(start, end)
 }
 
+// This makes no list of the cracks, since a given cage may have each corner in each of its sides.
 pub fn first_cracked_face(rough: Mesh) -> Int? {
-  cracks_in(rough.welded()).map(crack => crack.side.face).min()
+  var first: Int? = none
+  each_crack(rough.welded(), crack => { first = min(first else crack.side.face, crack.side.face) })
+  first
 }
 
 fn cracks_in(welded: Mesh) -> List<Crack> {
+  var found = List<Crack>()
+  each_crack(welded, crack => found.push(crack))
+  found
+}
+
+fn each_crack(welded: Mesh, visit: fn(Crack)) {
   // Lengths are in units of the cage's size, so that their squares stay in range.
   (origin, size) = (welded.points[0], welded.diagonal())
-  if size == 0.0 or not size.is_finite() { return [] }
+  if size == 0.0 or not size.is_finite() { return }
   points = welded.points.map(position => (position - origin) / size)
 
   lone = sides.lone_sides(welded)
@@ -37,7 +46,6 @@ fn cracks_in(welded: Mesh) -> List<Crack> {
     space.Bounds.from_points([start, end]).expand(margin(start, end))
   }))
 
-  var found = List<Crack>()
   for number, corner in points {
     var near = List<Int>()
     tree.query_box(space.Bounds { low: corner, high: corner }, edit near)
@@ -45,12 +53,10 @@ fn cracks_in(welded: Mesh) -> List<Crack> {
       side = lone[at]
       is_own_corner = welded.triangles[side.face].has(u32(number))
       if not is_own_corner and is_in_middle(corner, points[side.from], points[side.to]) {
-        found.push(Crack { side, corner: u32(number) })
+        visit(Crack { side, corner: u32(number) })
       }
     }
   }
-
-  found
 }
 
 // Cuts each cracked face at the corners along one of its sides. Returns none if there's no crack.

@@ -9,6 +9,14 @@ import ./relief { Relief }
 import ./surface { Surface }
 import ./survey { Reason, Survey }
 
+// With more heights than this for each vertex of the scan and each face of the cage, besides some
+// spare ones, the scan's own triangles are smaller. Going on could take all memory.
+const max_heights_each = 16
+const spare_heights = 1_000_000
+
+// Heights are counted after this many faces, whatever the number of cores.
+const batch_size = 1024
+
 pub data Fallback { face: Int, reason: Reason }
 
 pub data Fit {
@@ -63,7 +71,7 @@ pub fn Fit.without_heights(self, scan: Mesh) -> Fit {
 
 type Face = coded(Survey) | fallback(Reason)
 
-pub fn fit(frame: Cage, scan: Surface, reach: F64) -> Fit {
+pub fn fit(frame: Cage, scan: Surface, reach: F64, spare: Size = spare_heights) -> Fit {
   claim result.relief.levels.size == frame.face_count() and result.lists_its_fallbacks()
 
   // No ray is cast where its failure wouldn't reach its face.
@@ -80,9 +88,10 @@ pub fn fit(frame: Cage, scan: Surface, reach: F64) -> Fit {
   // Holes come last, so that a face with another reason keeps it. The neighbors of a face that
   // falls back may lose vertices on their sides, so they're settled and searched again.
   finder = holes.Finder(scan.mesh, reached, reach)
+  max_heights = spare + max_heights_each * (scan.mesh.points.size + faces.size)
   var searched = List<Pattern?>.filled(faces.size, none)
   loop {
-    settle(edit faces, frame, scan, reach)
+    settle(edit faces, frame, scan, reach, max_heights)
     patterns = patterns_of(faces)
     if patterns == searched { break }
     open_holes(edit faces, searched, finder, scan)
@@ -102,10 +111,18 @@ pub fn fit(frame: Cage, scan: Surface, reach: F64) -> Fit {
 
 // A face's triangles change when a neighbor changes the level of their edge, so it's then checked
 // again. This ends, because a face's level only rises and the fallback is final.
-fn settle(edit faces: [Face], frame: Cage, scan: Surface, reach: F64) {
+fn settle(edit faces: [Face], frame: Cage, scan: Surface, reach: F64, max_heights: Int) {
   var levels = levels_of(faces)
   loop {
-    settle_each(edit faces, layout.edge_levels(frame, levels), frame, scan, reach)
+    edge_levels = layout.edge_levels(frame, levels)
+    var height_count = 0
+    for start in 0..faces.size by batch_size {
+      end = min(start + batch_size, faces.size)
+      settle_each(edit faces[start..end], frame.face_edges[start..end], edge_levels, scan, reach)
+      height_count += count_heights(faces[start..end])
+      if height_count > max_heights { return drop_heights(edit faces) }
+    }
+
     before = replace(edit levels, levels_of(faces))
     if levels == before { break }
   }
@@ -118,7 +135,13 @@ fn drop_heights(edit faces: [Face]) {
   }
 }
 
-fn settle_each(edit faces: [Face], edge_levels: [Level?], frame: Cage, scan: Surface, reach: F64) {
+fn settle_each(
+  edit faces: [Face],
+  face_edges: [[u32; 3]],
+  edge_levels: [Level?],
+  scan: Surface,
+  reach: F64,
+) {
   // The fallback is final.
   claim every number, face in old faces {
     if face is :fallback(reason) { faces[number] is :fallback(still) and still == reason }
@@ -126,7 +149,7 @@ fn settle_each(edit faces: [Face], edge_levels: [Level?], frame: Cage, scan: Sur
 
   faces.parallel_each((number, edit face) => {
     var sides: [Level; 3] = [0; 3]
-    for side, edge in frame.face_edges[number] { sides[side] = edge_levels[edge] else 0 }
+    for side, edge in face_edges[number] { sides[side] = edge_levels[edge] else 0 }
     settle_face(edit face, sides, scan, reach)
   })
 }
@@ -166,6 +189,10 @@ fn open_holes(edit faces: [Face], searched: [Pattern?], finder: holes.Finder, sc
       face = :fallback(:hole)
     }
   })
+}
+
+fn count_heights(faces: [Face]) -> Int {
+  faces.sum(face => if face is :coded(found) { found.heights.size } else { 0 })
 }
 
 fn patterns_of(faces: [Face]) -> List<Pattern?> {

@@ -43,6 +43,19 @@ test "a cage whose rays are too crowded to try keeps every triangle, and lists e
     == List.filled_by(crumpled.face_count(), face => Fallback { face, reason: :too_large })
 }
 
+test "a cage that needs too many heights keeps every triangle, and a face keeps its own reason" {
+  // The ridge needs hundreds of heights, and the ground ends under the four faces on the right.
+  section = [(0.0, 0.0), (30.0, 0.0), (37.0, 5.0), (44.0, 0.0), (150.0, 0.0)]
+  scan = samples.extruded(section, 0.0, 200.0)
+  whole = fit(roof(), Surface(scan), 60.0)
+  expect whole.relief.heights.size > 300 and whole.fallbacks.size == 4
+
+  found = fit(roof(), Surface(scan), 60.0, spare: 0)
+  expect found.relief.heights == [] and found.kept == scan
+  expect found.fallbacks.size == 8 and whole.fallbacks.all(listed => found.fallbacks.has(listed))
+  expect found.fallbacks.count(listed => listed.reason == :too_large) == 4
+}
+
 test "a ridged ball is watertight, and each stored height is within rounding of its ray's hit" (
   seed: u8,
 ) {
