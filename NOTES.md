@@ -22,6 +22,7 @@
 11. An STL file has the same triangles as the PLY, in the same order, each facing the same way.
 12. Every point of my scan is within the tolerance of any STL file that's written. README.md gives the
     exception for older models.
+13. A cage that doesn't suit my scan may cost bytes, but never the machine's memory.
 
 ## Other rules
 - In choosing a cage, a model with no kept triangles is preferred if it's at most 5% larger, since it
@@ -48,13 +49,20 @@
 - A face usually uses the fallback for any gap that's over a quarter of the tolerance wide, since
   that may be the narrow end of a wide one.
 - A face is listed with `the scan has a hole` wherever its heights would be about two tolerances or
-  more from the scan. So a step whose wall wasn't scanned counts as a hole, as may a steep groove.
+  more from the scan. So a step whose wall wasn't scanned counts as a hole, as may a steep groove, or
+  a ridge that's beyond the reach.
 - A face also uses the fallback if no level meets the tolerance. It may always reach level 7, and
   goes on to at most level 10 while it has no more than about 32 heights for each scan vertex.
 - A triangle of the scan that the heights turn out not to cover, such as the underside of a blister,
   is kept though no face uses the fallback. The report counts it among the ordinary triangles.
 - If every triangle is kept for its size, the report's `reach` and `unreached` are still those of
   the rays that were cast.
+- `encode` gives up on a cage if over 1,000 of its faces have rays near the average vertex of the scan.
+  No ray is cast then, so every vertex is `unreached`.
+- It also gives up past a million heights, plus 16 for each vertex of the scan and face of the cage.
+  Either way, each face that has no reason yet is listed with `its triangles are smaller`, though the
+  sizes weren't compared.
+- If very thin faces cross very long triangles, some of those may be kept that heights could have held.
 - A face that's over a few million tolerances wide may use the fallback where it needn't.
 - A fallback face keeps the triangles that it reaches, and may keep some that are just beside them.
 - The report numbers the cage's triangles from 1, in the file's order. A polygon counts as the fan

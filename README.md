@@ -54,6 +54,10 @@ some faces that use the fallback. The report ends with a line for each:
 - **If keeping every triangle gives fewer bytes,** that model is written, as happens when the
   tolerance is fine for the scan's spacing. Each face that would have had heights is then listed
   with `its triangles are smaller`.
+- **A cage that doesn't suit the scan** isn't refused, and costs bytes but not the machine's memory.
+  If its rays are too crowded to try, or it would need far more heights than the scan has vertices,
+  `encode` gives up on it and writes that same model. So if a report has no heights, check the cage's
+  units. The tooth takes under 1 GB with its cage in meters or inches, or at a far finer tolerance.
 - **The error map** is the scan, colored from ivory (no error) through orange to red (the whole
   tolerance), and blue where triangles were kept. Each vertex's `quality` is its distance from the
   model.
@@ -61,7 +65,7 @@ some faces that use the fallback. The report ends with a line for each:
   them and aren't welded to them, so only a model with none can be watertight.
 
 The exit code is 1 for an input that can't be read or is refused, 2 for a wrong option, and 3 if an
-output can't be written. On four cores, a scan of 4.3 million triangles takes about 3 s and 750 MB
+output can't be written. On four cores, a scan of 4.3 million triangles takes about 4 s and 750 MB
 to encode in a given cage, and 0.2 s to decode. src/model.stet describes the file format.
 
 ## Printing a replica
@@ -108,16 +112,16 @@ These are its figures and the tooth's, with no cage given, on four cores:
 | Scan | Tolerance | Faces | Bytes | Seconds | Bytes with every triangle kept |
 |-|-:|-:|-:|-:|-:|
 | tooth | 0.05 | 1,532 | 5,225 | 4 | 127,000 |
-| tooth | 0.01 | 2,666 | 21,144 | 4 | 158,000 |
-| tooth | 0.002 | 31,412 | 111,983 | 8 | 246,000 |
-| tooth, `--cells 600` | 0.002 | 5,445 | 83,693 | 35 | 1,235,000 |
-| jaw | 0.05 | 1,385 | 12,516 | 4 | 161,000 |
-| jaw | 0.01 | 9,737 | 62,992 | 9 | 210,000 |
-| jaw | 0.004 | 32,603 | 157,137 | 13 | 256,000 |
-| jaw | 0.002 | 1 | 306,717 | 13 | 307,000 |
+| tooth | 0.01 | 2,666 | 21,144 | 5 | 158,000 |
+| tooth | 0.002 | 31,412 | 111,983 | 9 | 246,000 |
+| tooth, `--cells 600` | 0.002 | 5,445 | 83,693 | 40 | 1,235,000 |
+| jaw | 0.05 | 1,385 | 12,516 | 5 | 161,000 |
+| jaw | 0.01 | 9,737 | 62,992 | 10 | 210,000 |
+| jaw | 0.004 | 32,603 | 157,137 | 15 | 256,000 |
+| jaw | 0.002 | 1 | 306,717 | 15 | 307,000 |
 
 The tooth of 600 cells has 4.3 million triangles, and takes 1.2 GB. With a tolerance near its noise,
-a scan of that size can take over two minutes, or 4.5 GB.
+or a cage that doesn't suit it, a scan of that size can take over two minutes, or 4.5 GB.
 
 ## How far it can be trusted
 
@@ -171,10 +175,12 @@ stops the run. That they pass isn't proved, nor that `encode` can't crash in som
 - (7) No point of the decoded model is over two tolerances from the scan. Each face is measured as
   it's fitted, but a run doesn't measure it again on the decoded model. The tests do. They also check
   that a seam, or a rim where the faces end, isn't taken for a hole.
-- (8) A model is never larger than with every triangle kept, and otherwise size changes nothing.
+- (8) A model is never larger than with every triangle kept, and otherwise size changes nothing,
+  unless `encode` gives up on the cage.
 - (9) `encode` accepts a made cage, for tangled and untidy scans too.
 - (10) One step gives the same files and report as two. Both get their cage from one function, and a
   cage reads back exactly from its file.
+- (13) The limits on a cage's rays, heights and cut edges. slow/unsuited_cages.py measures the memory.
 - How many faces a made cage has, how small its model is, and that it earns its bytes.
 - Which polygons, PLY files, cages and tolerances are refused, and that ordinary models aren't
   refused as STL.

@@ -1,5 +1,7 @@
 # Reviews
 
+Each review describes the program as it was then. Of their bugs, only 3 and 4 are still open.
+
 ## 2027-01-09, at cb3c478
 
 Four bugs were found, none of them in the STL writer. The script at the end makes their inputs. Each
