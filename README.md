@@ -173,7 +173,8 @@ output can't be written.
 - Dust can cost a scan all of its heights. With 1,000 specks around it, the demo's `--intact` tooth
   takes 166 KB in place of 20 KB.
 - A PLY file's `tristrips` aren't read, and are silently lost if it has faces too.
-- The error map is saved first. If the model can't be saved, the error map has already been replaced.
+- Each file is saved whole or not at all, but the error map is saved first. If the model can't be saved,
+  the error map has already been replaced.
 - A model can decode to some 80,000 times its size, so a hostile one can use up memory.
 
 ## What is proved and what is only tested
