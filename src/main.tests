@@ -3,6 +3,7 @@ import random
 import server/scenarios {
   CommandResult, check_all_or_nothing, main_host, read_file_bytes, run_command, write_file,
 }
+import ./expected_report { Figures }
 import ./obj
 import ./ply
 import ./samples
@@ -163,19 +164,9 @@ test "a polygon whose fan folds over is refused" with scenarios {
 test "the same polygon is accepted if its fan starts at the inner corner" with scenarios {
   with_tool(() => {
     ended = run_encode("{l_corners}f 3 4 5 6 1 2\n", "v 0 0 1\nv 4 0 1\nv 0 4 1\nf 1 2 3\n")
-    expect ended.exit_code == 0 and ended.stdout == """
-      scan       6 vertices, 4 triangles
-      cage       1 faces: 0 height-coded, 1 fallback
-      levels     none
-      stored     0 heights, 4 ordinary triangles
-      model      72 bytes, 96.00 bits for each vertex of the scan
-      tolerance  0.01
-      error      largest 0.0000, mean 0.0000
-      reach      3.6742
-      unreached  2 vertices of the scan
-      fallback   face 1 at (1.3333, 1.3333, 1.0000): a ray missed the scan
-
-      """
+    figures = Figures { vertices: 6, triangles: 4, bytes: 72, reach: "3.6742", unreached: 2 }
+    expect ended
+      == figures.with_fallbacks(["face 1 at (1.3333, 1.3333, 1.0000): a ray missed the scan"])
   })
 }
 
@@ -272,19 +263,9 @@ test "a hole that no ray goes through stays open" with scenarios {
     plate = "v 0 0 0\nv 12 0 0\nv 0 12 0\nv 3.2 0.2 0\nv 5.7 0.2 0\nv 3.2 2.7 0\n"
       + "f 1 2 5\nf 1 5 4\nf 2 3 6\nf 2 6 5\nf 3 1 4\nf 3 4 6\n"
     ended = run_encode(plate, one_face_cage)
-    expect ended.exit_code == 0 and ended.stdout == """
-      scan       6 vertices, 6 triangles
-      cage       1 faces: 0 height-coded, 1 fallback
-      levels     none
-      stored     0 heights, 6 ordinary triangles
-      model      83 bytes, 110.67 bits for each vertex of the scan
-      tolerance  0.01
-      error      largest 0.0000, mean 0.0000
-      reach      6.0000
-      unreached  0 vertices of the scan
-      fallback   face 1 at (4.0000, 4.0000, 1.0000): the scan has a hole
-
-      """
+    figures = Figures { vertices: 6, triangles: 6, bytes: 83, reach: "6.0000" }
+    expect ended
+      == figures.with_fallbacks(["face 1 at (4.0000, 4.0000, 1.0000): the scan has a hole"])
   })
 }
 
@@ -294,19 +275,9 @@ test "a pit that's deeper than the reach stays open" with scenarios {
       + "v 2.375 2.375 -12\n"
       + "f 3 1 4\nf 3 4 6\nf 1 2 5\nf 1 5 4\nf 2 3 6\nf 2 6 5\nf 6 4 7\nf 4 5 7\nf 5 6 7\n"
     ended = run_encode(pit, one_face_cage, options: "--reach 3")
-    expect ended.exit_code == 0 and ended.stdout == """
-      scan       7 vertices, 9 triangles
-      cage       1 faces: 0 height-coded, 1 fallback
-      levels     none
-      stored     0 heights, 9 ordinary triangles
-      model      89 bytes, 101.71 bits for each vertex of the scan
-      tolerance  0.01
-      error      largest 0.0000, mean 0.0000
-      reach      3.0000
-      unreached  1 vertices of the scan
-      fallback   face 1 at (4.0000, 4.0000, 1.0000): the scan has a hole
-
-      """
+    figures = Figures { vertices: 7, triangles: 9, bytes: 89, reach: "3.0000", unreached: 1 }
+    expect ended
+      == figures.with_fallbacks(["face 1 at (4.0000, 4.0000, 1.0000): the scan has a hole"])
   })
 }
 
@@ -318,19 +289,9 @@ test "the end of a slanted tunnel stays open" with scenarios {
       + "f 4 8 7\nf 5 6 9\nf 5 9 8\nf 9 7 10\nf 9 10 12\nf 7 8 11\nf 7 11 10\nf 8 9 12\n"
       + "f 8 12 11\nf 12 10 1\nf 12 1 3\nf 10 11 2\nf 10 2 1\nf 11 12 3\nf 11 3 2\n"
     ended = run_encode(tunnel, one_face_cage, options: "--reach 3")
-    expect ended.exit_code == 0 and ended.stdout == """
-      scan       12 vertices, 24 triangles
-      cage       1 faces: 0 height-coded, 1 fallback
-      levels     none
-      stored     0 heights, 24 ordinary triangles
-      model      122 bytes, 81.33 bits for each vertex of the scan
-      tolerance  0.01
-      error      largest 0.0000, mean 0.0000
-      reach      3.0000
-      unreached  6 vertices of the scan
-      fallback   face 1 at (4.0000, 4.0000, 1.0000): the scan has a hole
-
-      """
+    figures = Figures { vertices: 12, triangles: 24, bytes: 122, reach: "3.0000", unreached: 6 }
+    expect ended
+      == figures.with_fallbacks(["face 1 at (4.0000, 4.0000, 1.0000): the scan has a hole"])
   })
 }
 
@@ -339,19 +300,9 @@ test "the base of a low cone stays open, though the reach is short" with scenari
     cone = "v 0 0 0\nv 12 0 0\nv 0 12 0\nv 3 3 1\nf 1 2 4\nf 2 3 4\nf 3 1 4\n"
     base = "v 0.005 0.005 0\nv 11.99 0.005 0\nv 0.005 11.99 0\nf 1 2 3\n"
     ended = run_encode(cone, base, options: "--reach 0.1")
-    expect ended.exit_code == 0 and ended.stdout == """
-      scan       4 vertices, 3 triangles
-      cage       1 faces: 0 height-coded, 1 fallback
-      levels     none
-      stored     0 heights, 3 ordinary triangles
-      model      70 bytes, 140.00 bits for each vertex of the scan
-      tolerance  0.01
-      error      largest 0.0000, mean 0.0000
-      reach      0.1000
-      unreached  4 vertices of the scan
-      fallback   face 1 at (4.0000, 4.0000, 0.0000): the scan has a hole
-
-      """
+    figures = Figures { vertices: 4, triangles: 3, bytes: 70, reach: "0.1000", unreached: 4 }
+    expect ended
+      == figures.with_fallbacks(["face 1 at (4.0000, 4.0000, 0.0000): the scan has a hole"])
   })
 }
 
@@ -360,18 +311,8 @@ test "a cavity that the scan seals needs no fallback" with scenarios {
     cavity = "v 0 0 0\nv 12 0 0\nv 0 12 0\nv 2 2 -5\nv 4 2 -5\nv 2 4 -5\nv 2 2 -7\nv 3 3 0\n"
       + "f 1 2 8\nf 2 3 8\nf 3 1 8\nf 4 6 5\nf 4 5 7\nf 5 6 7\nf 6 4 7\n"
     ended = run_encode(cavity, one_face_cage, options: "--reach 3")
-    expect ended.exit_code == 0 and ended.stdout == """
-      scan       8 vertices, 7 triangles
-      cage       1 faces: 1 height-coded, 0 fallback
-      levels     1 at 0
-      stored     3 heights, 4 ordinary triangles
-      model      73 bytes, 73.00 bits for each vertex of the scan
-      tolerance  0.01
-      error      largest 0.0000, mean 0.0000
-      reach      3.0000
-      unreached  4 vertices of the scan
-
-      """
+    figures = Figures { vertices: 8, triangles: 7, bytes: 73, reach: "3.0000", unreached: 4 }
+    expect ended == figures.with_heights(faces: 1, levels: "1 at 0", heights: 3, kept: 4)
   })
 }
 
@@ -379,38 +320,19 @@ test "a seam where the file repeats its vertices is no hole" with scenarios {
   with_tool(() => {
     plate = "v 0 0 0\nv 5 0 0\nv 0 12 0\nv 5 0 0\nv 12 0 0\nv 0 12 0\nf 1 2 3\nf 4 5 6\n"
     ended = run_encode(plate, one_face_cage)
-    expect ended.exit_code == 0 and ended.stdout == """
-      scan       6 vertices, 2 triangles
-      cage       1 faces: 1 height-coded, 0 fallback
-      levels     1 at 0
-      stored     3 heights, 0 ordinary triangles
-      model      49 bytes, 65.33 bits for each vertex of the scan
-      tolerance  0.01
-      error      largest 0.0000, mean 0.0000
-      reach      6.0000
-      unreached  0 vertices of the scan
-
-      """
+    figures = Figures { vertices: 6, triangles: 2, bytes: 49, reach: "6.0000" }
+    expect ended == figures.with_heights(faces: 1, levels: "1 at 0", heights: 3)
   })
 }
 
 test "a scan that's smaller as triangles is stored that way" with scenarios {
   with_tool(() => {
     ended = run_encode(ridge, square_cage)
-    expect ended.exit_code == 0 and ended.stdout == """
-      scan       6 vertices, 4 triangles
-      cage       2 faces: 0 height-coded, 2 fallback
-      levels     none
-      stored     0 heights, 4 ordinary triangles
-      model      66 bytes, 88.00 bits for each vertex of the scan
-      tolerance  0.01
-      error      largest 0.0000, mean 0.0000
-      reach      7.0711
-      unreached  0 vertices of the scan
-      fallback   face 1 at (6.6667, 3.3333, 1.0000): its triangles are smaller
-      fallback   face 2 at (3.3333, 6.6667, 1.0000): its triangles are smaller
-
-      """
+    figures = Figures { vertices: 6, triangles: 4, bytes: 66, reach: "7.0711" }
+    expect ended == figures.with_fallbacks([
+      "face 1 at (6.6667, 3.3333, 1.0000): its triangles are smaller",
+      "face 2 at (3.3333, 6.6667, 1.0000): its triangles are smaller",
+    ])
 
     // The model and the map are those of a run whose rays reach nothing.
     expect run_command("encode scan cage -t 0.01 -o kept -m kept_map --reach 1e-9").exit_code == 0
@@ -420,18 +342,10 @@ test "a scan that's smaller as triangles is stored that way" with scenarios {
 
 const tetrahedron = "v 0 0 0\nv 10 0 0\nv 0 10 0\nv 0 0 10\nf 1 3 2\nf 1 2 4\nf 2 3 4\nf 3 1 4\n"
 
-const tetrahedron_report = """
-  scan       4 vertices, 4 triangles
-  cage       4 faces: 4 height-coded, 0 fallback
-  levels     4 at 0
-  stored     4 heights, 0 ordinary triangles
-  model      52 bytes, 104.00 bits for each vertex of the scan
-  tolerance  0.01
-  error      largest 0.0000, mean 0.0000
-  reach      5.0000
-  unreached  0 vertices of the scan
-
-  """
+fn tetrahedron_report() -> CommandResult {
+  figures = Figures { vertices: 4, triangles: 4, bytes: 52, reach: "5.0000" }
+  figures.with_heights(faces: 4, levels: "4 at 0", heights: 4)
+}
 
 test "a scan with few enough triangles is its own cage" with scenarios {
   with_tool(() => {
@@ -439,9 +353,8 @@ test "a scan with few enough triangles is its own cage" with scenarios {
     expect run_command("cage scan.obj -t 0.01 -o cage.obj --faces 10") == CommandResult {}
     expect saved("cage.obj") == tetrahedron
     expect run_command("encode scan.obj cage.obj -t 0.01 -o two.frm -m two.ply")
-      == CommandResult { stdout: tetrahedron_report }
-    expect run_command("encode scan.obj -t 0.01 -o one.frm -m one.ply")
-      == CommandResult { stdout: tetrahedron_report }
+      == tetrahedron_report()
+    expect run_command("encode scan.obj -t 0.01 -o one.frm -m one.ply") == tetrahedron_report()
     expect saved("one.frm") == saved("two.frm") and saved("one.ply") == saved("two.ply")
   })
 }
@@ -558,7 +471,7 @@ fn triangles_of(shape: Mesh) -> List<[mesh.Point; 3]> {
 test "a model decodes to STL, which encodes as the scan did" with scenarios {
   with_tool(() => {
     write_file("scan.obj", tetrahedron)
-    reported = CommandResult { stdout: tetrahedron_report }
+    reported = tetrahedron_report()
     expect run_command("encode scan.obj -t 0.01 -o m.frm -m map.ply") == reported
     expect run_command("decode m.frm -o back.stl") == CommandResult {}
     expect saved("back.stl").size == 284
@@ -574,19 +487,22 @@ test "an STL file has the kept triangles too, and the same bytes by any name" wi
     corners = "v 0 0 0\nv 8 0 0\nv 8 8 0\nv 0 8 0\n"
     write_file("scan.obj", "{corners}v 20 0 0\nv 24 0 0\nv 20 4 0\nf 1 2 3\nf 1 3 4\nf 5 6 7\n")
     write_file("cage.obj", "{corners}f 1 2 3\nf 1 3 4\n")
-    report = """
-      scan       7 vertices, 3 triangles
-      cage       2 faces: 2 height-coded, 0 fallback
-      levels     2 at 0
-      stored     4 heights, 1 ordinary triangles
-      model      52 bytes, 59.43 bits for each vertex of the scan
-      tolerance  0.25
-      error      largest 0.000, mean 0.000
-      reach      25.548
-      unreached  3 vertices of the scan
+    figures = Figures {
+      vertices: 7,
+      triangles: 3,
+      bytes: 52,
+      reach: "25.548",
+      unreached: 3,
+      tolerance: "0.25",
+    }
 
-      """
-    reported = CommandResult { stdout: report }
+    reported = figures.with_heights(
+      faces: 2,
+      levels: "2 at 0",
+      heights: 4,
+      kept: 1,
+      error: "largest 0.000, mean 0.000",
+    )
     expect run_command("encode scan.obj cage.obj -t 0.25 -o m.frm -m map.ply") == reported
     for name in ["PLATE.STL", "other.sTl", "plate.ply"] {
       expect run_command("decode m.frm -o {name}") == CommandResult {}
@@ -647,18 +563,13 @@ test "a bump of 0.98 tolerances is refused as STL far out, and printed nearer in
     corners = "v 0 0 {z}.005\nv 12 0 {z}.005\nv 0 12 {z}.005\n"
     plate = "{corners}v 3 3 {z}.0148\nf 1 2 4\nf 2 3 4\nf 3 1 4\n"
     ended = run_encode(plate, "{corners}f 1 2 3\n")
-    expect ended.exit_code == 0 and ended.stdout == """
-      scan       4 vertices, 3 triangles
-      cage       1 faces: 1 height-coded, 0 fallback
-      levels     1 at 0
-      stored     3 heights, 0 ordinary triangles
-      model      {size} bytes, {2 * size}.00 bits for each vertex of the scan
-      tolerance  0.01
-      error      largest 0.0098, mean 0.0024
-      reach      6.0000
-      unreached  0 vertices of the scan
-
-      """
+    figures = Figures { vertices: 4, triangles: 3, bytes: size, reach: "6.0000" }
+    expect ended == figures.with_heights(
+      faces: 1,
+      levels: "1 at 0",
+      heights: 3,
+      error: "largest 0.0098, mean 0.0024",
+    )
 
     expect run_command("decode model -o replica.stl")
       == if is_refused { too_coarse() } else { CommandResult {} }
