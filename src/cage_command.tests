@@ -3,7 +3,10 @@ import random
 import server/scenarios {
   CommandResult, check_all_or_nothing, read_file_bytes, run_command, write_file,
 }
-import ./main { encode_line, refusal, saved, tetrahedron, tetrahedron_report, too_loose, with_tool }
+import ./main {
+  encode_line, flat_triangle, refusal, saved, tetrahedron, tetrahedron_report, too_fine_refusal,
+  too_loose, with_tool,
+}
 import ./obj
 import ./ply
 import ./samples
@@ -54,12 +57,11 @@ test "each mistake in making a cage has an exit code, and changes no file" with 
       expect ended.exit_code == 2 and ended.stdout == "" and ended.stderr.contains("faces")
     }
 
-    too_fine = "the tolerance is too fine: a coordinate is over 2^40 times as large"
     for (line, wanted) in [
       ("scan.obj -t 0.01 -o ./scan.obj", refusal(2, "./scan.obj would overwrite scan.obj")),
       ("scan.obj -t 0.01 -o cage.stl", refusal(2, "--out has to end in .ply or .obj")),
       ("scan.obj -t 18 -o cage.obj", too_loose(17.320508075688775)),
-      ("scan.obj -t 1e-12 -o cage.obj", refusal(2, too_fine)),
+      ("scan.obj -t 1e-12 -o cage.obj", too_fine_refusal()),
       ("x -t 1 -o cage.obj", refusal(1, "x: no such file or folder")),
       (
         "bad.obj -t 1 -o cage.obj",
@@ -72,6 +74,14 @@ test "each mistake in making a cage has an exit code, and changes no file" with 
 
     expect saved("cage.obj") == before and saved("scan.obj") == tetrahedron
     expect read_file_bytes("cage.stl") is none
+  })
+}
+
+test "a cage that can't be saved is a lost output" with scenarios {
+  with_tool(() => {
+    write_file("scan.obj", flat_triangle)
+    expect run_command("cage scan.obj -t 0.01 -o nowhere/made.obj")
+      == refusal(3, "nowhere/made.obj: no such file or folder")
   })
 }
 

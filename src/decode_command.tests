@@ -5,7 +5,8 @@ import server/scenarios {
 }
 import ./expected_report { Figures }
 import ./main {
-  encode_line, refusal, ridge, run_encode, saved, tetrahedron, tetrahedron_report, with_tool,
+  bumped_plate, encode_line, inside_out_cage, refusal, ridge, run_encode, saved, tetrahedron,
+  tetrahedron_report, with_tool,
 }
 import ./mesh { Mesh }
 import ./obj
@@ -13,6 +14,21 @@ import ./ply
 import ./samples
 import ./stl
 import ./surface { Surface }
+
+// Writing OBJ.
+
+test "a model with mixed levels decodes to OBJ, which encodes to the same levels" with scenarios {
+  with_tool(() => {
+    expect run_encode(bumped_plate, inside_out_cage, options: "--reach 3").exit_code == 0
+    expect run_command("decode model -o back.obj") == CommandResult {}
+    back = obj.read(saved("back.obj"))
+    expect back.points.size == 7 and back.triangles.size == 6
+
+    figures = Figures { vertices: 7, triangles: 6, bytes: 50, reach: "3.0000" }
+    expect run_command("encode back.obj cage -t 0.01 -o again.frm -m again.ply --reach 3")
+      == figures.with_heights(faces: 2, levels: "1 at 0, 1 at 1", heights: 7)
+  })
+}
 
 // Writing STL.
 
@@ -171,6 +187,15 @@ test "an STL file is within the tolerance of all the scan, and is only refused f
 }
 
 // Failures.
+
+test "a file that only begins as a model does is refused as damaged" with scenarios {
+  with_tool(() => {
+    write_file("m.frm", concat(["FRM", [1], "This is not the rest of a model.\n"]))
+    expect run_command("decode m.frm -o back.ply")
+      == refusal(1, "m.frm: the model is damaged or incomplete")
+    expect read_file_bytes("back.ply") is none
+  })
+}
 
 test "decoding to STL has the exit codes of the other formats" with scenarios {
   with_tool(() => {

@@ -3,12 +3,34 @@ import random
 import server/scenarios { CommandResult, check_all_or_nothing, run_command }
 import ./expected_report { Figures }
 import ./main {
-  encode_line, one_face_cage, refusal, ridge, run_encode, saved, square_cage, too_loose, with_tool,
+  bumped_plate, encode_line, flat_triangle, inside_out_cage, one_face_cage, refusal, ridge,
+  run_encode, saved, square_cage, too_fine_refusal, too_loose, with_tool,
 }
 import ./mesh
 import ./samples
 
 // Faces that get heights.
+
+test "only the face with a bump is subdivided, in a text STL cage that's inside out"
+    with scenarios {
+  with_tool(() => {
+    stdout = """
+      scan       9 vertices, 8 triangles
+      cage       2 faces: 2 height-coded, 0 fallback
+      levels     1 at 0, 1 at 1
+      stored     7 heights, 0 ordinary triangles
+      model      50 bytes, 44.44 bits for each vertex of the scan
+      tolerance  0.01
+      error      largest 0.0000, mean 0.0000
+      reach      3.0000
+      unreached  0 vertices of the scan
+
+      """
+
+    expect run_encode(bumped_plate, inside_out_cage, options: "--reach 3")
+      == CommandResult { stdout }
+  })
+}
 
 test "a seam where the file repeats its vertices is no hole" with scenarios {
   with_tool(() => {
@@ -34,6 +56,28 @@ test "a cavity that the scan seals needs no fallback" with scenarios {
 test "a reach that's too short sends the faces to the fallback" with scenarios {
   with_tool(() => {
     expect run_command("{encode_line} --reach 1").stdout.count("a ray missed the scan\n") == 2
+  })
+}
+
+test "a face under a ledge is listed for its ambiguous ray" with scenarios {
+  with_tool(() => {
+    ledge = "v 0 0 0\nv 12 0 0\nv 0 12 0\nv 2 2 0.5\nv 5 2 0.5\nv 2 5 0.5\nf 1 2 3\nf 4 5 6\n"
+    ended = run_encode(ledge, one_face_cage, options: "--reach 3")
+    figures = Figures { vertices: 6, triangles: 2, bytes: 79, reach: "3.0000" }
+    expect ended == figures.with_fallbacks([
+      "face 1 at (4.0000, 4.0000, 1.0000): a ray hit more than one layer",
+    ])
+  })
+}
+
+test "a face with a needle is listed for meeting the tolerance at no level" with scenarios {
+  with_tool(() => {
+    needle = "v 0 0 0\nv 12 0 0\nv 0 12 0\nv 3.9 3.9 0\nv 4.2 3.9 0\nv 3.9 4.2 0\nv 4 4 2\n"
+      + "f 3 1 4\nf 3 4 6\nf 1 2 5\nf 1 5 4\nf 2 3 6\nf 2 6 5\nf 6 4 7\nf 4 5 7\nf 5 6 7\n"
+    ended = run_encode(needle, one_face_cage, options: "--reach 3")
+    figures = Figures { vertices: 7, triangles: 9, bytes: 88, reach: "3.0000" }
+    expect ended
+      == figures.with_fallbacks(["face 1 at (4.0000, 4.0000, 1.0000): no level met the tolerance"])
   })
 }
 
@@ -131,6 +175,12 @@ test "the same polygon is accepted if its fan starts at the inner corner" with s
     figures = Figures { vertices: 6, triangles: 4, bytes: 72, reach: "3.6742", unreached: 2 }
     expect ended
       == figures.with_fallbacks(["face 1 at (1.3333, 1.3333, 1.0000): a ray missed the scan"])
+  })
+}
+
+test "a tolerance that's too fine for the coordinates is refused" with scenarios {
+  with_tool(() => {
+    expect run_encode(flat_triangle, one_face_cage, "1e-11") == too_fine_refusal()
   })
 }
 

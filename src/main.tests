@@ -16,8 +16,21 @@ pub const one_face_cage = "v 0 0 1\nv 12 0 1\nv 0 12 1\nf 1 2 3\n"
 pub const ridge = "v 0 0 0\nv 3 0 0.5\nv 10 0 0\nv 0 10 0\nv 3 10 0.5\nv 10 10 0\n"
   + "f 1 2 5\nf 1 5 4\nf 2 3 6\nf 2 6 5\n"
 
+pub const flat_triangle = "v 0 0 0\nv 12 0 0\nv 0 12 0\nf 1 2 3\n"
+
 pub const tetrahedron =
   "v 0 0 0\nv 10 0 0\nv 0 10 0\nv 0 0 10\nf 1 3 2\nf 1 2 4\nf 2 3 4\nf 3 1 4\n"
+
+// A PLY plate with a bump in the middle of one side.
+pub const bumped_plate = "ply\nformat ascii 1.0\nelement vertex 9\nproperty float x\n"
+  + "property float y\nproperty float z\nelement face 8\nproperty list uchar int vertex_indices\n"
+  + "end_header\n0 0 0\n4 0 0.5\n8 0 0\n0 4 0\n4 4 0\n8 4 0\n0 8 0\n4 8 0\n8 8 0\n"
+  + "3 0 1 4\n3 0 4 3\n3 1 2 5\n3 1 5 4\n3 3 4 7\n3 3 7 6\n3 4 5 8\n3 4 8 7\n"
+
+// A cage for that plate, as text STL, which faces the wrong way.
+pub const inside_out_cage = "solid cage\nfacet normal 0 0 -1\nouter loop\n"
+  + "vertex 0 0 1\nvertex 8 8 1\nvertex 8 0 1\nendloop\nendfacet\nfacet normal 0 0 -1\nouter loop\n"
+  + "vertex 0 0 1\nvertex 0 8 1\nvertex 8 8 1\nendloop\nendfacet\nendsolid cage\n"
 
 pub fn tetrahedron_report() -> CommandResult {
   figures = Figures { vertices: 4, triangles: 4, bytes: 52, reach: "5.0000" }
@@ -55,6 +68,10 @@ pub fn run_encode(
 
 pub fn refusal(exit_code: u8, message: Str) -> CommandResult {
   CommandResult { exit_code, stderr: "relief: {message}\n" }
+}
+
+pub fn too_fine_refusal() -> CommandResult {
+  refusal(2, "the tolerance is too fine: a coordinate is over 2^40 times as large")
 }
 
 pub fn too_loose(diagonal: F64) -> CommandResult {
@@ -98,8 +115,7 @@ test "each mistake has a message and an exit code, and saves nothing" with scena
       == refusal(1, "x: no such file or folder")
     expect run_command("encode scan.ply bad.obj -t 1 {outputs}")
       == refusal(1, "bad.obj: line 2: a face names a vertex that doesn't exist")
-    expect run_command("encode scan.ply cage.obj -t 1e-12 {outputs}")
-      == refusal(2, "the tolerance is too fine: a coordinate is over 2^40 times as large")
+    expect run_command("encode scan.ply cage.obj -t 1e-12 {outputs}") == too_fine_refusal()
     for tolerance in ["0", "-1", "nan", "inf"] {
       expect run_command("encode scan.ply cage.obj -t {tolerance} {outputs}").exit_code == 2
     }
