@@ -1,6 +1,6 @@
 import ./packed_mesh
 import ./relief { Relief }
-import ./samples
+import ./samples { flat }
 
 fn hill() -> Mesh { samples.ground(3, 0.1, 30.0, (x, y) => x * y / 70.0) }
 
@@ -21,26 +21,26 @@ test "triangles that were packed pass, unless one is lost, added, moved or turne
   expect not has_same_triangles(decoded, hill(), sources)
 }
 
-fn flat(height: F64) -> Mesh { samples.ground(1, 0.0, 64.0, (_, _) => height) }
-
 // Two faces at different levels, whose 16 heights put them on the ground at 0.
 fn passes(scan: Mesh, change: fn(edit List<Point>)) -> Bool {
-  (frame, coded) = (Cage(flat(5.0)), Relief { levels: [2, 0], heights: List.filled(16, -10) })
+  frame = Cage(flat(1, 0.0, 64.0, 5.0))
+  coded = Relief { levels: [2, 0], heights: List.filled(16, -10) }
   var points = coded.to_mesh(frame).points
   change(edit points)
   are_on_their_rays(points, frame, coded.levels, Surface(scan), 20.0)
 }
 
 test "each decoded vertex has to be within the tolerance of its own ray's hit" {
-  vertex = each(0..16)
-  expect passes(flat(0.0), (edit points) => points[vertex].z = 1.0)
-  expect not passes(flat(0.0), (edit points) => points[vertex].z = each(-1.01, 1.01))
+  (ground, vertex) = (flat(1, 0.0, 64.0), each(0..16))
+  expect passes(ground, (edit points) => points[vertex].z = 1.0)
+  expect not passes(ground, (edit points) => points[vertex].z = each(-1.01, 1.01))
 
   // These are still on the scan, but not where their rays are.
-  expect not passes(flat(0.0), (edit points) => points.swap(vertex, (vertex + 1) % 16))
+  expect not passes(ground, (edit points) => points.swap(vertex, (vertex + 1) % 16))
 }
 
 test "a height doesn't pass if its ray misses or is ambiguous" {
-  ledge = samples.ground(1, 15.0, 17.0, (_, _) => 0.75)
-  expect not passes(each(flat(-16.0), samples.joined(flat(0.0), ledge)), (edit _points) => {})
+  out_of_reach = flat(1, 0.0, 64.0, -16.0)
+  with_ledge = samples.joined(flat(1, 0.0, 64.0), flat(1, 15.0, 17.0, 0.75))
+  expect not passes(each(out_of_reach, with_ledge), (edit _points) => {})
 }

@@ -40,7 +40,7 @@ test "a search that only touches a corner finds its triangles, however far off t
 }
 
 test "a search visits only a few triangles" {
-  tree = BoxTree(samples.ground(40, 0.0, 40.0, (_, _) => 0.0))
+  tree = BoxTree(samples.flat(40, 0.0, 40.0))
   expect 1 <= along(tree, mesh.point(7.3, 9.6, -1.0), mesh.point(0.0, 0.0, 1.0), 2.0).size <= 12
   expect 1 <= near(tree, mesh.point(7.3, 9.6, 0.1), 0.2).size <= 12
 }
@@ -58,7 +58,7 @@ test "triangles that all have one center are each visited once, but their repeat
 }
 
 test "a far-off vertex doesn't slow the search, wherever it is in the file" {
-  var shape = samples.ground(40, 0.0, 40.0, (_, _) => 0.0), rng = random.new(1)
+  var shape = samples.flat(40, 0.0, 40.0), rng = random.new(1)
   rng.shuffle(edit shape.triangles)
   shape.points[each(0, shape.points.size / 2)].z = 1e11
   expect 1 <= near(BoxTree(shape), mesh.point(7.3, 9.6, 0.1), 0.2).size <= 12

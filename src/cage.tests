@@ -12,7 +12,7 @@ test "a cube has 18 edges, and each corner points along its diagonal" {
   }
 }
 
-expect Cage(samples.ground(1, 0.0, 1.0, (_, _) => 0.0)).neighbors() == [[0, 0, 1], [0, 1, 1]]
+expect Cage(samples.flat(1, 0.0, 1.0)).neighbors() == [[0, 0, 1], [0, 1, 1]]
 
 test "a face with no area gives its corners no direction" {
   line = Mesh { points: [Point.zero(), mesh.point(1.0, 0.0, 0.0)], triangles: [[0, 1, 1]] }

@@ -39,11 +39,11 @@ test "an untidy scan gets a cage that's accepted" with scenarios {
 
 test "a plate's cage of two faces has the plate's corners" with scenarios {
   with_tool(() => {
-    write_file("scan.obj", obj.write(samples.ground(3, 0.0, 9.0, (_, _) => 0.0)))
+    write_file("scan.obj", obj.write(samples.flat(3, 0.0, 9.0)))
     expect run_command("cage scan.obj -t 0.01 -o cage.obj --faces 2") == CommandResult {}
     rough = obj.read(saved("cage.obj"))
     expect rough.triangles.size == 2
-    expect rough.points == samples.ground(1, 0.0, 9.0, (_, _) => 0.0).points
+    expect rough.points == samples.flat(1, 0.0, 9.0).points
   })
 }
 

@@ -1,10 +1,6 @@
 import random
-import ./samples
+import ./samples { flat }
 import ./surface
-
-fn flat(cells: Int, low: F64, high: F64, height: F64) -> Mesh {
-  samples.ground(cells, low, high, (_, _) => height)
-}
 
 test "an enclosing cage answers for every vertex, on the ray that passes through it" {
   frame = Cage(samples.ball(each(1, 4), _ => 200.0))
@@ -60,22 +56,22 @@ test "thin faces across long edges don't cut them into parts without limit" {
 test "each side of a thin bone goes to the face that sees it, even if the other is nearer" {
   frame =
     Cage(samples.joined(flat(1, 0.0, 10.0, 2.0), samples.inside_out(flat(1, 0.0, 10.0, -9.0))))
-  scan = samples.joined(flat(2, 1.0, 9.0, 1.0), samples.inside_out(flat(2, 1.0, 9.0, 0.0)))
+  scan = samples.joined(flat(2, 1.0, 9.0, 1.0), samples.inside_out(flat(2, 1.0, 9.0)))
   for face, share in Coverage(frame, scan, 20.0).shares(scan) {
     expect share.pins.all(pin => (pin.position.z == 1.0) == (face < 2))
   }
 }
 
 test "what no face reaches is kept" {
-  island = each(flat(1, 20.0, 30.0, 0.0), flat(1, 1.0, 9.0, 6.0))
-  scan = samples.joined(flat(2, 1.0, 9.0, 0.0), island)
-  found = Coverage(Cage(flat(1, 0.0, 10.0, 0.0)), scan, 5.0)
+  island = each(flat(1, 20.0, 30.0), flat(1, 1.0, 9.0, 6.0))
+  scan = samples.joined(flat(2, 1.0, 9.0), island)
+  found = Coverage(Cage(flat(1, 0.0, 10.0)), scan, 5.0)
   expect found.stray_count() == 4 and found.remainder(scan, [true, true]).uncovered == island
 }
 
 test "what's kept fills a fallback face, even if the scan has no vertex in it" {
   frame = Cage(flat(4, 0.0, 40.0, 1.0))
-  scan = flat(each(1, 3, 20), 0.5, 39.5, 0.0)
+  scan = flat(each(1, 3, 20), 0.5, 39.5)
   face = each(10, 13, 19)
   is_coded = List.filled_by(32, other => other != face)
   kept = Coverage(frame, scan, 5.0).remainder(scan, is_coded).uncovered

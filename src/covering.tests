@@ -1,16 +1,14 @@
 import random
 import ./mesh { Mesh }
-import ./samples
+import ./samples { flat }
 
 // Its corners are near three corners of the grounds below.
 fn level_triangle(height: F64) -> [Point; 3] {
   [mesh.point(1.0, 1.0, height), mesh.point(99.0, 2.0, height), mesh.point(3.0, 99.0, height)]
 }
 
-fn flat(cells: Int) -> Mesh { samples.ground(cells, 0.0, 100.0, (_, _) => 0.0) }
-
 test "a triangle is covered if it's within the tolerance, however fine the surface is" {
-  ground = Surface(flat(each(1, 7, 50)))
+  ground = Surface(flat(each(1, 7, 50), 0.0, 100.0))
   expect is_covered(level_triangle(each(-0.99, 0.0, 0.99)), ground)
   expect not is_covered(level_triangle(each(-1.001, 1.001)), ground)
 }
@@ -18,12 +16,12 @@ test "a triangle is covered if it's within the tolerance, however fine the surfa
 test "a triangle isn't covered if one corner leaves no room for rounding to STL" {
   var corners = level_triangle(0.0)
   corners[each(0..3)].z = each(-0.994, 0.994)
-  expect not is_covered(corners, Surface(flat(1)))
+  expect not is_covered(corners, Surface(flat(1, 0.0, 100.0)))
 }
 
 test "a pit or a hole under the middle of a triangle is found, wherever it is" {
   at = u32(each(5, 12, 21) * 51 + each(4, 17, 25))
-  var ground = flat(50)
+  var ground = flat(50, 0.0, 100.0)
   if each(true, false) {
     ground.points[at].z = -9.0
   } else {
@@ -36,7 +34,7 @@ test "a pit or a hole under the middle of a triangle is found, wherever it is" {
 test "a triangle with no area is covered just if its line is" {
   line = [mesh.point(1.0, 50.0, 0.0), mesh.point(99.0, 50.0, 0.0), mesh.point(99.0, 50.0, 0.0)]
   groove = samples.ground(10, 0.0, 100.0, (x, _) => if x.is_near(30.0, 1.0) { -2.0 } else { 0.0 })
-  expect is_covered(line, Surface(flat(10))) and not is_covered(line, Surface(groove))
+  expect is_covered(line, Surface(flat(10, 0.0, 100.0))) and not is_covered(line, Surface(groove))
 }
 
 test "it agrees with measuring a fine grid of points" (seed: u16) {

@@ -151,7 +151,7 @@ fn lumpy_plate(edit rng: random.Rng, tolerance: F64, distance: F64) -> (Mesh, Me
     if min(x, y) == 0.0 or max(x, y) == 40.0 { 0.0 } else { 0.99 - rng.float().powi(4) }
   })
 
-  var rough = samples.ground(1, 0.0, 40.0, (_, _) => 0.0)
+  var rough = samples.flat(1, 0.0, 40.0)
   away = mesh.point(rng.float() - 0.5, rng.float() - 0.5, rng.float() - 0.5).normalize_or_zero()
   shift = (away * distance).map(part => part.round())
   for edit position in scan.points { position = (position + shift) * tolerance }

@@ -235,11 +235,7 @@ test "a side that's split for one face is refused, unless the other face is join
   seed: u16,
 ) with scenarios {
   var rng = random.new(seed)
-  var rough = if rng.below(2) == 0 {
-    samples.ball(1, _ => 0.87)
-  } else {
-    samples.ground(2, 0.0, 2.0, (_, _) => 0.0)
-  }
+  var rough = if rng.below(2) == 0 { samples.ball(1, _ => 0.87) } else { samples.flat(2, 0.0, 2.0) }
 
   for edit position in rough.points {
     position += mesh.point(rng.float(), rng.float(), rng.float()) * 0.1

@@ -1,5 +1,5 @@
 import random
-import ./samples
+import ./samples { square, tube }
 import ./surface
 
 type Corner = u32 where it < 8
@@ -52,7 +52,7 @@ test "a ridged ball decodes to a watertight mesh, with the errors that were meas
 // The ridge runs between the first rays, and its only vertices are at the sheet's two ends.
 test "a thin ridge is followed all the way, though most of its faces have no vertex of it" {
   scan = samples.extruded([(0.0, 0.0), (3.2, 0.0), (3.3, 0.2), (3.4, 0.0), (10.0, 0.0)], 0.0, 10.0)
-  found = with_heights(scan, samples.ground(5, 0.0, 10.0, (_, _) => 0.5), 0.01)
+  found = with_heights(scan, samples.flat(5, 0.0, 10.0, 0.5), 0.01)
   expect found.fit.fallbacks == [] and found.fit.kept == Mesh {}
 
   model_surface = Surface(decoded(found))
@@ -68,7 +68,7 @@ test "the underside of a blister is kept, though only its middle is far from the
   ground = samples.ground(8, 0.0, 8.0, (x, y) => if x == 6.0 and y == 2.0 { 0.4 } else { 0.0 })
   points = [mesh.point(2.0, 0.5, 0.0), mesh.point(7.5, 7.0, 0.0), mesh.point(7.5, 0.5, 0.0)]
   scan = samples.joined(ground, Mesh { points: points.list(), triangles: [[0, 1, 2]] })
-  found = encode(scan, samples.ground(each(1, 2), 0.0, 8.0, (_, _) => 1.0), 0.1)
+  found = encode(scan, samples.flat(each(1, 2), 0.0, 8.0, 1.0), 0.1)
   expect has_every_point(decoded(found), scan, 0.1)
   expect found.fit.fallbacks == [] and found.fit.kept.triangles.size == 1
 }
@@ -104,12 +104,8 @@ test "a looser tolerance gives a smaller model" {
 }
 
 test "a cage that's inside out, or in separate triangles, does as well" {
-  var loose = Mesh {}
-  for at in 0..48 {
-    loose.append(Mesh { points: ball_cage().corners(at).list(), triangles: [[0, 1, 2]] })
-  }
-
-  found = encode(ridged_ball(), each(loose, samples.inside_out(ball_cage())), 0.2)
+  rough = each(samples.separated(ball_cage()), samples.inside_out(ball_cage()))
+  found = encode(ridged_ball(), rough, 0.2)
   expect found.fit.fallbacks == [] and samples.is_watertight(decoded(found))
 }
 
@@ -164,7 +160,7 @@ fn lumpy_ground(edit rng: random.Rng) -> (Mesh, Mesh) {
   (lumps, border) = (6.0 * rng.float().powi(3), 5.0 * F64(rng.below(2)))
   var scan = samples.ground(1 + rng.below(8), -border, 40.0 + border, (_, _) => lumps * rng.float())
   if rng.below(3) == 0 { _ = scan.triangles.remove(rng.below(scan.triangles.size)) }
-  (scan.without_loose_points(), samples.ground(1 + rng.below(2), 0.0, 40.0, (_, _) => 9.0))
+  (scan.without_loose_points(), samples.flat(1 + rng.below(2), 0.0, 40.0, 9.0))
 }
 
 // Its rays are too short to reach the ground.
@@ -205,23 +201,6 @@ test "size changes a model only if keeping every triangle is smaller, and not in
   expect orders == Set.of([-1, 0, 1])
 }
 
-fn square(middle: Point, half_side: F64) -> List<Point> {
-  [(-1.0, -1.0), (1.0, -1.0), (1.0, 1.0), (-1.0, 1.0)].map(((x, y)) => {
-    middle + mesh.point(x, y, 0.0) * half_side
-  })
-}
-
-// Joins each square to the next.
-fn tube(squares: [List<Point>]) -> Mesh {
-  var shape = Mesh { points: squares.flat_map(corners => corners) }
-  for at in 4..u32(shape.points.size) {
-    next = at / 4 * 4 + (at + 1) % 4
-    shape.add_polygon([at - 4, next - 4, next, at])
-  }
-
-  shape.welded()
-}
-
 type Opening = pit | shaft | tunnel | hole | open_base
 
 // Returns a scan whose top is 200 square, and the middle of the opening in that.
@@ -248,7 +227,7 @@ fn any_roof(edit rng: random.Rng) -> Mesh {
   var rough = Mesh {}
   for _ in 0..1 + rng.below(2) {
     (inset, height) = (0.5 * F64(rng.below(3)), 20.0 * rng.float() * F64(rng.below(2)))
-    rough.append(samples.ground(1 + rng.below(3), inset, 200.0 - inset, (_, _) => height))
+    rough.append(samples.flat(1 + rng.below(3), inset, 200.0 - inset, height))
   }
 
   rough

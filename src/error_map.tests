@@ -6,9 +6,9 @@ expect color(Deviation { distance: 1.0, is_kept: false }) == [190, 20, 30]
 
 test "the map is the scan, with each vertex's color and its error in the scan's units" {
   // The ground's heights round to 0, and no face reaches the island.
-  island = samples.ground(1, 20.0, 21.0, (_, _) => 0.0)
-  scan = samples.joined(samples.ground(4, -1.0, 9.0, (_, _) => 0.0625), island)
-  bytes = write(scan, encoder.encode(scan, samples.ground(1, 0.0, 8.0, (_, _) => 1.0), 0.5))
+  island = samples.flat(1, 20.0, 21.0)
+  scan = samples.joined(samples.flat(4, -1.0, 9.0, 0.0625), island)
+  bytes = write(scan, encoder.encode(scan, samples.flat(1, 0.0, 8.0, 1.0), 0.5))
   expect ply.read(bytes) == scan
 
   body = bytes.cut_bytes("end_header\n").1 else panic("a PLY file has a header")

@@ -4,7 +4,7 @@ import ./samples
 import ./surface { Ray }
 
 // Four squares of 100 each way, so eight faces, a little above the ground.
-fn roof() -> Cage { Cage(samples.ground(2, 0.0, 200.0, (_, _) => 30.0)) }
+fn roof() -> Cage { Cage(samples.flat(2, 0.0, 200.0, 30.0)) }
 
 fn ground(height: fn(F64, F64) -> F64) -> Mesh { samples.ground(44, -10.0, 210.0, height) }
 
@@ -234,21 +234,11 @@ test "a face that has a hole and a bad ray keeps the ray's reason" {
 
 test "a pit that's out of reach is a hole, whether or not it has a bottom" {
   gap = Rectangle { left: 80.0, right: 90.0, near: 10.0, far: 20.0 }
-  bottom = each(0.25, 0.0)
-  var scan = plate(:welded, gap), first = u32(scan.points.size)
-  for (size, depth) in [(0.5, 0.0), (0.4, 100.0), (bottom, 200.0)] {
-    for (across, up) in [(-size, -size), (size, -size), (size, size), (-size, size)] {
-      scan.points.push(gap.at(0.5 + across, 0.5 + up) - mesh.point(0.0, 0.0, depth))
-    }
-  }
+  rings = [(5.0, 0.0), (4.0, 100.0), (each(2.5, 0.0), 200.0)].map(((half_side, depth)) => {
+    samples.square(gap.at(0.5, 0.5) - mesh.point(0.0, 0.0, depth), half_side)
+  })
 
-  for ring in [first, first + 4] {
-    for at in 0..4 {
-      (from, to) = (ring + u32(at), ring + u32((at + 1) % 4))
-      scan.add_polygon([from, to, to + 4, from + 4])
-    }
-  }
-
+  scan = samples.joined(plate(:welded, gap), samples.tube(rings))
   expect holed_faces(fit(roof(), Surface(scan.welded()), 60.0)).has(0)
 }
 
@@ -256,7 +246,7 @@ test "a hole in one side of a bone doesn't count against the faces on the other"
   gap = Rectangle { left: 80.0, right: 90.0, near: 10.0, far: 20.0 }
   var under = samples.inside_out(plate(:welded, gap))
   for edit position in under.points { position.z = -10.0 }
-  floor = samples.inside_out(samples.ground(2, 0.0, 200.0, (_, _) => -30.0))
+  floor = samples.inside_out(samples.flat(2, 0.0, 200.0, -30.0))
   bone = samples.joined(tiles([(0.0, 200.0, 0.0, 200.0)]), under)
   found = fit(Cage(samples.joined(roof().mesh, floor)), Surface(bone), 60.0)
   expect found.fallbacks == [Fallback { face: 8, reason: :hole }]

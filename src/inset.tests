@@ -19,8 +19,7 @@ test "faces at a ragged rim get heights, and only a strip of triangles is kept" 
 
 test "a cage on a straight rim only moves if rounding would put it outside" {
   (width, should_move) = each((8.0, false), (8.2, true))
-  (scan, rough) =
-    (samples.ground(8, 0.0, width, (_, _) => 0.0), samples.ground(1, 0.0, width, (_, _) => 0.0))
+  (scan, rough) = (samples.flat(8, 0.0, width), samples.flat(1, 0.0, width))
   drawn = drawn_in(rough, Specimen(scan, 1.0))
   expect (drawn != rough) == should_move
   expect encoder.encode(scan, drawn, 1.0, compares_sizes: false).fit.fallbacks == []
@@ -38,14 +37,14 @@ test "a cage at the very limit of the tolerance stays within it" {
 }
 
 test "a cage doesn't shrink from a pinhole, or from a deep notch" {
-  plate = samples.ground(32, 0.0, 32.0, (_, _) => 0.0)
+  plate = samples.flat(32, 0.0, 32.0)
   low = each(4.0, 0.0)
   high = if low == 0.0 { 15.0 } else { 5.0 }
   left = plate.triangles.filter(triangle => {
     not triangle.all(at => 16.0 <= plate.points[at].x <= 17.0 and low <= plate.points[at].y <= high)
   })
 
-  rough = samples.ground(1, 0.0, 32.0, (_, _) => 0.0)
+  rough = samples.flat(1, 0.0, 32.0)
   scan = Mesh { ..plate, triangles: left }.without_loose_points()
   expect drawn_in(rough, Specimen(scan, 0.125)) == rough
 }

@@ -14,8 +14,6 @@ pub const span = 2 << max_level
 // A position in a face. The corners 0, 1 and 2 are at (0, 0), (span, 0) and (0, span).
 pub data Spot { u: Int, v: Int }
 
-pub const corner_spots = [Spot { u: 0, v: 0 }, Spot { u: span, v: 0 }, Spot { u: 0, v: span }]
-
 // Side k runs from corner k to the next one.
 pub type Side = Int where 0 <= it <= 2
 

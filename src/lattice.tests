@@ -13,7 +13,9 @@ fn triangles_of(pattern: Pattern) -> List<[Spot; 3]> {
 // Twice the area, which is negative if the corners run clockwise.
 fn area(a: Spot, b: Spot, c: Spot) -> Int { (b.u - a.u) * (c.v - a.v) - (b.v - a.v) * (c.u - a.u) }
 
-expect triangles_of(pattern_of(0, [0, 0, 0])) == [corner_spots]
+expect triangles_of(pattern_of(0, [0, 0, 0]))
+  == [[Spot { u: 0, v: 0 }, Spot { u: span, v: 0 }, Spot { u: 0, v: span }]]
+
 expect triangles_of(pattern_of(3, [0, 0, 0])).size == 64
 expect triangles_of(Pattern { level: 0, sides: [max_level, 0, 0] }).size == 1024
 

@@ -2,7 +2,7 @@ import random
 import ./covering
 import ./mesh { Mesh }
 import ./rim
-import ./samples
+import ./samples { flat }
 
 const level_triangle = [
   mesh.point(1.0, 1.3, 0.0),
@@ -14,18 +14,16 @@ fn lines(shape: Mesh, triangle: [Point; 3] = level_triangle) -> Bool {
   is_lined(triangle, Surface(shape), Surface(rim.of(shape)), 2.0)
 }
 
-fn flat(cells: Int, height: F64) -> Mesh { samples.ground(cells, 0.0, 100.0, (_, _) => height) }
-
 test "ground lines a triangle just if it's within the limit, however fine it is" {
   cells = each(1, 7, 50)
-  expect lines(flat(cells, each(-1.99, 0.0, 1.99)))
-  expect not lines(flat(cells, each(-2.01, 2.01)))
+  expect lines(flat(cells, 0.0, 100.0, each(-1.99, 0.0, 1.99)))
+  expect not lines(flat(cells, 0.0, 100.0, each(-2.01, 2.01)))
 }
 
 test "a pit, a spike or a hole only counts if it's under the triangle" {
   (row, column, is_under) = each((5, 4, true), (21, 25, true), (30, 30, false))
   at = u32(row * 51 + column)
-  var ground = flat(50, 0.0)
+  var ground = flat(50, 0.0, 100.0)
   if each(-9.0, 9.0, none) is some(height) {
     ground.points[at].z = height
   } else {

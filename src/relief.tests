@@ -22,7 +22,7 @@ test "no height is stored for a face that uses the fallback" (levels: [Small?; 1
 }
 
 test "a height moves its vertex along the cage's direction" {
-  frame = Cage(samples.ground(1, 0.0, 8.0, (_, _) => 1.0))
+  frame = Cage(samples.flat(1, 0.0, 8.0, 1.0))
   shape = Relief { levels: [1, none], heights: [20, 40, 60, -2, -4, -6] }.to_mesh(frame)
   expect shape.triangles.size == 4
   expect shape.points.map(at => (at.x, at.y, at.z)) == [

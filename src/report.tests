@@ -9,7 +9,7 @@ fn scan() -> Mesh {
 }
 
 test "the report lists each fallback face by its number in the cage's file" {
-  rough = samples.ground(2, 0.0, 40.0, (_, _) => 3.0)
+  rough = samples.flat(2, 0.0, 40.0, 3.0)
   printed = text(scan(), encoder.encode(scan(), rough, 0.5, 5.0)).lines().map(line => copy line)
   expect printed[..3] == [
     "scan       445 vertices, 802 triangles",
@@ -32,7 +32,7 @@ test "the report lists each fallback face by its number in the cage's file" {
 
 // The model stores the cage's faces in another order than the file does.
 test "a face with a bad ray is listed by its number, however the cage is ordered" (seed: u16) {
-  var rough = samples.ground(2, 0.0, 40.0, (_, _) => 3.0), rng = random.new(seed)
+  var rough = samples.flat(2, 0.0, 40.0, 3.0), rng = random.new(seed)
   rng.shuffle(edit rough.triangles)
   if rng.below(2) == 0 { rough.turn_inside_out() }
 

@@ -30,6 +30,10 @@ pub fn ground(cells: Int, low: F64, high: F64, height: fn(F64, F64) -> F64) -> M
   })
 }
 
+pub fn flat(cells: Int, low: F64, high: F64, height: F64 = 0.0) -> Mesh {
+  ground(cells, low, high, (_, _) => height)
+}
+
 // Returns a sheet that faces up, with this section of (x, z), and vertices only at its two ends.
 pub fn extruded(section: [(F64, F64)], low_y: F64, high_y: F64) -> Mesh {
   var strip = Mesh {}
@@ -42,6 +46,24 @@ pub fn extruded(section: [(F64, F64)], low_y: F64, high_y: F64) -> Mesh {
   strip
 }
 
+// Returns the corners of a level square, counterclockwise as seen from above.
+pub fn square(middle: Point, half_side: F64) -> List<Point> {
+  [(-1.0, -1.0), (1.0, -1.0), (1.0, 1.0), (-1.0, 1.0)].map(((x, y)) => {
+    middle + mesh.point(x, y, 0.0) * half_side
+  })
+}
+
+// Joins each square to the next, as in the walls of a pit or a tunnel.
+pub fn tube(squares: [List<Point>]) -> Mesh {
+  var shape = Mesh { points: squares.flat_map(corners => corners) }
+  for at in 4..u32(shape.points.size) {
+    next = at / 4 * 4 + (at + 1) % 4
+    shape.add_polygon([at - 4, next - 4, next, at])
+  }
+
+  shape.welded()
+}
+
 pub fn joined(take first: Mesh, second: Mesh) -> Mesh {
   first.append(second)
   first
@@ -50,6 +72,16 @@ pub fn joined(take first: Mesh, second: Mesh) -> Mesh {
 pub fn inside_out(take shape: Mesh) -> Mesh {
   shape.turn_inside_out()
   shape
+}
+
+// Returns the same triangles, each with three points of its own.
+pub fn separated(shape: Mesh) -> Mesh {
+  var loose = Mesh {}
+  for at in 0..shape.triangles.size {
+    loose.append(Mesh { points: shape.corners(at).list(), triangles: [[0, 1, 2]] })
+  }
+
+  loose
 }
 
 // Returns a closed mesh around the origin. `radius` is given a unit vector. `cells` has to be a

@@ -3,13 +3,8 @@ import ./samples
 import ./thinning
 
 test "a scan whose every triangle is parted by a hairline is thinned as one surface" {
-  var rng = random.new(1), loose = Mesh {}
-  ball = samples.ball(16, _ => 10.0)
-  for at in 0..ball.triangles.size {
-    points = ball.corners(at).map(corner => corner.map(part => part + 1e-4 * rng.float()))
-    loose.append(Mesh { points, triangles: [[0, 1, 2]] })
-  }
-
+  var rng = random.new(1), loose = samples.separated(samples.ball(16, _ => 10.0))
+  for edit position in loose.points { position = position.map(part => part + 1e-4 * rng.float()) }
   expect samples.is_watertight(thinning.thinned(loose, 100))
 }
 

@@ -39,6 +39,6 @@ test "a cage earns its bytes" (seed: u16) {
 }
 
 test "a flat plate gets a few faces, even at a fine tolerance" {
-  scan = samples.ground(30, 0.0, 30.0, (_, _) => 0.0)
+  scan = samples.flat(30, 0.0, 30.0)
   expect size_in(scan, Tolerance(each(0.25, 1.0 / 16384.0)), none) < 80
 }

@@ -10,14 +10,14 @@ test "a cage is inside out if it turns the other way to the scan" {
 }
 
 test "the reach is three times the gap, and a speck of dust doesn't stretch it" {
-  dust = samples.ground(1, 0.0, 1.0, (_, _) => 9000.0)
+  dust = samples.flat(1, 0.0, 1.0, 9000.0)
   scan = Surface(samples.joined(ball(16, 100.0), dust))
   expect default_reach(Surface(ball(8, 130.0)), scan).is_near(90.0, 0.1)
 }
 
 test "a cage that lies on the scan still reaches half a side" {
-  flat = Surface(samples.ground(1, 0.0, 100.0, (_, _) => 0.0))
-  expect default_reach(flat, flat) >= 50.0
+  plate = Surface(samples.flat(1, 0.0, 100.0))
+  expect default_reach(plate, plate) >= 50.0
 }
 
 fn hump(cells: Int, lift: F64) -> Mesh {
@@ -27,7 +27,7 @@ fn hump(cells: Int, lift: F64) -> Mesh {
 }
 
 fn base(cells: Int, height: F64) -> Mesh {
-  samples.inside_out(samples.ground(cells, -100.0, 100.0, (_, _) => height))
+  samples.inside_out(samples.flat(cells, -100.0, 100.0, height))
 }
 
 test "a cage isn't inside out just because its base has more faces than its top" {
@@ -43,8 +43,8 @@ fn scan_and_cage(edit rng: random.Rng) -> (Mesh, Mesh) {
     1 => (bowl(16, 0.0), samples.joined(bowl(top, lift), base(bottom, -130.0 - lift)))
 
     // The cage covers only a patch of the scan, or is far larger than it.
-    2 => (ball(8, 100.0), samples.ground(top, -40.0, 40.0, (_, _) => 100.0 + lift))
-    else => (hump(16, 0.0), samples.ground(1, -5000.0, 5000.0, (_, _) => 120.0 + lift))
+    2 => (ball(8, 100.0), samples.flat(top, -40.0, 40.0, 100.0 + lift))
+    else => (hump(16, 0.0), samples.flat(1, -5000.0, 5000.0, 120.0 + lift))
   }
 }
 

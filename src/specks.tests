@@ -1,11 +1,9 @@
 import ./samples
 
-fn plate() -> Mesh { samples.ground(20, 0.0, 100.0, (_, _) => 0.0) }
+fn plate() -> Mesh { samples.flat(20, 0.0, 100.0) }
 
 fn with_flakes(take shape: Mesh, count: Int, cells: Int, width: F64) -> Mesh {
-  for at in 0..count {
-    shape.append(samples.ground(cells, 0.0, width, (_, _) => F64(at + 1)))
-  }
+  for at in 0..count { shape.append(samples.flat(cells, 0.0, width, F64(at + 1))) }
 
   shape
 }

@@ -55,12 +55,12 @@ test "a point may move by just under the limit" {
 }
 
 test "a mesh that floats hold exactly is written, however far off it is" {
-  shape = samples.ground(2, far, far + 2.0, (_, _) => -far)
+  shape = samples.flat(2, far, far + 2.0, -far)
   expect read_binary(write_binary(shape, 2.5e-6)).corners(7) == shape.corners(7)
 }
 
 test "a mesh beyond the range of floats is refused" {
   unit = each(1e-200, 1e-46, 1e39, 1e200)
-  shape = samples.ground(1, 0.0, unit, (_, _) => 0.0)
+  shape = samples.flat(1, 0.0, unit)
   expect write_binary(shape, unit / 4.0) fails :too_coarse
 }

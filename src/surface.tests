@@ -1,7 +1,5 @@
 import random
-import ./samples
-
-fn level_ground(height: F64) -> Mesh { samples.ground(4, 0.0, 8.0, (_, _) => height) }
+import ./samples { flat }
 
 fn upward(x: F64, y: F64) -> Ray {
   Ray { origin: mesh.point(x, y, 0.0), direction: mesh.point(0.0, 0.0, 1.0) }
@@ -10,27 +8,28 @@ fn upward(x: F64, y: F64) -> Ray {
 test "a ray finds the surface above or below, even through an edge or a vertex" {
   height = each(-3.0, 0.0, 5.0)
   ray = each(upward(0.5, 1.0), upward(1.0, 1.0), upward(2.0, 4.0))
-  expect Surface(level_ground(height)).sample(ray, 8.0) == :hit(height)
+  expect Surface(flat(4, 0.0, 8.0, height)).sample(ray, 8.0) == :hit(height)
 }
 
 test "a ray misses what's beside it, out of reach or facing away" {
-  expect Surface(level_ground(1.0)).sample(upward(9.0, 1.0), 8.0) == :missed
-  expect Surface(level_ground(each(-8.5, 8.5))).sample(upward(1.0, 1.0), 8.0) == :missed
-  expect Surface(samples.inside_out(level_ground(1.0))).sample(upward(1.0, 1.0), 8.0) == :missed
+  expect Surface(flat(4, 0.0, 8.0, 1.0)).sample(upward(9.0, 1.0), 8.0) == :missed
+  expect Surface(flat(4, 0.0, 8.0, each(-8.5, 8.5))).sample(upward(1.0, 1.0), 8.0) == :missed
+  expect Surface(samples.inside_out(flat(4, 0.0, 8.0, 1.0))).sample(upward(1.0, 1.0), 8.0)
+    == :missed
 }
 
 test "a ray with no direction misses" {
   ray = Ray { ..upward(1.0, 1.0), direction: Point.zero() }
-  expect Surface(level_ground(0.0)).sample(ray, 8.0) == :missed
+  expect Surface(flat(4, 0.0, 8.0)).sample(ray, 8.0) == :missed
 }
 
 fn sample_layers(take lower: Mesh) -> Sample {
-  Surface(samples.joined(level_ground(0.0), lower)).sample(upward(1.0, 1.0), 8.0)
+  Surface(samples.joined(flat(4, 0.0, 8.0), lower)).sample(upward(1.0, 1.0), 8.0)
 }
 
-expect sample_layers(level_ground(-0.75)) == :ambiguous
-expect sample_layers(level_ground(-0.5)) == :hit(-0.25)
-expect sample_layers(samples.inside_out(level_ground(-2.0))) == :hit(0.0)
+expect sample_layers(flat(4, 0.0, 8.0, -0.75)) == :ambiguous
+expect sample_layers(flat(4, 0.0, 8.0, -0.5)) == :hit(-0.25)
+expect sample_layers(samples.inside_out(flat(4, 0.0, 8.0, -2.0))) == :hit(0.0)
 
 fn random_point(edit rng: random.Rng, size: F64) -> Point {
   mesh.point(rng.float() - 0.5, rng.float() - 0.5, rng.float() - 0.5) * size
@@ -94,7 +93,7 @@ test "the nearest triangle is the one that trying them all finds" (seed: u32, co
 }
 
 test "nothing is nearest beyond the radius" {
-  floor = Surface(level_ground(0.0))
+  floor = Surface(flat(4, 0.0, 8.0))
   expect floor.nearest(mesh.point(1.0, 3.0, 1.0), 1.0)?.distance == 1.0
   expect floor.nearest(mesh.point(1.0, 3.0, 1.0000001), 1.0) is none
 }

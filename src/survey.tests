@@ -97,7 +97,7 @@ test "a hole in flat ground isn't paved over" {
 }
 
 test "an overhang is ambiguous" {
-  ledge = samples.ground(2, 70.0, 90.0, (_, _) => 8.0)
+  ledge = samples.flat(2, 70.0, 90.0, 8.0)
   expect surveyed(samples.joined(scan_of((_, _) => 0.0), ledge)) fails :ambiguous
 }
 

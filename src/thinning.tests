@@ -20,18 +20,14 @@ test "a ball can have as few as one face" {
 
 test "a plate has just the faces that were asked for, and keeps its outline" {
   goal = each(2..=18)
-  thin = thinned(samples.ground(3, 0.0, 9.0, (_, _) => 0.0), goal)
+  thin = thinned(samples.flat(3, 0.0, 9.0), goal)
   expect thin.triangles.size == goal and thin.area() == 81.0
 }
 
 test "a seam of repeated vertices, or a repeated triangle, doesn't split the mesh" {
   ball = lumpy_ball()
-  var loose = Mesh {}
-  for at in 0..2 * ball.triangles.size {
-    loose.append(Mesh { points: ball.corners(at / 2).list(), triangles: [[0, 1, 2]] })
-  }
-
-  expect samples.is_watertight(thinned(loose, 60))
+  twice = Mesh { ..ball, triangles: ball.triangles.flat_map(corners => [corners, corners].list()) }
+  expect samples.is_watertight(thinned(samples.separated(twice), 60))
 }
 
 test "specks, pinholes and fins go before the broad shape does" {
