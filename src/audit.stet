@@ -53,19 +53,19 @@ fn is_same_triangle(decoded: [Point; 3], original: [Point; 3]) -> Bool {
 // layer of the scan, within the tolerance of the decoded vertex.
 pub fn are_on_their_rays(
   points: [Point],
-  frame: Cage,
+  cage: Cage,
   levels: [Level?],
   scan: Surface,
   reach: F64,
 ) -> Bool {
-  patches = Layout(frame, levels).patches
-  parallel.find_where(patches, patch => has_stray_vertex(patch, points, frame, scan, reach)) is none
+  patches = Layout(cage, levels).patches
+  parallel.find_where(patches, patch => has_stray_vertex(patch, points, cage, scan, reach)) is none
 }
 
-fn has_stray_vertex(patch: Patch, points: [Point], frame: Cage, scan: Surface, reach: F64) -> Bool {
+fn has_stray_vertex(patch: Patch, points: [Point], cage: Cage, scan: Surface, reach: F64) -> Bool {
   proved require patch.is_sound(Size.largest())
 
-  rays = frame.prism(patch.face)
+  rays = cage.prism(patch.face)
   var is_found = false
   patch.pattern().each_vertex(spot => {
     if not is_at_hit(points[patch.vertex(spot)], rays.ray(spot), scan, reach) { is_found = true }

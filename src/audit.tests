@@ -23,11 +23,11 @@ test "triangles that were packed pass, unless one is lost, added, moved or turne
 
 // Two faces at different levels, whose 16 heights put them on the ground at 0.
 fn passes(scan: Mesh, change: fn(edit List<Point>)) -> Bool {
-  frame = Cage(flat(1, 0.0, 64.0, 5.0))
+  cage = Cage(flat(1, 0.0, 64.0, 5.0))
   coded = Relief { levels: [2, 0], heights: List.filled(16, -10) }
-  var points = coded.to_mesh(frame).points
+  var points = coded.to_mesh(cage).points
   change(edit points)
-  are_on_their_rays(points, frame, coded.levels, Surface(scan), 20.0)
+  are_on_their_rays(points, cage, coded.levels, Surface(scan), 20.0)
 }
 
 test "each decoded vertex has to be within the tolerance of its own ray's hit" {

@@ -41,9 +41,9 @@ test "a plate's cage of two faces has the plate's corners" with scenarios {
   with_tool(() => {
     write_file("scan.obj", obj.write(samples.flat(3, 0.0, 9.0)))
     expect run_command("cage scan.obj -t 0.01 -o cage.obj --faces 2") == CommandResult {}
-    rough = obj.read(saved("cage.obj"))
-    expect rough.triangles.size == 2
-    expect rough.points == samples.flat(1, 0.0, 9.0).points
+    cage_mesh = obj.read(saved("cage.obj"))
+    expect cage_mesh.triangles.size == 2
+    expect cage_mesh.points == samples.flat(1, 0.0, 9.0).points
   })
 }
 

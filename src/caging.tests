@@ -14,8 +14,8 @@ fn bowl(x: F64, y: F64) -> mesh.Point { mesh.point(x, y, (x - 10.0) * y * y / 20
 
 test "corners in the middle of sides cost a cage none of its faces" {
   goal = each(20, 100, 340)
-  rough = make(mismatched_halves(), 0.01, goal)
-  expect rough.triangles.size == goal and cracks.first_cracked_face(rough) is none
+  cage_mesh = make(mismatched_halves(), 0.01, goal)
+  expect cage_mesh.triangles.size == goal and cracks.first_cracked_face(cage_mesh) is none
 }
 
 test "any scan gets a cage that reads back the same, and is accepted" (seed: u32) {
@@ -23,14 +23,14 @@ test "any scan gets a cage that reads back the same, and is accepted" (seed: u32
   scan = samples.tangle(edit rng)
   max_faces = if rng.below(2) == 0 { FaceCount(1 + rng.below(40)) } else { none }
   tolerance = Tolerance([0.03, 0.3, 1.0][rng.below(3)])
-  rough = make(scan, tolerance, max_faces)
-  if max_faces is some(count) { expect rough.triangles.size <= count }
-  expect cracks.first_cracked_face(rough) is none
+  cage_mesh = make(scan, tolerance, max_faces)
+  if max_faces is some(count) { expect cage_mesh.triangles.size <= count }
+  expect cracks.first_cracked_face(cage_mesh) is none
   for format in mesh_file.Format.all {
-    expect mesh_file.read(mesh_file.write(rough, format)) == rough
+    expect mesh_file.read(mesh_file.write(cage_mesh, format)) == cage_mesh
   }
 
-  _ = encoder.encode(scan, rough, tolerance)
+  _ = encoder.encode(scan, cage_mesh, tolerance)
 }
 
 test "a scan of four triangles is its own cage, unless it would be refused" {

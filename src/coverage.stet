@@ -4,7 +4,7 @@ import parallel
 import extra/space
 import extra/space/bvh
 import ./cage { Cage }
-import ./lattice { Side, Spot, span }
+import ./lattice { SideNumber, Spot, span }
 import ./mesh { Mesh, Point }
 import ./prism { Location, Prism }
 import ./statistics
@@ -50,8 +50,8 @@ pub type Coverage {
   pub readonly is_crowded: Bool = false,
 }
 
-pub fn Coverage.new(frame: Cage, scan: Mesh, reach: F64) -> Coverage {
-  prisms = List.filled_by(frame.face_count(), face => frame.prism(face))
+pub fn Coverage.new(cage: Cage, scan: Mesh, reach: F64) -> Coverage {
+  prisms = List.filled_by(cage.face_count(), face => cage.prism(face))
   var boxes = List<space.Bounds<F64>>(), box_faces = List<Int>()
   for face, rays in prisms {
     boxes.append(rays.boxes(reach, max_boxes.ceil_div(prisms.size)))
@@ -62,7 +62,7 @@ pub fn Coverage.new(frame: Cage, scan: Mesh, reach: F64) -> Coverage {
     tree: bvh.new(boxes),
     box_faces,
     prisms,
-    neighbors: frame.neighbors(),
+    neighbors: cage.neighbors(),
     reach,
   }
 
@@ -258,7 +258,7 @@ fn Coverage.cut(self, first_face: u32, start: Pin, end: Point, max_parts: Int) -
   parts
 }
 
-fn nearest_side(pin: Pin) -> Side {
+fn nearest_side(pin: Pin) -> SideNumber {
   rest = F64(span) - pin.u - pin.v
   if pin.v <= min(pin.u, rest) { 0 } else if rest <= pin.u { 1 } else { 2 }
 }

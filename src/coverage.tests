@@ -3,16 +3,16 @@ import ./samples { flat }
 import ./surface
 
 test "an enclosing cage answers for every vertex, on the ray that passes through it" {
-  frame = Cage(samples.ball(each(1, 4), _ => 200.0))
+  cage = Cage(samples.ball(each(1, 4), _ => 200.0))
   scan = samples.ball(8, direction => 100.0 + 9.0 * direction.x * direction.y)
-  found = Coverage(frame, scan, 150.0)
+  found = Coverage(cage, scan, 150.0)
   expect found.stray_count() == 0
-  expect found.remainder(scan, List.filled(frame.face_count(), true)).uncovered == Mesh {}
+  expect found.remainder(scan, List.filled(cage.face_count(), true)).uncovered == Mesh {}
   expect found.shares(scan).sum(share => share.pins.size) == scan.points.size
   for face, share in found.shares(scan) {
     for pin in share.pins {
       spot = lattice.Spot { u: pin.u.to_int_clamped(), v: pin.v.to_int_clamped() }
-      ray = frame.prism(face).ray(spot)
+      ray = cage.prism(face).ray(spot)
       expect (pin.position - ray.origin).cross(ray.direction).length() < 0.5
     }
   }
@@ -21,14 +21,14 @@ test "an enclosing cage answers for every vertex, on the ray that passes through
 fn length_of(from: Pin, to: Pin) -> F64 { (to.position - from.position).length() }
 
 test "each edge is shared out once, among the faces that it runs through" {
-  frame = Cage(samples.ball(4, _ => 200.0))
+  cage = Cage(samples.ball(4, _ => 200.0))
   scan = samples.ball(each(1, 2, 16), direction => 150.0 + 9.0 * direction.x * direction.y)
   var shared_length = 0.0
-  for face, share in Coverage(frame, scan, 150.0).shares(scan) {
+  for face, share in Coverage(cage, scan, 150.0).shares(scan) {
     for (from, to) in share.edges { shared_length += length_of(share.pins[from], share.pins[to]) }
     for (from, to) in share.cut_edges {
       shared_length += length_of(from, to)
-      middle = frame.prism(face).locate(from.position.mix(to.position, 0.5))
+      middle = cage.prism(face).locate(from.position.mix(to.position, 0.5))
       expect middle is some(place) and place.weights.all(weight => weight > -0.02)
     }
   }
@@ -54,10 +54,9 @@ test "thin faces across long edges don't cut them into parts without limit" {
 }
 
 test "each side of a thin bone goes to the face that sees it, even if the other is nearer" {
-  frame =
-    Cage(samples.joined(flat(1, 0.0, 10.0, 2.0), samples.inside_out(flat(1, 0.0, 10.0, -9.0))))
+  cage = Cage(samples.joined(flat(1, 0.0, 10.0, 2.0), samples.inside_out(flat(1, 0.0, 10.0, -9.0))))
   scan = samples.joined(flat(2, 1.0, 9.0, 1.0), samples.inside_out(flat(2, 1.0, 9.0)))
-  for face, share in Coverage(frame, scan, 20.0).shares(scan) {
+  for face, share in Coverage(cage, scan, 20.0).shares(scan) {
     expect share.pins.all(pin => (pin.position.z == 1.0) == (face < 2))
   }
 }
@@ -70,14 +69,14 @@ test "what no face reaches is kept" {
 }
 
 test "what's kept fills a fallback face, even if the scan has no vertex in it" {
-  frame = Cage(flat(4, 0.0, 40.0, 1.0))
+  cage = Cage(flat(4, 0.0, 40.0, 1.0))
   scan = flat(each(1, 3, 20), 0.5, 39.5)
   face = each(10, 13, 19)
   is_coded = List.filled_by(32, other => other != face)
-  kept = Coverage(frame, scan, 5.0).remainder(scan, is_coded).uncovered
-  target = surface.Surface(kept)
+  kept = Coverage(cage, scan, 5.0).remainder(scan, is_coded).uncovered
+  kept_surface = surface.Surface(kept)
   lattice.each_spot(4, spot => {
-    expect target.sample(frame.prism(face).ray(spot), 5.0) is :hit(_)
+    expect kept_surface.sample(cage.prism(face).ray(spot), 5.0) is :hit(_)
   })
 
   expect kept.triangles.size <= 8 + scan.triangles.size / 12
@@ -91,8 +90,8 @@ test "a triangle is left to be measured if it spans two faces, or faces away fro
 }
 
 // Returns the most boxes that a search finds at any vertex. A face is tried for each.
-fn most_tries(frame: Cage, scan: Mesh, reach: F64) -> Int {
-  tree = Coverage(frame, scan, reach).tree
+fn most_tries(cage: Cage, scan: Mesh, reach: F64) -> Int {
+  tree = Coverage(cage, scan, reach).tree
   tries = scan.points.map(position => {
     var found = List<Int>()
     tree.query_box(space.Bounds { low: position, high: position }, edit found)
@@ -107,24 +106,24 @@ test "a vertex isn't tried against most of a fine cage that stands well off the 
 }
 
 test "a vertex is tried against few faces, however fine the cage and however long the reach" {
-  frame = Cage(samples.ball(each(2, 8, 32), _ => 150.0))
-  expect most_tries(frame, samples.ball(4, _ => 100.0), each(60.0, 150.0, 400.0)) <= 400
+  cage = Cage(samples.ball(each(2, 8, 32), _ => 150.0))
+  expect most_tries(cage, samples.ball(4, _ => 100.0), each(60.0, 150.0, 400.0)) <= 400
 }
 
 test "a fallback face keeps what its rays hit and only what's around that, at any reach" (
   seed: u16,
 ) {
   var rng = random.new(seed)
-  frame = Cage(samples.ball(8, _ => 120.0 + 2.0 * rng.float()))
+  cage = Cage(samples.ball(8, _ => 120.0 + 2.0 * rng.float()))
   scan = samples.ball(16, _ => 100.0 + rng.float())
-  (face, reach) = (rng.below(frame.face_count()), 40.0 + 400.0 * rng.float())
-  is_coded = List.filled_by(frame.face_count(), other => other != face)
-  kept = Coverage(frame, scan, reach).remainder(scan, is_coded).uncovered
+  (face, reach) = (rng.below(cage.face_count()), 40.0 + 400.0 * rng.float())
+  is_coded = List.filled_by(cage.face_count(), other => other != face)
+  kept = Coverage(cage, scan, reach).remainder(scan, is_coded).uncovered
 
-  var target = surface.Surface(kept), hits = List<Point>()
+  var kept_surface = surface.Surface(kept), hits = List<Point>()
   lattice.each_spot(3, spot => {
-    ray = frame.prism(face).ray(spot)
-    :hit(height) = target.sample(ray, reach) else panic("a ray missed what was kept")
+    ray = cage.prism(face).ray(spot)
+    :hit(height) = kept_surface.sample(ray, reach) else panic("a ray missed what was kept")
     hits.push(ray.at(height))
   })
 
@@ -137,6 +136,6 @@ test "no vertex is tried against a cage that's been rounded to a point" {
 }
 
 test "a cage that follows the scan or a patch of it isn't crowded, at any reach" {
-  frame = Cage(each(samples.ball(32, _ => 101.0), flat(40, -4.0, 4.0, 101.0)))
-  expect not Coverage(frame, samples.ball(8, _ => 100.0), each(4.0, 400.0)).is_crowded
+  cage = Cage(each(samples.ball(32, _ => 101.0), flat(40, -4.0, 4.0, 101.0)))
+  expect not Coverage(cage, samples.ball(8, _ => 100.0), each(4.0, 400.0)).is_crowded
 }

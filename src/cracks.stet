@@ -22,9 +22,12 @@ fn is_in_middle(corner: Point, start: Point, end: Point) -> Bool {
 }
 
 // This makes no list of the cracks, since a given cage may have each corner in each of its sides.
-pub fn first_cracked_face(rough: Mesh) -> Int? {
+pub fn first_cracked_face(cage_mesh: Mesh) -> Int? {
   var first: Int? = none
-  each_crack(rough.welded(), crack => { first = min(first else crack.side.face, crack.side.face) })
+  each_crack(cage_mesh.welded(), crack => {
+    first = min(first else crack.side.face, crack.side.face)
+  })
+
   first
 }
 
@@ -60,8 +63,8 @@ fn each_crack(welded: Mesh, visit: fn(Crack)) {
 }
 
 // Cuts each cracked face at the corners along one of its sides. Returns none if there's no crack.
-pub fn split(rough: Mesh) -> Mesh? {
-  var shape = rough.welded()
+pub fn split(cage_mesh: Mesh) -> Mesh? {
+  var shape = cage_mesh.welded()
   found = cracks_in(shape)
   if found.is_empty() { return none }
 
@@ -82,10 +85,10 @@ pub fn split(rough: Mesh) -> Mesh? {
 }
 
 // Drops faces until none is cracked. That ends, since a face by itself has no crack.
-pub fn without_cracked_faces(take rough: Mesh) -> Mesh {
+pub fn without_cracked_faces(take cage_mesh: Mesh) -> Mesh {
   claim first_cracked_face(result) is none
 
-  var shape = rough
+  var shape = cage_mesh
   while first_cracked_face(shape) is not none {
     cracked = Set.of(cracks_in(shape.welded()).map(crack => crack.side.face))
     sound = List.filled_by(shape.triangles.size, at => at).filter(at => not cracked.has(at))

@@ -33,13 +33,13 @@ test "a closed cage is never cracked, even if it's flattened and wound any way" 
 
 test "a cracked face is cut at each corner along its side, or else is dropped" {
   places = [(0.0, 0.0), (3.0, 0.0), (1.0, 2.0), (2.0, 0.0), (1.0, 0.0), (1.0, -2.0)]
-  rough = Mesh {
+  cage_mesh = Mesh {
     points: places.map(((x, y)) => mesh.point(x, y, 0.0)),
     triangles: [[0, 1, 2], [1, 3, 5], [3, 4, 5], [4, 0, 5]],
   }
 
-  mended = split(rough) else panic("it's cracked")
+  mended = split(cage_mesh) else panic("it's cracked")
   expect mended.triangles == [[0, 4, 2], [1, 3, 5], [3, 4, 5], [4, 0, 5], [4, 3, 2], [3, 1, 2]]
   expect split(mended) is none and without_cracked_faces(mended) == mended
-  expect without_cracked_faces(rough) == rough.part([1, 2, 3])
+  expect without_cracked_faces(cage_mesh) == cage_mesh.part([1, 2, 3])
 }

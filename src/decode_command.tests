@@ -151,12 +151,12 @@ fn lumpy_plate(edit rng: random.Rng, tolerance: F64, distance: F64) -> (Mesh, Me
     if min(x, y) == 0.0 or max(x, y) == 40.0 { 0.0 } else { 0.99 - rng.float().powi(4) }
   })
 
-  var rough = samples.flat(1, 0.0, 40.0)
+  var cage_mesh = samples.flat(1, 0.0, 40.0)
   away = mesh.point(rng.float() - 0.5, rng.float() - 0.5, rng.float() - 0.5).normalize_or_zero()
   shift = (away * distance).map(part => part.round())
   for edit position in scan.points { position = (position + shift) * tolerance }
-  for edit position in rough.points { position = (position + shift) * tolerance }
-  (scan, rough)
+  for edit position in cage_mesh.points { position = (position + shift) * tolerance }
+  (scan, cage_mesh)
 }
 
 test "an STL file is within the tolerance of all the scan, and is only refused far out" (seed: u16)
@@ -165,13 +165,13 @@ test "an STL file is within the tolerance of all the scan, and is only refused f
   var rng = random.new(seed)
   tolerance = 10.0.pow(-6.0 * rng.float())
   distance = if rng.below(3) == 0 { 99_900.0 } else { 10.0.pow(4.0 + 3.0 * rng.float()) }
-  (scan, rough) = lumpy_plate(edit rng, tolerance, distance)
+  (scan, cage_mesh) = lumpy_plate(edit rng, tolerance, distance)
   with_tool(() => {
     // With so short a reach, every triangle is kept.
     options = if rng.below(4) == 0 { "--reach 1e-30" } else { "" }
     expect run_encode(
       obj.write(scan).utf8_lossy(),
-      obj.write(rough).utf8_lossy(),
+      obj.write(cage_mesh).utf8_lossy(),
       "{tolerance}",
       options,
     ).exit_code == 0

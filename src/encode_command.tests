@@ -235,14 +235,18 @@ test "a side that's split for one face is refused, unless the other face is join
   seed: u16,
 ) with scenarios {
   var rng = random.new(seed)
-  var rough = if rng.below(2) == 0 { samples.ball(1, _ => 0.87) } else { samples.flat(2, 0.0, 2.0) }
+  var cage_mesh = if rng.below(2) == 0 {
+    samples.ball(1, _ => 0.87)
+  } else {
+    samples.flat(2, 0.0, 2.0)
+  }
 
-  for edit position in rough.points {
+  for edit position in cage_mesh.points {
     position += mesh.point(rng.float(), rng.float(), rng.float()) * 0.1
   }
 
-  rng.shuffle(edit rough.triangles)
-  var faces = List.filled_by(rough.triangles.size, at => rough.corners(at))
+  rng.shuffle(edit cage_mesh.triangles)
+  var faces = List.filled_by(cage_mesh.triangles.size, at => cage_mesh.corners(at))
   side = rng.below(3)
   (a, b, c) = (faces[0][side], faces[0][(side + 1) % 3], faces[0][(side + 2) % 3])
   middle = a.mix(b, 0.01 + 0.98 * rng.float())

@@ -26,7 +26,7 @@ pub data Encoded {
   // In the scan's units.
   reach: F64,
   // The cage as the model has it, and the position that each of its faces had in the given cage.
-  frame: Cage,
+  cage: Cage,
   sources: List<Int>,
   fit: Fit,
   // There's one for each vertex of the scan.
@@ -36,8 +36,8 @@ pub data Encoded {
 // The scan and the cage both need a triangle, and no loose points. `reach` is in their units.
 // Tests of heights turn `compares_sizes` off, since most small scans would be stored without any.
 pub fn encode(
-  scan: Mesh,
-  rough: Mesh,
+  scan_in_units: Mesh,
+  cage_in_units: Mesh,
   tolerance: Tolerance,
   reach: F64? = none,
   compares_sizes: Bool = true,
@@ -47,19 +47,19 @@ pub fn encode(
   // Every model goes through the checks below. No test would notice if one of them were dropped.
   claim if succeeds { audit.are_on_their_rays returned true }
   claim if succeeds {
-    result.deviations.size == scan.points.size
+    result.deviations.size == scan_in_units.points.size
       and every deviation in result.deviations { deviation.distance <= model.max_error }
   }
 
   claim if succeeds { reads_back(result.bytes, tolerance, result.fit) }
 
-  target = Surface(in_tolerances(scan, tolerance))
-  placed = Placement(rough, target, tolerance, reach)
-  var (found, written) = draft(placed, target, tolerance)
+  scan = Surface(in_tolerances(scan_in_units, tolerance))
+  placed = Placement(cage_in_units, scan, tolerance, reach)
+  var (found, written) = draft(placed, scan, tolerance)
 
   // With no heights, every triangle is kept already.
   if compares_sizes and not found.relief.heights.is_empty() {
-    all_kept = found.without_heights(target.mesh)
+    all_kept = found.without_heights(scan.mesh)
     if is_smaller(all_kept, written.bytes.size, tolerance, placed) {
       found = all_kept
       written = write(tolerance, placed, found)
@@ -67,57 +67,58 @@ pub fn encode(
   }
 
   Written { bytes, shape } = take written
-  Placement { packed_cage, frame, ray_reach, .. } = take placed
-  if not audit.are_on_their_rays(shape.mesh.points, frame, found.relief.levels, target, ray_reach) {
+  Placement { packed_cage, cage, ray_reach, .. } = take placed
+  if not audit.are_on_their_rays(shape.mesh.points, cage, found.relief.levels, scan, ray_reach) {
     panic("a decoded vertex isn't where its ray met the scan")
   }
 
   Encoded {
-    deviations: measure(target.mesh.points, shape, found.kept.triangles.size),
+    deviations: measure(scan.mesh.points, shape, found.kept.triangles.size),
     bytes,
     tolerance,
     reach: ray_reach * tolerance,
-    frame,
+    cage,
     sources: packed_cage.sources,
     fit: found,
   }
 }
 
-// A cage that's ready for its rays. `outline` is the given one, in tolerances and facing out.
-pub data Placement { outline: Mesh, packed_cage: Packed, frame: Cage, ray_reach: F64 }
+// A cage that's ready for its rays. `unrounded_cage` is the given one, in tolerances and facing
+// out.
+pub data Placement { unrounded_cage: Mesh, packed_cage: Packed, cage: Cage, ray_reach: F64 }
 
-// `target` is the scan, in tolerances. The cage and `reach` are in the scan's own units.
+// `scan` is the scan, in tolerances. The cage and `reach` are in the scan's own units.
 pub fn Placement.new(
-  rough: Mesh,
-  target: Surface,
+  cage_in_units: Mesh,
+  scan: Surface,
   tolerance: Tolerance,
   reach: F64? = none,
 ) -> Placement {
-  var outline = in_tolerances(rough.welded(), tolerance)
-  if sizing.is_inside_out(outline, target) { outline.turn_inside_out() }
+  var unrounded_cage = in_tolerances(cage_in_units.welded(), tolerance)
+  if sizing.is_inside_out(unrounded_cage, scan) { unrounded_cage.turn_inside_out() }
 
   // Heights are measured from the cage as the decoder will see it, after rounding.
-  packed_cage = packed_mesh.pack(outline)
-  frame = Cage(packed_mesh.unpack(packed_cage.bytes) catch _ { panic("the cage reads back") })
+  packed_cage = packed_mesh.pack(unrounded_cage)
+  cage = Cage(packed_mesh.unpack(packed_cage.bytes) catch _ { panic("the cage reads back") })
   wanted =
-    reach.map(length => length / tolerance) else sizing.default_reach(Surface(frame.mesh), target)
-  ray_reach = min(wanted, longest_useful_reach(frame.mesh, target.mesh))
-  Placement { outline, packed_cage, frame, ray_reach }
+    reach.map(length => length / tolerance) else sizing.default_reach(Surface(cage.mesh), scan)
+  ray_reach = min(wanted, longest_useful_reach(cage, scan))
+  Placement { unrounded_cage, packed_cage, cage, ray_reach }
 }
 
 // Returns the model with heights, even if the scan's own triangles would be smaller.
-pub fn draft(placed: Placement, target: Surface, tolerance: Tolerance) -> (Fit, Written) {
+pub fn draft(placed: Placement, scan: Surface, tolerance: Tolerance) -> (Fit, Written) {
   claim result.0.lists_its_fallbacks() and reads_back(result.1.bytes, tolerance, result.0)
 
-  var found = fit.fit(placed.frame, target, placed.ray_reach)
+  var found = fit.fit(placed.cage, scan, placed.ray_reach)
   var written = write(tolerance, placed, found)
 
   // Whatever the heights turn out not to cover is kept. That only adds to the model, so the rest
   // needn't be measured again.
-  lost = covering.uncovered(target.mesh, found.unsurveyed, written.shape)
+  lost = covering.uncovered(scan.mesh, found.unsurveyed, written.shape)
 
   if not lost.is_empty() {
-    found.kept.append(target.mesh.part(lost))
+    found.kept.append(scan.mesh.part(lost))
     written = write(tolerance, placed, found)
   }
 
@@ -126,7 +127,7 @@ pub fn draft(placed: Placement, target: Surface, tolerance: Tolerance) -> (Fit, 
 
 // Returns the size of the model that keeps every triangle, given those already packed.
 pub fn size_without_heights(placed: Placement, packed_scan: Packed, tolerance: Tolerance) -> Int {
-  no_heights = Relief { levels: List.filled(placed.frame.face_count(), none), heights: [] }
+  no_heights = Relief { levels: List.filled(placed.cage.face_count(), none), heights: [] }
   model_bytes(tolerance, placed, no_heights, packed_scan).size
 }
 
@@ -137,8 +138,8 @@ pub data Written { bytes: List<u8>, shape: Surface }
 fn write(tolerance: Tolerance, placed: Placement, found: Fit) -> Written {
   claim reads_back(result.bytes, tolerance, found)
   claim audit.has_same_triangles(
-    model.read(result.bytes).frame.mesh,
-    placed.outline,
+    model.read(result.bytes).cage.mesh,
+    placed.unrounded_cage,
     placed.packed_cage.sources,
   )
 
@@ -147,7 +148,9 @@ fn write(tolerance: Tolerance, placed: Placement, found: Fit) -> Written {
   decoded = model.read(bytes) catch _ { panic("the model reads back") }
   if decoded.tolerance != tolerance { panic("the tolerance didn't read back") }
   if decoded.relief != found.relief { panic("the heights didn't read back") }
-  if not audit.has_same_triangles(decoded.frame.mesh, placed.outline, placed.packed_cage.sources) {
+  if not audit.has_same_triangles(
+    decoded.cage.mesh, placed.unrounded_cage, placed.packed_cage.sources,
+  ) {
     panic("the cage didn't read back")
   }
 
@@ -174,7 +177,7 @@ fn model_bytes(
 ) -> List<u8> {
   model.write(tolerance, Sections {
     cage: placed.packed_cage.bytes,
-    relief: packed_relief.pack(coded, placed.frame),
+    relief: packed_relief.pack(coded, placed.cage),
     kept: packed_kept.bytes,
   })
 }
@@ -199,8 +202,9 @@ pub fn in_tolerances(shape: Mesh, tolerance: Tolerance) -> Mesh {
 }
 
 // A longer ray would hit nothing more, and would lose precision.
-fn longest_useful_reach(frame: Mesh, scan: Mesh) -> F64 {
-  both = space.Bounds.from_points(frame.points).union(space.Bounds.from_points(scan.points))
+fn longest_useful_reach(cage: Cage, scan: Surface) -> F64 {
+  both =
+    space.Bounds.from_points(cage.mesh.points).union(space.Bounds.from_points(scan.mesh.points))
   both.size().length() + 1.0
 }
 

@@ -13,8 +13,8 @@ fn ball_cage() -> Mesh { samples.ball(2, _ => 13.0) }
 fn decoded(found: Encoded) -> Mesh { model.read(found.bytes).to_mesh() }
 
 // Returns the model with heights, even where the scan's own triangles are smaller.
-fn with_heights(scan: Mesh, rough: Mesh, tolerance: Tolerance) -> Encoded {
-  encode(scan, rough, tolerance, compares_sizes: false)
+fn with_heights(scan: Mesh, cage_mesh: Mesh, tolerance: Tolerance) -> Encoded {
+  encode(scan, cage_mesh, tolerance, compares_sizes: false)
 }
 
 // Tries every triangle.
@@ -29,9 +29,9 @@ fn plain_distance(from: Point, to: Mesh) -> F64 {
 
 // Whether `shape` is near all of `other`. It tries a grid of points in each triangle of that.
 fn has_every_point(shape: Mesh, other: Mesh, limit: F64) -> Bool {
-  target = Surface(shape)
+  shape_surface = Surface(shape)
   List.filled_by(other.triangles.size, at => other.corners(at)).all(corners => {
-    samples.points_in(corners, 12).all(at => target.nearest(at, limit) is not none)
+    samples.points_in(corners, 12).all(at => shape_surface.nearest(at, limit) is not none)
   })
 }
 
@@ -104,18 +104,18 @@ test "a looser tolerance gives a smaller model" {
 }
 
 test "a cage that's inside out, or in separate triangles, does as well" {
-  rough = each(samples.separated(ball_cage()), samples.inside_out(ball_cage()))
-  found = encode(ridged_ball(), rough, 0.2)
+  cage_mesh = each(samples.separated(ball_cage()), samples.inside_out(ball_cage()))
+  found = encode(ridged_ball(), cage_mesh, 0.2)
   expect found.fit.fallbacks == [] and samples.is_watertight(decoded(found))
 }
 
 test "the scan's units and place don't matter" {
   (scale, shift) = each((1e-200, 0.0), (1e200, 0.0), (1.0, 2e11))
-  [scan, rough] = [ridged_ball(), ball_cage()].map(shape => {
+  [scan, cage_mesh] = [ridged_ball(), ball_cage()].map(shape => {
     Mesh { ..shape, points: shape.points.map(at => (at + mesh.point(shift, 0.0, 0.0)) * scale) }
   }) else panic("there are two")
 
-  expect encode(scan, rough, Tolerance(0.2 * scale)).fit.fallbacks == []
+  expect encode(scan, cage_mesh, Tolerance(0.2 * scale)).fit.fallbacks == []
 }
 
 test "an endless reach is as good as one that spans the scene" {
@@ -147,8 +147,8 @@ test "no point of the scan is lost and no surface is added, whatever the scan an
   var rng = random.new(seed)
   scan = soup(edit rng, scan_corners.first_items(12))
   tolerance = Tolerance([0.05, 0.5, 50.0][rng.below(3)])
-  rough = soup(edit rng, cage_corners.first_items(6))
-  shape = decoded(encode(scan, rough, tolerance, compares_sizes: each(false, true)))
+  cage_mesh = soup(edit rng, cage_corners.first_items(6))
+  shape = decoded(encode(scan, cage_mesh, tolerance, compares_sizes: each(false, true)))
   expect scan.points.all(position => plain_distance(position, shape) <= tolerance)
   expect has_every_point(shape, scan, tolerance)
   expect has_every_point(scan, shape, 2.0 * tolerance)
@@ -164,22 +164,22 @@ fn lumpy_ground(edit rng: random.Rng) -> (Mesh, Mesh) {
 }
 
 // Its rays are too short to reach the ground.
-fn all_kept(scan: Mesh, rough: Mesh) -> Encoded { encode(scan, rough, 0.5, 1e-9) }
+fn all_kept(scan: Mesh, cage_mesh: Mesh) -> Encoded { encode(scan, cage_mesh, 0.5, 1e-9) }
 
 test "a model is never larger than it would be with every triangle kept" (seed: u16) {
   var rng = random.new(seed)
-  (scan, rough) = lumpy_ground(edit rng)
-  expect all_kept(scan, rough).fit.relief.heights == []
-  expect encode(scan, rough, 0.5).bytes.size <= all_kept(scan, rough).bytes.size
+  (scan, cage_mesh) = lumpy_ground(edit rng)
+  expect all_kept(scan, cage_mesh).fit.relief.heights == []
+  expect encode(scan, cage_mesh, 0.5).bytes.size <= all_kept(scan, cage_mesh).bytes.size
 }
 
 test "size changes a model only if keeping every triangle is smaller, and not in a tie" {
   var orders = Set<Int>()
   for seed in 0..200 {
     var rng = random.new(seed)
-    (scan, rough) = lumpy_ground(edit rng)
+    (scan, cage_mesh) = lumpy_ground(edit rng)
     (found, coded, kept) =
-      (encode(scan, rough, 0.5), with_heights(scan, rough, 0.5), all_kept(scan, rough))
+      (encode(scan, cage_mesh, 0.5), with_heights(scan, cage_mesh, 0.5), all_kept(scan, cage_mesh))
     if not coded.fit.relief.heights.is_empty() {
       orders.add((kept.bytes.size - coded.bytes.size).sign())
     }
@@ -191,7 +191,7 @@ test "size changes a model only if keeping every triangle is smaller, and not in
 
     expect found.bytes == kept.bytes and found.deviations == kept.deviations
     expect found.reach == coded.reach and found.fit.stray_count == coded.fit.stray_count
-    expect found.fit.fallbacks.size == rough.triangles.size
+    expect found.fit.fallbacks.size == cage_mesh.triangles.size
     for listed in found.fit.fallbacks {
       earlier = coded.fit.fallbacks.first_where(other => other.face == listed.face)
       expect listed.reason == (earlier?.reason else :too_large)
@@ -224,13 +224,13 @@ fn with_opening(kind: Opening, edit rng: random.Rng) -> (Mesh, Point) {
 
 // It lies on the scan's top or over it, and may have a second layer that competes with the first.
 fn any_roof(edit rng: random.Rng) -> Mesh {
-  var rough = Mesh {}
+  var cage_mesh = Mesh {}
   for _ in 0..1 + rng.below(2) {
     (inset, height) = (0.5 * F64(rng.below(3)), 20.0 * rng.float() * F64(rng.below(2)))
-    rough.append(samples.flat(1 + rng.below(3), inset, 200.0 - inset, height))
+    cage_mesh.append(samples.flat(1 + rng.below(3), inset, 200.0 - inset, height))
   }
 
-  rough
+  cage_mesh
 }
 
 test "no opening gets a lid, whatever the cage and the reach" (seed: u16) {

@@ -8,7 +8,7 @@ import ./thinning
 // Closing one crack can open another, so after this many tries their faces are dropped.
 const max_mendings = 4
 
-pub fn finished(take thin: Mesh, max_faces: Int, scan: Specimen) -> Mesh {
+pub fn finished(take thin: Mesh, max_faces: Int, specimen: Specimen) -> Mesh {
   claim cracks.first_cracked_face(result) is none
 
   var shape = thin
@@ -16,5 +16,5 @@ pub fn finished(take thin: Mesh, max_faces: Int, scan: Specimen) -> Mesh {
     shape = thinning.thinned(cracks.split(shape) else break, max_faces)
   }
 
-  cracks.without_cracked_faces(inset.drawn_in(shape, scan))
+  cracks.without_cracked_faces(inset.drawn_in(shape, specimen))
 }

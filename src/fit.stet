@@ -71,16 +71,16 @@ pub fn Fit.without_heights(self, scan: Mesh) -> Fit {
 
 type Face = coded(Survey) | fallback(Reason)
 
-pub fn fit(frame: Cage, scan: Surface, reach: F64, spare: Size = spare_heights) -> Fit {
-  claim result.relief.levels.size == frame.face_count() and result.lists_its_fallbacks()
+pub fn fit(cage: Cage, scan: Surface, reach: F64, spare: Size = spare_heights) -> Fit {
+  claim result.relief.levels.size == cage.face_count() and result.lists_its_fallbacks()
 
   // No ray is cast where its failure wouldn't reach its face.
   claim never uses Surface.sample except [settle_face]
 
-  reached = Coverage(frame, scan.mesh, reach)
+  reached = Coverage(cage, scan.mesh, reach)
   var faces = List<Face>()
   for face, share in take reached.shares(scan.mesh) {
-    faces.push(:coded(Survey(frame.prism(face), share)))
+    faces.push(:coded(Survey(cage.prism(face), share)))
   }
 
   if reached.is_crowded { drop_heights(edit faces) }
@@ -91,7 +91,7 @@ pub fn fit(frame: Cage, scan: Surface, reach: F64, spare: Size = spare_heights) 
   max_heights = spare + max_heights_each * (scan.mesh.points.size + faces.size)
   var searched = List<Pattern?>.filled(faces.size, none)
   loop {
-    settle(edit faces, frame, scan, reach, max_heights)
+    settle(edit faces, cage, scan, reach, max_heights)
     patterns = patterns_of(faces)
     if patterns == searched { break }
     open_holes(edit faces, searched, finder, scan)
@@ -103,7 +103,7 @@ pub fn fit(frame: Cage, scan: Surface, reach: F64, spare: Size = spare_heights) 
   Fit {
     kept: remainder.uncovered,
     unsurveyed: remainder.unsurveyed,
-    relief: Relief { heights: gather_heights(faces, Layout(frame, levels)), levels },
+    relief: Relief { heights: gather_heights(faces, Layout(cage, levels)), levels },
     fallbacks,
     stray_count: reached.stray_count(),
   }
@@ -111,14 +111,14 @@ pub fn fit(frame: Cage, scan: Surface, reach: F64, spare: Size = spare_heights) 
 
 // A face's triangles change when a neighbor changes the level of their edge, so it's then checked
 // again. This ends, because a face's level only rises and the fallback is final.
-fn settle(edit faces: [Face], frame: Cage, scan: Surface, reach: F64, max_heights: Int) {
+fn settle(edit faces: [Face], cage: Cage, scan: Surface, reach: F64, max_heights: Int) {
   var levels = levels_of(faces)
   loop {
-    edge_levels = layout.edge_levels(frame, levels)
+    edge_levels = layout.edge_levels(cage, levels)
     var height_count = 0
     for start in 0..faces.size by batch_size {
       end = min(start + batch_size, faces.size)
-      settle_each(edit faces[start..end], frame.face_edges[start..end], edge_levels, scan, reach)
+      settle_each(edit faces[start..end], cage.face_edges[start..end], edge_levels, scan, reach)
       height_count += count_heights(faces[start..end])
       if height_count > max_heights { return drop_heights(edit faces) }
     }

@@ -62,14 +62,14 @@ test "a ridged ball is watertight, and each stored height is within rounding of 
   var rng = random.new(seed)
   (depth, frequency) = (6.0 * rng.float(), 7.0 * rng.float())
   scan = Surface(samples.ball(8, at => 60.0 + depth * max(at.z, 0.0) * (frequency * at.x).sin()))
-  frame = Cage(samples.ball(2, _ => 80.0))
-  found = fit(frame, scan, 40.0)
+  cage = Cage(samples.ball(2, _ => 80.0))
+  found = fit(cage, scan, 40.0)
   expect found.fallbacks == [] and found.kept == Mesh {}
-  expect samples.is_watertight(found.relief.to_mesh(frame))
-  for patch in Layout(frame, found.relief.levels).patches {
+  expect samples.is_watertight(found.relief.to_mesh(cage))
+  for patch in Layout(cage, found.relief.levels).patches {
     patch.pattern().each_vertex(spot => {
       stored = F64(found.relief.heights[patch.vertex(spot)]) / 2.0
-      sample = scan.sample(frame.prism(patch.face).ray(spot), 40.0)
+      sample = scan.sample(cage.prism(patch.face).ray(spot), 40.0)
       expect sample is :hit(height) and height.is_near(stored, 0.25)
     })
   }
@@ -77,13 +77,13 @@ test "a ridged ball is watertight, and each stored height is within rounding of 
 
 test "the rays between the stored heights hit within the tolerance of the model too" {
   scan = Surface(samples.ball(8, at => 60.0 + 5.0 * (6.0 * at.x).sin() * at.z))
-  frame = Cage(samples.ball(1, _ => 110.0))
-  found = fit(frame, scan, 70.0)
-  rebuilt = Surface(found.relief.to_mesh(frame))
+  cage = Cage(samples.ball(1, _ => 110.0))
+  found = fit(cage, scan, 70.0)
+  rebuilt = Surface(found.relief.to_mesh(cage))
   for face, coded in found.relief.levels {
     level = coded else panic("a ball has no overhangs")
     lattice.each_spot(level + 1, spot => {
-      ray = frame.prism(face).ray(spot)
+      ray = cage.prism(face).ray(spot)
       expect scan.sample(ray, 70.0) is :hit(height)
         and rebuilt.nearest(ray.at(height), 1.0) is not none
     })
@@ -263,12 +263,12 @@ test "a lumpy ball has a hole just where a triangle is missing" (seed: u16) {
   var rng = random.new(seed)
   lumps = 12.0 * rng.float()
   var ball = samples.ball(4, _ => 60.0 + lumps * rng.float().powi(4))
-  frame = Cage(samples.ball(1 << rng.below(3), _ => 80.0))
-  expect holed_faces(fit(frame, Surface(ball), 50.0)) == []
+  cage = Cage(samples.ball(1 << rng.below(3), _ => 80.0))
+  expect holed_faces(fit(cage, Surface(ball), 50.0)) == []
 
   missing = rng.below(ball.triangles.size)
   middle = mesh.center(ball.corners(missing))
   _ = ball.triangles.remove(missing)
-  heights = Surface(fit(frame, Surface(ball), 50.0).relief.to_mesh(frame))
+  heights = Surface(fit(cage, Surface(ball), 50.0).relief.to_mesh(cage))
   expect heights.nearest(middle, 2.0) is none
 }

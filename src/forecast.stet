@@ -20,11 +20,11 @@ const plain_bits = 1.5
 const noisy_bits = 4.0
 
 // It's meant to guess low, and takes no account of kept triangles.
-pub fn size(placed: Placement, target: Surface) -> Int {
-  face_count = placed.frame.face_count()
+pub fn size(placed: Placement, scan: Surface) -> Int {
+  face_count = placed.cage.face_count()
   count = min(face_count, sample_size)
   levels = parallel.filled_by(count, at => {
-    level_of(placed.frame.prism(at * face_count / count), target, placed.ray_reach)
+    level_of(placed.cage.prism(at * face_count / count), scan, placed.ray_reach)
   })
 
   usual = levels.sorted().first_items(count - count.ceil_div(outlier_odds))
@@ -35,9 +35,9 @@ pub fn size(placed: Placement, target: Surface) -> Int {
 }
 
 // A face whose rays fail needs no heights.
-fn level_of(rays: Prism, target: Surface, reach: F64) -> Level {
-  var survey = Survey(rays, Share { pins: pins_in(rays, target, reach) })
-  survey.settle([0, 0, 0], target, reach) catch reason {
+fn level_of(rays: Prism, scan: Surface, reach: F64) -> Level {
+  var survey = Survey(rays, Share { pins: pins_in(rays, scan, reach) })
+  survey.settle([0, 0, 0], scan, reach) catch reason {
     if reason != :too_rough { return 0 }
   }
 
@@ -45,9 +45,9 @@ fn level_of(rays: Prism, target: Surface, reach: F64) -> Level {
 }
 
 // Returns the first corner of each triangle that a face sees from the front.
-fn pins_in(rays: Prism, target: Surface, reach: F64) -> List<Pin> {
-  target.triangles_in_any(rays.boxes(reach)).filter_map(triangle => {
-    corners = target.mesh.corners(triangle)
+fn pins_in(rays: Prism, scan: Surface, reach: F64) -> List<Pin> {
+  scan.triangles_in_any(rays.boxes(reach)).filter_map(triangle => {
+    corners = scan.mesh.corners(triangle)
     place = try rays.locate(corners[0])
     is_seen = place.is_within(reach) and mesh.normal(corners).dot(place.direction) > 0.0
     if is_seen { Pin(corners[0], place) } else { none }

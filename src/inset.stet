@@ -3,7 +3,7 @@
 import parallel
 import extra/space
 import ./cage { Cage }
-import ./lattice { Side, span }
+import ./lattice { SideNumber, span }
 import ./mesh { Mesh, Point }
 import ./packed_mesh
 import ./prism { Location, Prism }
@@ -21,33 +21,35 @@ const margin = 0.3
 const search_depth = 0.5
 const max_depth = 0.4
 
-pub fn drawn_in(take rough: Mesh, scan: Specimen) -> Mesh {
+pub fn drawn_in(take cage_in_units: Mesh, specimen: Specimen) -> Mesh {
   // Staying in this box keeps each coordinate in the range that `encode` accepts.
-  bounds = space.Bounds.from_points(rough.points)
-  lone = sides.lone_sides(rough)
+  bounds = space.Bounds.from_points(cage_in_units.points)
+  lone = sides.lone_sides(cage_in_units)
   for _ in 0..max_passes {
-    frame = Cage(Mesh {
-      points: rough.points.map(position => packed_mesh.rounded(position / scan.tolerance)),
-      triangles: copy rough.triangles,
+    cage = Cage(Mesh {
+      points: cage_in_units.points.map(
+        position => packed_mesh.rounded(position / specimen.tolerance)
+      ),
+      triangles: copy cage_in_units.triangles,
     })
 
-    moves = corner_moves(frame, lone, scan)
+    moves = corner_moves(cage, lone, specimen)
     if moves.all(move => move == Point.zero()) { break }
-    for at, edit position in rough.points {
-      position = bounds.closest_point(position + moves[at] * scan.tolerance)
+    for at, edit position in cage_in_units.points {
+      position = bounds.closest_point(position + moves[at] * specimen.tolerance)
     }
   }
 
-  rough
+  cage_in_units
 }
 
 // Each corner goes midway between the ways in from its sides, and far enough for them all.
-fn corner_moves(frame: Cage, lone: [LoneSide], scan: Specimen) -> List<Point> {
-  shape = frame.mesh
+fn corner_moves(cage: Cage, lone: [LoneSide], specimen: Specimen) -> List<Point> {
+  shape = cage.mesh
   var is_lone = List.filled(shape.triangles.size, [false; 3])
   for side in lone { is_lone[side.face][number_of(side, shape)] = true }
   wants = parallel.map(lone, side => {
-    way_in(frame.prism(side.face), number_of(side, shape), is_lone[side.face], scan)
+    way_in(cage.prism(side.face), number_of(side, shape), is_lone[side.face], specimen)
   })
 
   var ways = List.filled(shape.points.size, Point.zero())
@@ -77,26 +79,26 @@ fn corner_moves(frame: Cage, lone: [LoneSide], scan: Specimen) -> List<Point> {
   moves
 }
 
-fn number_of(side: LoneSide, shape: Mesh) -> Side {
-  Side(shape.triangles[side.face].find(side.from) else panic("a face has its side's corners"))
+fn number_of(side: LoneSide, shape: Mesh) -> SideNumber {
+  SideNumber(shape.triangles[side.face].find(side.from) else panic("a face has its side's corners"))
 }
 
 // Returns the direction into a face from one of its sides, and how far that side should go.
 // `is_lone` says which of its sides are on the cage's rim.
-fn way_in(rays: Prism, side: Side, is_lone: [Bool; 3], scan: Specimen) -> (Point, F64) {
+fn way_in(rays: Prism, side: SideNumber, is_lone: [Bool; 3], specimen: Specimen) -> (Point, F64) {
   along = rays.corners[(side + 1) % 3] - rays.corners[side]
   reach = along.length() / 2.0 + 1.0
   inward = mesh.normal(rays.corners).cross(along).normalize_or_zero()
 
   // Other holes that are near the side don't count.
-  nearest = scan.rim.nearest(rays.corners[side]) else return (inward, 0.0)
-  own_loop = scan.loops[nearest.triangle]
+  nearest = specimen.rim.nearest(rays.corners[side]) else return (inward, 0.0)
+  own_loop = specimen.loops[nearest.triangle]
 
   var depth = 0.0
   for box in rays.boxes(reach) {
-    for edge in scan.rim.triangles_in(box) {
-      if scan.loops[edge] != own_loop { continue }
-      place = rays.locate(scan.rim.mesh.corners(edge)[0]) else continue
+    for edge in specimen.rim.triangles_in(box) {
+      if specimen.loops[edge] != own_loop { continue }
+      place = rays.locate(specimen.rim.mesh.corners(edge)[0]) else continue
       if not place.is_within(reach) or place.weights[(side + 2) % 3] > search_depth { continue }
       here = distance_in(rays, side, place)
       is_nearest =
@@ -107,7 +109,7 @@ fn way_in(rays: Prism, side: Side, is_lone: [Bool; 3], scan: Specimen) -> (Point
 
   // A side may lie exactly on the rim, if its rays still hit.
   is_clear = depth < 1e-6 and [0, span / 2, span].all(at => {
-    scan.target.sample(rays.ray(lattice.spot_on(side, at)), reach) is not :missed
+    specimen.scan.sample(rays.ray(lattice.spot_on(side, at)), reach) is not :missed
   })
 
   is_too_deep = depth > max_depth * inward.dot(rays.corners[(side + 2) % 3] - rays.corners[side])

@@ -10,18 +10,19 @@ fn ragged_bowl() -> Mesh {
 }
 
 test "faces at a ragged rim get heights, and only a strip of triangles is kept" {
-  (scan, rough) = (ragged_bowl(), samples.ground(2, 0.0, 10.0, (x, y) => (x * x + y * y) / 50.0))
-  expect encoder.encode(scan, rough, 0.02).fit.fallbacks.size >= 6
+  (scan, cage_mesh) =
+    (ragged_bowl(), samples.ground(2, 0.0, 10.0, (x, y) => (x * x + y * y) / 50.0))
+  expect encoder.encode(scan, cage_mesh, 0.02).fit.fallbacks.size >= 6
 
-  found = encoder.encode(scan, drawn_in(rough, Specimen(scan, 0.02)), 0.02)
+  found = encoder.encode(scan, drawn_in(cage_mesh, Specimen(scan, 0.02)), 0.02)
   expect found.fit.fallbacks == [] and found.fit.kept.triangles.size < scan.triangles.size / 5
 }
 
 test "a cage on a straight rim only moves if rounding would put it outside" {
   (width, should_move) = each((8.0, false), (8.2, true))
-  (scan, rough) = (samples.flat(8, 0.0, width), samples.flat(1, 0.0, width))
-  drawn = drawn_in(rough, Specimen(scan, 1.0))
-  expect (drawn != rough) == should_move
+  (scan, cage_mesh) = (samples.flat(8, 0.0, width), samples.flat(1, 0.0, width))
+  drawn = drawn_in(cage_mesh, Specimen(scan, 1.0))
+  expect (drawn != cage_mesh) == should_move
   expect encoder.encode(scan, drawn, 1.0, compares_sizes: false).fit.fallbacks == []
 }
 
@@ -32,8 +33,8 @@ test "a cage at the very limit of the tolerance stays within it" {
     points: ragged_bowl().points.map(at => mesh.point(far, far, far) - at.abs() * 50.0),
   }
 
-  rough = drawn_in(scan.part([0, 1, 2, 3, 80, 81]), Specimen(scan, 1.0))
-  encoder.check_range(rough, 1.0)
+  cage_mesh = drawn_in(scan.part([0, 1, 2, 3, 80, 81]), Specimen(scan, 1.0))
+  encoder.check_range(cage_mesh, 1.0)
 }
 
 test "a cage doesn't shrink from a pinhole, or from a deep notch" {
@@ -44,7 +45,7 @@ test "a cage doesn't shrink from a pinhole, or from a deep notch" {
     not triangle.all(at => 16.0 <= plate.points[at].x <= 17.0 and low <= plate.points[at].y <= high)
   })
 
-  rough = samples.flat(1, 0.0, 32.0)
+  cage_mesh = samples.flat(1, 0.0, 32.0)
   scan = Mesh { ..plate, triangles: left }.without_loose_points()
-  expect drawn_in(rough, Specimen(scan, 0.125)) == rough
+  expect drawn_in(cage_mesh, Specimen(scan, 0.125)) == cage_mesh
 }

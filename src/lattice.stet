@@ -15,7 +15,7 @@ pub const span = 2 << max_level
 pub data Spot { u: Int, v: Int }
 
 // Side k runs from corner k to the next one.
-pub type Side = Int where 0 <= it <= 2
+pub type SideNumber = Int where 0 <= it <= 2
 
 pub data Pattern { level: Level, sides: [Level; 3] }
   where level <= sides[0] and level <= sides[1] and level <= sides[2]
@@ -27,7 +27,7 @@ pub inline fn stride(level: Int) -> Int { span >> level }
 pub inline fn in_strides(steps: Int, level: Int) -> Int { steps >> (max_level + 1 - level) }
 
 // Returns the spot that's `along` steps from the start of a side.
-pub inline fn spot_on(side: Side, along: Int) -> Spot {
+pub inline fn spot_on(side: SideNumber, along: Int) -> Spot {
   match side {
     0 => Spot { u: along, v: 0 }
     1 => Spot { u: span - along, v: along }
@@ -36,7 +36,7 @@ pub inline fn spot_on(side: Side, along: Int) -> Spot {
 }
 
 // Returns the side that a spot is on, and how far along. A corner is at the start of its side.
-pub inline fn Spot.on_side(self) -> (Side, Int)? {
+pub inline fn Spot.on_side(self) -> (SideNumber, Int)? {
   if @v == 0 and @u < span { return (0, @u) }
   if @u + @v == span and @v < span { return (1, @v) }
   if @u == 0 { (2, span - @v) } else { none }

@@ -2,7 +2,7 @@
 // then each face's inner ones. A vertex on an edge has one number, and so one height and one
 // position, whichever face asks for it.
 import ./cage { Cage }
-import ./lattice { Level, Pattern, Side, Spot, span }
+import ./lattice { Level, Pattern, SideNumber, Spot, span }
 
 part proofs/layout
 
@@ -52,21 +52,21 @@ pub fn Patch.vertex(self, spot: Spot) -> Int {
 // number of parts, and get the same vertex at each place along them, ends included. That holds
 // whichever way each one runs, and however many faces meet there.
 pub proof fn neighbors_agree(
-  frame: Cage,
+  cage: Cage,
   levels: [Level?],
   one: Patch,
-  side: Side,
+  side: SideNumber,
   other: Patch,
-  other_side: Side,
+  other_side: SideNumber,
   along: Int,
 ) {
-  require levels.size == frame.face_count(), 0 <= along <= span
+  require levels.size == cage.face_count(), 0 <= along <= span
 
-  claim if Layout(frame, levels) returns numbering
+  claim if Layout(cage, levels) returns numbering
       and numbering.patches.has(one)
       and numbering.patches.has(other) {
-    (from, to) = ends(frame, one, side)
-    (other_from, other_to) = ends(frame, other, other_side)
+    (from, to) = ends(cage, one, side)
+    (other_from, other_to) = ends(cage, other, other_side)
     if (from == other_from and to == other_to) or (from == other_to and to == other_from) {
       other_along = if from == other_from { along } else { span - along }
       one.pattern().sides[side] == other.pattern().sides[other_side]
@@ -87,29 +87,29 @@ pub spec fn Layout.is_sound(self) -> Bool {
 
 // Returns the level of each edge: that of its finest face, or none if all its faces use the
 // fallback.
-pub fn edge_levels(frame: Cage, levels: [Level?]) -> List<Level?> {
-  require levels.size == frame.face_count()
+pub fn edge_levels(cage: Cage, levels: [Level?]) -> List<Level?> {
+  require levels.size == cage.face_count()
 
   claim never panics
-  claim result.size == frame.edges.size
+  claim result.size == cage.edges.size
   claim every edge, level in result {
-    if level is not none { has_coded_face(frame, levels, edge) }
+    if level is not none { has_coded_face(cage, levels, edge) }
   }
 
-  claim every face, level in levels { are_fine_enough(frame, result, face, level) }
+  claim every face, level in levels { are_fine_enough(cage, result, face, level) }
 
-  var found = List<Level?>.filled(frame.edges.size, none)
+  var found = List<Level?>.filled(cage.edges.size, none)
   for face, coded in levels {
     level = coded else continue
-    for edge in frame.face_edges[face] { found[edge] = max(found[edge] else level, level) }
+    for edge in cage.face_edges[face] { found[edge] = max(found[edge] else level, level) }
   }
 
   found
 }
 
 // `levels` has each face's level, or none if it uses the fallback.
-pub fn Layout.new(frame: Cage, levels: [Level?]) -> Layout {
-  require levels.size == frame.face_count()
+pub fn Layout.new(cage: Cage, levels: [Level?]) -> Layout {
+  require levels.size == cage.face_count()
 
   claim never panics
   claim result.is_sound()
@@ -122,21 +122,21 @@ pub fn Layout.new(frame: Cage, levels: [Level?]) -> Layout {
   }
 
   claim every patch in result.patches {
-    0 <= patch.face < min(levels.size, frame.face_count()) and levels[patch.face] == patch.level
+    0 <= patch.face < min(levels.size, cage.face_count()) and levels[patch.face] == patch.level
   }
 
   // `neighbors_agree` follows from these two.
-  claim every patch in result.patches { sides_join(patch) and has_directions(frame, patch) }
+  claim every patch in result.patches { sides_join(patch) and has_directions(cage, patch) }
 
   claim every one in result.patches {
-    every other in result.patches { have_same_edges(frame, one, other) }
+    every other in result.patches { have_same_edges(cage, one, other) }
   }
 
-  corners = number_corners(frame, levels)
+  corners = number_corners(cage, levels)
   var vertex_count: Int = corners.size, edges = Map<u32, Edge>()
-  finest = edge_levels(frame, levels)
+  finest = edge_levels(cage, levels)
   for number, coded in finest {
-    invariant join_their_corners(frame, edges, corners)
+    invariant join_their_corners(cage, edges, corners)
     invariant every _, edge in edges { edge.is_below(vertex_count) }
     invariant every done in 0..number {
       if finest[done] is not none { edges.has(u32(done)) }
@@ -145,7 +145,7 @@ pub fn Layout.new(frame: Cage, levels: [Level?]) -> Layout {
     invariant every done, edge in edges { done < number and finest[done] == edge.level }
 
     level = coded else continue
-    (low, high) = frame.edges[number]
+    (low, high) = cage.edges[number]
     start = corners.get(low) else panic("a coded edge has coded corners")
     end = corners.get(high) else panic("a coded edge has coded corners")
     edges[u32(number)] = Edge { start, end, first: vertex_count, level }
@@ -159,12 +159,12 @@ pub fn Layout.new(frame: Cage, levels: [Level?]) -> Layout {
     invariant every patch in patches { patch.is_sound(vertex_count) }
 
     invariant every patch in patches {
-      sides_join(patch) and has_directions(frame, patch) and has_its_edges(frame, patch, edges)
+      sides_join(patch) and has_directions(cage, patch) and has_its_edges(cage, patch, edges)
     }
 
     level = coded else continue
-    [a, b, c] = frame.mesh.triangles[face]
-    [first, second, third] = frame.face_edges[face]
+    [a, b, c] = cage.mesh.triangles[face]
+    [first, second, third] = cage.face_edges[face]
     sides = [coded_edge(edges, first), coded_edge(edges, second), coded_edge(edges, third)]
     is_reversed = [a > b, b > c, c > a]
     patches.push(Patch { face, level, edges: sides, is_reversed, first: vertex_count })
@@ -175,24 +175,24 @@ pub fn Layout.new(frame: Cage, levels: [Level?]) -> Layout {
 }
 
 // Numbers the corners of the height-coded faces, in the order that they're first met.
-fn number_corners(frame: Cage, levels: [Level?]) -> Map<u32, Int> {
-  require levels.size == frame.face_count()
+fn number_corners(cage: Cage, levels: [Level?]) -> Map<u32, Int> {
+  require levels.size == cage.face_count()
 
   claim never panics
   claim every _, number in result { 0 <= number < result.size }
   claim every face, level in levels {
-    level is none or has_corners(result, frame.mesh.triangles[face])
+    level is none or has_corners(result, cage.mesh.triangles[face])
   }
 
   var corners = Map<u32, Int>()
   for face, level in levels {
     invariant every _, number in corners { 0 <= number < corners.size }
     invariant every done in 0..face {
-      levels[done] is none or has_corners(corners, frame.mesh.triangles[done])
+      levels[done] is none or has_corners(corners, cage.mesh.triangles[done])
     }
 
     if level is none { continue }
-    [a, b, c] = frame.mesh.triangles[face]
+    [a, b, c] = cage.mesh.triangles[face]
     _ = corners.get_or_insert(a, corners.size)
     _ = corners.get_or_insert(b, corners.size)
     _ = corners.get_or_insert(c, corners.size)

@@ -4,7 +4,7 @@ type Corner = u32 where it < 4
 type Small = Level where it <= 3
 
 // Returns the vertices that a face's small triangles really use along a side, in order.
-fn used_along(patch: Patch, side: Side) -> List<Int> {
+fn used_along(patch: Patch, side: SideNumber) -> List<Int> {
   var used = Set<Spot>()
   patch.pattern().each_triangle(piece => used.extend(piece))
   spots = List.filled_by(9, at => lattice.spot_on(side, at * span / 8))
@@ -16,12 +16,12 @@ test "all the faces at an edge use the same vertices, which are as many as the f
   faces: List<([Corner; 3], Small?)>,
 ) {
   triangles = faces.map((([a, b, c], _)) => [u32(a), u32(b), u32(c)])
-  frame = Cage(Mesh {
+  cage = Cage(Mesh {
     points: List.filled_by(4, at => mesh.point(F64(at), F64(at * at), 0.0)),
     triangles,
   })
 
-  numbering = Layout(frame, List<Level?>.filled_by(faces.size, face => faces[face].1))
+  numbering = Layout(cage, List<Level?>.filled_by(faces.size, face => faces[face].1))
 
   var sides = Map<(u32, u32), List<(Level, List<Int>)>>()
   for patch in numbering.patches {

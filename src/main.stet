@@ -82,13 +82,15 @@ fn encode(scan_file: cli.File, cage_file: cli.File?, options: Encode) {
   if cage_file is some(given) { refuse_overwriting(given, options) }
   refuse_same_file(options.out, options.map)
   scan = read_mesh(scan_file)
-  rough = if cage_file is some(given) {
+  cage_mesh = if cage_file is some(given) {
     given_cage(given, scan, options.tolerance)
   } else {
     made_cage(scan, options.tolerance, none)
   }
 
-  found = encoder.encode(scan, rough, options.tolerance, options.reach) catch _ { fail too_fine() }
+  found = encoder.encode(scan, cage_mesh, options.tolerance, options.reach) catch _ {
+    fail too_fine()
+  }
 
   save(options.map.path(), error_map.write(scan, found))
 
@@ -107,15 +109,15 @@ fn make_cage(scan_file: cli.File, options: MakeCage) {
   refuse_same_file(options.out, scan_file)
   format = exact_format_of(options.out) else fail wrong_ending(".ply or .obj")
   scan = read_mesh(scan_file)
-  rough = made_cage(scan, options.tolerance, options.faces)
-  save(options.out.path(), mesh_file.write(rough, format))
+  cage_mesh = made_cage(scan, options.tolerance, options.faces)
+  save(options.out.path(), mesh_file.write(cage_mesh, format))
 }
 
 fn given_cage(file: cli.File, scan: Mesh, tolerance: Tolerance) -> Mesh {
-  rough = read_mesh(file)
-  refuse_cracks(rough, file)
+  cage_mesh = read_mesh(file)
+  refuse_cracks(cage_mesh, file)
   refuse_loose_tolerance(tolerance, scan)
-  rough
+  cage_mesh
 }
 
 // Both commands get their cage here, and a mesh's file holds it exactly. So one step gives what two
@@ -211,8 +213,8 @@ fn refuse_standard_output(output: cli.File) {
   }
 }
 
-fn refuse_cracks(rough: Mesh, file: cli.File) {
-  face = cracks.first_cracked_face(rough) else return
+fn refuse_cracks(cage_mesh: Mesh, file: cli.File) {
+  face = cracks.first_cracked_face(cage_mesh) else return
   fail Failure {
     trouble: :bad_input,
     message: "{file.text()}: face {face + 1} has another face's corner in the middle of a side",
@@ -259,8 +261,8 @@ fn save(path: Path, bytes: [u8]) {
 
 fn run(command: Command) {
   match command {
-    :encode(scan, cage, options) => encode(scan, cage, options)
-    :cage(scan, options) => make_cage(scan, options)
+    :encode(scan_file, cage_file, options) => encode(scan_file, cage_file, options)
+    :cage(scan_file, options) => make_cage(scan_file, options)
     :decode(model_file, options) => decode(model_file, options)
   }
 }

@@ -35,11 +35,11 @@ pub table Unreadable | message: Str {
 
 pub data Sections { cage: List<u8>, relief: List<u8>, kept: List<u8> }
 
-pub data Model { tolerance: Tolerance, frame: Cage, relief: Relief, kept: Mesh }
+pub data Model { tolerance: Tolerance, cage: Cage, relief: Relief, kept: Mesh }
 
 // Whether its parts fit together, as they do in any model that was read.
 pub spec fn Model.is_sound(self) -> Bool {
-  @relief.suits(@frame) and @kept.is_whole() and @kept.points.size <= mesh.max_count
+  @relief.suits(@cage) and @kept.is_whole() and @kept.points.size <= mesh.max_count
 }
 
 pub fn write(tolerance: Tolerance, sections: Sections) -> List<u8> {
@@ -70,11 +70,11 @@ pub fn read(bytes: [u8]) -> Model fails Unreadable {
 fn read_body(body: [u8]) -> Model {
   var input = cursor.new(body)
   tolerance = Tolerance.of(F64.from_bits(input.le64())) else fail Unreadable.damaged
-  frame = Cage(packed_mesh.unpack(input.length_prefixed()))
-  coded = packed_relief.unpack(input.length_prefixed(), frame)
+  cage = Cage(packed_mesh.unpack(input.length_prefixed()))
+  coded = packed_relief.unpack(input.length_prefixed(), cage)
   kept = packed_mesh.unpack(input.length_prefixed())
   if not input.is_at_end() { fail Unreadable.damaged }
-  Model { tolerance, frame, relief: coded, kept }
+  Model { tolerance, cage, relief: coded, kept }
 }
 
 // Returns how far its points may move, in the scan's units, without the scan leaving the tolerance.
@@ -90,7 +90,7 @@ pub fn Model.to_mesh(self) -> Mesh {
   claim never panics
   claim result.is_whole()
 
-  var shape = @relief.to_mesh(@frame)
+  var shape = @relief.to_mesh(@cage)
   shape.append(@kept)
   for edit position in shape.points { position *= @tolerance }
   shape

@@ -5,13 +5,10 @@ import ./samples
 // One face with six heights, one that uses the fallback, and two kept triangles.
 fn sample() -> List<u8> {
   packed_cage = packed_mesh.pack(samples.flat(1, 0.0, 8.0, 1.0)).bytes
-  frame = Cage(packed_mesh.unpack(packed_cage))
+  cage = Cage(packed_mesh.unpack(packed_cage))
   write(0.5, Sections {
     cage: packed_cage,
-    relief: packed_relief.pack(
-      Relief { levels: [1, none], heights: [18, 38, 58, 2, 6, 10] },
-      frame,
-    ),
+    relief: packed_relief.pack(Relief { levels: [1, none], heights: [18, 38, 58, 2, 6, 10] }, cage),
     kept: packed_mesh.pack(samples.flat(1, 2.0, 4.0, -6.0)).bytes,
   })
 }

@@ -33,13 +33,13 @@ inline fn Contexts.note(edit self, miss: Int) {
   @recent_misses += 8 * miss.abs() - (@recent_misses + 3) / 4
 }
 
-pub fn pack(coded: Relief, frame: Cage) -> List<u8> {
+pub fn pack(coded: Relief, cage: Cage) -> List<u8> {
   var writer = Writer(), level_odds = Odds(), contexts = Contexts {}
   for level in coded.levels {
     writer.put(edit level_odds, if level is some(n) { n + 1 } else { 0 })
   }
 
-  _ = fill_heights(Layout(frame, coded.levels), (vertex, guess) => {
+  _ = fill_heights(Layout(cage, coded.levels), (vertex, guess) => {
     miss = coded.heights[vertex] - guess.height
     writer.put(edit contexts.odds[contexts.choose(guess)], miss)
     contexts.note(miss)
@@ -49,17 +49,17 @@ pub fn pack(coded: Relief, frame: Cage) -> List<u8> {
   writer.finish()
 }
 
-pub fn unpack(bytes: [u8], frame: Cage) -> Relief {
+pub fn unpack(bytes: [u8], cage: Cage) -> Relief {
   claim never panics
-  claim if succeeds { result.suits(frame) }
+  claim if succeeds { result.suits(cage) }
 
   var reader = Reader(bytes), level_odds = Odds(), contexts = Contexts {}, levels = List<Level?>()
-  for _ in 0..frame.face_count() {
+  for _ in 0..cage.face_count() {
     code = reader.get(edit level_odds)
     levels.push(if code == 0 { none } else { Level.of(code - 1) else fail Damaged {} })
   }
 
-  numbering = Layout(frame, levels)
+  numbering = Layout(cage, levels)
   if numbering.vertex_count > mesh.max_count { fail Damaged {} }
   if numbering.vertex_count > range_coder.max_numbers_per_byte * bytes.size { fail Damaged {} }
   heights = fill_heights(numbering, (_, guess) => {

@@ -55,11 +55,11 @@ pub fn Prism.boxes(self, reach: F64, max_count: Int = max_boxes) -> List<space.B
 
   // A ray's direction is a blend of the corners', which is scaled up from at least this length.
   shortest = surface.closest_point(@directions, Point.zero()).length()
-  outline = space.Bounds.from_points(@corners)
-  if shortest < min_blend { return [outline.expand(reach)] }
+  face_box = space.Bounds.from_points(@corners)
+  if shortest < min_blend { return [face_box.expand(reach)] }
 
   furthest = reach / shortest
-  count = (furthest / outline.size().length()).ceil().to_int_clamped(1, min(max_count, max_boxes))
+  count = (furthest / face_box.size().length()).ceil().to_int_clamped(1, min(max_count, max_boxes))
   joints = List.filled_by(count + 1, at => {
     space.Bounds.from_points(@moved(furthest * (2.0 * F64(at) / F64(count) - 1.0)))
   })
@@ -76,15 +76,15 @@ inline fn Prism.moved(self, t: F64) -> [Point; 3] {
 
 // Finds the ray through a point, as if the face went on past its sides. Returns none if the search
 // doesn't settle, as it may not where rays cross, or if the face has no area.
-pub fn Prism.locate(self, target: Point) -> Location? {
-  // Move each corner t times its direction. The moved triangle's plane passes through the target
+pub fn Prism.locate(self, position: Point) -> Location? {
+  // Move each corner t times its direction. The moved triangle's plane passes through the point
   // when a cubic in t is zero.
   (edge_u, edge_v) = (@corners[1] - @corners[0], @corners[2] - @corners[0])
   (spread_u, spread_v) = (@directions[1] - @directions[0], @directions[2] - @directions[0])
   flat = edge_u.cross(edge_v)
   linear = edge_u.cross(spread_v) + spread_u.cross(edge_v)
   square = spread_u.cross(spread_v)
-  (offset, lift) = (target - @corners[0], @directions[0])
+  (offset, lift) = (position - @corners[0], @directions[0])
   cubic = [
     flat.dot(offset),
     linear.dot(offset) - flat.dot(lift),
@@ -95,7 +95,7 @@ pub fn Prism.locate(self, target: Point) -> Location? {
   guess = cubic[0] / flat.dot(mesh.center(@directions))
   t = try root_near(cubic, guess, 1e-7 * (1.0 + offset.max_abs_component()))
   [a, b, c] = @moved(t)
-  found = try shapes.barycentric(target, a, b, c)
+  found = try shapes.barycentric(position, a, b, c)
   weights = [found.x, found.y, found.z]
   direction = blend(@directions, weights)
   Location { weights, height: t * direction.length(), direction }

@@ -12,14 +12,14 @@ fn twisted() -> Prism {
 test "locating a point on a ray gives back the ray and the height" (u: u8, v: u8, lift: i8) {
   spot = Spot { u: 8 * Int(u), v: 8 * Int(v) }
   height = F64(lift) / 4.0
-  target = twisted().ray(spot).at(height)
-  found = twisted().locate(target) else panic("the rays don't cross this near the face")
+  position = twisted().ray(spot).at(height)
+  found = twisted().locate(position) else panic("the rays don't cross this near the face")
   expect found.height.is_near(height, 1e-6)
   expect found.weights[1].is_near(F64(spot.u) / F64(span), 1e-8)
   expect found.weights[2].is_near(F64(spot.v) / F64(span), 1e-8)
   expect found.is_within(33.0) == spot.is_in_face()
   expect not found.is_within(height.abs() - 0.01)
-  expect not spot.is_in_face() or twisted().boxes(33.0).any(box => box.contains_point(target))
+  expect not spot.is_in_face() or twisted().boxes(33.0).any(box => box.contains_point(position))
 }
 
 test "two faces cast the very same rays along their shared side" (along: u16) {

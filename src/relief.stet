@@ -12,10 +12,10 @@ pub data Relief {
 }
 
 // Whether it has a level for each face of a cage, and a height for each vertex.
-pub spec fn Relief.suits(self, frame: Cage) -> Bool {
-  @levels.size == frame.face_count()
+pub spec fn Relief.suits(self, cage: Cage) -> Bool {
+  @levels.size == cage.face_count()
     and @heights.size <= mesh.max_count
-    and Layout(frame, @levels).vertex_count == @heights.size
+    and Layout(cage, @levels).vertex_count == @heights.size
 }
 
 // Heights are stored in halves of the tolerance. Whole ones would save a bit each, but their
@@ -30,17 +30,17 @@ pub fn rounded(height: F64) -> Int {
 pub inline fn unrounded(stored: Int) -> F64 { F64(stored) / 2.0 }
 
 // Returns the triangles that the heights stand for.
-pub fn Relief.to_mesh(self, frame: Cage) -> Mesh {
-  proved require @suits(frame)
+pub fn Relief.to_mesh(self, cage: Cage) -> Mesh {
+  proved require @suits(cage)
 
   claim never panics
   claim result.points.size == @heights.size
   claim result.is_whole()
 
-  numbering = Layout(frame, @levels)
+  numbering = Layout(cage, @levels)
   var shape = Mesh { points: List.filled(numbering.vertex_count, Point.zero()) }
   for patch in numbering.patches {
-    (rays, pattern) = (frame.prism(patch.face), patch.pattern())
+    (rays, pattern) = (cage.prism(patch.face), patch.pattern())
     pattern.each_vertex(spot => {
       vertex = patch.vertex(spot)
       shape.points[vertex] = rays.ray(spot).at(unrounded(@heights[vertex]))

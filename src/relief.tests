@@ -4,8 +4,8 @@ type Small = Level where it <= 4
 
 fn cube() -> Cage { Cage(samples.ball(1, _ => 100.0)) }
 
-fn bumpy(frame: Cage, take levels: List<Level?>) -> Relief {
-  Relief { heights: List.filled_by(Layout(frame, levels).vertex_count, at => at * 7 % 5), levels }
+fn bumpy(cage: Cage, take levels: List<Level?>) -> Relief {
+  Relief { heights: List.filled_by(Layout(cage, levels).vertex_count, at => at * 7 % 5), levels }
 }
 
 expect rounded(2.24) == 4 and rounded(2.26) == 5 and rounded(-2.26) == -5
@@ -22,8 +22,8 @@ test "no height is stored for a face that uses the fallback" (levels: [Small?; 1
 }
 
 test "a height moves its vertex along the cage's direction" {
-  frame = Cage(samples.flat(1, 0.0, 8.0, 1.0))
-  shape = Relief { levels: [1, none], heights: [20, 40, 60, -2, -4, -6] }.to_mesh(frame)
+  cage = Cage(samples.flat(1, 0.0, 8.0, 1.0))
+  shape = Relief { levels: [1, none], heights: [20, 40, 60, -2, -4, -6] }.to_mesh(cage)
   expect shape.triangles.size == 4
   expect shape.points.map(at => (at.x, at.y, at.z)) == [
     (0.0, 0.0, 11.0),

@@ -13,7 +13,7 @@ fn lines(scan: Mesh, found: Encoded) -> List<Text> {
     any line in result { names(line, fallback, found.sources) }
   }
 
-  (fitted, faces) = (found.fit, found.frame.face_count())
+  (fitted, faces) = (found.fit, found.cage.face_count())
   coded_count = faces - fitted.fallbacks.size
   distances = found.deviations.map(deviation => deviation.distance)
   largest = distances.max_by(distance => distance) else panic("a scan has vertices")
@@ -68,7 +68,7 @@ fn fallback_lines(found: Encoded) -> List<Text> {
 fn fallback_line(fallback: Fallback, found: Encoded) -> Text {
   claim names(result, fallback, found.sources)
 
-  at = mesh.center(found.frame.mesh.corners(fallback.face))
+  at = mesh.center(found.cage.mesh.corners(fallback.face))
   place = "{length(at.x, found)}, {length(at.y, found)}, {length(at.z, found)}"
   "fallback   face {found.sources[fallback.face] + 1} at ({place}): {fallback.reason.description}"
 }

@@ -9,8 +9,8 @@ fn scan() -> Mesh {
 }
 
 test "the report lists each fallback face by its number in the cage's file" {
-  rough = samples.flat(2, 0.0, 40.0, 3.0)
-  printed = text(scan(), encoder.encode(scan(), rough, 0.5, 5.0)).lines().map(line => copy line)
+  cage_mesh = samples.flat(2, 0.0, 40.0, 3.0)
+  printed = text(scan(), encoder.encode(scan(), cage_mesh, 0.5, 5.0)).lines().map(line => copy line)
   expect printed[..3] == [
     "scan       445 vertices, 802 triangles",
     "cage       8 faces: 3 height-coded, 5 fallback",
@@ -32,17 +32,17 @@ test "the report lists each fallback face by its number in the cage's file" {
 
 // The model stores the cage's faces in another order than the file does.
 test "a face with a bad ray is listed by its number, however the cage is ordered" (seed: u16) {
-  var rough = samples.flat(2, 0.0, 40.0, 3.0), rng = random.new(seed)
-  rng.shuffle(edit rough.triangles)
-  if rng.below(2) == 0 { rough.turn_inside_out() }
+  var cage_mesh = samples.flat(2, 0.0, 40.0, 3.0), rng = random.new(seed)
+  rng.shuffle(edit cage_mesh.triangles)
+  if rng.below(2) == 0 { cage_mesh.turn_inside_out() }
 
   var wanted = List<Text>()
   for face in 0..8 {
-    at = mesh.center(rough.corners(face))
+    at = mesh.center(cage_mesh.corners(face))
     start = "fallback   face {face + 1} at ({at.x.to_fixed(3)}, {at.y.to_fixed(3)}, 3.000)"
     if at.y > 20.0 { wanted.push("{start}: a ray missed the scan") }
     if at.x > 30.0 and at.y < 10.0 { wanted.push("{start}: a ray hit more than one layer") }
   }
 
-  expect lines(scan(), encoder.encode(scan(), rough, 0.5, 5.0))[9..] == wanted
+  expect lines(scan(), encoder.encode(scan(), cage_mesh, 0.5, 5.0))[9..] == wanted
 }

@@ -41,37 +41,44 @@ const watertight_worth = 1.05
 data Rung { thin: Mesh, error: F64 }
 
 // `size` is that of its model with heights, or none if that wasn't worth drafting.
-data Trial { rough: Mesh, cage_size: Int, size: Int?, score: F64 }
+data Trial { cage_in_units: Mesh, cage_size: Int, size: Int?, score: F64 }
 
-pub fn best_cage(scan: Mesh, subject: Specimen) -> Mesh {
+pub fn best_cage(scan_in_units: Mesh, specimen: Specimen) -> Mesh {
   claim if succeeds { cracks.first_cracked_face(result) is none }
 
-  Specimen { target, tolerance, .. } = subject
+  Specimen { scan, tolerance, .. } = specimen
 
   // Rounding would ruin faces that are much smaller than the tolerance.
-  packed_scan = packed_mesh.pack(target.mesh)
+  packed_scan = packed_mesh.pack(scan.mesh)
   affordable = packed_scan.bytes.size.ceil_div(min_bytes_per_face)
-  max_faces = (target.mesh.area() + 16.0).to_int_clamped(1, affordable)
-  rungs = ladder(scan, max_faces)
+  max_faces = (scan.mesh.area() + 16.0).to_int_clamped(1, affordable)
+  rungs = ladder(scan_in_units, max_faces)
 
   // A single triangle of the scan is usually the cheapest cage in which to keep them all.
-  var bare = cracks.without_cracked_faces(scan.part([0]))
-  var limit =
-    encoder.size_without_heights(Placement(bare, target, tolerance), packed_scan, tolerance)
+  var bare_cage_in_units = cracks.without_cracked_faces(scan_in_units.part([0]))
+  var limit = encoder.size_without_heights(
+    Placement(bare_cage_in_units, scan, tolerance),
+    packed_scan,
+    tolerance,
+  )
   for rung in rungs {
     if rung.thin.triangles.size > few_faces { continue }
-    rough = finishing.finished(rung.thin, few_faces, subject)
-    size = encoder.size_without_heights(Placement(rough, target, tolerance), packed_scan, tolerance)
-    if size <= limit { (bare, limit) = (rough, size) }
+    cage_in_units = finishing.finished(rung.thin, few_faces, specimen)
+    size = encoder.size_without_heights(
+      Placement(cage_in_units, scan, tolerance),
+      packed_scan,
+      tolerance,
+    )
+    if size <= limit { (bare_cage_in_units, limit) = (cage_in_units, size) }
   }
 
-  best = walk(rungs, subject, limit)
-  if best.size is some(size) and size <= limit { best.rough } else { bare }
+  best = walk(rungs, specimen, limit)
+  if best.size is some(size) and size <= limit { best.cage_in_units } else { bare_cage_in_units }
 }
 
 // It ends at one face, or once most of the scan is left out, as when that's in many pieces.
-fn ladder(scan: Mesh, max_faces: Int) -> List<Rung> {
-  var thinning = Thinning(scan), rungs = List<Rung>(), goal = max_faces
+fn ladder(scan_in_units: Mesh, max_faces: Int) -> List<Rung> {
+  var thinning = Thinning(scan_in_units), rungs = List<Rung>(), goal = max_faces
   whole = thinning.scan_area()
   loop {
     while thinning.face_count() > goal { thinning.thin(goal) }
@@ -82,15 +89,15 @@ fn ladder(scan: Mesh, max_faces: Int) -> List<Rung> {
 }
 
 // `limit` is the size that a model has to beat.
-fn walk(rungs: [Rung], subject: Specimen, limit: Int) -> Trial {
-  start = rungs.find_last_where(rung => rung.error <= likely_error * subject.tolerance) else 0
-  var best = trial(rungs[start], subject, limit)
+fn walk(rungs: [Rung], specimen: Specimen, limit: Int) -> Trial {
+  start = rungs.find_last_where(rung => rung.error <= likely_error * specimen.tolerance) else 0
+  var best = trial(rungs[start], specimen, limit)
   for step in [-1, 1] {
     var at = start + step, idle = 0
     while rungs.get(at) is some(rung) {
       // Coarser cages need more heights still, though the forecast can't see past its last level.
       if step > 0 and best.size is none and best.score > F64(best.cage_size + limit) { break }
-      tried = trial(rung, subject, limit)
+      tried = trial(rung, specimen, limit)
       idle = if tried.score < (1.0 - min_gain) * best.score { 0 } else { idle + 1 }
       is_poor = idle >= patience or tried.score > max_loss * best.score
       is_cheap = F64(tried.cage_size) < cheap_share * best.score
@@ -103,17 +110,17 @@ fn walk(rungs: [Rung], subject: Specimen, limit: Int) -> Trial {
   best
 }
 
-fn trial(rung: Rung, subject: Specimen, limit: Int) -> Trial {
-  Specimen { target, tolerance, .. } = subject
-  rough = finishing.finished(rung.thin, rung.thin.triangles.size, subject)
-  placed = Placement(rough, target, tolerance)
-  (cage_size, guess) = (placed.packed_cage.bytes.size, forecast.size(placed, target))
+fn trial(rung: Rung, specimen: Specimen, limit: Int) -> Trial {
+  Specimen { scan, tolerance, .. } = specimen
+  cage_in_units = finishing.finished(rung.thin, rung.thin.triangles.size, specimen)
+  placed = Placement(cage_in_units, scan, tolerance)
+  (cage_size, guess) = (placed.packed_cage.bytes.size, forecast.size(placed, scan))
   if guess > limit {
-    return Trial { rough, cage_size, size: none, score: F64(guess) }
+    return Trial { cage_in_units, cage_size, size: none, score: F64(guess) }
   }
 
-  (found, written) = encoder.draft(placed, target, tolerance)
+  (found, written) = encoder.draft(placed, scan, tolerance)
   size = written.bytes.size
   worth = if found.kept.triangles.is_empty() { watertight_worth } else { 1.0 }
-  Trial { rough, cage_size, size, score: F64(size) / worth }
+  Trial { cage_in_units, cage_size, size, score: F64(size) / worth }
 }

@@ -30,11 +30,11 @@ test "a cage earns its bytes" (seed: u16) {
   var rng = random.new(seed)
   (lumps, curve) = (3.0 * rng.float().powi(4), rng.float() / 40.0)
   scan = samples.ground(2 + rng.below(8), 0.0, 20.0, (x, y) => curve * x * y + lumps * rng.float())
-  rough = caging.make(scan, 0.1)
+  cage_mesh = caging.make(scan, 0.1)
 
   // So short a reach keeps every triangle, or all but the cage's own.
-  size = encoder.encode(scan, rough, 0.1).bytes.size
-  expect rough.triangles.size <= 4
+  size = encoder.encode(scan, cage_mesh, 0.1).bytes.size
+  expect cage_mesh.triangles.size <= 4
     or size <= encoder.encode(scan, scan.part([0]), 0.1, 1e-9).bytes.size
 }
 

@@ -56,7 +56,7 @@ fn bowl(cells: Int, lift: F64) -> Mesh {
 
 test "the part of a cage that follows the scan decides, however the rest is divided" (seed: u16) {
   var rng = random.new(seed)
-  (scan, rough) = scan_and_cage(edit rng)
-  expect not is_inside_out(rough, Surface(scan))
-  expect is_inside_out(samples.inside_out(rough), Surface(scan))
+  (scan, cage_mesh) = scan_and_cage(edit rng)
+  expect not is_inside_out(cage_mesh, Surface(scan))
+  expect is_inside_out(samples.inside_out(cage_mesh), Surface(scan))
 }

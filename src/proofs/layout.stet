@@ -2,10 +2,10 @@
 part of layout
 
 // Returns the corners of the cage that a side runs from and to.
-spec fn ends(frame: Cage, patch: Patch, side: Side) -> (u32, u32) {
-  require 0 <= patch.face < frame.face_count()
+spec fn ends(cage: Cage, patch: Patch, side: SideNumber) -> (u32, u32) {
+  require 0 <= patch.face < cage.face_count()
 
-  (frame.mesh.triangles[patch.face][side], frame.mesh.triangles[patch.face][(side + 1) % 3])
+  (cage.mesh.triangles[patch.face][side], cage.mesh.triangles[patch.face][(side + 1) % 3])
 }
 
 // Whether each side ends at the vertex where the next one starts.
@@ -20,51 +20,49 @@ spec fn side_end(patch: Patch, side: Int, is_last: Bool) -> Int {
 }
 
 // Whether some height-coded face has this edge.
-pub spec fn has_coded_face(frame: Cage, levels: [Level?], edge: Int) -> Bool {
-  any face in 0..min(levels.size, frame.face_count()) {
-    levels[face] is not none and any side in 0..3 { frame.face_edges[face][side] == edge }
+pub spec fn has_coded_face(cage: Cage, levels: [Level?], edge: Int) -> Bool {
+  any face in 0..min(levels.size, cage.face_count()) {
+    levels[face] is not none and any side in 0..3 { cage.face_edges[face][side] == edge }
   }
 }
 
 // Whether a face's edges are at least as fine as it is.
-pub spec fn are_fine_enough(frame: Cage, edge_levels: [Level?], face: Int, coded: Level?) -> Bool {
+pub spec fn are_fine_enough(cage: Cage, edge_levels: [Level?], face: Int, coded: Level?) -> Bool {
   level = coded else return true
-  0 <= face < frame.face_count() and every side in 0..3 {
-    edge_levels.get(frame.face_edges[face][side]) is some(some(finest)) and level <= finest
+  0 <= face < cage.face_count() and every side in 0..3 {
+    edge_levels.get(cage.face_edges[face][side]) is some(some(finest)) and level <= finest
   }
 }
 
 // Whether just the sides that start at their higher-numbered corner are marked as reversed.
-spec fn has_directions(frame: Cage, patch: Patch) -> Bool {
-  0 <= patch.face < frame.face_count() and every side in 0..3 {
-    patch.is_reversed[side] == (ends(frame, patch, side).0 > ends(frame, patch, side).1)
+spec fn has_directions(cage: Cage, patch: Patch) -> Bool {
+  0 <= patch.face < cage.face_count() and every side in 0..3 {
+    patch.is_reversed[side] == (ends(cage, patch, side).0 > ends(cage, patch, side).1)
   }
 }
 
 // Whether two patches have the same `Edge` wherever their faces share an edge of the cage.
-spec fn have_same_edges(frame: Cage, one: Patch, other: Patch) -> Bool {
-  0 <= one.face < frame.face_count()
-    and 0 <= other.face < frame.face_count()
-    and every side in 0..3 {
-      every other_side in 0..3 {
-        if frame.face_edges[one.face][side] == frame.face_edges[other.face][other_side] {
-          one.edges[side] == other.edges[other_side]
-        }
+spec fn have_same_edges(cage: Cage, one: Patch, other: Patch) -> Bool {
+  0 <= one.face < cage.face_count() and 0 <= other.face < cage.face_count() and every side in 0..3 {
+    every other_side in 0..3 {
+      if cage.face_edges[one.face][side] == cage.face_edges[other.face][other_side] {
+        one.edges[side] == other.edges[other_side]
       }
     }
-}
-
-spec fn has_its_edges(frame: Cage, patch: Patch, edges: Map<u32, Edge>) -> Bool {
-  0 <= patch.face < frame.face_count() and every side in 0..3 {
-    edges.get(frame.face_edges[patch.face][side]) == patch.edges[side]
   }
 }
 
-spec fn join_their_corners(frame: Cage, edges: Map<u32, Edge>, corners: Map<u32, Int>) -> Bool {
+spec fn has_its_edges(cage: Cage, patch: Patch, edges: Map<u32, Edge>) -> Bool {
+  0 <= patch.face < cage.face_count() and every side in 0..3 {
+    edges.get(cage.face_edges[patch.face][side]) == patch.edges[side]
+  }
+}
+
+spec fn join_their_corners(cage: Cage, edges: Map<u32, Edge>, corners: Map<u32, Int>) -> Bool {
   every number, edge in edges {
-    number < frame.edges.size
-      and corners.get(frame.edges[number].0) == edge.start
-      and corners.get(frame.edges[number].1) == edge.end
+    number < cage.edges.size
+      and corners.get(cage.edges[number].0) == edge.start
+      and corners.get(cage.edges[number].1) == edge.end
   }
 }
 
