@@ -1,4 +1,7 @@
 // Turns a scan and its cage into a model, and measures the model as the decoder will read it.
+//
+// This is where the scan's own units are turned into tolerances, so the name of a length says which
+// it's in. A mesh is in tolerances, unless its name ends in `_in_units`.
 import parallel
 import extra/space
 import ./audit
@@ -16,15 +19,14 @@ import ./surface { Surface }
 // A coordinate is more than `packed_mesh.max_coordinate` times the tolerance.
 pub data ToleranceTooFine {}
 
-// How far a vertex of the scan is from the model, in tolerances, and whether the part of the model
-// that's nearest is a kept triangle.
-pub data Deviation { distance: F64, is_kept: Bool }
+// How far a vertex of the scan is from the model, and whether the part of the model that's nearest
+// is a kept triangle.
+pub data Deviation { distance_in_tolerances: F64, is_kept: Bool }
 
 pub data Encoded {
   bytes: List<u8>,
   tolerance: Tolerance,
-  // In the scan's units.
-  reach: F64,
+  reach_in_units: F64,
   // The cage as the model has it, and the position that each of its faces had in the given cage.
   cage: Cage,
   sources: List<Int>,
@@ -33,13 +35,13 @@ pub data Encoded {
   deviations: List<Deviation>,
 }
 
-// The scan and the cage both need a triangle, and no loose points. `reach` is in their units.
+// The scan and the cage both need a triangle, and no loose points.
 // Tests of heights turn `compares_sizes` off, since most small scans would be stored without any.
 pub fn encode(
   scan_in_units: Mesh,
   cage_in_units: Mesh,
   tolerance: Tolerance,
-  reach: F64? = none,
+  reach_in_units: F64? = none,
   compares_sizes: Bool = true,
 ) -> Encoded {
   claim if succeeds { result.fit.lists_its_fallbacks() }
@@ -47,14 +49,15 @@ pub fn encode(
   // Every model goes through the checks below. No test would notice if one of them were dropped.
   claim if succeeds { audit.are_on_their_rays returned true }
   claim if succeeds {
-    result.deviations.size == scan_in_units.points.size
-      and every deviation in result.deviations { deviation.distance <= model.max_error }
+    result.deviations.size == scan_in_units.points.size and every deviation in result.deviations {
+      deviation.distance_in_tolerances <= model.max_error
+    }
   }
 
   claim if succeeds { reads_back(result.bytes, tolerance, result.fit) }
 
   scan = Surface(in_tolerances(scan_in_units, tolerance))
-  placed = Placement(cage_in_units, scan, tolerance, reach)
+  placed = Placement(cage_in_units, scan, tolerance, reach_in_units)
   var (found, written) = draft(placed, scan, tolerance)
 
   // With no heights, every triangle is kept already.
@@ -67,8 +70,9 @@ pub fn encode(
   }
 
   Written { bytes, shape } = take written
-  Placement { packed_cage, cage, ray_reach, .. } = take placed
-  if not audit.are_on_their_rays(shape.mesh.points, cage, found.relief.levels, scan, ray_reach) {
+  Placement { packed_cage, cage, reach_in_tolerances, .. } = take placed
+  levels = found.relief.levels
+  if not audit.are_on_their_rays(shape.mesh.points, cage, levels, scan, reach_in_tolerances) {
     panic("a decoded vertex isn't where its ray met the scan")
   }
 
@@ -76,23 +80,26 @@ pub fn encode(
     deviations: measure(scan.mesh.points, shape, found.kept.triangles.size),
     bytes,
     tolerance,
-    reach: ray_reach * tolerance,
+    reach_in_units: reach_in_tolerances * tolerance,
     cage,
     sources: packed_cage.sources,
     fit: found,
   }
 }
 
-// A cage that's ready for its rays. `unrounded_cage` is the given one, in tolerances and facing
-// out.
-pub data Placement { unrounded_cage: Mesh, packed_cage: Packed, cage: Cage, ray_reach: F64 }
+// A cage that's ready for its rays. `unrounded_cage` is the given one, facing out.
+pub data Placement {
+  unrounded_cage: Mesh,
+  packed_cage: Packed,
+  cage: Cage,
+  reach_in_tolerances: F64,
+}
 
-// `scan` is the scan, in tolerances. The cage and `reach` are in the scan's own units.
 pub fn Placement.new(
   cage_in_units: Mesh,
   scan: Surface,
   tolerance: Tolerance,
-  reach: F64? = none,
+  reach_in_units: F64? = none,
 ) -> Placement {
   var unrounded_cage = in_tolerances(cage_in_units.welded(), tolerance)
   if sizing.is_inside_out(unrounded_cage, scan) { unrounded_cage.turn_inside_out() }
@@ -100,17 +107,17 @@ pub fn Placement.new(
   // Heights are measured from the cage as the decoder will see it, after rounding.
   packed_cage = packed_mesh.pack(unrounded_cage)
   cage = Cage(packed_mesh.unpack(packed_cage.bytes) catch _ { panic("the cage reads back") })
-  wanted =
-    reach.map(length => length / tolerance) else sizing.default_reach(Surface(cage.mesh), scan)
-  ray_reach = min(wanted, longest_useful_reach(cage, scan))
-  Placement { unrounded_cage, packed_cage, cage, ray_reach }
+  wanted_in_tolerances = reach_in_units.map(length => length / tolerance)
+    else sizing.default_reach(Surface(cage.mesh), scan)
+  reach_in_tolerances = min(wanted_in_tolerances, longest_useful_reach(cage, scan))
+  Placement { unrounded_cage, packed_cage, cage, reach_in_tolerances }
 }
 
 // Returns the model with heights, even if the scan's own triangles would be smaller.
 pub fn draft(placed: Placement, scan: Surface, tolerance: Tolerance) -> (Fit, Written) {
   claim result.0.lists_its_fallbacks() and reads_back(result.1.bytes, tolerance, result.0)
 
-  var found = fit.fit(placed.cage, scan, placed.ray_reach)
+  var found = fit.fit(placed.cage, scan, placed.reach_in_tolerances)
   var written = write(tolerance, placed, found)
 
   // Whatever the heights turn out not to cover is kept. That only adds to the model, so the rest
@@ -131,7 +138,7 @@ pub fn size_without_heights(placed: Placement, packed_scan: Packed, tolerance: T
   model_bytes(tolerance, placed, no_heights, packed_scan).size
 }
 
-// A model's bytes, and the mesh that `decode` would make of them, in tolerances.
+// A model's bytes, and the mesh that `decode` would make of them.
 pub data Written { bytes: List<u8>, shape: Surface }
 
 // Writes a model, and makes sure that each part of it reads back.
@@ -148,9 +155,8 @@ fn write(tolerance: Tolerance, placed: Placement, found: Fit) -> Written {
   decoded = model.read(bytes) catch _ { panic("the model reads back") }
   if decoded.tolerance != tolerance { panic("the tolerance didn't read back") }
   if decoded.relief != found.relief { panic("the heights didn't read back") }
-  if not audit.has_same_triangles(
-    decoded.cage.mesh, placed.unrounded_cage, placed.packed_cage.sources,
-  ) {
+  cage_sources = placed.packed_cage.sources
+  if not audit.has_same_triangles(decoded.cage.mesh, placed.unrounded_cage, cage_sources) {
     panic("the cage didn't read back")
   }
 
@@ -158,6 +164,7 @@ fn write(tolerance: Tolerance, placed: Placement, found: Fit) -> Written {
     panic("the kept triangles didn't read back")
   }
 
+  // The decoder works in the scan's units, and whatever that rounds is measured too.
   var shape = decoded.to_mesh()
   for edit position in shape.points { position /= tolerance }
   Written { bytes, shape: Surface(shape) }
@@ -189,22 +196,23 @@ spec fn reads_back(bytes: [u8], tolerance: Tolerance, found: Fit) -> Bool {
     and audit.has_same_triangles(decoded.kept, found.kept, packed_mesh.pack(found.kept).sources)
 }
 
-pub fn check_range(shape: Mesh, tolerance: Tolerance) {
+pub fn check_range(shape_in_units: Mesh, tolerance: Tolerance) {
   limit = F64(packed_mesh.max_coordinate)
-  if shape.points.any(position => (position / tolerance).max_abs_component() > limit) {
+  if shape_in_units.points.any(position => (position / tolerance).max_abs_component() > limit) {
     fail ToleranceTooFine {}
   }
 }
 
-pub fn in_tolerances(shape: Mesh, tolerance: Tolerance) -> Mesh {
-  check_range(shape, tolerance)
-  Mesh { points: shape.points.map(position => position / tolerance), triangles: shape.triangles }
+pub fn in_tolerances(shape_in_units: Mesh, tolerance: Tolerance) -> Mesh {
+  check_range(shape_in_units, tolerance)
+  points = shape_in_units.points.map(position => position / tolerance)
+  Mesh { points, triangles: shape_in_units.triangles }
 }
 
 // A longer ray would hit nothing more, and would lose precision.
 fn longest_useful_reach(cage: Cage, scan: Surface) -> F64 {
-  both =
-    space.Bounds.from_points(cage.mesh.points).union(space.Bounds.from_points(scan.mesh.points))
+  cage_box = space.Bounds.from_points(cage.mesh.points)
+  both = cage_box.union(space.Bounds.from_points(scan.mesh.points))
   both.size().length() + 1.0
 }
 
@@ -212,12 +220,12 @@ fn longest_useful_reach(cage: Cage, scan: Surface) -> F64 {
 // way that levels were chosen, so a mistake there stops the run before anything is saved.
 fn measure(points: [Point], shape: Surface, kept_count: Size) -> List<Deviation> {
   claim result.size == points.size
-  claim every deviation in result { deviation.distance <= model.max_error }
+  claim every deviation in result { deviation.distance_in_tolerances <= model.max_error }
 
   first_kept = shape.mesh.triangles.size - kept_count
   parallel.map(points, position => {
     nearest =
       shape.nearest(position, model.max_error) else panic("a vertex is beyond the tolerance")
-    Deviation { distance: nearest.distance, is_kept: nearest.triangle >= first_kept }
+    Deviation { distance_in_tolerances: nearest.distance, is_kept: nearest.triangle >= first_kept }
   })
 }

@@ -42,7 +42,8 @@ test "a ridged ball decodes to a watertight mesh, with the errors that were meas
   expect found.fit.fallbacks == [] and samples.is_watertight(shape)
   for at in 0..scan.points.size by 7 {
     distance = plain_distance(scan.points[at], shape)
-    expect distance <= 0.2 and distance.is_near(0.2 * found.deviations[at].distance, 1e-9)
+    expect distance <= 0.2
+      and distance.is_near(0.2 * found.deviations[at].distance_in_tolerances, 1e-9)
   }
 
   // Nor does the model have a surface where the scan has none.
@@ -126,7 +127,8 @@ test "a sliver that's billions of tolerances long is encoded" {
   far = mesh.point(7422844795.0, 2930549411.0, 3798570523.0)
   middle = mesh.point(2969138118.1, 1172219764.1, 1519428209.1)
   sliver = Mesh { points: [Point.zero(), far, middle], triangles: [[0, 1, 2]] }
-  expect with_heights(sliver, sliver, 1.0).deviations.all(deviation => deviation.distance < 0.22)
+  expect with_heights(sliver, sliver, 1.0).deviations
+    .all(deviation => deviation.distance_in_tolerances < 0.22)
 }
 
 expect encode(ridged_ball(), ball_cage(), 1e-12) fails ToleranceTooFine {}
@@ -190,7 +192,8 @@ test "size changes a model only if keeping every triangle is smaller, and not in
     }
 
     expect found.bytes == kept.bytes and found.deviations == kept.deviations
-    expect found.reach == coded.reach and found.fit.stray_count == coded.fit.stray_count
+    expect found.reach_in_units == coded.reach_in_units
+      and found.fit.stray_count == coded.fit.stray_count
     expect found.fit.fallbacks.size == cage_mesh.triangles.size
     for listed in found.fit.fallbacks {
       earlier = coded.fit.fallbacks.first_where(other => other.face == listed.face)

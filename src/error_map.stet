@@ -16,14 +16,14 @@ pub fn write(scan: Mesh, found: Encoded) -> List<u8> {
   ply.write_with(scan, properties, (vertex, edit bytes) => {
     deviation = found.deviations[vertex]
     bytes.extend(color(deviation))
-    bytes.put_le32(F32(deviation.distance * found.tolerance).bits())
+    bytes.put_le32(F32(deviation.distance_in_tolerances * found.tolerance).bits())
   })
 }
 
 fn color(deviation: Deviation) -> [u8; 3] {
   if deviation.is_kept { return kept_color }
-  half = Int(deviation.distance > 0.5)
-  part = 2.0 * deviation.distance - F64(half)
+  half = Int(deviation.distance_in_tolerances > 0.5)
+  part = 2.0 * deviation.distance_in_tolerances - F64(half)
   var mixed = [u8(0); 3]
   for channel in 0..3 {
     (low, high) = (ramp[half][channel], ramp[half + 1][channel])

@@ -1,8 +1,8 @@
 import ./samples
 
-expect color(Deviation { distance: 0.0, is_kept: false }) == [240, 236, 224]
-expect color(Deviation { distance: 0.75, is_kept: false }) == [220, 98, 45]
-expect color(Deviation { distance: 1.0, is_kept: false }) == [190, 20, 30]
+expect color(Deviation { distance_in_tolerances: 0.0, is_kept: false }) == [240, 236, 224]
+expect color(Deviation { distance_in_tolerances: 0.75, is_kept: false }) == [220, 98, 45]
+expect color(Deviation { distance_in_tolerances: 1.0, is_kept: false }) == [190, 20, 30]
 
 test "the map is the scan, with each vertex's color and its error in the scan's units" {
   // The ground's heights round to 0, and no face reaches the island.

@@ -24,7 +24,7 @@ pub fn size(placed: Placement, scan: Surface) -> Int {
   face_count = placed.cage.face_count()
   count = min(face_count, sample_size)
   levels = parallel.filled_by(count, at => {
-    level_of(placed.cage.prism(at * face_count / count), scan, placed.ray_reach)
+    level_of(placed.cage.prism(at * face_count / count), scan, placed.reach_in_tolerances)
   })
 
   usual = levels.sorted().first_items(count - count.ceil_div(outlier_odds))

@@ -15,7 +15,7 @@ fn lines(scan: Mesh, found: Encoded) -> List<Text> {
 
   (fitted, faces) = (found.fit, found.cage.face_count())
   coded_count = faces - fitted.fallbacks.size
-  distances = found.deviations.map(deviation => deviation.distance)
+  distances = found.deviations.map(deviation => deviation.distance_in_tolerances)
   largest = distances.max_by(distance => distance) else panic("a scan has vertices")
   mean = distances.sum() / F64(distances.size)
   bits = 8.0 * F64(found.bytes.size) / F64(scan.points.size)
@@ -28,7 +28,7 @@ fn lines(scan: Mesh, found: Encoded) -> List<Text> {
     "model      {found.bytes.size} bytes, {bits.to_fixed(2)} bits for each vertex of the scan",
     "tolerance  {found.tolerance}",
     "error      largest {length(largest, found)}, mean {length(mean, found)}",
-    "reach      {length(found.reach / found.tolerance, found)}",
+    "reach      {length(found.reach_in_units / found.tolerance, found)}",
     "unreached  {fitted.stray_count} vertices of the scan",
   ].list()
 

@@ -5,7 +5,7 @@ import ./model { Tolerance }
 import ./rim
 import ./surface { Surface }
 
-// `scan` is the scan, and `rim` is where it ends. Both are in tolerances. Edges of the rim
+// `rim` is where the scan ends. Both are in tolerances. Edges of the rim
 // that are joined to each other have the same item in `loops`.
 pub data Specimen { scan: Surface, rim: Surface, loops: List<Size>, tolerance: Tolerance }
 
