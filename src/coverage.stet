@@ -147,7 +147,8 @@ fn owner_at(face: Int, place: Location) -> Owner {
 }
 
 // Returns what each face answers for. That leaves out an edge to a vertex that no face reaches,
-// since its triangles are kept.
+// since its triangles are kept. Only tests pass `spare`, so that a small scan can get to the limit
+// on cuts.
 pub fn Coverage.shares(self, scan: Mesh, spare: Size = spare_cuts) -> List<Share> {
   var shares = List.filled(@prisms.size, Share { pins: [] }), pin_numbers = List<u32>()
   for at, owned in @owners {

@@ -62,9 +62,12 @@ pub fn encode(
 
   // With no heights, every triangle is kept already.
   if compares_sizes and not found.relief.heights.is_empty() {
-    all_kept = found.without_heights(scan.mesh)
-    if is_smaller(all_kept, written.bytes.size, tolerance, placed) {
-      found = all_kept
+    size = written.bytes.size
+    if packed_mesh.pack_within(scan.mesh, size) is some(packed_scan)
+        and placed.all_kept_size(packed_scan, tolerance) < size {
+      face_count = placed.cage.face_count()
+      found =
+        fit.all_kept(scan.mesh, face_count, found.fallbacks, :heights_larger, found.stray_count)
       written = write(tolerance, placed, found)
     }
   }
@@ -113,6 +116,11 @@ pub fn Placement.new(
   Placement { unrounded_cage, packed_cage, cage, reach_in_tolerances }
 }
 
+// Returns the size of the model that `fit.all_kept` would give in this cage.
+pub fn Placement.all_kept_size(self, packed_scan: Packed, tolerance: Tolerance) -> Int {
+  model_bytes(tolerance, self, relief.no_heights(@cage.face_count()), packed_scan).size
+}
+
 // Returns the model with heights, even if the scan's own triangles would be smaller.
 pub fn draft(placed: Placement, scan: Surface, tolerance: Tolerance) -> (Fit, Written) {
   claim result.0.lists_its_fallbacks() and reads_back(result.1.bytes, tolerance, result.0)
@@ -130,12 +138,6 @@ pub fn draft(placed: Placement, scan: Surface, tolerance: Tolerance) -> (Fit, Wr
   }
 
   (found, written)
-}
-
-// Returns the size of the model that keeps every triangle, given those already packed.
-pub fn size_without_heights(placed: Placement, packed_scan: Packed, tolerance: Tolerance) -> Int {
-  no_heights = Relief { levels: List.filled(placed.cage.face_count(), none), heights: [] }
-  model_bytes(tolerance, placed, no_heights, packed_scan).size
 }
 
 // A model's bytes, and the mesh that `decode` would make of them.
@@ -168,12 +170,6 @@ fn write(tolerance: Tolerance, placed: Placement, found: Fit) -> Written {
   var shape = decoded.to_mesh()
   for edit position in shape.points { position /= tolerance }
   Written { bytes, shape: Surface(shape) }
-}
-
-// Whether a fit's model would have fewer bytes than `size`.
-fn is_smaller(found: Fit, size: Size, tolerance: Tolerance, placed: Placement) -> Bool {
-  packed_kept = packed_mesh.pack_within(found.kept, size) else return false
-  model_bytes(tolerance, placed, found.relief, packed_kept).size < size
 }
 
 fn model_bytes(

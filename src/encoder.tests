@@ -197,7 +197,7 @@ test "size changes a model only if keeping every triangle is smaller, and not in
     expect found.fit.fallbacks.size == cage_mesh.triangles.size
     for listed in found.fit.fallbacks {
       earlier = coded.fit.fallbacks.first_where(other => other.face == listed.face)
-      expect listed.reason == (earlier?.reason else :too_large)
+      expect listed.reason == (earlier?.reason else :heights_larger)
     }
   }
 

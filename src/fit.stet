@@ -43,34 +43,40 @@ pub spec fn Fit.lists_its_fallbacks(self) -> Bool {
     }
 }
 
-// Returns the fit that keeps every triangle of the scan.
-pub fn Fit.without_heights(self, scan: Mesh) -> Fit {
-  proved require @lists_its_fallbacks()
-
-  claim result.lists_its_fallbacks()
-
-  // A face that had a reason keeps it, and each of the others is listed for its size.
-  claim every listed in @fallbacks { result.fallbacks.has(listed) }
-  claim every face, level in @relief.levels {
-    result.fallbacks.has(Fallback { face, reason: :too_large }) or level is none
+// Returns the fit that keeps every triangle of the scan, and has no heights. That's the answer when
+// a cage is given up on, and when heights turn out to be larger. The faces in `listed` keep their
+// own reasons, and each of the others is listed with `reason`.
+pub fn all_kept(
+  scan: Mesh,
+  face_count: Size,
+  listed: [Fallback],
+  reason: Reason,
+  stray_count: Int,
+) -> Fit {
+  claim result.relief.levels.size == face_count and result.lists_its_fallbacks()
+  claim every earlier in listed { result.fallbacks.has(earlier) }
+  claim every face in 0..face_count {
+    result.fallbacks.has(Fallback { face, reason })
+      or any earlier in listed { earlier.face == face }
   }
 
-  var fallbacks = copy @fallbacks
-  for face, level in @relief.levels {
-    if level is not none { fallbacks.push(Fallback { face, reason: :too_large }) }
+  var is_listed = List.filled(face_count, false)
+  for earlier in listed { is_listed[earlier.face] = true }
+
+  var fallbacks = copy listed
+  for face in 0..face_count {
+    if not is_listed[face] { fallbacks.push(Fallback { face, reason }) }
   }
 
-  Fit {
-    relief: Relief { levels: List.filled(@relief.levels.size, none), heights: [] },
-    fallbacks,
-    kept: scan,
-    unsurveyed: [],
-    stray_count: @stray_count,
-  }
+  Fit { relief: relief.no_heights(face_count), fallbacks, kept: scan, unsurveyed: [], stray_count }
 }
 
 type Face = coded(Survey) | fallback(Reason)
 
+data TooManyHeights {}
+
+// It gives up on a cage whose rays are too crowded, or that needs too many heights. Only tests pass
+// `spare`, so that a small scan can get to that limit.
 pub fn fit(cage: Cage, scan: Surface, reach: F64, spare: Size = spare_heights) -> Fit {
   claim result.relief.levels.size == cage.face_count() and result.lists_its_fallbacks()
 
@@ -78,12 +84,14 @@ pub fn fit(cage: Cage, scan: Surface, reach: F64, spare: Size = spare_heights) -
   claim never uses Surface.sample except [settle_face]
 
   reached = Coverage(cage, scan.mesh, reach)
+  if reached.is_crowded {
+    return all_kept(scan.mesh, cage.face_count(), [], :given_up, stray_count: scan.mesh.points.size)
+  }
+
   var faces = List<Face>()
   for face, share in take reached.shares(scan.mesh) {
     faces.push(:coded(Survey(cage.prism(face), share)))
   }
-
-  if reached.is_crowded { drop_heights(edit faces) }
 
   // Holes come last, so that a face with another reason keeps it. The neighbors of a face that
   // falls back may lose vertices on their sides, so they're settled and searched again.
@@ -91,7 +99,11 @@ pub fn fit(cage: Cage, scan: Surface, reach: F64, spare: Size = spare_heights) -
   max_heights = spare + max_heights_each * (scan.mesh.points.size + faces.size)
   var searched = List<Pattern?>.filled(faces.size, none)
   loop {
-    settle(edit faces, cage, scan, reach, max_heights)
+    settle(edit faces, cage, scan, reach, max_heights) catch TooManyHeights {} {
+      (_, listed) = outcomes(faces)
+      return all_kept(scan.mesh, cage.face_count(), listed, :given_up, reached.stray_count())
+    }
+
     patterns = patterns_of(faces)
     if patterns == searched { break }
     open_holes(edit faces, searched, finder, scan)
@@ -120,18 +132,11 @@ fn settle(edit faces: [Face], cage: Cage, scan: Surface, reach: F64, max_heights
       end = min(start + batch_size, faces.size)
       settle_each(edit faces[start..end], cage.face_edges[start..end], edge_levels, scan, reach)
       height_count += count_heights(faces[start..end])
-      if height_count > max_heights { return drop_heights(edit faces) }
+      if height_count > max_heights { fail TooManyHeights {} }
     }
 
     before = replace(edit levels, levels_of(faces))
     if levels == before { break }
-  }
-}
-
-// Gives up on a cage that doesn't suit the scan. A face that has a reason keeps it.
-fn drop_heights(edit faces: [Face]) {
-  for edit face in faces {
-    if face is :coded(_) { face = :fallback(:too_large) }
   }
 }
 

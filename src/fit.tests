@@ -40,7 +40,7 @@ test "a cage whose rays are too crowded to try keeps every triangle, and lists e
   found = fit(crumpled, Surface(scan), 200.0)
   expect found.relief.heights == [] and found.kept == scan
   expect found.fallbacks
-    == List.filled_by(crumpled.face_count(), face => Fallback { face, reason: :too_large })
+    == List.filled_by(crumpled.face_count(), face => Fallback { face, reason: :given_up })
 }
 
 test "a cage that needs too many heights keeps every triangle, and a face keeps its own reason" {
@@ -53,7 +53,7 @@ test "a cage that needs too many heights keeps every triangle, and a face keeps 
   found = fit(roof(), Surface(scan), 60.0, spare: 0)
   expect found.relief.heights == [] and found.kept == scan
   expect found.fallbacks.size == 8 and whole.fallbacks.all(listed => found.fallbacks.has(listed))
-  expect found.fallbacks.count(listed => listed.reason == :too_large) == 4
+  expect found.fallbacks.count(listed => listed.reason == :given_up) == 4
 }
 
 test "a ridged ball is watertight, and each stored height is within rounding of its ray's hit" (

@@ -18,6 +18,11 @@ pub spec fn Relief.suits(self, cage: Cage) -> Bool {
     and Layout(cage, @levels).vertex_count == @heights.size
 }
 
+// Returns the relief in which every face uses the fallback.
+pub fn no_heights(face_count: Size) -> Relief {
+  Relief { levels: List.filled(face_count, none), heights: [] }
+}
+
 // Heights are stored in halves of the tolerance. Whole ones would save a bit each, but their
 // rounding would leave so little of the tolerance that faces would need more of them.
 pub fn rounded(height: F64) -> Int {

@@ -57,19 +57,12 @@ pub fn best_cage(scan_in_units: Mesh, specimen: Specimen) -> Mesh {
 
   // A single triangle of the scan is usually the cheapest cage in which to keep them all.
   var bare_cage_in_units = cracks.without_cracked_faces(scan_in_units.part([0]))
-  var size_to_beat = encoder.size_without_heights(
-    Placement(bare_cage_in_units, scan, tolerance),
-    packed_scan,
-    tolerance,
-  )
+  var size_to_beat =
+    Placement(bare_cage_in_units, scan, tolerance).all_kept_size(packed_scan, tolerance)
   for rung in rungs {
     if rung.thin_in_units.triangles.size > few_faces { continue }
     cage_in_units = finishing.finished(rung.thin_in_units, few_faces, specimen)
-    size = encoder.size_without_heights(
-      Placement(cage_in_units, scan, tolerance),
-      packed_scan,
-      tolerance,
-    )
+    size = Placement(cage_in_units, scan, tolerance).all_kept_size(packed_scan, tolerance)
     if size <= size_to_beat { (bare_cage_in_units, size_to_beat) = (cage_in_units, size) }
   }
 

@@ -19,13 +19,16 @@ const always_allowed_level = 7
 const min_bend = 0.002
 const max_halvings = 12
 
-// Why a face uses the fallback.
+// Why a face uses the fallback. The last two are about the whole model, which then keeps every
+// triangle: it was measured as larger with heights, or its cage was given up on and nothing was
+// measured. The report doesn't tell those apart.
 pub table Reason | description: Str {
   missed         | "a ray missed the scan"
   ambiguous      | "a ray hit more than one layer"
   too_rough      | "no level met the tolerance"
   hole           | "the scan has a hole"
-  too_large      | "its triangles are smaller"
+  heights_larger | "its triangles are smaller"
+  given_up       | "its triangles are smaller"
 }
 
 // A point of the scan, and its position in the face, in steps.
