@@ -1,26 +1,16 @@
 // Works out which face of the cage answers for each vertex and edge of the scan, and so which of
 // the scan's triangles have to be kept when faces use the fallback.
 import parallel
-import extra/space
-import extra/space/bvh
 import ./cage { Cage }
 import ./lattice { SideNumber, Spot, span }
 import ./mesh { Mesh, Point }
 import ./prism { Location, Prism }
-import ./statistics
+import ./ray_index { RayIndex }
 import ./survey { Pin, Share }
 
 // Fixed, so that the result doesn't depend on the number of cores.
 const batch_size = 4096
 const cut_batch_size = 1024
-
-// Once a cage has this many boxes around its rays, each face gets fewer and larger ones.
-const max_boxes = 2_000_000
-
-// A cage that suits its scan has the rays of about ten faces near each vertex, or a few hundred
-// with an endless reach. Past this many, it would take far too long to try them all.
-const max_crowd = 1000
-const crowd_samples = 256
 
 // Edges may be cut into this many parts for each triangle of the scan and the cage, besides some
 // spare ones. That's enough when both have even triangles, of any size.
@@ -38,62 +28,21 @@ fn Owner.pin(self, position: Point) -> Pin { Pin { position, u: @u, v: @v } }
 // The part of an edge that's in one face.
 data CutEdge { face: u32, from: Pin, to: Pin }
 
-pub type Coverage {
-  prisms: List<Prism>,
-  neighbors: List<[Int; 3]>,
-  // The boxes around the faces' rays, and the face that each belongs to.
-  tree: bvh.Tree,
-  box_faces: List<Int>,
-  reach: F64,
-  owners: List<Owner?> = [],
-  // If the rays are too crowded to try, no face answers for anything.
-  pub readonly is_crowded: Bool = false,
-}
+pub type Coverage { index: RayIndex, owners: List<Owner?> }
 
-pub fn Coverage.new(cage: Cage, scan: Mesh, reach: F64) -> Coverage {
-  prisms = List.filled_by(cage.face_count(), face => cage.prism(face))
-  var boxes = List<space.Bounds<F64>>(), box_faces = List<Int>()
-  for face, rays in prisms {
-    boxes.append(rays.boxes(reach, max_boxes.ceil_div(prisms.size)))
-    box_faces.grow_to(boxes.size, face)
-  }
-
-  var found = Coverage {
-    tree: bvh.new(boxes),
-    box_faces,
-    prisms,
-    neighbors: cage.neighbors(),
-    reach,
-  }
-
-  found.is_crowded = found.usual_crowd(scan) > max_crowd
-  found.owners = if found.is_crowded {
-    List.filled(scan.points.size, none)
-  } else {
-    found.find_owners(scan)
-  }
-
-  found
-}
-
-// Returns how many faces have rays near a vertex of the scan, on average.
-fn Coverage.usual_crowd(self, scan: Mesh) -> Int {
-  chosen = statistics.spread(scan.points.size, crowd_samples)
-  parallel.map(chosen, at => Set.of(@faces_near([scan.points[at]])).size).sum() / chosen.size
-}
-
-fn Coverage.find_owners(self, scan: Mesh) -> List<Owner?> {
+// This takes very long if the rays are crowded.
+pub fn Coverage.new(take index: RayIndex, scan: Mesh) -> Coverage {
   normals = vertex_normals(scan)
   var owners = List<Owner?>.filled(scan.points.size, none)
   owners.parallel_chunks(batch_size, (start, edit batch) => {
     var previous: Owner? = none
     for at, edit owner in batch {
-      owner = @find_owner(scan.points[start + at], normals[start + at], previous?.face)
+      owner = find_owner(index, scan.points[start + at], normals[start + at], previous?.face)
       previous = owner
     }
   })
 
-  owners
+  Coverage { index, owners }
 }
 
 fn vertex_normals(scan: Mesh) -> List<Point> {
@@ -108,14 +57,14 @@ fn vertex_normals(scan: Mesh) -> List<Point> {
 
 // Prefers a face that sees the vertex from the front, so that each side of a thin bone goes to its
 // own face. A vertex that no face sees that way is under an overhang, and goes to the nearest.
-fn Coverage.find_owner(self, position: Point, out: Point, likely_face: u32?) -> Owner? {
-  if likely_face is some(face) and @locate(face, position) is some(place) {
+fn find_owner(index: RayIndex, position: Point, out: Point, likely_face: u32?) -> Owner? {
+  if likely_face is some(face) and index.locate(face, position) is some(place) {
     if place.direction.dot(out) > 0.0 { return owner_at(face, place) }
   }
 
   var nearest: Owner? = none, nearest_distance = F64.infinity()
-  for face in @faces_near([position]) {
-    place = @locate(face, position) else continue
+  for face in index.faces_near([position]) {
+    place = index.locate(face, position) else continue
     if place.direction.dot(out) > 0.0 { return owner_at(face, place) }
     if place.height.abs() < nearest_distance {
       (nearest, nearest_distance) = (owner_at(face, place), place.height.abs())
@@ -123,19 +72,6 @@ fn Coverage.find_owner(self, position: Point, out: Point, likely_face: u32?) -> 
   }
 
   nearest
-}
-
-// Returns each face whose rays may pass through the box around some points, perhaps more than once.
-fn Coverage.faces_near(self, points: [Point]) -> List<Int> {
-  var found = List<Int>()
-  @tree.query_box(space.Bounds.from_points(points), edit found)
-  for edit item in found { item = @box_faces[item] }
-  found
-}
-
-fn Coverage.locate(self, face: Int, position: Point) -> Location? {
-  place = try @prisms[face].locate(position)
-  if place.is_within(@reach) { place } else { none }
 }
 
 fn owner_at(face: Int, place: Location) -> Owner {
@@ -149,16 +85,16 @@ fn owner_at(face: Int, place: Location) -> Owner {
 // Returns what each face answers for. That leaves out an edge to a vertex that no face reaches,
 // since its triangles are kept. Only tests pass `spare`, so that a small scan can get to the limit
 // on cuts.
-pub fn Coverage.shares(self, scan: Mesh, spare: Size = spare_cuts) -> List<Share> {
-  var shares = List.filled(@prisms.size, Share { pins: [] }), pin_numbers = List<u32>()
+pub fn Coverage.shares(self, cage: Cage, scan: Mesh, spare: Size = spare_cuts) -> List<Share> {
+  var shares = List.filled(@index.prisms.size, Share { pins: [] }), pin_numbers = List<u32>()
   for at, owned in @owners {
     pin_numbers.push(if owned is some(owner) { u32(shares[owner.face].pins.size) } else { 0 })
     if owned is some(owner) { shares[owner.face].pins.push(owner.pin(scan.points[at])) }
   }
 
   touching = @touching_triangles(scan)
-  var leaving = List.filled(@prisms.size, List<(u32, u32)>())
-  parallel.each_index(@prisms.size, face => {
+  var leaving = List.filled(@index.prisms.size, List<(u32, u32)>())
+  parallel.each_index(@index.prisms.size, face => {
     edit share = shares[face]
     edges = @edges_from(face, scan, touching[face])
     share.edges.reserve(edges.size)
@@ -172,14 +108,14 @@ pub fn Coverage.shares(self, scan: Mesh, spare: Size = spare_cuts) -> List<Share
     }
   })
 
-  max_parts = spare + max_cuts_each * (scan.triangles.size + @prisms.size)
-  @share_cuts(leaving.flat_map(edges => edges), scan, max_parts, edit shares)
+  max_parts = spare + max_cuts_each * (scan.triangles.size + @index.prisms.size)
+  @share_cuts(leaving.flat_map(edges => edges), cage.neighbors(), scan, max_parts, edit shares)
   shares
 }
 
 // Returns the triangles that have a corner in each face.
 fn Coverage.touching_triangles(self, scan: Mesh) -> List<List<u32>> {
-  var found = List.filled(@prisms.size, List<u32>())
+  var found = List.filled(@index.prisms.size, List<u32>())
   for at, triangle in scan.triangles {
     for corner in triangle {
       owner = @owners[corner] else continue
@@ -210,6 +146,7 @@ fn Coverage.edges_from(self, face: Int, scan: Mesh, triangles: [u32]) -> List<(u
 fn Coverage.share_cuts(
   self,
   edges: [(u32, u32)],
+  neighbors: [[Int; 3]],
   scan: Mesh,
   max_parts: Int,
   edit shares: [Share],
@@ -219,7 +156,7 @@ fn Coverage.share_cuts(
   for batch in edges.chunks(cut_batch_size) {
     cuts = parallel.map(batch, ((from, to)) => {
       owner = @owners[from] else panic("an edge leaves the face that has its start")
-      @cut(owner.face, owner.pin(scan.points[from]), scan.points[to], max_each)
+      @cut(neighbors, owner.face, owner.pin(scan.points[from]), scan.points[to], max_each)
     })
 
     for parts in cuts {
@@ -232,10 +169,17 @@ fn Coverage.share_cuts(
 }
 
 // Follows an edge from face to face, until it ends, no face reaches it or it has `max_parts`.
-fn Coverage.cut(self, first_face: u32, start: Pin, end: Point, max_parts: Int) -> List<CutEdge> {
+fn Coverage.cut(
+  self,
+  neighbors: [[Int; 3]],
+  first_face: u32,
+  start: Pin,
+  end: Point,
+  max_parts: Int,
+) -> List<CutEdge> {
   var face = first_face, from = start, parts = List<CutEdge>()
-  for _ in 0..min(@prisms.size, max_parts) {
-    if @locate(face, end) is some(place) {
+  for _ in 0..min(@index.prisms.size, max_parts) {
+    if @index.locate(face, end) is some(place) {
       parts.push(CutEdge { face, from, to: Pin(end, place) })
       break
     }
@@ -243,7 +187,7 @@ fn Coverage.cut(self, first_face: u32, start: Pin, end: Point, max_parts: Int) -
     var inside = from, outside = end
     while (outside - inside.position).length() > cut_precision {
       middle = inside.position.mix(outside, 0.5)
-      if @locate(face, middle) is some(place) {
+      if @index.locate(face, middle) is some(place) {
         inside = Pin(middle, place)
       } else {
         outside = middle
@@ -251,8 +195,9 @@ fn Coverage.cut(self, first_face: u32, start: Pin, end: Point, max_parts: Int) -
     }
 
     parts.push(CutEdge { face, from, to: inside })
-    likely_face = u32(@neighbors[face][nearest_side(inside)])
-    next = @find_owner(outside, mesh.center(@prisms[face].directions), likely_face) else break
+    likely_face = u32(neighbors[face][nearest_side(inside)])
+    next = find_owner(@index, outside, mesh.center(@index.prisms[face].directions), likely_face)
+      else break
     (face, from) = (next.face, next.pin(outside))
   }
 
@@ -276,7 +221,7 @@ fn Coverage.is_seen_from_front(self, scan: Mesh, triangle: Int) -> Bool {
   scan.triangles[triangle].all(corner => {
     owner = @owners[corner] else return false
     spot = Spot { u: owner.u.to_int_clamped(0, span), v: owner.v.to_int_clamped(0, span) }
-    @prisms[owner.face].ray(spot).direction.dot(out) > 0.0
+    @index.prisms[owner.face].ray(spot).direction.dot(out) > 0.0
   })
 }
 
@@ -322,13 +267,13 @@ fn Coverage.standing(self, scan: Mesh, triangle: Int, is_coded: [Bool]) -> Stand
   corners = scan.corners(triangle)
   if faces[0] == faces[1] and faces[1] == faces[2] {
     out = mesh.normal(corners)
-    is_in_front = @prisms[faces[0]].directions.all(direction => direction.dot(out) > 0.0)
+    is_in_front = @index.prisms[faces[0]].directions.all(direction => direction.dot(out) > 0.0)
     return if is_in_front { :surveyed } else { :unsurveyed }
   }
 
   // A triangle that spans several faces may cross one that has none of its corners.
-  is_uncovered = @faces_near(corners)
-    .any(face => not is_coded[face] and may_be_hit(corners, @prisms[face], @reach))
+  is_uncovered = @index.faces_near(corners)
+    .any(face => not is_coded[face] and may_be_hit(corners, @index.prisms[face], @index.reach))
   if is_uncovered { :uncovered } else { :unsurveyed }
 }
 

@@ -5,6 +5,7 @@ import ./holes
 import ./lattice { Level, Pattern }
 import ./layout { Layout }
 import ./mesh { Mesh }
+import ./ray_index { RayIndex }
 import ./relief { Relief }
 import ./surface { Surface }
 import ./survey { Reason, Survey }
@@ -83,13 +84,14 @@ pub fn fit(cage: Cage, scan: Surface, reach: F64, spare: Size = spare_heights) -
   // No ray is cast where its failure wouldn't reach its face.
   claim never uses Surface.sample except [settle_face]
 
-  reached = Coverage(cage, scan.mesh, reach)
-  if reached.is_crowded {
+  index = RayIndex(cage, reach)
+  if index.is_crowded(scan.mesh) {
     return all_kept(scan.mesh, cage.face_count(), [], :given_up, stray_count: scan.mesh.points.size)
   }
 
+  reached = Coverage(index, scan.mesh)
   var faces = List<Face>()
-  for face, share in take reached.shares(scan.mesh) {
+  for face, share in take reached.shares(cage, scan.mesh) {
     faces.push(:coded(Survey(cage.prism(face), share)))
   }
 
