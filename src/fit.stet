@@ -1,12 +1,14 @@
 // Fits every face of the cage to the scan.
 import ./cage { Cage }
-import ./coverage { Coverage }
 import ./holes
 import ./lattice { Level, Pattern }
 import ./layout { Layout }
 import ./mesh { Mesh }
+import ./owners { Owners }
 import ./ray_index { RayIndex }
 import ./relief { Relief }
+import ./remainder { Remainder }
+import ./sharing
 import ./surface { Surface }
 import ./survey { Reason, Survey }
 
@@ -89,21 +91,21 @@ pub fn fit(cage: Cage, scan: Surface, reach: F64, spare: Size = spare_heights) -
     return all_kept(scan.mesh, cage.face_count(), [], :given_up, stray_count: scan.mesh.points.size)
   }
 
-  reached = Coverage(index, scan.mesh)
+  owners = Owners(index, scan.mesh)
   var faces = List<Face>()
-  for face, share in take reached.shares(cage, scan.mesh) {
+  for face, share in take sharing.shares(owners, cage, scan.mesh) {
     faces.push(:coded(Survey(cage.prism(face), share)))
   }
 
   // Holes come last, so that a face with another reason keeps it. The neighbors of a face that
   // falls back may lose vertices on their sides, so they're settled and searched again.
-  finder = holes.Finder(scan.mesh, reached, reach)
+  finder = holes.Finder(scan, owners, reach)
   max_heights = spare + max_heights_each * (scan.mesh.points.size + faces.size)
   var searched = List<Pattern?>.filled(faces.size, none)
   loop {
     settle(edit faces, cage, scan, reach, max_heights) catch TooManyHeights {} {
       (_, listed) = outcomes(faces)
-      return all_kept(scan.mesh, cage.face_count(), listed, :given_up, reached.stray_count())
+      return all_kept(scan.mesh, cage.face_count(), listed, :given_up, owners.stray_count())
     }
 
     patterns = patterns_of(faces)
@@ -113,13 +115,13 @@ pub fn fit(cage: Cage, scan: Surface, reach: F64, spare: Size = spare_heights) -
   }
 
   (levels, fallbacks) = outcomes(faces)
-  remainder = reached.remainder(scan.mesh, levels.map(level => level is not none))
+  remainder = Remainder(owners, scan.mesh, levels.map(level => level is not none))
   Fit {
-    kept: remainder.uncovered,
+    kept: remainder.kept,
     unsurveyed: remainder.unsurveyed,
     relief: Relief { heights: gather_heights(faces, Layout(cage, levels)), levels },
     fallbacks,
-    stray_count: reached.stray_count(),
+    stray_count: owners.stray_count(),
   }
 }
 

@@ -3,11 +3,13 @@
 // All of a face is measured against the scan, which finds each hole, pit or tunnel that's wide
 // there. We also look through the scan just beside each edge where it may end, which finds the
 // narrow parts of a gap.
-import ./coverage { Coverage }
+import parallel
 import ./covering
+import ./lattice { Spot, span }
 import ./lining
 import ./mesh { Mesh, Point }
 import ./model
+import ./owners { Owners }
 import ./prism { Location, Prism }
 import ./rim
 import ./surface { Ray, Surface }
@@ -28,13 +30,29 @@ pub type Finder {
   scan_size: F64,
 }
 
-pub fn Finder.new(scan: Mesh, reached: Coverage, reach: F64) -> Finder {
+pub fn Finder.new(scan: Surface, owners: Owners, reach: F64) -> Finder {
   Finder {
-    rim: Surface(rim.of(scan)),
-    turns: Surface(reached.turns(scan)),
+    rim: Surface(rim.of(scan.mesh)),
+    turns: Surface(turned_part(owners, scan)),
     reach,
-    scan_size: scan.diagonal(),
+    scan_size: scan.mesh.diagonal(),
   }
+}
+
+// Returns the part of the scan that turns away from the rays, or goes out of their reach.
+fn turned_part(owners: Owners, scan: Surface) -> Mesh {
+  positions = List.filled_by(scan.mesh.triangles.size, at => u32(at))
+  scan.mesh.part(parallel.filter(positions, at => not is_seen_from_front(owners, scan, at)))
+}
+
+// Whether the ray through each corner of a triangle meets its front.
+fn is_seen_from_front(owners: Owners, scan: Surface, triangle: Int) -> Bool {
+  out = mesh.normal(scan.mesh.corners(triangle))
+  scan.mesh.triangles[triangle].all(corner => {
+    owner = owners.of_vertex[corner] else return false
+    spot = Spot { u: owner.u.to_int_clamped(0, span), v: owner.v.to_int_clamped(0, span) }
+    owners.index.prisms[owner.face].ray(spot).direction.dot(out) > 0.0
+  })
 }
 
 pub fn Finder.is_bridged(self, fitted: Survey, scan: Surface) -> Bool {
