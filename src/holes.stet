@@ -11,7 +11,7 @@ import ./mesh { Mesh, Point }
 import ./model
 import ./owners { Owners }
 import ./prism { Location, Prism }
-import ./rim
+import ./rim { Rim, RimEdge }
 import ./surface { Ray, Surface }
 import ./survey { Survey }
 
@@ -23,7 +23,7 @@ const wide = 2.0
 const beside = 0.25
 
 pub type Finder {
-  rim: Surface,
+  rim: Rim,
   // Where the scan turns away or goes out of reach.
   turns: Surface,
   reach: F64,
@@ -32,7 +32,7 @@ pub type Finder {
 
 pub fn Finder.new(scan: Surface, owners: Owners, reach: F64) -> Finder {
   Finder {
-    rim: Surface(rim.of(scan.mesh)),
+    rim: Rim(scan.mesh),
     turns: Surface(turned_part(owners, scan)),
     reach,
     scan_size: scan.mesh.diagonal(),
@@ -60,7 +60,7 @@ pub fn Finder.is_bridged(self, fitted: Survey, scan: Surface) -> Bool {
   (rays, turns) = (fitted.rays, @turns.triangles_in_any(fitted.rays.boxes(@reach)))
   edges = @rim_in(rays, if turns.is_empty() { @reach } else { @reach + @scan_size })
 
-  edges.any(((from, to)) => @is_open_beside(from, to, rays, scan))
+  edges.any(edge => @is_open_beside(edge.from, edge.to, rays, scan))
     or turns.any(triangle => {
       [a, b, c] = @turns.mesh.corners(triangle)
       [(a, b), (b, c), (c, a)].any(((from, to)) => @is_open_beside(from, to, rays, scan))
@@ -69,13 +69,13 @@ pub fn Finder.is_bridged(self, fitted: Survey, scan: Surface) -> Bool {
 }
 
 // Returns the edges of the rim that a face's rays may meet, within some depth.
-fn Finder.rim_in(self, rays: Prism, depth: F64) -> List<(Point, Point)> {
-  @rim.triangles_in_any(rays.boxes(depth)).filter_map(edge => {
-    [from, to, _] = @rim.mesh.corners(edge)
-    is_outside = rays.locate(from) is some(start)
-      and rays.locate(to) is some(end)
+fn Finder.rim_in(self, rays: Prism, depth: F64) -> List<RimEdge> {
+  @rim.edges_in_any(rays.boxes(depth)).filter_map(number => {
+    edge = @rim.edge(number)
+    is_outside = rays.locate(edge.from) is some(start)
+      and rays.locate(edge.to) is some(end)
       and [0, 1, 2].any(corner => start.is_beyond_side(corner) and end.is_beyond_side(corner))
-    if is_outside { none } else { (from, to) }
+    if is_outside { none } else { edge }
   })
 }
 

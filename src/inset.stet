@@ -92,19 +92,17 @@ fn way_in(rays: Prism, side: SideNumber, is_lone: [Bool; 3], specimen: Specimen)
 
   // Other holes that are near the side don't count.
   nearest = specimen.rim.nearest(rays.corners[side]) else return (inward, 0.0)
-  own_loop = specimen.loops[nearest.triangle]
+  own_loop = specimen.loops[nearest]
 
   var depth = 0.0
-  for box in rays.boxes(reach) {
-    for edge in specimen.rim.triangles_in(box) {
-      if specimen.loops[edge] != own_loop { continue }
-      place = rays.locate(specimen.rim.mesh.corners(edge)[0]) else continue
-      if not place.is_within(reach) or place.weights[(side + 2) % 3] > search_depth { continue }
-      here = distance_in(rays, side, place)
-      is_nearest =
-        [0, 1, 2].all(other => not is_lone[other] or here <= distance_in(rays, other, place))
-      if is_nearest { depth = max(depth, here) }
-    }
+  for edge in specimen.rim.edges_in_any(rays.boxes(reach)) {
+    if specimen.loops[edge] != own_loop { continue }
+    place = rays.locate(specimen.rim.edge(edge).from) else continue
+    if not place.is_within(reach) or place.weights[(side + 2) % 3] > search_depth { continue }
+    here = distance_in(rays, side, place)
+    is_nearest =
+      [0, 1, 2].all(other => not is_lone[other] or here <= distance_in(rays, other, place))
+    if is_nearest { depth = max(depth, here) }
   }
 
   // A side may lie exactly on the rim, if its rays still hit.

@@ -4,6 +4,7 @@
 // Think of the triangle as the middle of a slab. Say that the surface is in the slab somewhere, and
 // doesn't end there, turn back or leave by the top or the bottom. Then it runs all the way across.
 import ./mesh { Point }
+import ./rim { Rim }
 import ./surface { Surface }
 
 // The search covers a ball, which around a sliver would hold far more than the slab does. So twice
@@ -15,8 +16,8 @@ const min_plumpness = 0.1
 data Slab { corners: [Point; 3], inward: [Point; 3], out: Point, half_height: F64 }
 
 // If this is true, each point of the triangle is within `limit` of the surface. If it's false, they
-// still may be. `rim` has the edges at which the surface ends.
-pub simd fn is_lined(triangle: [Point; 3], by: Surface, rim: Surface, limit: F64) -> Bool {
+// still may be. `rim` is that surface's.
+pub simd fn is_lined(triangle: [Point; 3], by: Surface, rim: Rim, limit: F64) -> Bool {
   [a, b, c] = triangle
   (center, normal) = (mesh.center(triangle), mesh.normal(triangle))
   square = max(
@@ -33,7 +34,9 @@ pub simd fn is_lined(triangle: [Point; 3], by: Surface, rim: Surface, limit: F64
 
   var is_entered = false, is_broken = false
   rim.each_near(center, radius, edge => {
-    if not slab.is_clear_of(edge) and slab.is_in_way(edge[0], edge[1]) { is_broken = true }
+    if not slab.is_clear_of([edge.from, edge.to]) and slab.is_in_way(edge.from, edge.to) {
+      is_broken = true
+    }
   })
 
   by.each_near(center, radius, other => {
@@ -49,8 +52,8 @@ pub simd fn is_lined(triangle: [Point; 3], by: Surface, rim: Surface, limit: F64
 
 inline fn Slab.height_of(self, position: Point) -> F64 { (position - @corners[0]).dot(@out) }
 
-// Whether a triangle is wholly beyond one of the slab's five faces.
-inline fn Slab.is_clear_of(self, other: [Point; 3]) -> Bool {
+// Whether a triangle or an edge is wholly beyond one of the slab's five faces.
+inline fn Slab.is_clear_of(self, other: [Point]) -> Bool {
   @are_beside(other)
     or other.all(at => @height_of(at) > @half_height)
     or other.all(at => @height_of(at) < -@half_height)

@@ -1,7 +1,6 @@
 import random
 import ./covering
 import ./mesh { Mesh }
-import ./rim
 import ./samples { flat }
 
 const level_triangle = [
@@ -11,7 +10,7 @@ const level_triangle = [
 ]
 
 fn lines(shape: Mesh, triangle: [Point; 3] = level_triangle) -> Bool {
-  is_lined(triangle, Surface(shape), Surface(rim.of(shape)), 2.0)
+  is_lined(triangle, Surface(shape), Rim(shape), 2.0)
 }
 
 test "ground lines a triangle just if it's within the limit, however fine it is" {

@@ -1,12 +1,13 @@
 import ./samples
 
-fn length_of(edges: Mesh) -> F64 {
-  edges.triangles.sum(([from, to, _]) => (edges.points[to] - edges.points[from]).length())
+fn edges_of(shape: Mesh) -> List<RimEdge> {
+  found = Rim(shape)
+  List.filled_by(found.flattened.mesh.triangles.size, number => found.edge(number))
 }
 
 test "a ball has no rim, even in separate triangles" {
   ball = samples.ball(4, _ => 1.0)
-  expect of(each(ball, samples.separated(ball))) == Mesh {}
+  expect Rim(each(ball, samples.separated(ball))).flattened.mesh == Mesh {}
 }
 
 test "the rim of a plate is its outline and its holes" {
@@ -15,5 +16,15 @@ test "the rim of a plate is its outline and its holes" {
 
   // This flattened triangle lies along the outline.
   plate.triangles.push([0, 1, 1])
-  expect length_of(of(each(plate, samples.separated(plate)))) == 32.0 + 4.0
+  edges = edges_of(each(plate, samples.separated(plate)))
+  expect edges.sum(edge => (edge.to - edge.from).length()) == 32.0 + 4.0
+}
+
+test "a seam has lone sides but no rim, and a change of winding has a rim but no lone side" {
+  var ball = samples.ball(1, _ => 1.0)
+  seamed = samples.separated(ball)
+  expect sides.lone_sides(seamed).size == 36 and edges_of(seamed) == []
+
+  ball.triangles[0].swap(0, 1)
+  expect sides.lone_sides(ball) == [] and edges_of(ball).size == 3
 }

@@ -44,7 +44,8 @@ pub fn Sides.uses(self, one: u32, other: u32) -> Int {
   @between(one, other).size + @between(other, one).size
 }
 
-// A side that only one face has.
+// A side that only one face has. rim.stet says how these differ from the edges where a surface
+// ends.
 pub data LoneSide { face: Int, from: u32, to: u32 }
 
 pub fn lone_sides(shape: Mesh) -> List<LoneSide> {
