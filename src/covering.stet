@@ -1,17 +1,12 @@
-// Finds out whether a whole triangle is within the tolerance of a surface, and not just its
-// corners.
+// Finds out whether a whole triangle is within some limit of a surface, and not just its corners.
 //
-// The points that are within the tolerance of one triangle make a convex region. So a convex piece
+// The points that are within the limit of one triangle make a convex region. So a convex piece
 // is covered if all its corners are close to the same triangle of the surface, and the job is to
 // cut the triangle into such pieces. A poor cut only costs time.
 import parallel
+import ./budget
 import ./mesh { Mesh, Point }
-import ./model
 import ./surface { Surface }
-
-// The cutting would never end around a point that's exactly at the limit, so a center may only be
-// this much of it away. That still passes whatever a survey does.
-const max_center_distance = 0.999
 
 // A convex polygon.
 type Piece = List<Point>
@@ -24,9 +19,10 @@ pub fn uncovered(shape: Mesh, chosen: [u32], by: Surface) -> List<u32> {
   found.filter_map(at => at)
 }
 
-// It may also say no to a triangle that only just passes.
+// Whether all of a triangle is within `budget.max_error`. It may also say no to one that only just
+// passes.
 pub fn is_covered(triangle: [Point; 3], by: Surface) -> Bool {
-  is_within(triangle, by, model.max_error)
+  is_within(triangle, by, budget.max_error)
 }
 
 // The same for any limit.
@@ -37,7 +33,7 @@ pub fn is_within(triangle: [Point; 3], by: Surface, limit: F64) -> Bool {
   for _ in 0..4096 + 64 * by.mesh.triangles.size {
     piece = waiting.pop() else return true
     center = center_of(piece)
-    nearest = by.nearest(center, max_center_distance * limit) else return false
+    nearest = by.nearest(center, budget.max_center_fraction * limit) else return false
     (corner, foot) = corner_beyond(piece, by.mesh.corners(nearest.triangle), limit) else continue
 
     // Cut where the nearest triangle ends, but leave the center on its side.

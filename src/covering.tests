@@ -7,7 +7,7 @@ fn level_triangle(height: F64) -> [Point; 3] {
   [mesh.point(1.0, 1.0, height), mesh.point(99.0, 2.0, height), mesh.point(3.0, 99.0, height)]
 }
 
-test "a triangle is covered if it's within the tolerance, however fine the surface is" {
+test "a triangle is covered if it's within the limit, however fine the surface is" {
   ground = Surface(flat(each(1, 7, 50), 0.0, 100.0))
   expect is_covered(level_triangle(each(-0.99, 0.0, 0.99)), ground)
   expect not is_covered(level_triangle(each(-1.001, 1.001)), ground)

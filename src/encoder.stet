@@ -5,6 +5,7 @@
 import parallel
 import extra/space
 import ./audit
+import ./budget
 import ./cage { Cage }
 import ./covering
 import ./fit { Fit }
@@ -50,7 +51,7 @@ pub fn encode(
   claim if succeeds { audit.are_on_their_rays returned true }
   claim if succeeds {
     result.deviations.size == scan_in_units.points.size and every deviation in result.deviations {
-      deviation.distance_in_tolerances <= model.max_error
+      deviation.distance_in_tolerances <= budget.max_error
     }
   }
 
@@ -216,12 +217,12 @@ fn longest_useful_reach(cage: Cage, scan: Surface) -> F64 {
 // way that levels were chosen, so a mistake there stops the run before anything is saved.
 fn measure(points: [Point], shape: Surface, kept_count: Size) -> List<Deviation> {
   claim result.size == points.size
-  claim every deviation in result { deviation.distance_in_tolerances <= model.max_error }
+  claim every deviation in result { deviation.distance_in_tolerances <= budget.max_error }
 
   first_kept = shape.mesh.triangles.size - kept_count
   parallel.map(points, position => {
     nearest =
-      shape.nearest(position, model.max_error) else panic("a vertex is beyond the tolerance")
+      shape.nearest(position, budget.max_error) else panic("a vertex is beyond the tolerance")
     Deviation { distance_in_tolerances: nearest.distance, is_kept: nearest.triangle >= first_kept }
   })
 }

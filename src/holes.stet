@@ -4,23 +4,20 @@
 // there. We also look through the scan just beside each edge where it may end, which finds the
 // narrow parts of a gap.
 import parallel
+import ./budget { max_face_gap, max_lid_gap }
 import ./covering
 import ./lattice { Spot, span }
 import ./lining
 import ./mesh { Mesh, Point }
-import ./model
 import ./owners { Owners }
 import ./prism { Location, Prism }
 import ./rim { Rim, RimEdge }
 import ./surface { Ray, Surface }
 import ./survey { Survey }
 
-// A gap has to stay open if it has a point this far from the scan.
-const wide = 2.0
-
 // We look this far beside an edge. Kept triangles are rounded by as much, so they couldn't show a
 // narrower gap.
-const beside = 0.25
+const beside = budget.grid_step
 
 pub type Finder {
   rim: Rim,
@@ -88,8 +85,9 @@ fn Finder.is_open_beside(self, from: Point, to: Point, rays: Prism, scan: Surfac
   [middle + aside, middle - aside].any(origin => {
     place = rays.locate(origin) else return false
     direction = place.direction.normalize_or_zero()
+    depth = place.height.abs() + @reach + max_lid_gap
     place.weights.all(weight => weight > 0.0)
-      and scan.is_open_along(Ray { origin, direction }, place.height.abs() + @reach + wide, wide)
+      and scan.is_open_along(Ray { origin, direction }, depth, max_lid_gap)
   })
 }
 
@@ -106,8 +104,8 @@ fn middle_in_face(start: Location, end: Location) -> F64? {
   if low <= high { (low + high) / 2.0 } else { none }
 }
 
-// Whether one of a face's small triangles has a point that's wide of the scan, or could be as STL.
+// Whether one of a face's small triangles has a point that's too far from the scan.
 fn Finder.is_lid(self, triangle: [Point; 3], scan: Surface) -> Bool {
-  limit = wide - model.spare_error
-  not lining.is_lined(triangle, scan, @rim, limit) and not covering.is_within(triangle, scan, limit)
+  not lining.is_lined(triangle, scan, @rim, max_face_gap)
+    and not covering.is_within(triangle, scan, max_face_gap)
 }

@@ -10,6 +10,7 @@
 // A section is its size in LEB128, and then its bytes.
 import crc
 import cursor
+import ./budget
 import ./cage { Cage }
 import ./mesh { Mesh }
 import ./packed_mesh
@@ -21,11 +22,6 @@ const version = 1
 
 // Outside this range, a length in tolerances might not convert to a float and back.
 pub type Tolerance = F64 where 1e-290 <= it <= 1e290, "must be above 0 (from 1e-290 to 1e290)"
-
-// No point of a scan is further than this many tolerances from a model that's made of it. The rest
-// is left for rounding to STL, which takes under 0.006 within 100,000 tolerances of the origin.
-pub const max_error = 0.993
-pub const spare_error = 1.0 - max_error
 
 pub table Unreadable | message: Str {
   not_a_model        | "it isn't a relief model"
@@ -79,8 +75,8 @@ fn read_body(body: [u8]) -> Model {
 
 // Returns how far its points may move, in the scan's units, without the scan leaving the tolerance.
 pub fn Model.max_shift(self) -> F64 {
-  // With no heights, every triangle was kept, and only rounded to the grid.
-  @tolerance * (if @relief.heights.is_empty() { 0.25 } else { spare_error })
+  is_all_kept = @relief.heights.is_empty()
+  @tolerance * (if is_all_kept { budget.max_stl_shift_if_all_kept } else { budget.max_stl_shift })
 }
 
 // Returns the surface in the scan's own units. The kept triangles come last.

@@ -9,7 +9,7 @@ import ./range_coder { Damaged, Odds, Reader, Writer }
 import ./sides { Sides }
 
 // Coordinates are rounded to quarters of the tolerance, which moves a point by under 0.22 of it.
-const grid_steps = 4
+pub const grid_steps = 4
 
 // Further out than this many tolerances, a float's rounding would begin to matter.
 pub const max_coordinate = 1 << 40

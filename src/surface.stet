@@ -1,6 +1,7 @@
 // A mesh that rays can be cast at, and that distances can be measured to.
 //
-// From here to the model file, every length is in tolerances: 1.0 is the most error that's allowed.
+// From here to the model file, every length is in tolerances. budget.stet says how much error
+// is allowed.
 import extra/space
 import extra/space/shapes
 import ./box_tree { BoxTree }

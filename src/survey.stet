@@ -1,12 +1,10 @@
 // Finds the lowest level at which one face's heights describe the scan.
+import ./budget { max_survey_error }
 import ./lattice { Level, Pattern, Spot, max_level, span }
 import ./mesh { Point }
 import ./prism { Location, Prism }
 import ./relief
 import ./surface { Sample, Surface }
-
-// A little under `model.max_error`, to allow for rounding in the floats.
-const allowed_error = 0.99
 
 // Past this many heights for each vertex of the scan, its own triangles are much smaller.
 const max_heights_per_pin = 32
@@ -218,7 +216,7 @@ inline fn between(from: Pin, to: Pin, part: F64) -> Pin {
   }
 }
 
-// Whether a pin is within the tolerance of the small triangle that lies over or under it.
+// Whether a pin is within `max_survey_error` of the small triangle that lies over or under it.
 fn is_close(pattern: Pattern, points: [Point], pin: Pin) -> Bool {
   piece = pattern.triangle_at(pin.u, pin.v)
   is_near(piece, corners_of(piece, pattern, points), pin)
@@ -241,4 +239,6 @@ fn is_near_any_point(corners: [Point; 3], position: Point) -> Bool {
   is_allowed(surface.closest_point(corners, position) - position)
 }
 
-inline fn is_allowed(gap: Point) -> Bool { gap.length_squared() <= allowed_error * allowed_error }
+inline fn is_allowed(gap: Point) -> Bool {
+  gap.length_squared() <= max_survey_error * max_survey_error
+}
