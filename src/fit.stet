@@ -64,10 +64,25 @@ pub fn all_kept(
   }
 
   var is_listed = List.filled(face_count, false)
-  for earlier in listed { is_listed[earlier.face] = true }
+  for done, earlier in listed {
+    invariant every at in 0..done { 0 <= listed[at].face < face_count }
+    invariant every face in 0..face_count {
+      if is_listed[face] {
+        any other in listed { other.face == face }
+      }
+    }
+
+    is_listed[earlier.face] = true
+  }
 
   var fallbacks = copy listed
   for face in 0..face_count {
+    invariant every each in fallbacks { 0 <= each.face < face_count }
+    invariant every earlier in listed { fallbacks.has(earlier) }
+    invariant every done in 0..face {
+      is_listed[done] or fallbacks.has(Fallback { face: done, reason })
+    }
+
     if not is_listed[face] { fallbacks.push(Fallback { face, reason }) }
   }
 
