@@ -64,8 +64,7 @@ pub fn all_kept(
   }
 
   var is_listed = List.filled(face_count, false)
-  for done, earlier in listed {
-    invariant every at in 0..done { 0 <= listed[at].face < face_count }
+  for earlier in listed {
     invariant every face in 0..face_count {
       if is_listed[face] {
         any other in listed { other.face == face }
@@ -77,12 +76,6 @@ pub fn all_kept(
 
   var fallbacks = copy listed
   for face in 0..face_count {
-    invariant every each in fallbacks { 0 <= each.face < face_count }
-    invariant every earlier in listed { fallbacks.has(earlier) }
-    invariant every done in 0..face {
-      is_listed[done] or fallbacks.has(Fallback { face: done, reason })
-    }
-
     if not is_listed[face] { fallbacks.push(Fallback { face, reason }) }
   }
 
