@@ -248,4 +248,11 @@ It's proved that no STL file and no made cage skips the checks below.
 ## Working on the code
 
 `stet prove` proves the claims, and `stet test --scripts` runs the tests. NOTES.md has the rules that
-must always hold, and src/model.stet describes the file format.
+must always hold. These are good places to start in src/:
+
+- main.stet is the command. Its tests are in main.tests, and in a file for each of the three commands.
+- model.stet describes the file format, and budget.stet says why a scan stays within the tolerance.
+- encoder.stet makes a model and checks it. It calls fit.stet, which gives each vertex of the scan to a
+  face (owners.stet), shares out the edges (sharing.stet), finds each face's level (survey.stet), leaves
+  holes open (holes.stet), and chooses the triangles to keep (remainder.stet).
+- caging.stet makes a cage, and search.stet chooses the one that makes the model small.
