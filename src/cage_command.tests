@@ -123,6 +123,14 @@ test "one step gives just what two do, in any units and with any reach" (seed: u
   })
 }
 
+test "a scan that's a single point is refused alike in one step and in two" with scenarios {
+  with_tool(() => {
+    write_file("scan.obj", "v 1 2 0\nf 1 1 1\n")
+    expect run_command("cage scan.obj -t 0.1 -o made.obj") == too_loose(0.0)
+    expect run_command("encode scan.obj -t 0.1 -o one.frm -m one.ply") == too_loose(0.0)
+  })
+}
+
 test "without a cage, encode refuses what it would with one" with scenarios {
   with_tool(() => {
     for options in [
